@@ -1,0 +1,23 @@
+# Notes
+
+## Open questions about the spec
+- **What is a change of cutting direction?** It could be counted along a sheet's whole sequence, or
+  only along the cuts that free one part. The limit is kept in both senses, for each sheet by itself.
+  Directions are the sheet's own, and a cut that only trims a part counts like any other.
+- **May the blade hang over an edge?** It may. If less than a blade's width is to come off, the cut
+  shaves it away, and only what it removes is counted as lost. That suits a saw. A glass cutter
+  can't break off a very narrow strip, and the spec gives no minimum for one.
+- **What makes a leftover useful?** The user may give a smallest size. Smaller leftovers are still
+  listed as remnants, so that the areas add up, but are marked as scrap.
+- **What comes first when aims conflict?** Placing the most area of pieces, then starting the least
+  area of sheets, then keeping large remnants.
+
+## Rules that must always hold
+1. Every cut runs right across a panel that I have in front of me at that point in the sequence.
+2. When I've followed the sequence, I have each placed part at its exact size, and the remnants
+   that were listed, and nothing else.
+3. A part with a fixed grain is never turned.
+4. Parts, remnants and blade losses add up exactly to each sheet's area, and none of them overlap.
+5. I never have to change cutting direction on a sheet more often than I allowed.
+6. Every piece that I asked for is either placed or reported as unplaced, and none is made twice.
+7. The plan never uses a sheet that I don't have.
