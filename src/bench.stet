@@ -1,0 +1,98 @@
+// A sheet that's being cut up. The only way to make a Layout is to make its cuts here, one at a
+// time, so the rules hold whatever chooses the cuts.
+import ./geometry { Cut, Direction, Distance, Length, Rect }
+import ./job { Job, Piece, Sheet }
+import ./layout { Layout, Part, Remnant }
+import ./rules
+
+// Something that's lying loose, and the piece that it's been set aside for, if any.
+type Panel { rect: Rect, piece: Size? = none }
+
+pub type Bench {
+  pub readonly sheet: Sheet,
+  pub readonly blade_width: Distance,
+  panels: List<Panel>,
+  cuts: List<Cut>,
+  direction_changes: Size,
+}
+  claim rules.can_be_followed(@sheet, @cuts, @blade_width)
+  claim every rect: Rect {
+    rules.on_hand(@sheet, @cuts, rect) == @panels.count(panel => panel.rect == rect)
+  }
+  claim @sheet.width * @sheet.height
+    == @panels.sum(panel => rules.area(panel.rect)) + @cuts.sum(cut => rules.area(cut.loss))
+  claim every x: Int, y: Int {
+    @panels.count(panel => rules.covers(panel.rect, x, y))
+        + @cuts.count(cut => rules.covers(cut.loss, x, y))
+      == if 0 <= x < @sheet.width and 0 <= y < @sheet.height { 1 } else { 0 }
+  }
+  claim @direction_changes == rules.direction_changes(@cuts)
+
+// Panels are known by their numbers, and this is the one that a new bench starts with.
+pub const whole_sheet = 0
+
+pub fn Bench.new(take sheet: Sheet, blade_width: Distance) -> Bench {
+  panels: List<Panel> = [Panel { rect: sheet.rect() }]
+  Bench { sheet, blade_width, panels, cuts: [], direction_changes: 0 }
+}
+
+pub fn Bench.rect(self, panel: Size) -> Rect { @panels[panel].rect }
+
+// Cuts a panel in two. The near side keeps its number, and this returns the far side's, if the
+// blade leaves one.
+pub fn Bench.cut(edit self, panel: Size, direction: Direction, offset: Length) -> Size? {
+  cut = @panels[panel].rect.cut(direction, offset, @blade_width)
+  if @cuts.last() is some(previous) and previous.direction != direction { @direction_changes += 1 }
+  @cuts.push(cut)
+  @panels[panel] = Panel { rect: cut.near }
+  @panels.push(Panel { rect: try cut.far })
+  @panels.size - 1
+}
+
+pub fn Bench.set_aside(edit self, panel: Size, piece: Size) { @panels[panel].piece = piece }
+
+// Lists the panels that were set aside as parts, and all of the others as remnants. It panics if
+// the cuts weren't what the job allows, which only a bug in the search could cause.
+pub fn Bench.finish(self, job: Job, sheet: Size) -> Layout {
+  proved require sheet < job.sheets.size and @sheet == job.sheets[sheet]
+  proved require @blade_width == job.blade_width
+  claim result.sheet == sheet and rules.is_sound(result, job)
+
+  if job.max_direction_changes is some(limit) and @direction_changes > limit {
+    panic("the cuts change direction too often")
+  }
+
+  var parts = List<Part>(), remnants = List<Remnant>()
+  for at, Panel { rect, piece } in @panels {
+    invariant every part in parts { rules.is_as_ordered(part, job.pieces) }
+    invariant every other: Rect {
+      @panels[..at].count(panel => panel.rect == other)
+        == parts.count(part => part.rect == other)
+          + remnants.count(remnant => remnant.rect == other)
+    }
+
+    invariant @panels[..at].sum(panel => rules.area(panel.rect))
+      == parts.sum(part => rules.area(part.rect))
+        + remnants.sum(remnant => rules.area(remnant.rect))
+    invariant every x: Int, y: Int {
+      @panels[..at].count(panel => rules.covers(panel.rect, x, y))
+        == parts.count(part => rules.covers(part.rect, x, y))
+          + remnants.count(remnant => rules.covers(remnant.rect, x, y))
+    }
+
+    if piece is some(index) {
+      parts.push(Part { piece: index, rect, is_turned: is_turned(job.pieces[index], rect) })
+    } else {
+      remnants.push(Remnant { rect, is_useful: job.useful_size.is_met_by(rect.width, rect.height) })
+    }
+  }
+
+  remnants.sort_by(remnant => -remnant.rect.area())
+  Layout { sheet, cuts: @cuts, parts, remnants }
+}
+
+fn is_turned(piece: Piece, rect: Rect) -> Bool {
+  if rect.width == piece.width and rect.height == piece.height { return false }
+  if piece.may_turn and rect.width == piece.height and rect.height == piece.width { return true }
+  panic("a part has the wrong size or lies across its grain")
+}

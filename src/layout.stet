@@ -1,0 +1,35 @@
+// How one sheet is cut, and what comes of it.
+import ./geometry { Cut, Rect }
+
+pub data Part {
+  piece: Size,  // Its index in the job's pieces.
+  rect: Rect,
+  is_turned: Bool,
+}
+
+pub data Remnant { rect: Rect, is_useful: Bool }
+
+pub data Layout {
+  sheet: Size,      // Its index in the job's sheets.
+  cuts: List<Cut>,  // In the order to make them.
+  parts: List<Part>,
+  remnants: List<Remnant>,  // Largest first.
+}
+
+pub fn Layout.part_area(self) -> Int {
+  claim result == @parts.sum(part => part.rect.width * part.rect.height)
+
+  @parts.sum(part => part.rect.area())
+}
+
+pub fn Layout.remnant_area(self) -> Int {
+  claim result == @remnants.sum(remnant => remnant.rect.width * remnant.rect.height)
+
+  @remnants.sum(remnant => remnant.rect.area())
+}
+
+pub fn Layout.blade_loss(self) -> Int {
+  claim result == @cuts.sum(cut => cut.loss.width * cut.loss.height)
+
+  @cuts.sum(cut => cut.loss.area())
+}

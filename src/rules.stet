@@ -1,0 +1,110 @@
+// The definitions that the package's claims are written in. They're never compiled, and they call
+// none of the code that they judge.
+import ./geometry { Cut, Rect }
+import ./job { Job, Piece, Sheet }
+import ./layout { Layout, Part }
+
+pub spec fn area(rect: Rect) -> Int { rect.width * rect.height }
+
+spec fn is_at(rect: Rect, x: Int, y: Int, width: Int, height: Int) -> Bool {
+  rect.x == x and rect.y == y and rect.width == width and rect.height == height
+}
+
+// Whether the rectangle includes the unit square whose top left corner is (x, y).
+pub spec fn covers(rect: Rect, x: Int, y: Int) -> Bool {
+  rect.x <= x < rect.x + rect.width and rect.y <= y < rect.y + rect.height
+}
+
+// The cut goes from edge to edge, and removes the blade's width or all that's left to remove.
+pub spec fn runs_across(cut: Cut, blade_width: Int) -> Bool {
+  Rect { x, y, width, height } = cut.panel
+  end = cut.offset + blade_width
+  match cut.direction {
+    :horizontal => cut.offset < height
+      and is_at(cut.near, x, y, width, cut.offset)
+      and is_at(cut.loss, x, y + cut.offset, width, min(end, height) - cut.offset)
+      and if cut.far is some(far) {
+        end < height and is_at(far, x, y + end, width, height - end)
+      } else {
+        end >= height
+      }
+    :vertical => cut.offset < width
+      and is_at(cut.near, x, y, cut.offset, height)
+      and is_at(cut.loss, x + cut.offset, y, min(end, width) - cut.offset, height)
+      and if cut.far is some(far) {
+        end < width and is_at(far, x + end, y, width - end, height)
+      } else {
+        end >= width
+      }
+  }
+}
+
+// How many loose panels are exactly this rectangle, once these cuts have been made in the sheet.
+pub spec fn on_hand(sheet: Sheet, cuts: [Cut], rect: Rect) -> Int {
+  (if is_at(rect, 0, 0, sheet.width, sheet.height) { 1 } else { 0 })
+    + cuts.count(cut => cut.near == rect)
+    + cuts.count(cut => cut.far == some(rect))
+    - cuts.count(cut => cut.panel == rect)
+}
+
+// Each cut runs across a panel that's loose when its turn comes.
+pub spec fn can_be_followed(sheet: Sheet, cuts: [Cut], blade_width: Int) -> Bool {
+  every i in 0..cuts.size {
+    runs_across(cuts[i], blade_width) and on_hand(sheet, cuts[..i], cuts[i].panel) >= 1
+  }
+}
+
+// What's loose after the last cut is just the parts and the remnants.
+pub spec fn yields_what_it_lists(sheet: Sheet, layout: Layout) -> Bool {
+  every rect: Rect {
+    on_hand(sheet, layout.cuts, rect)
+      == layout.parts.count(part => part.rect == rect)
+        + layout.remnants.count(remnant => remnant.rect == rect)
+  }
+}
+
+pub spec fn adds_up(sheet: Sheet, layout: Layout) -> Bool {
+  sheet.width * sheet.height
+    == layout.parts.sum(part => area(part.rect))
+      + layout.remnants.sum(remnant => area(remnant.rect))
+      + layout.cuts.sum(cut => area(cut.loss))
+}
+
+// Each spot on the sheet is in exactly one part, remnant or blade loss, and no other spot is in
+// any.
+pub spec fn tiles(sheet: Sheet, layout: Layout) -> Bool {
+  every x: Int, y: Int {
+    layout.parts.count(part => covers(part.rect, x, y))
+        + layout.remnants.count(remnant => covers(remnant.rect, x, y))
+        + layout.cuts.count(cut => covers(cut.loss, x, y))
+      == if 0 <= x < sheet.width and 0 <= y < sheet.height { 1 } else { 0 }
+  }
+}
+
+// The part has its piece's exact size, and is only turned if the piece may be.
+pub spec fn is_as_ordered(part: Part, pieces: [Piece]) -> Bool {
+  piece = pieces.get(part.piece) else return false
+  if part.is_turned {
+    piece.may_turn and part.rect.width == piece.height and part.rect.height == piece.width
+  } else {
+    part.rect.width == piece.width and part.rect.height == piece.height
+  }
+}
+
+pub spec fn direction_changes(cuts: [Cut]) -> Int {
+  if cuts.size < 2 { return 0 }
+  last = cuts.size - 1
+  direction_changes(cuts[..last])
+    + if cuts[last].direction != cuts[last - 1].direction { 1 } else { 0 }
+}
+
+// Every rule about one sheet.
+pub spec fn is_sound(layout: Layout, job: Job) -> Bool {
+  sheet = job.sheets.get(layout.sheet) else return false
+  can_be_followed(sheet, layout.cuts, job.blade_width)
+    and yields_what_it_lists(sheet, layout)
+    and adds_up(sheet, layout)
+    and tiles(sheet, layout)
+    and (every part in layout.parts { is_as_ordered(part, job.pieces) })
+    and if job.max_direction_changes is some(limit) { direction_changes(layout.cuts) <= limit }
+}
