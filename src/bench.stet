@@ -2,7 +2,7 @@
 // time, so the rules hold whatever chooses the cuts.
 import ./geometry { Cut, Direction, Distance, Length, Rect }
 import ./job { Job, Piece, Sheet }
-import ./layout { Layout, Part, Remnant }
+import ./layout { Layout, Part, Remnant, Tree }
 import ./rules
 
 // Something that's lying loose, and the piece that it's been set aside for, if any.
@@ -53,7 +53,7 @@ pub fn Bench.set_aside(edit self, panel: Size, piece: Size) { @panels[panel].pie
 
 // Lists the panels that were set aside as parts, and all of the others as remnants. It panics if
 // the cuts weren't what the job allows, which only a bug in the search could cause.
-pub fn Bench.finish(self, job: Job, sheet: Size) -> Layout {
+pub fn Bench.finish(self, job: Job, sheet: Size, take tree: Tree) -> Layout {
   proved require sheet < job.sheets.size and @sheet == job.sheets[sheet]
   proved require @blade_width == job.blade_width
   claim result.sheet == sheet and rules.is_sound(result, job)
@@ -88,7 +88,7 @@ pub fn Bench.finish(self, job: Job, sheet: Size) -> Layout {
   }
 
   remnants.sort_by(remnant => -remnant.rect.area())
-  Layout { sheet, cuts: @cuts, parts, remnants }
+  Layout { sheet, tree, cuts: @cuts, parts, remnants }
 }
 
 fn is_turned(piece: Piece, rect: Rect) -> Bool {

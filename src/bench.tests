@@ -16,7 +16,7 @@ fn cut_corner(piece: Piece, max_direction_changes: Size? = none) -> Layout {
   _ = bench.cut(whole_sheet, :vertical, 30)
   _ = bench.cut(whole_sheet, :horizontal, 20)
   bench.set_aside(whole_sheet, 0)
-  bench.finish(job, 0)
+  bench.finish(job, 0, :part(0))
 }
 
 test "two cuts free a corner, and the areas add up" {

@@ -1,5 +1,12 @@
 // How one sheet is cut, and what comes of it.
-import ./geometry { Cut, Rect }
+import ./geometry { Cut, Direction, Length, Rect }
+
+// What becomes of a panel. Either it's a part, for the piece with this index, or parallel cuts
+// divide it into strips, starting from its top or left edge. Whatever is beyond the last strip is a
+// remnant.
+pub type Tree = part(Size) | strips(Direction, List<Strip>)
+
+pub data Strip { size: Length, tree: Tree }
 
 pub data Part {
   piece: Size,  // Its index in the job's pieces.
@@ -10,7 +17,8 @@ pub data Part {
 pub data Remnant { rect: Rect, is_useful: Bool }
 
 pub data Layout {
-  sheet: Size,      // Its index in the job's sheets.
+  sheet: Size,  // Its index in the job's sheets.
+  tree: Tree,
   cuts: List<Cut>,  // In the order to make them.
   parts: List<Part>,
   remnants: List<Remnant>,  // Largest first.
