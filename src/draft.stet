@@ -1,0 +1,114 @@
+// A tree of cuts for one sheet, in a form that's cheap to copy and to change.
+import ./geometry { Direction }
+import ./job { Job }
+import ./layout { Strip, Tree }
+
+// A panel. It's either a part, or is divided into strips, which are its children. Their cuts run
+// the other way from its own.
+data Node {
+  parent: Size,
+  level: Size,  // How often the direction changes on the way to this panel's cuts.
+  direction: Direction,
+  length: Int,   // The side that its cuts divide up.
+  breadth: Int,  // The side that they run along, which is also its size as a strip of its parent.
+  // The largest strip that it still has room for. Each strip takes its size and a blade's width, so
+  // this is negative if the last one needs no cut, or one that hangs over the edge.
+  room: Int,
+  piece: Size? = none,
+}
+
+// The first node is the whole sheet, and each of the others comes after its parent.
+pub type Draft { pub readonly sheet: Size, nodes: List<Node>, pub readonly part_area: Int = 0 }
+
+// What's left of a panel beyond its last strip.
+pub data Space { node: Size, level: Size, direction: Direction, room: Int, breadth: Int }
+
+// A way to put a piece in the corner of a space. Its sides are named like a Node's.
+pub data Fit {
+  piece: Size,
+  length: Int,
+  breadth: Int,
+  // If false, the first cut takes a strip of the piece's length from the space. If true, it runs
+  // the other way, and takes one of the piece's breadth.
+  is_crosswise: Bool,
+}
+
+// How many more levels of cuts it takes to free the piece.
+pub fn Fit.levels(self, space: Space) -> Int {
+  if @is_crosswise { 2 } else if @breadth < space.breadth { 1 } else { 0 }
+}
+
+// The space that an uncut sheet offers, if its first cuts run in this direction.
+pub fn whole_space(job: Job, sheet: Size, direction: Direction) -> Space {
+  rect = job.sheets[sheet].rect()
+  Space {
+    node: 0,
+    level: 0,
+    direction,
+    room: rect.span(direction),
+    breadth: rect.span(direction.other()),
+  }
+}
+
+pub fn Draft.new(job: Job, sheet: Size, direction: Direction) -> Draft {
+  Space { room, breadth, .. } = whole_space(job, sheet, direction)
+  Draft { sheet, nodes: [Node { parent: 0, level: 0, direction, length: room, breadth, room }] }
+}
+
+pub fn Draft.node_count(self) -> Size { @nodes.size }
+
+pub fn Draft.space(self, node: Size) -> Space? {
+  Node { level, direction, room, breadth, .. } = @nodes[node]
+  if room > 0 { Space { node, level, direction, room, breadth } } else { none }
+}
+
+// Any nodes that this adds come after the existing ones.
+pub fn Draft.place(edit self, node: Size, fit: Fit, blade_width: Int) {
+  var last = node
+  if fit.is_crosswise {
+    last = @add_strip(last, @nodes[node].room, blade_width)
+    last = @add_strip(last, fit.breadth, blade_width)
+    last = @add_strip(last, fit.length, blade_width)
+  } else {
+    last = @add_strip(last, fit.length, blade_width)
+    if fit.breadth < @nodes[node].breadth { last = @add_strip(last, fit.breadth, blade_width) }
+  }
+
+  @nodes[last].piece = fit.piece
+  @nodes[last].room = 0
+  @part_area += fit.length * fit.breadth
+}
+
+fn Draft.add_strip(edit self, parent: Size, size: Int, blade_width: Int) -> Size {
+  Node { level, direction, breadth, .. } = @nodes[parent]
+  @nodes[parent].room -= size + blade_width
+  @nodes.push(Node {
+    parent,
+    level: level + 1,
+    direction: direction.other(),
+    length: breadth,
+    breadth: size,
+    room: breadth,
+  })
+
+  @nodes.size - 1
+}
+
+pub fn Draft.tree(self) -> Tree {
+  var strips = List.filled(@nodes.size, List<Strip>())
+  for index in reverse 1..@nodes.size {
+    node = @nodes[index]
+    tree = node.tree(replace(edit strips[index], []))
+    strips[node.parent].push(Strip { size: node.breadth, tree })
+  }
+
+  @nodes[0].tree(replace(edit strips[0], []))
+}
+
+fn Node.tree(self, take strips: List<Strip>) -> Tree {
+  if @piece is some(piece) { return :part(piece) }
+
+  // With equal strips together, the saw's fence has to be moved less often.
+  strips.sort_by(strip => -strip.size)
+  :strips(@direction, strips)
+}

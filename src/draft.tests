@@ -1,0 +1,37 @@
+import ./job { Piece, Sheet }
+import ./tree { lay_out }
+
+const small_job = Job {
+  pieces: [Piece { width: 30, height: 20, quantity: 9 }],
+  sheets: [Sheet { width: 100, height: 50 }],
+  blade_width: 2,
+}
+
+// The room and breadth of each space.
+fn Draft.space_sizes(self) -> List<(Int, Int)> {
+  var sizes = List<(Int, Int)>()
+  for node in 0..@node_count() {
+    if @space(node) is some(space) { sizes.push((space.room, space.breadth)) }
+  }
+
+  sizes
+}
+
+fn with_one_part(is_crosswise: Bool) -> Draft {
+  var draft = Draft.new(small_job, 0, :vertical)
+  draft.place(0, Fit { piece: 0, length: 30, breadth: 20, is_crosswise }, 2)
+  draft
+}
+
+test "the first cut decides the shapes of the spaces beside a part" {
+  expect with_one_part(false).space_sizes() == [(68, 50), (28, 30)]
+  expect with_one_part(true).space_sizes() == [(28, 100), (68, 20)]
+}
+
+test "a draft's spaces become its layout's remnants" {
+  draft = with_one_part(each(false, true))
+  layout = lay_out(small_job, 0, draft.tree())
+  expect layout.part_area() == draft.part_area
+  expect layout.remnants.map(remnant => remnant.rect.area())
+    == draft.space_sizes().map(((room, breadth)) => room * breadth)
+}
