@@ -23,8 +23,12 @@ pub data Job {
   useful_size: UsefulSize = UsefulSize {},
 }
 
-pub fn Sheet.rect(self) -> Rect { Rect { x: 0, y: 0, width: @width, height: @height } }
+internal fn Piece.area(self) -> Int { @width * @height }
 
-pub fn UsefulSize.is_met_by(self, width: Int, height: Int) -> Bool {
+internal fn Piece.short_side(self) -> Int { min(@width, @height) }
+
+internal fn Sheet.rect(self) -> Rect { Rect { x: 0, y: 0, width: @width, height: @height } }
+
+internal fn UsefulSize.is_met_by(self, width: Int, height: Int) -> Bool {
   (width >= @width and height >= @height) or (width >= @height and height >= @width)
 }
