@@ -23,9 +23,11 @@ pub data Job {
   useful_size: UsefulSize = UsefulSize {},
 }
 
-internal fn Piece.area(self) -> Int { @width * @height }
+pub fn Piece.area(self) -> Int { @width * @height }
 
 internal fn Piece.short_side(self) -> Int { min(@width, @height) }
+
+pub fn Sheet.area(self) -> Int { @width * @height }
 
 internal fn Sheet.rect(self) -> Rect { Rect { x: 0, y: 0, width: @width, height: @height } }
 

@@ -105,7 +105,7 @@ fn Packing.start_sheet(
 ) -> (Size, Fit)? {
   var best: (Size, Direction, Fit)? = none, best_area = 0
   for sheet, count in @spare {
-    area = job.sheets[sheet].rect().area()
+    area = job.sheets[sheet].area()
     if count > 0
         and area > best_area
         and first_direction(job, piece, sheet) is some((direction, fit)) {

@@ -3,6 +3,7 @@
 import ./geometry { Cut, Rect }
 import ./job { Job, Piece, Sheet }
 import ./layout { Layout, Part }
+import ./plan { Plan, Unplaced }
 
 pub spec fn area(rect: Rect) -> Int { rect.width * rect.height }
 
@@ -107,4 +108,24 @@ pub spec fn is_sound(layout: Layout, job: Job) -> Bool {
     and tiles(sheet, layout)
     and (every part in layout.parts { is_as_ordered(part, job.pieces) })
     and if job.max_direction_changes is some(limit) { direction_changes(layout.cuts) <= limit }
+}
+
+pub spec fn made(layouts: [Layout], piece: Int) -> Int {
+  layouts.sum(layout => layout.parts.count(part => part.piece == piece))
+}
+
+pub spec fn left_out(unplaced: [Unplaced], piece: Int) -> Int {
+  unplaced.sum(entry => if entry.piece == piece { entry.quantity } else { 0 })
+}
+
+pub spec fn accounts_for_every_piece(plan: Plan, job: Job) -> Bool {
+  every i in 0..job.pieces.size {
+    made(plan.layouts, i) + left_out(plan.unplaced, i) == job.pieces[i].quantity
+  }
+}
+
+pub spec fn stays_within_stock(plan: Plan, job: Job) -> Bool {
+  every i in 0..job.sheets.size {
+    plan.layouts.count(layout => layout.sheet == i) <= job.sheets[i].quantity
+  }
 }

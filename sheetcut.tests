@@ -1,0 +1,56 @@
+fn one_sheet(take pieces: List<Piece>, blade_width: Distance = 0, changes: Size? = none) -> Plan {
+  sheets: List<Sheet> = [Sheet { width: 100, height: 50 }]
+  plan(Job { pieces, sheets, blade_width, max_direction_changes: changes })
+}
+
+test "the blade's width decides whether two pieces fit" {
+  halves: List<Piece> = [Piece { width: 49, height: 50, quantity: 2 }]
+  expect one_sheet(halves, 2).unplaced.is_empty()
+  expect one_sheet(halves, 3).unplaced
+    == [Unplaced { piece: 0, quantity: 1, reason: :out_of_stock }]
+}
+
+test "less than a blade's width is shaved off" {
+  layout = one_sheet([Piece { width: 99, height: 50 }], 3).layouts[0]
+  expect layout.cuts.size == 1 and layout.blade_loss() == 50 and layout.remnants.is_empty()
+}
+
+test "a piece is only turned if it may be" {
+  fixed = one_sheet([Piece { width: 40, height: 90 }])
+  expect fixed
+    == Plan { layouts: [], unplaced: [Unplaced { piece: 0, quantity: 1, reason: :too_large }] }
+  expect one_sheet([Piece { width: 40, height: 90, may_turn: true }]).layouts[0].parts[0].is_turned
+}
+
+test "with no change of direction, only pieces that span the sheet are placed" {
+  result =
+    one_sheet([Piece { width: 100, height: 10, quantity: 4 }, Piece { width: 9, height: 9 }], 1, 0)
+  expect result.layouts[0].cuts.map(cut => cut.panel.y + cut.offset) == [10, 21, 32, 43]
+  expect result.unplaced == [Unplaced { piece: 1, quantity: 1, reason: :needs_direction_change }]
+}
+
+test "a piece that's the size of the sheet needs no cuts" {
+  layout = one_sheet([Piece { width: 100, height: 50 }], 3, 0).layouts[0]
+  expect layout.cuts.is_empty() and layout.parts.size == 1
+}
+
+test "a job may have no pieces or no sheets" {
+  expect one_sheet([]) == Plan { layouts: [], unplaced: [] }
+  expect one_sheet([Piece { width: 1, height: 1, quantity: 0 }])
+    == Plan { layouts: [], unplaced: [] }
+  result = plan(Job { pieces: [Piece { width: 1, height: 1 }], sheets: [], blade_width: 0 })
+  expect result.layouts.is_empty() and result.unplaced[0].quantity == 1
+}
+
+test "the largest lengths and quantities don't overflow" {
+  most = 1 << 56
+  result = plan(Job {
+    pieces: [Piece { width: 499_999_999, height: 1_000_000_000, quantity: most, may_turn: true }],
+    sheets: [Sheet { width: 1_000_000_000, height: 1_000_000_000, quantity: 20 }],
+    blade_width: each(2, 1_000_000_000),
+    max_direction_changes: most,
+  })
+
+  expect result.layouts.size == 20
+  expect result.unplaced[0].quantity == most - result.layouts.sum(layout => layout.parts.size)
+}
