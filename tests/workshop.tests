@@ -1,0 +1,184 @@
+// Carries out plans on a grid of unit squares, as someone at a saw would. It's written from the
+// spec's words, and uses none of the package's geometry.
+import random
+import sheetcut { Job, Layout, Piece, Plan, Rect, Sheet, Tree, UsefulSize, plan }
+
+type Square = (Int, Int)
+
+fn squares(rect: Rect) -> List<Square> {
+  var all = List<Square>()
+  for x in rect.x..rect.x + rect.width {
+    for y in rect.y..rect.y + rect.height { all.push((x, y)) }
+  }
+
+  all
+}
+
+// Follows the sequence, and compares what's left on the table with what the layout lists.
+fn expect_cuts_work(job: Job, layout: Layout) {
+  sheet = job.sheets[layout.sheet]
+  var loose: List<List<Square>> = [
+    squares(Rect { x: 0, y: 0, width: sheet.width, height: sheet.height }),
+  ]
+  var dust = 0, changes = 0
+  for i, cut in layout.cuts {
+    panel = loose.remove(loose.find(squares(cut.panel)) else panic("cut {i} has no panel"))
+    is_vertical = cut.direction == :vertical
+    line = cut.offset + if is_vertical { cut.panel.x } else { cut.panel.y }
+    var near = List<Square>(), far = List<Square>()
+    for (x, y) in panel {
+      at = if is_vertical { x } else { y }
+      if at < line {
+        near.push((x, y))
+      } else if at < line + job.blade_width {
+        dust += 1
+      } else {
+        far.push((x, y))
+      }
+    }
+
+    expect 0 < near.size < panel.size
+    loose.push(near)
+    if not far.is_empty() { loose.push(far) }
+    if i > 0 and layout.cuts[i - 1].direction != cut.direction { changes += 1 }
+  }
+
+  listed = layout.parts.map(part => squares(part.rect))
+    + layout.remnants.map(remnant => squares(remnant.rect))
+  expect loose.sorted() == listed.sorted()
+  expect dust == layout.blade_loss()
+  expect layout.part_area() + layout.remnant_area() + dust == sheet.width * sheet.height
+  if job.max_direction_changes is some(limit) { expect changes <= limit }
+}
+
+// Each part that a tree describes, with its piece.
+fn parts_of(tree: Tree, rect: Rect, blade_width: Int) -> List<(Size, Rect)> {
+  match tree {
+    :part(piece) => [(piece, rect)]
+    :strips(direction, strips) => {
+      var found = List<(Size, Rect)>(), at = 0
+      for strip in strips {
+        inner = match direction {
+          :vertical => Rect { ..rect, x: rect.x + at, width: strip.size }
+          :horizontal => Rect { ..rect, y: rect.y + at, height: strip.size }
+        }
+
+        found.append(parts_of(strip.tree, inner, blade_width))
+        at += strip.size + blade_width
+      }
+
+      found
+    }
+  }
+}
+
+fn expect_lists_agree(job: Job, layout: Layout) {
+  expect not layout.parts.is_empty()
+  for part in layout.parts {
+    piece = job.pieces[part.piece]
+    size = if part.is_turned { (piece.height, piece.width) } else { (piece.width, piece.height) }
+    expect (part.rect.width, part.rect.height) == size and (piece.may_turn or not part.is_turned)
+  }
+
+  sheet = job.sheets[layout.sheet]
+  whole = Rect { x: 0, y: 0, width: sheet.width, height: sheet.height }
+  described = parts_of(layout.tree, whole, job.blade_width)
+  expect described.size == layout.parts.size
+  expect layout.parts.all(part => described.has((part.piece, part.rect)))
+
+  expect layout.remnants.map(remnant => -remnant.rect.area()).is_sorted()
+  wanted = Piece {
+    width: max(job.useful_size.width, 1),
+    height: max(job.useful_size.height, 1),
+    may_turn: true,
+  }
+
+  for remnant in layout.remnants {
+    expect remnant.is_useful == fits(wanted, remnant.rect.width, remnant.rect.height, true)
+  }
+}
+
+// With no change of direction, a piece has to span the rectangle one way or the other.
+fn fits(piece: Piece, width: Int, height: Int, may_change: Bool) -> Bool {
+  var sizes: List<(Int, Int)> = [(piece.width, piece.height)]
+  if piece.may_turn { sizes.push((piece.height, piece.width)) }
+  sizes.any(((w, h)) => w <= width and h <= height and (may_change or w == width or h == height))
+}
+
+// Nothing is left out that a spare sheet or a remnant could have given.
+fn expect_nothing_withheld(job: Job, result: Plan) {
+  may_change = job.max_direction_changes != some(0)
+  for entry in result.unplaced {
+    piece = job.pieces[entry.piece]
+    expect entry.quantity > 0
+    expect (entry.reason == :too_large)
+      == not job.sheets.any(sheet => fits(piece, sheet.width, sheet.height, true))
+    expect (entry.reason == :out_of_stock)
+      == job.sheets.any(sheet => fits(piece, sheet.width, sheet.height, may_change))
+
+    for i, sheet in job.sheets {
+      is_spare = result.layouts.count(layout => layout.sheet == i) < sheet.quantity
+      expect not (is_spare and fits(piece, sheet.width, sheet.height, may_change))
+    }
+
+    if job.max_direction_changes is none {
+      for layout in result.layouts {
+        expect not layout.remnants.any(
+          remnant => fits(piece, remnant.rect.width, remnant.rect.height, true)
+        )
+      }
+    }
+  }
+}
+
+fn expect_good_plan(job: Job) {
+  result = plan(job)
+  for layout in result.layouts {
+    expect_cuts_work(job, layout)
+    expect_lists_agree(job, layout)
+  }
+
+  for i, piece in job.pieces {
+    made = result.layouts.sum(layout => layout.parts.count(part => part.piece == i))
+    expect made + result.unplaced.filter(entry => entry.piece == i).sum(entry => entry.quantity)
+      == piece.quantity
+  }
+
+  for i, sheet in job.sheets {
+    expect result.layouts.count(layout => layout.sheet == i) <= sheet.quantity
+  }
+
+  expect_nothing_withheld(job, result)
+}
+
+// A job that's small enough for a grid, and busy enough that pieces compete for room.
+fn random_job(seed: Int) -> Job {
+  var rng = random.new(seed)
+  pieces = List.filled_by(rng.between(1, 7), _ => Piece {
+    width: rng.between(1, 12),
+    height: rng.between(1, 12),
+    quantity: rng.below(6),
+    may_turn: rng.chance(0.5),
+  })
+
+  sheets = List.filled_by(rng.between(1, 3), _ => Sheet {
+    width: rng.between(4, 20),
+    height: rng.between(4, 20),
+    quantity: rng.below(5),
+  })
+
+  Job {
+    pieces,
+    sheets,
+    blade_width: rng.below(4),
+    max_direction_changes: if rng.chance(0.3) { none } else { rng.below(4) },
+    useful_size: UsefulSize { width: rng.below(6), height: rng.below(6) },
+  }
+}
+
+test "any small job's plan can be carried out" (seed: Int) { expect_good_plan(random_job(seed)) }
+
+// Generated seeds lean toward a few values, so these make sure of some variety.
+test "three hundred small jobs' plans can be carried out" {
+  expect_good_plan(random_job(each(0..300)))
+}
