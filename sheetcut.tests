@@ -54,3 +54,14 @@ test "the largest lengths and quantities don't overflow" {
   expect result.layouts.size == 20
   expect result.unplaced[0].quantity == most - result.layouts.sum(layout => layout.parts.size)
 }
+
+// Each sheet leaves a space that no card fits. Looking at all of those for each card took minutes.
+test "the time for many equal pieces grows in step with their number" {
+  result = plan(Job {
+    pieces: [Piece { width: 90, height: 50, quantity: 20_000 }],
+    sheets: [Sheet { width: 170, height: 50, quantity: 20_000 }],
+    blade_width: 0,
+  })
+
+  expect result.layouts.size == 20_000
+}

@@ -27,6 +27,8 @@ pub fn Piece.area(self) -> Int { @width * @height }
 
 internal fn Piece.short_side(self) -> Int { min(@width, @height) }
 
+internal fn Piece.long_side(self) -> Int { max(@width, @height) }
+
 pub fn Sheet.area(self) -> Int { @width * @height }
 
 internal fn Sheet.rect(self) -> Rect { Rect { x: 0, y: 0, width: @width, height: @height } }

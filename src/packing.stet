@@ -15,6 +15,15 @@ pub data Packing {
 // A space, and the index of the draft that it's in.
 data Opening { draft: Size, space: Space }
 
+type Openings {
+  list: List<Opening> = [],
+  narrowest: Int,       // No piece is narrower than this, so a space that is can be left out.
+  ruled_out: Size = 0,  // This many at the front are known not to fit the current piece.
+}
+
+// In a large job, comparing every opening that a piece fits would take long and gain little.
+const most_compared = 200
+
 // `loss` is how much less the leftovers are worth once the piece is in.
 data Choice { fit: Fit, loss: F64 }
 
@@ -55,54 +64,68 @@ pub fn Packing.fill(edit self, job: Job) {
   var batches = replace(edit @waiting, [])
   batches.sort_by(batch => -job.pieces[batch.piece].area())
 
-  // A space that's narrower than every piece needn't be looked at.
   narrowest = batches.map(batch => job.pieces[batch.piece].short_side()).min() else return
-  var openings = List<Opening>()
-  for index, draft in @drafts { add_openings(edit openings, index, draft, 0, narrowest) }
+  var openings = Openings { narrowest }
+  for index, draft in @drafts { openings.add_from(index, draft, 0) }
 
   for Batch { piece, count } in batches {
+    openings.ruled_out = 0
     for placed in 0..count {
-      (at, fit) = (best_opening(job, piece, openings)
-          else @start_sheet(job, piece, edit openings)) else {
+      found = openings.take_best(job, piece) else @start_sheet(job, piece)
+      (Opening { draft: index, space }, fit) = found else {
         @waiting.push(Batch { piece, count: count - placed })
         break
       }
 
-      opening = openings.swap_remove(at)
-      edit draft = @drafts[opening.draft]
+      edit draft = @drafts[index]
       first_new = draft.node_count()
-      draft.place(opening.space.node, fit, job.blade_width)
-      add_opening(edit openings, opening.draft, draft.space(opening.space.node), narrowest)
-      add_openings(edit openings, opening.draft, draft, first_new, narrowest)
+      draft.place(space.node, fit, job.blade_width)
+      openings.add(index, draft.space(space.node))
+      openings.add_from(index, draft, first_new)
     }
   }
 }
 
-fn add_openings(
-  edit openings: List<Opening>,
-  index: Size,
-  draft: Draft,
-  from: Size,
-  narrowest: Int,
-) {
-  for node in from..draft.node_count() {
-    add_opening(edit openings, index, draft.space(node), narrowest)
+fn Openings.add(edit self, draft: Size, found: Space?) {
+  if found is some(space) and min(space.room, space.breadth) >= @narrowest {
+    @list.push(Opening { draft, space })
   }
 }
 
-fn add_opening(edit openings: List<Opening>, draft: Size, found: Space?, narrowest: Int) {
-  if found is some(space) and min(space.room, space.breadth) >= narrowest {
-    openings.push(Opening { draft, space })
-  }
+fn Openings.add_from(edit self, index: Size, draft: Draft, first_node: Size) {
+  for node in first_node..draft.node_count() { @add(index, draft.space(node)) }
 }
 
-// Starts the largest spare sheet that the piece fits, and returns its opening.
-fn Packing.start_sheet(
-  edit self,
-  job: Job,
-  piece: Size,
-  edit openings: List<Opening>,
-) -> (Size, Fit)? {
+fn Openings.take_best(edit self, job: Job, piece: Size) -> (Opening, Fit)? {
+  short_side = job.pieces[piece].short_side()
+  long_side = job.pieces[piece].long_side()
+  var best: (Size, Fit)? = none, least_loss = F64.infinity(), first_fit = @list.size
+  for at in reverse @ruled_out..@list.size {
+    space = @list[at].space
+    might_fit =
+      (min(space.room, space.breadth) >= short_side) & (max(space.room, space.breadth) >= long_side)
+    if not might_fit { continue }
+    choice = best_fit(job, piece, space, may_cross: true) else continue
+
+    // Gather those that fit at the back.
+    first_fit -= 1
+    @list.swap(at, first_fit)
+    if choice.loss < least_loss {
+      best = (first_fit, choice.fit)
+      least_loss = choice.loss
+    }
+
+    if @list.size - first_fit == most_compared { break }
+  }
+
+  if @list.size - first_fit < most_compared { @ruled_out = first_fit }
+
+  (at, fit) = try best
+  (@list.swap_remove(at), fit)
+}
+
+// Starts the largest spare sheet that the piece fits.
+fn Packing.start_sheet(edit self, job: Job, piece: Size) -> (Opening, Fit)? {
   var best: (Size, Direction, Fit)? = none, best_area = 0
   for sheet, count in @spare {
     area = job.sheets[sheet].area()
@@ -116,9 +139,8 @@ fn Packing.start_sheet(
 
   (sheet, direction, fit) = try best
   @spare[sheet] -= 1
-  openings.push(Opening { draft: @drafts.size, space: whole_space(job, sheet, direction) })
   @drafts.push(Draft.new(job, sheet, direction))
-  (openings.size - 1, fit)
+  (Opening { draft: @drafts.size - 1, space: whole_space(job, sheet, direction) }, fit)
 }
 
 // The best way to start a sheet with this piece.
@@ -130,19 +152,6 @@ fn first_direction(job: Job, piece: Size, sheet: Size) -> (Direction, Fit)? {
       best_fit(job, piece, whole_space(job, sheet, direction), may_cross: false) else continue
     if choice.loss < least_loss {
       best = (direction, choice.fit)
-      least_loss = choice.loss
-    }
-  }
-
-  best
-}
-
-fn best_opening(job: Job, piece: Size, openings: [Opening]) -> (Size, Fit)? {
-  var best: (Size, Fit)? = none, least_loss = F64.infinity()
-  for at, opening in openings {
-    choice = best_fit(job, piece, opening.space, may_cross: true) else continue
-    if choice.loss < least_loss {
-      best = (at, choice.fit)
       least_loss = choice.loss
     }
   }
