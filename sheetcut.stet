@@ -10,6 +10,7 @@ import ./src/layout as layouts
 import ./src/packing { Packing }
 import ./src/plan as plans
 import ./src/rules
+import ./src/style { Style }
 import ./src/tree { lay_out }
 
 pub type Length = geometry.Length
@@ -38,7 +39,7 @@ pub fn plan(job: Job) -> Plan {
   claim rules.stays_within_stock(result, job)
 
   var packing = Packing.new(job)
-  packing.fill(job)
+  packing.fill(job, Style {})
   var drafts = take packing.drafts
   drafts.sort_by(draft => -F64(draft.part_area) / F64(job.sheets[draft.sheet].area()))
   plans.account_for(job, drafts.map(draft => lay_out(job, draft.sheet, draft.tree())))

@@ -1,8 +1,8 @@
-import ./job { Piece, Sheet, UsefulSize }
+import ./job { Piece, Sheet }
 
-fn filled(job: Job) -> Packing {
+fn filled(job: Job, style: Style = Style {}) -> Packing {
   var packing = Packing.new(job)
-  packing.fill(job)
+  packing.fill(job, style)
   packing
 }
 
@@ -17,14 +17,13 @@ test "pieces share a sheet while they fit, and wait once the stock runs out" {
   expect packing.waiting == [Batch { piece: 0, count: 3 }] and packing.spare == [0]
 }
 
-test "one large remnant is worth more than two halves, and scrap is worth less" {
+test "a style decides which sheet is started" {
   job = Job {
-    pieces: [],
-    sheets: [],
+    pieces: [Piece { width: 20, height: 20 }],
+    sheets: [10, 30, 50, 40].map(side => Sheet { width: side, height: side }),
     blade_width: 0,
-    useful_size: UsefulSize { width: 5, height: 5 },
   }
 
-  expect worth(job, 20, 10) > 2.0 * worth(job, 10, 10)
-  expect worth(job, 10, 10) > worth(job, 50, 4)
+  expect filled(job).spare == [1, 1, 0, 1]
+  expect filled(job, Style { stock: :smallest }).spare == [1, 0, 1, 1]
 }

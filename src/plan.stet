@@ -1,7 +1,7 @@
 // The answer to a job, and the count of what it makes and uses.
+import ./choice { can_ever_place }
 import ./job { Job, Piece }
 import ./layout { Layout }
-import ./packing { can_ever_place }
 import ./rules
 
 pub type Reason =
