@@ -7,10 +7,9 @@ pub module
 import ./src/geometry
 import ./src/job as jobs
 import ./src/layout as layouts
-import ./src/packing { Packing }
 import ./src/plan as plans
 import ./src/rules
-import ./src/style { Style }
+import ./src/search { search }
 import ./src/tree { lay_out }
 
 pub type Length = geometry.Length
@@ -38,9 +37,7 @@ pub fn plan(job: Job) -> Plan {
   claim rules.accounts_for_every_piece(result, job)
   claim rules.stays_within_stock(result, job)
 
-  var packing = Packing.new(job)
-  packing.fill(job, Style {})
-  var drafts = take packing.drafts
+  var drafts = search(job).drafts
   drafts.sort_by(draft => -F64(draft.part_area) / F64(job.sheets[draft.sheet].area()))
   plans.account_for(job, drafts.map(draft => lay_out(job, draft.sheet, draft.tree())))
 }
