@@ -94,6 +94,38 @@ fn Draft.add_strip(edit self, parent: Size, size: Int, blade_width: Int) -> Size
   @nodes.size - 1
 }
 
+// Removes a node with all that's in it, and any panel that this leaves empty. The strips beyond it
+// close the gap. Returns the pieces that it held. A draft with nothing left has no nodes.
+pub fn Draft.remove(edit self, target: Size, blade_width: Int) -> List<Size> {
+  var top = target
+  while top > 0 and @is_only_strip(top, blade_width) { top = @nodes[top].parent }
+  if top > 0 {
+    @nodes[@nodes[top].parent].room += @nodes[top].breadth + blade_width
+  }
+
+  var pieces = List<Size>(), kept = top
+  var new_index = List.filled_by(@nodes.size, index => if index < top { some(index) } else { none })
+  for index in top..@nodes.size {
+    node = @nodes[index]
+    if index > top and new_index[node.parent] is some(parent) {
+      @nodes[kept] = Node { ..node, parent }
+      new_index[index] = kept
+      kept += 1
+    } else if node.piece is some(piece) {
+      pieces.push(piece)
+      @part_area -= node.length * node.breadth
+    }
+  }
+
+  @nodes.truncate(kept)
+  pieces
+}
+
+fn Draft.is_only_strip(self, index: Size, blade_width: Int) -> Bool {
+  parent = @nodes[@nodes[index].parent]
+  parent.room + @nodes[index].breadth + blade_width == parent.length
+}
+
 pub fn Draft.tree(self) -> Tree {
   var strips = List.filled(@nodes.size, List<Strip>())
   for index in reverse 1..@nodes.size {

@@ -35,3 +35,20 @@ test "a draft's spaces become its layout's remnants" {
   expect layout.remnants.map(remnant => remnant.rect.area())
     == draft.space_sizes().map(((room, breadth)) => room * breadth)
 }
+
+test "removing a part gives back its room, and empty panels go with it" {
+  var draft = with_one_part(false)
+  draft.place(0, Fit { piece: 0, length: 30, breadth: 20, is_crosswise: true }, 2)
+  expect draft.remove(draft.node_count() - 1, 2) == [0]
+  expect draft == with_one_part(false)
+  expect draft.remove(2, 2) == [0] and draft.node_count() == 0 and draft.part_area == 0
+}
+
+test "later strips close the gap that a removed one leaves" {
+  var draft = Draft.new(small_job, 0, :vertical)
+  draft.place(0, Fit { piece: 7, length: 10, breadth: 10, is_crosswise: false }, 2)
+  draft.place(0, Fit { piece: 0, length: 30, breadth: 20, is_crosswise: false }, 2)
+  draft.place(1, Fit { piece: 8, length: 10, breadth: 5, is_crosswise: false }, 2)
+  expect draft.remove(1, 2) == [7, 8]
+  expect draft == with_one_part(false)
+}

@@ -89,6 +89,25 @@ fn Packing.start_sheet(edit self, job: Job, style: Style, piece: Size) -> (Openi
   (Opening { draft: @drafts.size - 1, space: whole_space(job, sheet, direction) }, fit)
 }
 
+// Takes a node off one of the drafts, and has its pieces wait. If that empties the draft, its sheet
+// goes back to the stock, and the last draft takes its index.
+pub fn Packing.remove(edit self, job: Job, index: Size, node: Size) {
+  for piece in @drafts[index].remove(node, job.blade_width) {
+    @part_area -= job.pieces[piece].area()
+    if @waiting.find_last_where(batch => batch.piece == piece) is some(at) {
+      @waiting[at].count += 1
+    } else {
+      @waiting.push(Batch { piece, count: 1 })
+    }
+  }
+
+  if @drafts[index].node_count() == 0 {
+    sheet = @drafts.swap_remove(index).sheet
+    @spare[sheet] += 1
+    @sheet_area -= job.sheets[sheet].area()
+  }
+}
+
 fn Openings.add(edit self, draft: Size, found: Space?) {
   if found is some(space) and min(space.room, space.breadth) >= @narrowest {
     @list.push(Opening { draft, space })

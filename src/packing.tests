@@ -27,3 +27,15 @@ test "a style decides which sheet is started" {
   expect filled(job).spare == [1, 1, 0, 1]
   expect filled(job, Style { stock: :smallest }).spare == [1, 0, 1, 1]
 }
+
+test "clearing a sheet returns it to the stock, and its pieces to those that wait" {
+  job = Job {
+    pieces: [Piece { width: 49, height: 49, quantity: 5 }],
+    sheets: [Sheet { width: 100, height: 100 }],
+    blade_width: 2,
+  }
+
+  var packing = filled(job)
+  packing.remove(job, 0, 0)
+  expect packing == Packing.new(job)
+}
