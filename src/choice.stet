@@ -68,7 +68,7 @@ pub fn best_fit(
     for is_crosswise in [false, true] {
       fit = Fit { piece, length, breadth, is_crosswise }
       if (is_crosswise and not can_cross) or not is_within_limit(job, space, fit) { continue }
-      is_last_resort = style.dislikes(order, is_turned)
+      is_last_resort = style.dislikes(order, is_turned) or style.overlooks(space, fit)
       choice = Choice { fit, is_last_resort, loss: loss(job, space, fit) }
       if choice.beats(best) { best = choice }
     }

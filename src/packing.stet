@@ -47,7 +47,7 @@ pub fn Packing.rank(self) -> (i128, i128) { (@part_area, -@sheet_area) }
 // It starts a sheet only for a piece that fits nowhere else.
 pub fn Packing.fill(edit self, job: Job, style: Style) {
   var batches = replace(edit @waiting, [])
-  batches.sort_by(batch => -style.priority(job.pieces[batch.piece]))
+  batches.sort_by(batch => -style.priority(job, batch.piece))
 
   narrowest = batches.map(batch => job.pieces[batch.piece].short_side()).min() else return
   var openings = Openings { narrowest }
@@ -75,7 +75,7 @@ pub fn Packing.fill(edit self, job: Job, style: Style) {
 fn Packing.start_sheet(edit self, job: Job, style: Style, piece: Size) -> (Opening, Fit)? {
   var best: (Size, Direction, Fit)? = none, best_priority = -F64.infinity()
   for sheet, count in @spare {
-    priority = style.sheet_priority(job.sheets[sheet].area())
+    priority = style.sheet_priority(job, sheet, piece)
     if count == 0 or priority <= best_priority { continue }
     (direction, choice) = best_start(job, style, piece, sheet) else continue
     best = (sheet, direction, choice.fit)

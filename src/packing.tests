@@ -39,3 +39,17 @@ test "clearing a sheet returns it to the stock, and its pieces to those that wai
   packing.remove(job, 0, 0)
   expect packing == Packing.new(job)
 }
+
+test "a careless style varies the packing with its seed, and still places everything" {
+  job = Job {
+    pieces: [20, 21, 22, 23].map(width => Piece { width, height: 10, quantity: 3, may_turn: true }),
+    sheets: [60, 70].map(side => Sheet { width: side, height: side, quantity: 9 }),
+    blade_width: 1,
+  }
+
+  careless = Style { stock: :random, disorder: 0.5, oversight: 0.1 }
+  packings = List.filled_by(20, seed => filled(job, Style { ..careless, seed: u64(seed) }))
+  expect packings.all(packing => packing.waiting.is_empty())
+  expect packings.count(packing => packing == packings[0]) == 1
+  expect [0, 1].all(sheet => packings.any(packing => packing.drafts[0].sheet == sheet))
+}

@@ -20,7 +20,7 @@ fn first_packing(job: Job) -> Packing {
 fn plain_styles(job: Job) -> List<Style> {
   var styles = List<Style>()
   for order in Order.all {
-    for stock in Stock.all {
+    for stock in [Stock.largest, Stock.smallest] {
       for lie in Lie.all {
         is_repeat = (order != :area and job.pieces.size < 2)
           or (stock != :largest and job.sheets.size < 2)
