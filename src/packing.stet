@@ -1,5 +1,5 @@
 // Drafts for some sheets, and the greedy rule that adds pieces to them.
-import ./choice { Choice, best_fit, best_start, can_ever_place }
+import ./choice { Choice, best_fit, best_start, can_ever_place, worth }
 import ./draft { Draft, Fit, Space, whole_space }
 import ./geometry { Direction }
 import ./job { Job }
@@ -28,6 +28,12 @@ type Openings {
 // In a large job, comparing every opening that a piece fits would take long and gain little.
 const most_compared = 200
 
+// Work is counted rather than timed, so that a job always gets the same plan. One unit is a glance
+// at a space, and this is about what it takes to judge how a piece fits one.
+const fit_work = 20
+
+pub const no_limit: i128 = i128.max_value()
+
 // Nothing is placed yet. Pieces that no sheet could yield are left out.
 pub fn Packing.new(job: Job) -> Packing {
   var waiting = List<Batch>()
@@ -44,19 +50,26 @@ pub fn Packing.new(job: Job) -> Packing {
 pub fn Packing.rank(self) -> (i128, i128) { (@part_area, -@sheet_area) }
 
 // Places all of the waiting pieces that it can, largest first, each where it does the least harm.
-// It starts a sheet only for a piece that fits nowhere else.
-pub fn Packing.fill(edit self, job: Job, style: Style) {
+// It starts a sheet only for a piece that fits nowhere else, and only while the total area of the
+// sheets stays within the limit. Returns the work that this took.
+pub fn Packing.fill(edit self, job: Job, style: Style, area_limit: i128 = no_limit) -> Int {
   var batches = replace(edit @waiting, [])
   batches.sort_by(batch => -style.priority(job, batch.piece))
 
-  narrowest = batches.map(batch => job.pieces[batch.piece].short_side()).min() else return
+  narrowest = batches.map(batch => job.pieces[batch.piece].short_side()).min() else return 0
   var openings = Openings { narrowest }
   for index, draft in @drafts { openings.add_from(index, draft, 0) }
 
+  var work = batches.size * fit_work
   for Batch { piece, count } in batches {
     openings.ruled_out = 0
     for placed in 0..count {
-      found = openings.take_best(job, style, piece) else @start_sheet(job, style, piece)
+      var found = openings.take_best(job, style, piece, edit work)
+      if found is none {
+        found = @start_sheet(job, style, piece, area_limit)
+        work += @spare.size * fit_work
+      }
+
       (Opening { draft: index, space }, fit) = found else {
         @waiting.push(Batch { piece, count: count - placed })
         break
@@ -70,13 +83,22 @@ pub fn Packing.fill(edit self, job: Job, style: Style) {
       openings.add_from(index, draft, first_new)
     }
   }
+
+  work
 }
 
-fn Packing.start_sheet(edit self, job: Job, style: Style, piece: Size) -> (Opening, Fit)? {
+fn Packing.start_sheet(
+  edit self,
+  job: Job,
+  style: Style,
+  piece: Size,
+  area_limit: i128,
+) -> (Opening, Fit)? {
   var best: (Size, Direction, Fit)? = none, best_priority = -F64.infinity()
   for sheet, count in @spare {
+    if count == 0 or @sheet_area + job.sheets[sheet].area() > area_limit { continue }
     priority = style.sheet_priority(job, sheet, piece)
-    if count == 0 or priority <= best_priority { continue }
+    if priority <= best_priority { continue }
     (direction, choice) = best_start(job, style, piece, sheet) else continue
     best = (sheet, direction, choice.fit)
     best_priority = priority
@@ -108,6 +130,49 @@ pub fn Packing.remove(edit self, job: Job, index: Size, node: Size) {
   }
 }
 
+// A copy that has only some of the drafts, so that a change to those is cheap to try.
+pub fn Packing.excerpt(self, group: [Size], job: Job) -> Packing {
+  var excerpt = Packing { waiting: @waiting, spare: @spare }
+  for index in group {
+    excerpt.part_area += @drafts[index].part_area
+    excerpt.sheet_area += job.sheets[@drafts[index].sheet].area()
+    excerpt.drafts.push(@drafts[index])
+  }
+
+  excerpt
+}
+
+// Takes on the changes that were made to an excerpt of this group.
+pub fn Packing.adopt(edit self, group: [Size], take excerpt: Packing, job: Job) {
+  for index in reverse group.sorted() {
+    draft = @drafts.swap_remove(index)
+    @part_area -= draft.part_area
+    @sheet_area -= job.sheets[draft.sheet].area()
+  }
+
+  Packing { drafts, waiting, spare, part_area, sheet_area } = take excerpt
+  @drafts.append(drafts)
+  (@waiting, @spare) = (waiting, spare)
+  @part_area += part_area
+  @sheet_area += sheet_area
+}
+
+// The work that it takes to copy this, or to look over it once.
+pub fn Packing.bulk(self) -> Int {
+  2 * (@drafts.sum(draft => draft.node_count() + fit_work) + @waiting.size + @spare.size)
+}
+
+pub fn Packing.leftover_worth(self, job: Job) -> F64 {
+  var total = 0.0
+  for draft in @drafts {
+    for node in 0..draft.node_count() {
+      if draft.space(node) is some(space) { total += worth(job, space.room, space.breadth) }
+    }
+  }
+
+  total
+}
+
 fn Openings.add(edit self, draft: Size, found: Space?) {
   if found is some(space) and min(space.room, space.breadth) >= @narrowest {
     @list.push(Opening { draft, space })
@@ -118,7 +183,13 @@ fn Openings.add_from(edit self, index: Size, draft: Draft, first_node: Size) {
   for node in first_node..draft.node_count() { @add(index, draft.space(node)) }
 }
 
-fn Openings.take_best(edit self, job: Job, style: Style, piece: Size) -> (Opening, Fit)? {
+fn Openings.take_best(
+  edit self,
+  job: Job,
+  style: Style,
+  piece: Size,
+  edit work: Int,
+) -> (Opening, Fit)? {
   short_side = job.pieces[piece].short_side()
   long_side = job.pieces[piece].long_side()
   var best: Choice? = none, best_at = 0, first_fit = @list.size
@@ -126,7 +197,9 @@ fn Openings.take_best(edit self, job: Job, style: Style, piece: Size) -> (Openin
     space = @list[at].space
     might_fit =
       (min(space.room, space.breadth) >= short_side) & (max(space.room, space.breadth) >= long_side)
+    work += 1
     if not might_fit { continue }
+    work += fit_work
     choice = best_fit(job, style, piece, space) else continue
 
     // Gather those that fit at the back.

@@ -2,7 +2,7 @@ import ./job { Piece, Sheet }
 
 fn filled(job: Job, style: Style = Style {}) -> Packing {
   var packing = Packing.new(job)
-  packing.fill(job, style)
+  _ = packing.fill(job, style)
   packing
 }
 
@@ -52,4 +52,20 @@ test "a careless style varies the packing with its seed, and still places everyt
   expect packings.all(packing => packing.waiting.is_empty())
   expect packings.count(packing => packing == packings[0]) == 1
   expect [0, 1].all(sheet => packings.any(packing => packing.drafts[0].sheet == sheet))
+}
+
+test "an excerpt that's refilled within a limit and adopted changes only its own sheets" {
+  job = Job {
+    pieces: [Piece { width: 49, height: 49, quantity: 9 }],
+    sheets: [Sheet { width: 100, height: 100, quantity: 3 }],
+    blade_width: 2,
+  }
+
+  var packing = filled(job)
+  var excerpt = packing.excerpt([2, 0], job)
+  excerpt.remove(job, 1, 0)
+  _ = excerpt.fill(job, Style {}, area_limit: 19_999)
+  packing.adopt([2, 0], excerpt, job)
+  expect packing.drafts.size == 2 and packing.rank() == (8 * 49 * 49, -20_000)
+  expect packing.waiting == [Batch { piece: 0, count: 1 }] and packing.spare == [1]
 }

@@ -10,7 +10,7 @@ fn first_packing(job: Job) -> Packing {
   var best = copy empty
   for style in plain_styles(job) {
     var packing = copy empty
-    packing.fill(job, style)
+    _ = packing.fill(job, style)
     if packing.rank() > best.rank() { best = packing }
   }
 
