@@ -32,12 +32,14 @@ pub type Direction = geometry.Direction
 pub type Rect = geometry.Rect
 
 // Works out how to cut the job's pieces from its sheets. The same job always gets the same plan.
-pub fn plan(job: Job) -> Plan {
+//
+// The search for a better plan takes time in proportion to the effort. With 0, there's no search.
+pub fn plan(job: Job, effort: Size = 10) -> Plan {
   claim every layout in result.layouts { rules.is_sound(layout, job) }
   claim rules.accounts_for_every_piece(result, job)
   claim rules.stays_within_stock(result, job)
 
-  var drafts = search(job).drafts
+  var drafts = search(job, effort).drafts
   drafts.sort_by(draft => -F64(draft.part_area) / F64(job.sheets[draft.sheet].area()))
   plans.account_for(job, drafts.map(draft => lay_out(job, draft.sheet, draft.tree())))
 }

@@ -57,6 +57,8 @@ pub fn Draft.new(job: Job, sheet: Size, direction: Direction) -> Draft {
 
 pub fn Draft.node_count(self) -> Size { @nodes.size }
 
+pub fn Draft.pieces(self) -> List<Size> { @nodes.filter_map(node => node.piece) }
+
 pub fn Draft.space(self, node: Size) -> Space? {
   Node { level, direction, room, breadth, .. } = @nodes[node]
   if room > 0 { Space { node, level, direction, room, breadth } } else { none }

@@ -1,20 +1,64 @@
-// Looks for a good packing. Nothing here is trusted: the bench checks each tree that it proposes.
+// Looks for a good packing. It starts from the best of some greedy passes, and then takes a few
+// parts off a few sheets and puts them back another way, many times over.
+//
+// Nothing here is trusted: the bench checks each tree that it proposes.
+import random
 import ./job { Job }
-import ./packing { Packing }
+import ./packing { Packing, no_limit }
 import ./style { Lie, Order, Stock, Style }
 
-// The best of some greedy passes. If there's only one kind of piece, a pass that lays them all the
-// same way makes a plain grid, so the result is never worse than that.
-fn first_packing(job: Job) -> Packing {
-  empty = Packing.new(job)
-  var best = copy empty
-  for style in plain_styles(job) {
-    var packing = copy empty
-    _ = packing.fill(job, style)
-    if packing.rank() > best.rank() { best = packing }
-  }
+// The work that each unit of effort buys for each piece, for up to this many pieces.
+const work_per_piece = 100_000
+const most_funded_pieces = 200
 
+// What any step takes, however small its sheets are.
+const step_work = 500
+
+// These were tuned on bench/main.stet, where halving or doubling any of them changes little.
+const most_sheets_in_step = 5
+const most_removals_from_sheet = 4
+const leftover_weight = 0.4  // Of a sheet-sized remnant, against the same area of parts.
+const starting_heat = 0.02  // The usual setback that a step may cause, as a share of a part's area.
+
+type Search { job: read Job, rng: random.Rng, budget: i128, work: Int = 0, best: Packing }
+
+// A stretch of the search. It tolerates smaller setbacks as it nears its end.
+data Phase {
+  start: Int,
+  end: i128,
+  heat: F64,
+  sheet_area: F64,  // The largest that's in use, which scales a remnant's worth to an area.
+}
+
+// A few sheets of a packing, as they are and as they could be.
+data Step { group: List<Size>, before: Packing, after: Packing }
+
+pub fn search(job: Job, effort: Size) -> Packing {
+  empty = Packing.new(job)
+  pieces = min(empty.waiting.sum(batch => min(batch.count, most_funded_pieces)), most_funded_pieces)
+  budget = i128(effort) * pieces * work_per_piece
+  var run = Search { job, rng: random.new(0), budget, best: empty }
+  run.try_plain_styles(empty)
+  if run.best.drafts.is_empty() { return empty }
+
+  run.place_more()
+  run.save_stock()
+
+  // A step only looks at a few sheets, so there may still be room on others.
+  var best = take run.best
+  _ = best.fill(job, Style {})
   best
+}
+
+// If there's only one kind of piece, a pass that lays them all the same way makes a plain grid. The
+// passes by area are made whatever the budget, so the result is never worse than that.
+fn Search.try_plain_styles(edit self, empty: Packing) {
+  for style in plain_styles(@job) {
+    if style.order != :area and @work >= @budget / 2 { return }
+    var packing = copy empty
+    @work += packing.fill(@job, style)
+    if packing.rank() > @best.rank() { @best = packing }
+  }
 }
 
 fn plain_styles(job: Job) -> List<Style> {
@@ -33,4 +77,112 @@ fn plain_styles(job: Job) -> List<Style> {
   styles
 }
 
-pub fn search(job: Job) -> Packing { first_packing(job) }
+// Tries to find room for the pieces that are waiting.
+fn Search.place_more(edit self) {
+  phase = @begin(percent: 60)
+  var packing = copy @best
+  while @work < phase.end and not @best.waiting.is_empty() {
+    @squeeze(edit packing, no_limit, phase)
+  }
+}
+
+// Clears the emptiest sheet, and tries to place as much as before with less stock. Each time that
+// works, it clears another.
+fn Search.save_stock(edit self) {
+  phase = @begin(percent: 60)
+  var least_saving = 0
+  for sheet in @job.sheets { least_saving = least_saving.gcd(sheet.area()) }
+
+  var packing = copy @best
+  while @work < phase.end {
+    area_limit = @best.sheet_area - least_saving
+    if area_limit < @best.part_area { return }
+    while packing.sheet_area > area_limit {
+      emptiest =
+        packing.drafts.find_min_by(draft => draft.part_area) else panic("a sheet is in use")
+      packing.remove(@job, emptiest, 0)
+    }
+
+    @squeeze(edit packing, area_limit, phase)
+  }
+}
+
+// Takes one step toward placing more. Large leftovers count too, since they make room for later
+// steps.
+fn Search.squeeze(edit self, edit packing: Packing, area_limit: i128, phase: Phase) {
+  step = @propose(packing, area_limit)
+  gain = F64(step.after.part_area - step.before.part_area)
+  is_taken =
+    gain > 0.0 or gain + leftover_weight * step.leftover_gain(@job, phase) >= -@tolerance(phase)
+  if not is_taken { return }
+
+  packing.adopt(step.group, step.after, @job)
+  if packing.rank() > @best.rank() {
+    @best = copy packing
+    @work += packing.bulk()
+  }
+}
+
+// Starts a phase that may use this much of the budget that's left.
+fn Search.begin(self, percent: Int) -> Phase {
+  part_count = @best.drafts.sum(draft => draft.pieces().size)
+  largest =
+    @best.drafts.map(draft => @job.sheets[draft.sheet].area()).max() else panic("a sheet is in use")
+  Phase {
+    start: @work,
+    end: @work + (@budget - @work) * percent / 100,
+    heat: starting_heat * F64(@best.part_area) / F64(part_count),
+    sheet_area: F64(largest),
+  }
+}
+
+// How large a setback to accept in this step, as an area.
+fn Search.tolerance(edit self, phase: Phase) -> F64 {
+  time_left = F64(max(phase.end - @work, 0)) / F64(phase.end - phase.start)
+  phase.heat * time_left * -(1.0 - @rng.float()).ln()
+}
+
+fn Step.leftover_gain(self, job: Job, phase: Phase) -> F64 {
+  (@after.leftover_worth(job) - @before.leftover_worth(job)) / phase.sheet_area
+}
+
+fn Search.propose(edit self, packing: Packing, area_limit: i128) -> Step {
+  group = @pick_sheets(packing)
+  before = packing.excerpt(group, @job)
+  var after = copy before
+  for index in reverse 0..group.size {
+    for _ in 0..@rng.between(1, most_removals_from_sheet) {
+      count = after.drafts.size
+      after.remove(@job, index, @rng.below(after.drafts[index].node_count()))
+      if after.drafts.size < count { break }
+    }
+  }
+
+  other_sheets = packing.sheet_area - before.sheet_area
+  style = @random_style()
+  @work += after.fill(@job, style, area_limit - other_sheets)
+  @work += step_work + 10 * before.bulk()
+  Step { group, before, after }
+}
+
+// The first is likely to be one of the emptier sheets, where there's most to gain.
+fn Search.pick_sheets(edit self, packing: Packing) -> List<Size> {
+  count = packing.drafts.size
+  if count == 0 { return [] }
+  rivals = List.filled_by(3, _ => @rng.below(count))
+  first = rivals.min_by(index => packing.drafts[index].part_area) else panic("there are rivals")
+  var group: List<Size> = [first]
+  for _ in 0..@rng.below(most_sheets_in_step) { group.push_unique(@rng.below(count)) }
+  group
+}
+
+fn Search.random_style(edit self) -> Style {
+  Style {
+    order: Order.all[@rng.below(Order.all.size)],
+    lie: if @rng.chance(0.8) { :either } else if @rng.chance(0.5) { :wide } else { :tall },
+    stock: :random,
+    disorder: 0.6 * @rng.float(),
+    oversight: 0.2 * @rng.float(),
+    seed: @rng.next(),
+  }
+}

@@ -131,8 +131,8 @@ fn expect_nothing_withheld(job: Job, result: Plan) {
   }
 }
 
-fn expect_good_plan(job: Job) {
-  result = plan(job)
+fn expect_good_plan(job: Job, effort: Size) {
+  result = plan(job, effort)
   for layout in result.layouts {
     expect_cuts_work(job, layout)
     expect_lists_agree(job, layout)
@@ -176,9 +176,11 @@ fn random_job(seed: Int) -> Job {
   }
 }
 
-test "any small job's plan can be carried out" (seed: Int) { expect_good_plan(random_job(seed)) }
+test "any small job's plan can be carried out" (seed: Int, is_searched: Bool) {
+  expect_good_plan(random_job(seed), Int(is_searched))
+}
 
 // Generated seeds lean toward a few values, so these make sure of some variety.
 test "three hundred small jobs' plans can be carried out" {
-  expect_good_plan(random_job(each(0..300)))
+  expect_good_plan(random_job(each(0..300)), 1)
 }

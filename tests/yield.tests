@@ -11,13 +11,14 @@ test "equal pieces never do worse than a plain grid" (
   may_turn: Bool,
   is_two_stage: Bool,
 ) {
-  result = plan(Job {
+  job = Job {
     pieces: [Piece { width, height, quantity: 1000, may_turn }],
     sheets: [Sheet { width: 90, height: 64 }],
     blade_width: 1,
     max_direction_changes: if is_two_stage { 1 } else { none },
-  })
+  }
 
+  result = plan(job, effort: 0)
   expect parts_placed(result) >= (91 / (width + 1)) * (65 / (height + 1))
   if may_turn {
     expect parts_placed(result) >= (91 / (height + 1)) * (65 / (width + 1))
@@ -33,3 +34,50 @@ test "an offcut is used before a full sheet" {
 
   expect result.layouts.map(layout => layout.sheet) == [1]
 }
+
+// Two 100 by 100 sheets were cut into these with a blade of 2, and nothing was left over.
+fn puzzle(stock: Size) -> Job {
+  sizes = [
+    (40, 30),
+    (40, 68),
+    (58, 55),
+    (20, 43),
+    (36, 43),
+    (100, 25),
+    (45, 73),
+    (53, 35),
+    (53, 36),
+  ]
+  Job {
+    pieces: sizes.map(((width, height)) => Piece { width, height, may_turn: true }),
+    sheets: [Sheet { width: 100, height: 100, quantity: stock }],
+    blade_width: 2,
+  }
+}
+
+test "the search finds room for pieces that the greedy passes leave out" {
+  expect not plan(puzzle(2), effort: 0).unplaced.is_empty()
+  expect plan(puzzle(2)).unplaced.is_empty()
+}
+
+test "the search saves a sheet that the greedy passes start" {
+  expect plan(puzzle(9), effort: 0).layouts.size == 3
+  expect plan(puzzle(9)).layouts.size == 2
+}
+
+test "the search finds the mix of sheets with the least area" {
+  result = plan(Job {
+    pieces: [Piece { width: 50, height: 50, quantity: 6 }],
+    sheets: [(100, 100), (100, 50), (60, 60)].map(((width, height)) => Sheet {
+      width,
+      height,
+      quantity: 2,
+    }),
+    blade_width: 0,
+  })
+
+  expect result.unplaced.is_empty()
+  expect result.layouts.map(layout => layout.sheet).sorted() == [0, 1]
+}
+
+test "the same job always gets the same plan" { expect plan(puzzle(9)) == plan(puzzle(9)) }
