@@ -43,6 +43,7 @@ pub fn search(job: Job, effort: Size) -> Packing {
 
   run.place_more()
   run.save_stock()
+  run.gather_leftovers()
 
   // A step only looks at a few sheets, so there may still be room on others.
   var best = take run.best
@@ -57,7 +58,7 @@ fn Search.try_plain_styles(edit self, empty: Packing) {
     if style.order != :area and @work >= @budget / 2 { return }
     var packing = copy empty
     @work += packing.fill(@job, style)
-    if packing.rank() > @best.rank() { @best = packing }
+    @offer(packing)
   }
 }
 
@@ -121,6 +122,35 @@ fn Search.squeeze(edit self, edit packing: Packing, area_limit: i128, phase: Pha
     @best = copy packing
     @work += packing.bulk()
   }
+}
+
+// Rearranges the parts so that the leftovers are fewer and larger. It never places less for that,
+// or starts more stock.
+fn Search.gather_leftovers(edit self) {
+  phase = @begin(percent: 100)
+  var packing = copy @best
+  while @work < phase.end {
+    step = @propose(packing, packing.sheet_area)
+    is_taken = if step.after.rank() == step.before.rank() {
+      step.leftover_gain(@job, phase) >= -@tolerance(phase)
+    } else {
+      step.after.rank() > step.before.rank()
+    }
+
+    if is_taken { packing.adopt(step.group, step.after, @job) }
+  }
+
+  @offer(packing)
+}
+
+fn Search.offer(edit self, take packing: Packing) {
+  is_better = if packing.rank() == @best.rank() {
+    packing.leftover_worth(@job) > @best.leftover_worth(@job)
+  } else {
+    packing.rank() > @best.rank()
+  }
+
+  if is_better { @best = packing }
 }
 
 // Starts a phase that may use this much of the budget that's left.

@@ -1,5 +1,5 @@
 // How good the plans are. A plan that placed nothing would keep every rule.
-import sheetcut { Job, Piece, Plan, Sheet, plan }
+import sheetcut { Job, Piece, Plan, Sheet, UsefulSize, plan }
 
 type Side = Int where 3 <= it <= 40
 
@@ -81,3 +81,28 @@ test "the search finds the mix of sheets with the least area" {
 }
 
 test "the same job always gets the same plan" { expect plan(puzzle(9)) == plan(puzzle(9)) }
+
+// The width and height of each remnant of the last sheet, largest first.
+fn remnant_sizes(result: Plan) -> List<(Int, Int)> {
+  layout = result.layouts.last() else return []
+  layout.remnants.map(remnant => (Int(remnant.rect.width), Int(remnant.rect.height)))
+}
+
+test "the leftovers are gathered into one remnant when they can be" {
+  job = Job { ..puzzle(1), sheets: [Sheet { width: 100, height: 300 }] }
+  expect remnant_sizes(plan(job, effort: 0)).size > 1
+  expect remnant_sizes(plan(job)) == [(100, 96)]
+}
+
+test "a useful remnant is preferred to a larger one that's too narrow to use" {
+  job = Job {
+    pieces: [Piece { width: 70, height: 31 }],
+    sheets: [Sheet { width: 100, height: 50 }],
+    blade_width: 0,
+  }
+
+  expect remnant_sizes(plan(job)) == [(100, 19), (30, 31)]
+  fussy = plan(Job { ..job, useful_size: UsefulSize { width: 40, height: 25 } })
+  expect remnant_sizes(fussy) == [(30, 50), (70, 19)]
+  expect fussy.layouts[0].remnants.map(remnant => remnant.is_useful) == [true, false]
+}
