@@ -39,7 +39,6 @@ pub fn plan(job: Job, effort: Size = 10) -> Plan {
   claim rules.accounts_for_every_piece(result, job)
   claim rules.stays_within_stock(result, job)
 
-  var drafts = search(job, effort).drafts
-  drafts.sort_by(draft => -F64(draft.part_area) / F64(job.sheets[draft.sheet].area()))
+  drafts = search(job, effort).fullest_first(job)
   plans.account_for(job, drafts.map(draft => lay_out(job, draft.sheet, draft.tree())))
 }

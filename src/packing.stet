@@ -46,6 +46,35 @@ pub fn Packing.new(job: Job) -> Packing {
   Packing { waiting, spare: job.sheets.map(sheet => sheet.quantity) }
 }
 
+// Uses each of the drafts in turn, as many times as the remaining pieces and stock allow.
+pub fn Packing.by_repeating(job: Job, drafts: [Draft]) -> Packing {
+  var packing = Packing.new(job), left = job.pieces.map(piece => piece.quantity)
+  for draft in drafts {
+    var needed = Map<Size, Int>()
+    for piece in draft.pieces() { needed.increment(piece) }
+
+    var times = packing.spare[draft.sheet]
+    for piece, count in needed { times = min(times, left[piece] / count) }
+    for piece, count in needed { left[piece] -= times * count }
+    packing.spare[draft.sheet] -= times
+    for _ in 0..times { packing.add(draft, job) }
+  }
+
+  for edit batch in packing.waiting { batch.count = left[batch.piece] }
+  packing.waiting.retain(batch => batch.count > 0)
+  packing
+}
+
+fn Packing.add(edit self, take draft: Draft, job: Job) {
+  @part_area += draft.part_area
+  @sheet_area += job.sheets[draft.sheet].area()
+  @drafts.push(draft)
+}
+
+pub fn Packing.fullest_first(self, job: Job) -> List<Draft> {
+  @drafts.sorted_by(draft => -F64(draft.part_area) / F64(job.sheets[draft.sheet].area()))
+}
+
 // Higher is better: the most placed, and then the least stock started.
 pub fn Packing.rank(self) -> (i128, i128) { (@part_area, -@sheet_area) }
 
@@ -106,8 +135,7 @@ fn Packing.start_sheet(
 
   (sheet, direction, fit) = try best
   @spare[sheet] -= 1
-  @sheet_area += job.sheets[sheet].area()
-  @drafts.push(Draft.new(job, sheet, direction))
+  @add(Draft.new(job, sheet, direction), job)
   (Opening { draft: @drafts.size - 1, space: whole_space(job, sheet, direction) }, fit)
 }
 
@@ -133,12 +161,7 @@ pub fn Packing.remove(edit self, job: Job, index: Size, node: Size) {
 // A copy that has only some of the drafts, so that a change to those is cheap to try.
 pub fn Packing.excerpt(self, group: [Size], job: Job) -> Packing {
   var excerpt = Packing { waiting: @waiting, spare: @spare }
-  for index in group {
-    excerpt.part_area += @drafts[index].part_area
-    excerpt.sheet_area += job.sheets[@drafts[index].sheet].area()
-    excerpt.drafts.push(@drafts[index])
-  }
-
+  for index in group { excerpt.add(@drafts[index], job) }
   excerpt
 }
 
@@ -150,11 +173,9 @@ pub fn Packing.adopt(edit self, group: [Size], take excerpt: Packing, job: Job) 
     @sheet_area -= job.sheets[draft.sheet].area()
   }
 
-  Packing { drafts, waiting, spare, part_area, sheet_area } = take excerpt
-  @drafts.append(drafts)
+  Packing { drafts, waiting, spare, .. } = take excerpt
+  for draft in take drafts { @add(draft, job) }
   (@waiting, @spare) = (waiting, spare)
-  @part_area += part_area
-  @sheet_area += sheet_area
 }
 
 // The work that it takes to copy this, or to look over it once.

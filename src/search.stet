@@ -43,6 +43,7 @@ pub fn search(job: Job, effort: Size) -> Packing {
 
   run.place_more()
   run.save_stock()
+  run.repeat_fullest_sheets()
   run.gather_leftovers()
 
   // A step only looks at a few sheets, so there may still be room on others.
@@ -122,6 +123,13 @@ fn Search.squeeze(edit self, edit packing: Packing, area_limit: i128, phase: Pha
     @best = copy packing
     @work += packing.bulk()
   }
+}
+
+// In a long run of equal pieces, the steps only have time to improve some of the sheets.
+fn Search.repeat_fullest_sheets(edit self) {
+  var packing = Packing.by_repeating(@job, @best.fullest_first(@job))
+  _ = packing.fill(@job, Style {})
+  @offer(packing)
 }
 
 // Rearranges the parts so that the leftovers are fewer and larger. It never places less for that,

@@ -106,3 +106,15 @@ test "a useful remnant is preferred to a larger one that's too narrow to use" {
   expect remnant_sizes(fussy) == [(30, 50), (70, 19)]
   expect fussy.layouts[0].remnants.map(remnant => remnant.is_useful) == [true, false]
 }
+
+test "a long run of equal pieces repeats its best sheet" {
+  job = Job {
+    pieces: [Piece { width: 90, height: 55, quantity: 20_000, may_turn: true }],
+    sheets: [Sheet { width: 450, height: 320, quantity: 1000 }],
+    blade_width: 2,
+  }
+
+  layouts = plan(job, effort: 1).layouts
+  expect layouts.size < plan(job, effort: 0).layouts.size
+  expect layouts.count(layout => layout.parts.size < layouts[0].parts.size) <= 1
+}
