@@ -10,7 +10,7 @@ pub data Batch { piece: Size, count: Size }
 
 pub data Packing {
   drafts: List<Draft> = [],
-  waiting: List<Batch>,  // The pieces that aren't placed.
+  waiting: List<Batch>,  // The pieces that aren't placed. One may be in several batches.
   spare: List<Size>,     // How many of each sheet haven't been started.
   part_area: i128 = 0,   // This and sheet_area are totals over the drafts.
   sheet_area: i128 = 0,
@@ -82,9 +82,7 @@ pub fn Packing.rank(self) -> (i128, i128) { (@part_area, -@sheet_area) }
 // It starts a sheet only for a piece that fits nowhere else, and only while the total area of the
 // sheets stays within the limit. Returns the work that this took.
 pub fn Packing.fill(edit self, job: Job, style: Style, area_limit: i128 = no_limit) -> Int {
-  var batches = replace(edit @waiting, [])
-  batches.sort_by(batch => -style.priority(job, batch.piece))
-
+  batches = in_order(replace(edit @waiting, []), job, style)
   narrowest = batches.map(batch => job.pieces[batch.piece].short_side()).min() else return 0
   var openings = Openings { narrowest }
   for index, draft in @drafts { openings.add_from(index, draft, 0) }
@@ -116,6 +114,22 @@ pub fn Packing.fill(edit self, job: Job, style: Style, area_limit: i128 = no_lim
   work
 }
 
+// One batch for each piece, with the highest priority first.
+fn in_order(batches: [Batch], job: Job, style: Style) -> List<Batch> {
+  var ranked = batches.map(batch => (-style.priority(job, batch.piece), batch))
+  ranked.sort_by(((rank, batch)) => (rank, batch.piece))
+  var merged = List<Batch>()
+  for (_, batch) in ranked {
+    if merged.last()?.piece == batch.piece {
+      merged[merged.size - 1].count += batch.count
+    } else {
+      merged.push(batch)
+    }
+  }
+
+  merged
+}
+
 fn Packing.start_sheet(
   edit self,
   job: Job,
@@ -144,11 +158,7 @@ fn Packing.start_sheet(
 pub fn Packing.remove(edit self, job: Job, index: Size, node: Size) {
   for piece in @drafts[index].remove(node, job.blade_width) {
     @part_area -= job.pieces[piece].area()
-    if @waiting.find_last_where(batch => batch.piece == piece) is some(at) {
-      @waiting[at].count += 1
-    } else {
-      @waiting.push(Batch { piece, count: 1 })
-    }
+    @waiting.push(Batch { piece, count: 1 })
   }
 
   if @drafts[index].node_count() == 0 {

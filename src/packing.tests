@@ -37,7 +37,10 @@ test "clearing a sheet returns it to the stock, and its pieces to those that wai
 
   var packing = filled(job)
   packing.remove(job, 0, 0)
-  expect packing == Packing.new(job)
+  expect packing.waiting.sum(batch => batch.count) == 5
+  expect Packing { ..packing, waiting: [Batch { piece: 0, count: 5 }] } == Packing.new(job)
+  _ = packing.fill(job, Style {})
+  expect packing == filled(job)
 }
 
 test "a careless style varies the packing with its seed, and still places everything" {
