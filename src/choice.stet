@@ -64,7 +64,7 @@ pub fn best_fit(
     if length > space.room or breadth > space.breadth { continue }
 
     // If the piece spans the space, the crosswise fit is the same cut, with levels wasted.
-    can_cross = may_cross and length < space.room and breadth < space.breadth
+    can_cross = may_cross and style.may_cross and length < space.room and breadth < space.breadth
     for is_crosswise in [false, true] {
       fit = Fit { piece, length, breadth, is_crosswise }
       if (is_crosswise and not can_cross) or not is_within_limit(job, space, fit) { continue }

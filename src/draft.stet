@@ -128,6 +128,61 @@ fn Draft.is_only_strip(self, index: Size, blade_width: Int) -> Bool {
   parent.room + @nodes[index].breadth + blade_width == parent.length
 }
 
+// If all of a panel's strips stop short of its far edge, moving that edge in turns their separate
+// ends into one space. This does so wherever it can and `is_wanted` agrees.
+pub fn Draft.tighten(edit self, job: Job, is_wanted: fn() -> Bool) {
+  has_ends_to_join = @nodes.count(node => node.level == 1) > 1 and @slacks(job.blade_width)[0] > 0
+  is_wrapped = has_ends_to_join and @has_level_to_spare(job) and is_wanted()
+  if is_wrapped { @wrap(job.blade_width) }
+
+  var slacks = @slacks(job.blade_width)
+  slacks[0] = 0
+  for index in 1..@nodes.size {
+    is_forced = is_wrapped and index == 1
+    if slacks[index] > 0 and not is_forced and not is_wanted() { slacks[index] = 0 }
+    parent = @nodes[index].parent
+    @nodes[index].breadth -= slacks[index]
+    @nodes[parent].room += slacks[index]
+    @nodes[index].length -= slacks[parent]
+    @nodes[index].room -= slacks[parent]
+  }
+}
+
+// How much breadth each node could lose without touching a part.
+fn Draft.slacks(self, blade_width: Int) -> List<Int> {
+  var slacks = @nodes.map(node => if node.piece is none { node.breadth } else { 0 })
+  for node in @nodes[1..] {
+    unused = if node.piece is none { node.room + blade_width } else { 0 }
+    slacks[node.parent] = min(slacks[node.parent], unused)
+  }
+
+  slacks
+}
+
+// The deepest node is a part, and the cut that frees it is one level up.
+fn Draft.has_level_to_spare(self, job: Job) -> Bool {
+  limit = job.max_direction_changes else return true
+  @nodes.all(node => node.level <= limit)
+}
+
+// Makes the whole sheet the only strip of a new first node, so that it can be tightened too.
+fn Draft.wrap(edit self, blade_width: Int) {
+  Node { direction, length, breadth, .. } = @nodes[0]
+  for index, edit node in @nodes {
+    node.level += 1
+    if index > 0 { node.parent += 1 }
+  }
+
+  @nodes.insert(0, Node {
+    parent: 0,
+    level: 0,
+    direction: direction.other(),
+    length: breadth,
+    breadth: length,
+    room: -blade_width,
+  })
+}
+
 pub fn Draft.tree(self) -> Tree {
   var strips = List.filled(@nodes.size, List<Strip>())
   for index in reverse 1..@nodes.size {
@@ -141,6 +196,7 @@ pub fn Draft.tree(self) -> Tree {
 
 fn Node.tree(self, take strips: List<Strip>) -> Tree {
   if @piece is some(piece) { return :part(piece) }
+  if strips is [Strip { size, tree: :part(piece) }] and size == @length { return :part(piece) }
 
   // With equal strips together, the saw's fence has to be moved less often.
   strips.sort_by(strip => -strip.size)

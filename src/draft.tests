@@ -52,3 +52,23 @@ test "later strips close the gap that a removed one leaves" {
   expect draft.remove(1, 2) == [7, 8]
   expect draft == with_one_part(false)
 }
+
+// Two columns of different heights, in a sheet that's cut vertically first.
+fn with_two_columns() -> Draft {
+  var draft = with_one_part(false)
+  draft.place(0, Fit { piece: 0, length: 68, breadth: 10, is_crosswise: false }, 2)
+  draft
+}
+
+test "tightening joins the ends of the strips into one space" {
+  var draft = with_two_columns()
+  expect draft.space_sizes() == [(28, 30), (38, 68)]
+  draft.tighten(small_job, () => true)
+  expect draft.space_sizes() == [(28, 100), (8, 68)]
+}
+
+test "tightening never takes a change of direction that isn't allowed" {
+  var draft = with_two_columns()
+  draft.tighten(Job { ..small_job, max_direction_changes: 1 }, () => true)
+  expect draft == with_two_columns()
+}

@@ -14,7 +14,7 @@ const most_funded_pieces = 200
 // What any step takes, however small its sheets are.
 const step_work = 500
 
-// These were tuned on bench/main.stet, where halving or doubling any of them changes little.
+// These were tuned on the jobs in bench/main.stet, whose yields aren't very sensitive to them.
 const most_sheets_in_step = 5
 const most_removals_from_sheet = 4
 const leftover_weight = 0.4  // Of a sheet-sized remnant, against the same area of parts.
@@ -45,6 +45,7 @@ pub fn search(job: Job, effort: Size) -> Packing {
   run.save_stock()
   run.repeat_fullest_sheets()
   run.gather_leftovers()
+  run.repeat_fullest_sheets()  // Gathering may have found a fuller one.
 
   // A step only looks at a few sheets, so there may still be room on others.
   var best = take run.best
@@ -53,10 +54,10 @@ pub fn search(job: Job, effort: Size) -> Packing {
 }
 
 // If there's only one kind of piece, a pass that lays them all the same way makes a plain grid. The
-// passes by area are made whatever the budget, so the result is never worse than that.
+// passes in rows by area are made whatever the budget, so the result is never worse than that.
 fn Search.try_plain_styles(edit self, empty: Packing) {
   for style in plain_styles(@job) {
-    if style.order != :area and @work >= @budget / 2 { return }
+    if (style.order != :area or style.may_cross) and @work >= @budget / 2 { continue }
     var packing = copy empty
     @work += packing.fill(@job, style)
     @offer(packing)
@@ -71,7 +72,10 @@ fn plain_styles(job: Job) -> List<Style> {
         is_repeat = (order != :area and job.pieces.size < 2)
           or (stock != :largest and job.sheets.size < 2)
           or (lie != :either and not job.pieces.any(piece => piece.may_turn))
-        if not is_repeat { styles.push(Style { order, lie, stock }) }
+        if is_repeat { continue }
+
+        // Rows come first, so that they win a tie. They need fewer changes of direction.
+        for may_cross in [false, true] { styles.push(Style { order, lie, stock, may_cross }) }
       }
     }
   }
@@ -100,9 +104,8 @@ fn Search.save_stock(edit self) {
     area_limit = @best.sheet_area - least_saving
     if area_limit < @best.part_area { return }
     while packing.sheet_area > area_limit {
-      emptiest =
-        packing.drafts.find_min_by(draft => draft.part_area) else panic("a sheet is in use")
-      packing.remove(@job, emptiest, 0)
+      emptiest = packing.drafts.find_min_by(draft => draft.part_area)
+      packing.remove(@job, emptiest else panic("no sheet is in use"), 0)
     }
 
     @squeeze(edit packing, area_limit, phase)
@@ -138,7 +141,8 @@ fn Search.gather_leftovers(edit self) {
   phase = @begin(percent: 100)
   var packing = copy @best
   while @work < phase.end {
-    step = @propose(packing, packing.sheet_area)
+    var step = @propose(packing, packing.sheet_area)
+    if @rng.chance(0.3) { @tighten(edit step.after) }
     is_taken = if step.after.rank() == step.before.rank() {
       step.leftover_gain(@job, phase) >= -@tolerance(phase)
     } else {
@@ -164,13 +168,12 @@ fn Search.offer(edit self, take packing: Packing) {
 // Starts a phase that may use this much of the budget that's left.
 fn Search.begin(self, percent: Int) -> Phase {
   part_count = @best.drafts.sum(draft => draft.pieces().size)
-  largest =
-    @best.drafts.map(draft => @job.sheets[draft.sheet].area()).max() else panic("a sheet is in use")
+  largest = @best.drafts.map(draft => @job.sheets[draft.sheet].area()).max()
   Phase {
     start: @work,
     end: @work + (@budget - @work) * percent / 100,
     heat: starting_heat * F64(@best.part_area) / F64(part_count),
-    sheet_area: F64(largest),
+    sheet_area: F64(largest else panic("no sheet is in use")),
   }
 }
 
@@ -196,6 +199,8 @@ fn Search.propose(edit self, packing: Packing, area_limit: i128) -> Step {
     }
   }
 
+  if @rng.chance(0.1) { @tighten(edit after) }
+
   other_sheets = packing.sheet_area - before.sheet_area
   style = @random_style()
   @work += after.fill(@job, style, area_limit - other_sheets)
@@ -203,12 +208,16 @@ fn Search.propose(edit self, packing: Packing, area_limit: i128) -> Step {
   Step { group, before, after }
 }
 
+fn Search.tighten(edit self, edit packing: Packing) {
+  for edit draft in packing.drafts { draft.tighten(@job, () => @rng.chance(0.6)) }
+}
+
 // The first is likely to be one of the emptier sheets, where there's most to gain.
 fn Search.pick_sheets(edit self, packing: Packing) -> List<Size> {
   count = packing.drafts.size
   if count == 0 { return [] }
   rivals = List.filled_by(3, _ => @rng.below(count))
-  first = rivals.min_by(index => packing.drafts[index].part_area) else panic("there are rivals")
+  first = rivals.min_by(index => packing.drafts[index].part_area) else panic("no sheet was drawn")
   var group: List<Size> = [first]
   for _ in 0..@rng.below(most_sheets_in_step) { group.push_unique(@rng.below(count)) }
   group
@@ -219,6 +228,7 @@ fn Search.random_style(edit self) -> Style {
     order: Order.all[@rng.below(Order.all.size)],
     lie: if @rng.chance(0.8) { :either } else if @rng.chance(0.5) { :wide } else { :tall },
     stock: :random,
+    may_cross: @rng.chance(0.8),
     disorder: 0.6 * @rng.float(),
     oversight: 0.2 * @rng.float(),
     seed: @rng.next(),

@@ -15,8 +15,9 @@ pub data Style {
   order: Order = :area,
   lie: Lie = :either,
   stock: Stock = :largest,
-  disorder: F64 = 0.0,   // How much larger than it is a piece may be taken for, as a share.
-  oversight: F64 = 0.0,  // The chance that a way to place a piece is passed over.
+  may_cross: Bool = true,  // If false, there are no crosswise fits, so pieces line up in rows.
+  disorder: F64 = 0.0,     // How much larger than it is a piece may be taken for, as a share.
+  oversight: F64 = 0.0,    // The chance that a way to place a piece is passed over.
   seed: u64 = 0,
 }
 

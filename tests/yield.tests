@@ -89,9 +89,23 @@ fn remnant_sizes(result: Plan) -> List<(Int, Int)> {
 }
 
 test "the leftovers are gathered into one remnant when they can be" {
-  job = Job { ..puzzle(1), sheets: [Sheet { width: 100, height: 300 }] }
+  // These five made one of the puzzle's sheets. The order that they're listed in mustn't matter.
+  five = puzzle(1).pieces[..5]
+  first = each(0..5)
+  job = Job {
+    pieces: five[first..] + five[..first],
+    sheets: [Sheet { width: 100, height: 300 }],
+    blade_width: 2,
+  }
+
   expect remnant_sizes(plan(job, effort: 0)).size > 1
-  expect remnant_sizes(plan(job)) == [(100, 96)]
+  expect remnant_sizes(plan(job)) == [(100, 198)]
+}
+
+test "the search leaves a larger remnant than the greedy passes" {
+  job = Job { ..puzzle(1), sheets: [Sheet { width: 100, height: 300 }] }
+  largest = [0, 10].map(effort => plan(job, effort).layouts[0].remnants[0].rect.area())
+  expect largest[1] > largest[0]
 }
 
 test "a useful remnant is preferred to a larger one that's too narrow to use" {
@@ -117,4 +131,18 @@ test "a long run of equal pieces repeats its best sheet" {
   layouts = plan(job, effort: 1).layouts
   expect layouts.size < plan(job, effort: 0).layouts.size
   expect layouts.count(layout => layout.parts.size < layouts[0].parts.size) <= 1
+}
+
+test "equal pieces are cut in plain rows, even if the direction may change freely" {
+  job = Job {
+    pieces: [Piece { width: 9, height: 7, quantity: 1000 }],
+    sheets: [Sheet { width: 205, height: 205 }],
+    blade_width: 1,
+  }
+
+  expect plan(job, effort: 0).layouts[0].cuts.chunks_by(cut => cut.direction).size == 2
+
+  // The search adds a first cut, which takes off the ends of all of the rows in one piece.
+  layout = plan(job, effort: 1).layouts[0]
+  expect layout.cuts.chunks_by(cut => cut.direction).size == 3 and layout.remnants.size == 2
 }
