@@ -1,0 +1,33 @@
+// Plans jobs that are too large for the tests' grid. A broken rule would stop `plan` with a panic.
+import random
+import sheetcut { Job, Piece, Sheet, plan }
+
+fn expect_all_placed(title: Str, job: Job) {
+  result = plan(job, effort: 1)
+  placed = result.layouts.sum(layout => layout.parts.size)
+  Console.print("{title}: {placed} parts from {result.layouts.size} sheets")
+  if placed != job.pieces.sum(piece => piece.quantity) { panic("some pieces weren't placed") }
+}
+
+fn main() {
+  expect_all_placed("labels", Job {
+    pieces: [Piece { width: 9, height: 7, quantity: 1_000_000 }],
+    sheets: [Sheet { width: 9000, height: 9000 }],
+    blade_width: 1,
+  })
+
+  var rng = random.new(1)
+  expect_all_placed("panels", Job {
+    pieces: List.filled_by(10_000, index => Piece {
+      width: rng.between(50, 1200),
+      height: rng.between(50, 600),
+      may_turn: index % 2 == 0,
+    }),
+    sheets: [
+      Sheet { width: 2440, height: 1220, quantity: 10_000 },
+      Sheet { width: 900, height: 700, quantity: 50 },
+    ],
+    blade_width: 3,
+    max_direction_changes: 2,
+  })
+}
