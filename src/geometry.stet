@@ -11,7 +11,7 @@ pub type Distance = Int where 0 <= it <= max_length
 // A horizontal cut runs along the sheet's width, and a vertical one along its height.
 pub type Direction = horizontal | vertical
 
-pub table Direction.other(self) -> Direction {
+internal table Direction.other(self) -> Direction {
   :horizontal => :vertical
   :vertical   => :horizontal
 }
@@ -27,7 +27,7 @@ pub fn Rect.area(self) -> Int {
 }
 
 // The side that cuts in this direction divide up.
-pub fn Rect.span(self, direction: Direction) -> Distance {
+internal fn Rect.span(self, direction: Direction) -> Distance {
   match direction {
     :horizontal => @height
     :vertical => @width
@@ -54,7 +54,7 @@ pub data Cut {
   far: Rect?,      // What's left beyond the blade, or none if the blade reaches the panel's edge.
 }
 
-pub fn Rect.cut(self, direction: Direction, offset: Length, blade_width: Distance) -> Cut {
+internal fn Rect.cut(self, direction: Direction, offset: Length, blade_width: Distance) -> Cut {
   require offset < @span(direction)
 
   span = @span(direction)
