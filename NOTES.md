@@ -21,3 +21,13 @@
 5. I never have to change cutting direction on a sheet more often than I allowed.
 6. Every piece that I asked for is either placed or reported as unplaced, and none is made twice.
 7. The plan never uses a sheet that I don't have.
+
+## Other rules
+- A sheet's sequence makes all of its first cuts, then all of the cuts in the resulting strips, and so
+  on. The first cuts may run either way.
+- Within a panel, the widest strips are cut first.
+- A sheet's edges are taken to be clean, so none is trimmed. A part that reaches an edge needs no cut there.
+- Every sheet has its grain the same way, relative to its width. Sheets cost only their area.
+- A size of sheet with a quantity of 0 still counts when an unplaced piece's reason is chosen, so a
+  piece that only fits that size is `out_of_stock`.
+- A square part is never marked as turned.
