@@ -61,8 +61,6 @@ fn parts_made(job: Job, layouts: [Layout]) -> List<Int> {
 
   var made = List.filled(job.pieces.size, 0)
   for done, layout in layouts {
-    invariant every i in 0..made.size { made[i] == rules.made(layouts[..done], i) }
-
     for at, part in layout.parts {
       invariant every i in 0..made.size {
         made[i]
