@@ -22,6 +22,26 @@ test "a piece is only turned if it may be" {
   expect one_sheet([Piece { width: 40, height: 90, may_turn: true }]).layouts[0].parts[0].is_turned
 }
 
+test "a square part is never marked as turned" {
+  square = Piece { width: 30, height: 30, may_turn: true }
+  expect not one_sheet([square]).layouts[0].parts[0].is_turned
+}
+
+test "the widest strips are cut first" {
+  strips = [10, 30, 20].map(width => Piece { width, height: 50 })
+  expect one_sheet(strips, 1, 0).layouts[0].cuts.map(cut => cut.offset) == [30, 20, 10]
+}
+
+test "the sheets are listed by how full they are, and not by how much they hold" {
+  result = plan(Job {
+    pieces: [Piece { width: 60, height: 60 }, Piece { width: 200, height: 9 }],
+    sheets: [Sheet { width: 100, height: 100 }, Sheet { width: 200, height: 10 }],
+    blade_width: 0,
+  })
+
+  expect result.layouts.map(layout => layout.sheet) == [1, 0]
+}
+
 test "with no change of direction, only pieces that span the sheet are placed" {
   result =
     one_sheet([Piece { width: 100, height: 10, quantity: 4 }, Piece { width: 9, height: 9 }], 1, 0)

@@ -1,7 +1,7 @@
 // Carries out plans on a grid of unit squares, as someone at a saw would. It's written from the
 // spec's words, and uses none of the package's geometry.
 import random
-import sheetcut { Job, Layout, Piece, Plan, Rect, Sheet, Tree, UsefulSize, plan }
+import sheetcut { Direction, Job, Layout, Piece, Plan, Rect, Sheet, Tree, UsefulSize, plan }
 
 type Square = (Int, Int)
 
@@ -72,12 +72,43 @@ fn parts_of(tree: Tree, rect: Rect, blade_width: Int) -> List<(Size, Rect)> {
   }
 }
 
+// The panel, direction and offset of each cut that a tree describes, one level after another.
+fn cuts_of(tree: Tree, whole: Rect, blade_width: Int) -> List<(Rect, Direction, Int)> {
+  var found = List<(Rect, Direction, Int)>(), level: List<(Tree, Rect)> = [(tree, whole)]
+  while not level.is_empty() {
+    for (branch, rect) in replace(edit level, []) {
+      :strips(direction, strips) = branch else continue
+      expect strips.map(strip => -strip.size).is_sorted()
+      var at = 0
+      for strip in strips {
+        (rest, inner) = match direction {
+          :vertical => (
+            Rect { ..rect, x: rect.x + at, width: rect.width - at },
+            Rect { ..rect, x: rect.x + at, width: strip.size },
+          )
+          :horizontal => (
+            Rect { ..rect, y: rect.y + at, height: rect.height - at },
+            Rect { ..rect, y: rect.y + at, height: strip.size },
+          )
+        }
+
+        if inner != rest { found.push((rest, direction, strip.size)) }
+        level.push((strip.tree, inner))
+        at += strip.size + blade_width
+      }
+    }
+  }
+
+  found
+}
+
 fn expect_lists_agree(job: Job, layout: Layout) {
   expect not layout.parts.is_empty()
   for part in layout.parts {
     piece = job.pieces[part.piece]
     size = if part.is_turned { (piece.height, piece.width) } else { (piece.width, piece.height) }
     expect (part.rect.width, part.rect.height) == size and (piece.may_turn or not part.is_turned)
+    if piece.width == piece.height { expect not part.is_turned }
   }
 
   sheet = job.sheets[layout.sheet]
@@ -85,6 +116,8 @@ fn expect_lists_agree(job: Job, layout: Layout) {
   described = parts_of(layout.tree, whole, job.blade_width)
   expect described.size == layout.parts.size
   expect layout.parts.all(part => described.has((part.piece, part.rect)))
+  expect cuts_of(layout.tree, whole, job.blade_width)
+    == layout.cuts.map(cut => (cut.panel, cut.direction, Int(cut.offset)))
 
   expect layout.remnants.map(remnant => -remnant.rect.area()).is_sorted()
   wanted = Piece {
@@ -138,6 +171,12 @@ fn expect_good_plan(job: Job, effort: Size) {
     expect_lists_agree(job, layout)
   }
 
+  for i in 1..result.layouts.size {
+    (first, second) = (result.layouts[i - 1], result.layouts[i])
+    expect i128(first.part_area()) * job.sheets[second.sheet].area()
+      >= i128(second.part_area()) * job.sheets[first.sheet].area()
+  }
+
   for i, piece in job.pieces {
     made = result.layouts.sum(layout => layout.parts.count(part => part.piece == i))
     expect made + result.unplaced.filter(entry => entry.piece == i).sum(entry => entry.quantity)
@@ -183,4 +222,23 @@ test "any small job's plan can be carried out" (seed: Int, is_searched: Bool) {
 // Generated seeds lean toward a few values, so these make sure of some variety.
 test "three hundred small jobs' plans can be carried out" {
   expect_good_plan(random_job(each(0..300)), 1)
+}
+
+// A step of the search only sees a few sheets, so among this many it can leave a sheet spare that a
+// waiting piece would fit.
+test "a sheet that the search has cleared is still offered to the pieces that are left" {
+  job = Job {
+    pieces: [
+      Piece { width: 8, height: 7, quantity: 45 },
+      Piece { width: 2, height: 5, quantity: 39 },
+      Piece { width: 12, height: 8, quantity: 34, may_turn: true },
+    ],
+    sheets: [
+      Sheet { width: 15, height: 13, quantity: 13 },
+      Sheet { width: 19, height: 8, quantity: 18 },
+    ],
+    blade_width: 1,
+  }
+
+  expect_good_plan(job, 1)
 }
