@@ -37,6 +37,7 @@ pub type Rect = geometry.Rect
 pub fn plan(job: Job, effort: Size = 10) -> Plan {
   claim every layout in result.layouts { rules.is_sound(layout, job) }
   claim rules.accounts_for_every_piece(result, job)
+  claim rules.explains_each_entry(result.unplaced, job)
   claim rules.stays_within_stock(result, job)
 
   drafts = search(job, effort).fullest_first(job)

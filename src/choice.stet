@@ -2,6 +2,7 @@
 import ./draft { Fit, Space, whole_space }
 import ./geometry { Direction }
 import ./job { Job }
+import ./rules
 import ./style { Style }
 
 pub data Choice {
@@ -27,6 +28,11 @@ pub fn worth(job: Job, width: Int, height: Int) -> F64 {
 
 // Whether the piece could be cut from a fresh sheet of any of the job's sizes.
 pub fn can_ever_place(job: Job, piece: Size) -> Bool {
+  require piece < job.pieces.size
+  claim result == any sheet in job.sheets {
+    rules.can_give(sheet, job.pieces[piece], rules.may_change_direction(job))
+  }
+
   for sheet in 0..job.sheets.size {
     if best_start(job, Style {}, piece, sheet) is not none { return true }
   }
@@ -36,6 +42,10 @@ pub fn can_ever_place(job: Job, piece: Size) -> Bool {
 
 // The best way to start a sheet with this piece, and the direction of that sheet's first cuts.
 pub fn best_start(job: Job, style: Style, piece: Size, sheet: Size) -> (Direction, Choice)? {
+  require piece < job.pieces.size and sheet < job.sheets.size
+  claim (result is not none)
+    == rules.can_give(job.sheets[sheet], job.pieces[piece], rules.may_change_direction(job))
+
   var best: (Direction, Choice)? = none
   for direction in Direction.all {
     // A crosswise fit would only be the other direction's, with a level wasted.

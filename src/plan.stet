@@ -25,6 +25,7 @@ pub data Plan {
 pub fn account_for(job: Job, take layouts: List<Layout>) -> Plan {
   claim result.layouts == old layouts
   claim rules.accounts_for_every_piece(result, job) and rules.stays_within_stock(result, job)
+  claim rules.explains_each_entry(result.unplaced, job)
 
   for sheet, used in sheets_used(job, layouts) {
     if used > job.sheets[sheet].quantity { panic("a sheet is used too many times") }
@@ -36,6 +37,9 @@ pub fn account_for(job: Job, take layouts: List<Layout>) -> Plan {
     invariant every i in 0..job.pieces.size {
       rules.left_out(unplaced, i) == if i < piece { job.pieces[i].quantity - made[i] } else { 0 }
     }
+
+    invariant rules.explains_each_entry(unplaced, job)
+    invariant every entry in unplaced { entry.piece < piece }
 
     quantity = Size.of(order.quantity - made[piece]) else panic("a piece is made too many times")
     if quantity > 0 {
@@ -75,6 +79,9 @@ fn parts_made(job: Job, layouts: [Layout]) -> List<Int> {
 }
 
 fn reason(job: Job, piece: Size) -> Reason {
+  require piece < job.pieces.size
+  claim rules.is_true_reason(result, job.pieces[piece], job)
+
   if can_ever_place(job, piece) { return :out_of_stock }
   Piece { width, height, may_turn, .. } = job.pieces[piece]
   fits = job.sheets.any(sheet => {

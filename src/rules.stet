@@ -3,7 +3,7 @@
 import ./geometry { Cut, Rect }
 import ./job { Job, Piece, Sheet }
 import ./layout { Layout, Part }
-import ./plan { Plan, Unplaced }
+import ./plan { Plan, Reason, Unplaced }
 
 pub spec fn area(rect: Rect) -> Int { rect.width * rect.height }
 
@@ -127,5 +127,41 @@ pub spec fn accounts_for_every_piece(plan: Plan, job: Job) -> Bool {
 pub spec fn stays_within_stock(plan: Plan, job: Job) -> Bool {
   every i in 0..job.sheets.size {
     plan.layouts.count(layout => layout.sheet == i) <= job.sheets[i].quantity
+  }
+}
+
+// Whether the piece could be cut from the sheet, if it were the only one. With no change of
+// direction, it has to span the sheet.
+pub spec fn can_give(sheet: Sheet, piece: Piece, may_change_direction: Bool) -> Bool {
+  can_give_size(sheet, piece.width, piece.height, may_change_direction)
+    or (piece.may_turn and can_give_size(sheet, piece.height, piece.width, may_change_direction))
+}
+
+spec fn can_give_size(sheet: Sheet, width: Int, height: Int, may_change_direction: Bool) -> Bool {
+  width <= sheet.width
+    and height <= sheet.height
+    and (may_change_direction or width == sheet.width or height == sheet.height)
+}
+
+pub spec fn may_change_direction(job: Job) -> Bool { job.max_direction_changes != some(0) }
+
+pub spec fn is_true_reason(reason: Reason, piece: Piece, job: Job) -> Bool {
+  fits = any sheet in job.sheets { can_give(sheet, piece, true) }
+  can_be_cut = any sheet in job.sheets { can_give(sheet, piece, may_change_direction(job)) }
+  match reason {
+    :too_large => not fits
+    :needs_direction_change => fits and not can_be_cut
+    :out_of_stock => can_be_cut
+  }
+}
+
+// Each entry is for some of a real piece, with a true reason. They're in the order of the job's
+// pieces, and none is listed twice.
+pub spec fn explains_each_entry(unplaced: [Unplaced], job: Job) -> Bool {
+  every i, entry in unplaced {
+    job.pieces.get(entry.piece) is some(piece)
+      and entry.quantity > 0
+      and is_true_reason(entry.reason, piece, job)
+      and every earlier in 0..i { unplaced[earlier].piece < entry.piece }
   }
 }
