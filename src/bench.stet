@@ -65,6 +65,7 @@ pub fn Bench.finish(self, job: Job, sheet: Size, take tree: Tree) -> Layout {
   var parts = List<Part>(), remnants = List<Remnant>()
   for at, Panel { rect, piece } in @panels {
     invariant every part in parts { rules.is_as_ordered(part, job.pieces) }
+    invariant every remnant in remnants { rules.is_marked_rightly(remnant, job.useful_size) }
     invariant every other: Rect {
       @panels[..at].count(panel => panel.rect == other)
         == parts.count(part => part.rect == other)

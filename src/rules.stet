@@ -1,8 +1,8 @@
 // The definitions that the package's claims are written in. They're never compiled, and they call
 // none of the code that they judge.
 import ./geometry { Cut, Rect }
-import ./job { Job, Piece, Sheet }
-import ./layout { Layout, Part }
+import ./job { Job, Piece, Sheet, UsefulSize }
+import ./layout { Layout, Part, Remnant }
 import ./plan { Plan, Reason, Unplaced }
 
 pub spec fn area(rect: Rect) -> Int { rect.width * rect.height }
@@ -82,14 +82,28 @@ pub spec fn tiles(sheet: Sheet, layout: Layout) -> Bool {
   }
 }
 
-// The part has its piece's exact size, and is only turned if the piece may be.
+// The part has its piece's exact size, and is only turned if the piece may be and isn't square.
 pub spec fn is_as_ordered(part: Part, pieces: [Piece]) -> Bool {
   piece = pieces.get(part.piece) else return false
   if part.is_turned {
-    piece.may_turn and part.rect.width == piece.height and part.rect.height == piece.width
+    piece.may_turn
+      and piece.width != piece.height
+      and part.rect.width == piece.height
+      and part.rect.height == piece.width
   } else {
     part.rect.width == piece.width and part.rect.height == piece.height
   }
+}
+
+pub spec fn is_marked_rightly(remnant: Remnant, useful: UsefulSize) -> Bool {
+  Rect { width, height, .. } = remnant.rect
+  remnant.is_useful
+    == (min(width, height) >= min(useful.width, useful.height)
+      and max(width, height) >= max(useful.width, useful.height))
+}
+
+spec fn is_largest_first(remnants: [Remnant]) -> Bool {
+  every i in 1..remnants.size { area(remnants[i - 1].rect) >= area(remnants[i].rect) }
 }
 
 pub spec fn direction_changes(cuts: [Cut]) -> Int {
@@ -107,6 +121,8 @@ pub spec fn is_sound(layout: Layout, job: Job) -> Bool {
     and adds_up(sheet, layout)
     and tiles(sheet, layout)
     and (every part in layout.parts { is_as_ordered(part, job.pieces) })
+    and (every remnant in layout.remnants { is_marked_rightly(remnant, job.useful_size) })
+    and is_largest_first(layout.remnants)
     and if job.max_direction_changes is some(limit) { direction_changes(layout.cuts) <= limit }
 }
 
