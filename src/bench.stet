@@ -3,7 +3,7 @@
 import ./geometry { Cut, Direction, Distance, Length, Rect }
 import ./job { Job, Piece, Sheet }
 import ./layout { Layout, Part, Remnant, Tree }
-import ./rules
+import ./rules { Action, Region }
 
 // Something that's lying loose, and the piece that it's been set aside for, if any.
 type Panel { rect: Rect, piece: Size? = none }
@@ -36,6 +36,21 @@ pub fn Bench.new(take sheet: Sheet, blade_width: Distance) -> Bench {
   Bench { sheet, blade_width, panels, cuts: [], direction_changes: 0 }
 }
 
+// The panel is lying there, and hasn't been set aside.
+pub spec fn Bench.is_free(self, panel: Int, region: Region) -> Bool {
+  0 <= panel < @panels.size
+    and @panels[panel].piece is none
+    and rules.region_of(@panels[panel].rect) == region
+}
+
+spec fn Panel.is_kept_by(self, action: Action) -> Bool {
+  @piece is some(piece) and rules.is_keeping(action, @rect, piece)
+}
+
+pub spec fn Bench.times_done(self, action: Action) -> Int {
+  @cuts.count(cut => rules.is_cut(action, cut)) + @panels.count(panel => panel.is_kept_by(action))
+}
+
 pub fn Bench.rect(self, panel: Size) -> Rect { @panels[panel].rect }
 
 // Cuts a panel in two. The near side keeps its number, and this returns the far side's, if the
@@ -56,6 +71,10 @@ pub fn Bench.set_aside(edit self, panel: Size, piece: Size) { @panels[panel].pie
 pub fn Bench.finish(self, job: Job, sheet: Size, take tree: Tree) -> Layout {
   proved require sheet < job.sheets.size and @sheet == job.sheets[sheet]
   proved require @blade_width == job.blade_width
+  proved require every action: Action {
+    @times_done(action) == rules.calls_for(tree, rules.whole(@sheet), @blade_width, action)
+  }
+
   claim result.sheet == sheet and rules.is_sound(result, job)
 
   if job.max_direction_changes is some(limit) and @direction_changes > limit {
@@ -79,6 +98,11 @@ pub fn Bench.finish(self, job: Job, sheet: Size, take tree: Tree) -> Layout {
       @panels[..at].count(panel => rules.covers(panel.rect, x, y))
         == parts.count(part => rules.covers(part.rect, x, y))
           + remnants.count(remnant => rules.covers(remnant.rect, x, y))
+    }
+
+    invariant every action: Action {
+      @panels[..at].count(panel => panel.is_kept_by(action))
+        == parts.count(part => rules.is_keeping(action, part.rect, part.piece))
     }
 
     if piece is some(index) {

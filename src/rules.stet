@@ -1,8 +1,8 @@
 // The definitions that the package's claims are written in. They're never compiled, and they call
 // none of the code that they judge.
-import ./geometry { Cut, Rect }
+import ./geometry { Cut, Direction, Rect }
 import ./job { Job, Piece, Sheet, UsefulSize }
-import ./layout { Layout, Part, Remnant }
+import ./layout { Layout, Part, Remnant, Strip, Tree }
 import ./plan { Plan, Reason, Unplaced }
 
 pub spec fn area(rect: Rect) -> Int { rect.width * rect.height }
@@ -113,11 +113,89 @@ pub spec fn direction_changes(cuts: [Cut]) -> Int {
     + if cuts[last].direction != cuts[last - 1].direction { 1 } else { 0 }
 }
 
+// Like a Rect, but it can also be where a tree that doesn't fit its sheet would put a strip.
+pub spec data Region { x: Int, y: Int, width: Int, height: Int }
+
+pub spec fn region_of(rect: Rect) -> Region {
+  Region { x: rect.x, y: rect.y, width: rect.width, height: rect.height }
+}
+
+pub spec fn whole(sheet: Sheet) -> Region {
+  Region { x: 0, y: 0, width: sheet.width, height: sheet.height }
+}
+
+pub spec fn Region.span(self, direction: Direction) -> Int {
+  if direction == :vertical { @width } else { @height }
+}
+
+pub spec fn Region.up_to(self, direction: Direction, offset: Int) -> Region {
+  if direction == :vertical {
+    Region { ..self, width: offset }
+  } else {
+    Region { ..self, height: offset }
+  }
+}
+
+pub spec fn Region.beyond(self, direction: Direction, offset: Int) -> Region {
+  if direction == :vertical {
+    Region { ..self, x: @x + offset, width: @width - offset }
+  } else {
+    Region { ..self, y: @y + offset, height: @height - offset }
+  }
+}
+
+// Something to do with a panel: cut it at an offset, or keep it as a part for a piece.
+pub spec type Action = cut(Region, Direction, Int) | keep(Region, Int)
+
+pub spec fn is_cut(action: Action, cut: Cut) -> Bool {
+  action == :cut(region_of(cut.panel), cut.direction, cut.offset)
+}
+
+pub spec fn is_keeping(action: Action, rect: Rect, piece: Int) -> Bool {
+  action == :keep(region_of(rect), piece)
+}
+
+// How many times a tree for this panel calls for the action.
+pub spec fn calls_for(tree: Tree, panel: Region, blade_width: Int, action: Action) -> Int {
+  match tree {
+    :part(piece) => Int(action == :keep(panel, piece))
+    :strips(direction, strips) => strips_call_for(strips, 0, direction, panel, blade_width, action)
+  }
+}
+
+// The same for the strips from `first` on, which are cut from `rest`. One that takes all of it
+// needs no cut.
+pub spec fn strips_call_for(
+  strips: [Strip],
+  first: Int,
+  direction: Direction,
+  rest: Region,
+  blade_width: Int,
+  action: Action,
+) -> Int {
+  if not 0 <= first < strips.size { return 0 }
+  size = strips[first].size
+  beyond = rest.beyond(direction, size + blade_width)
+  Int(size != rest.span(direction) and action == :cut(rest, direction, size))
+    + calls_for(strips[first].tree, rest.up_to(direction, size), blade_width, action)
+    + strips_call_for(strips, first + 1, direction, beyond, blade_width, action)
+}
+
+// The tree has just the sequence's cuts, and just the listed parts, each in its place.
+pub spec fn matches_its_tree(sheet: Sheet, layout: Layout, blade_width: Int) -> Bool {
+  every action: Action {
+    calls_for(layout.tree, whole(sheet), blade_width, action)
+      == layout.cuts.count(cut => is_cut(action, cut))
+        + layout.parts.count(part => is_keeping(action, part.rect, part.piece))
+  }
+}
+
 // Every rule about one sheet.
 pub spec fn is_sound(layout: Layout, job: Job) -> Bool {
   sheet = job.sheets.get(layout.sheet) else return false
   can_be_followed(sheet, layout.cuts, job.blade_width)
     and yields_what_it_lists(sheet, layout)
+    and matches_its_tree(sheet, layout, job.blade_width)
     and adds_up(sheet, layout)
     and tiles(sheet, layout)
     and (every part in layout.parts { is_as_ordered(part, job.pieces) })
