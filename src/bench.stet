@@ -27,6 +27,7 @@ pub type Bench {
       == if 0 <= x < @sheet.width and 0 <= y < @sheet.height { 1 } else { 0 }
   }
   claim @direction_changes == rules.direction_changes(@cuts)
+  claim @direction_changes <= @cuts.size
 
 // Panels are known by their numbers, and this is the one that a new bench starts with.
 pub const whole_sheet = 0
@@ -51,6 +52,24 @@ pub spec fn Bench.times_done(self, action: Action) -> Int {
   @cuts.count(cut => rules.is_cut(action, cut)) + @panels.count(panel => panel.is_kept_by(action))
 }
 
+pub spec fn Bench.parts_for(self, piece: Int) -> Int {
+  @panels.count(panel => panel.piece is some(index) and index == piece)
+}
+
+// How often the direction will have changed, if the next cut runs this way.
+pub spec fn Bench.changes_to_cut(self, direction: Direction) -> Int {
+  @direction_changes + Int(@cuts.last() is some(previous) and previous.direction != direction)
+}
+
+// Nothing has been done that the job doesn't allow.
+pub spec fn Bench.is_allowed_by(self, job: Job) -> Bool {
+  rules.allows_changes(job, @direction_changes) and every panel in @panels {
+    if panel.piece is some(piece) {
+      rules.is_size_of(job, piece, panel.rect.width, panel.rect.height)
+    }
+  }
+}
+
 pub fn Bench.rect(self, panel: Size) -> Rect { @panels[panel].rect }
 
 // Cuts a panel in two. The near side keeps its number, and this returns the far side's, if the
@@ -64,18 +83,35 @@ pub fn Bench.cut(edit self, panel: Size, direction: Direction, offset: Length) -
   @panels.size - 1
 }
 
-pub fn Bench.set_aside(edit self, panel: Size, piece: Size) { @panels[panel].piece = piece }
+pub fn Bench.set_aside(edit self, panel: Size, piece: Size) {
+  proved require panel < @panels.size and @panels[panel].piece is none
+  claim every action: Action {
+    @times_done(action)
+      == (old self).times_done(action) + Int(rules.is_keeping(action, @rect(panel), piece))
+  }
 
-// Lists the panels that were set aside as parts, and all of the others as remnants. It panics if
-// the cuts weren't what the job allows, which only a bug in the search could cause.
+  claim every other: Int {
+    @parts_for(other) == (old self).parts_for(other) + Int(other == piece)
+  }
+
+  @panels[panel].piece = piece
+}
+
+// Lists the panels that were set aside as parts, and all of the others as remnants. It's proved
+// that the cuts are what the job allows. A build that skips the proofs panics here if they aren't.
 pub fn Bench.finish(self, job: Job, sheet: Size, take tree: Tree) -> Layout {
   proved require sheet < job.sheets.size and @sheet == job.sheets[sheet]
-  proved require @blade_width == job.blade_width
+  proved require @blade_width == job.blade_width and @is_allowed_by(job)
   proved require every action: Action {
     @times_done(action) == rules.calls_for(tree, rules.whole(@sheet), @blade_width, action)
   }
 
   claim result.sheet == sheet and rules.is_sound(result, job)
+  claim every piece: Int {
+    result.parts.count(part => part.piece == piece) == @parts_for(piece)
+  }
+
+  claim never panics
 
   if job.max_direction_changes is some(limit) and @direction_changes > limit {
     panic("the cuts change direction too often")
@@ -103,6 +139,11 @@ pub fn Bench.finish(self, job: Job, sheet: Size, take tree: Tree) -> Layout {
     invariant every action: Action {
       @panels[..at].count(panel => panel.is_kept_by(action))
         == parts.count(part => rules.is_keeping(action, part.rect, part.piece))
+    }
+
+    invariant every other: Int {
+      @panels[..at].count(panel => panel.piece is some(index) and index == other)
+        == parts.count(part => part.piece == other)
     }
 
     if piece is some(index) {

@@ -95,6 +95,17 @@ pub spec fn is_as_ordered(part: Part, pieces: [Piece]) -> Bool {
   }
 }
 
+// Whether a panel of this size could be a part for the piece.
+pub spec fn is_size_of(job: Job, index: Int, width: Int, height: Int) -> Bool {
+  piece = job.pieces.get(index) else return false
+  (width == piece.width and height == piece.height)
+    or (piece.may_turn and width == piece.height and height == piece.width)
+}
+
+pub spec fn allows_changes(job: Job, changes: Int) -> Bool {
+  if job.max_direction_changes is some(limit) { changes <= limit }
+}
+
 pub spec fn is_marked_rightly(remnant: Remnant, useful: UsefulSize) -> Bool {
   Rect { width, height, .. } = remnant.rect
   remnant.is_useful

@@ -1,51 +1,100 @@
 // A tree of cuts, and the sequence that carries it out.
 import ./bench { Bench, whole_sheet }
 import ./geometry { Direction, Length }
-import ./job { Job }
+import ./job { Job, Sheet }
 import ./layout { Layout, Strip, Tree }
 import ./rules { Action, Region, calls_for, strips_call_for }
 
-// A panel on the bench, and what's to become of it.
-data Task { panel: Size, tree: read Tree, region: ProofOnly<Region> }
+part proofs/tree
 
-// Each task has a free panel of its own.
-spec fn are_ready(tasks: [Task], bench: Bench) -> Bool {
-  every i, task in tasks {
-    bench.is_free(task.panel, task.region) and every j in 0..i { tasks[j].panel != task.panel }
+// A panel on the bench, and what's to become of it.
+data Task { panel: Size, tree: read Tree, place: ProofOnly<Place> }
+
+// Whether the job lets this tree be carried out on a panel. The panel's cuts run in this direction,
+// divide up its length, and come after `level` changes of direction.
+pub spec fn can_be_cut(
+  tree: Tree,
+  job: Job,
+  direction: Direction,
+  length: Int,
+  breadth: Int,
+  level: Int,
+) -> Bool {
+  match tree {
+    :part(piece) => is_part_size(job, piece, direction, length, breadth)
+    :strips(way, strips) => way == direction
+      and rules.allows_changes(job, level)
+      and room_taken(strips, job.blade_width) <= length + job.blade_width
+      and every strip in strips {
+        can_be_cut(strip.tree, job, direction.other(), breadth, strip.size, level + 1)
+      }
   }
 }
 
-spec fn is_unclaimed(panel: Int, region: Region, tasks: [Task], bench: Bench) -> Bool {
-  bench.is_free(panel, region) and every task in tasks { task.panel != panel }
+pub spec fn is_part_size(
+  job: Job,
+  piece: Int,
+  direction: Direction,
+  length: Int,
+  breadth: Int,
+) -> Bool {
+  if direction == :vertical {
+    rules.is_size_of(job, piece, length, breadth)
+  } else {
+    rules.is_size_of(job, piece, breadth, length)
+  }
 }
 
-// How often the action will have been done, once the tasks are.
-spec fn times_in_all(tasks: [Task], bench: Bench, action: Action) -> Int {
-  bench.times_done(action)
-    + tasks.sum(task => calls_for(task.tree, task.region, bench.blade_width, action))
+pub spec fn room_taken(strips: [Strip], blade_width: Int) -> Int {
+  strips.sum(strip => strip.size + blade_width)
+}
+
+pub spec fn fits_sheet(tree: Tree, job: Job, sheet: Int) -> Bool {
+  Sheet { width, height, .. } = job.sheets.get(sheet) else return false
+  can_be_cut(tree, job, :vertical, width, height, 0)
+    or can_be_cut(tree, job, :horizontal, height, width, 0)
+}
+
+pub spec fn parts_for(tree: Tree, piece: Int) -> Int {
+  match tree {
+    :part(index) => Int(index == piece)
+    :strips(_, strips) => strips.sum(strip => parts_for(strip.tree, piece))
+  }
 }
 
 // Makes every cut at one level of the tree before any at the next. So the whole sequence changes
 // direction no more often than the tree's deepest branch does.
 pub fn lay_out(job: Job, sheet: Size, take tree: Tree) -> Layout {
-  require sheet < job.sheets.size
+  proved require fits_sheet(tree, job, sheet)
   claim result.sheet == sheet and rules.is_sound(result, job)
+  claim every piece: Int {
+    result.parts.count(part => part.piece == piece) == parts_for(old tree, piece)
+  }
 
-  spec whole = rules.whole(job.sheets[sheet])
+  claim never panics
+  claim terminates
+
   var bench = Bench.new(job.sheets[sheet], job.blade_width)
   var waiting = Deque<Task>()
-  waiting.push_back(Task { panel: whole_sheet, tree, region: proof_only(whole) })
+  spec whole = first_place(tree, job, job.sheets[sheet])
+  waiting.push_back(Task { panel: whole_sheet, tree, place: proof_only(whole) })
   while waiting.pop_front() is some(task) {
-    invariant bench.sheet == job.sheets[sheet] and bench.blade_width == job.blade_width
-    invariant are_ready(waiting.items(), bench)
+    invariant bench.sheet == job.sheets[sheet] and are_ready(waiting.items(), bench, job)
     invariant every action: Action {
       times_in_all(waiting.items(), bench, action)
-        == calls_for(tree, whole, job.blade_width, action)
+        == calls_for(tree, whole.region, job.blade_width, action)
     }
+
+    invariant every piece: Int {
+      parts_in_all(waiting.items(), bench, piece) == parts_for(tree, piece)
+    }
+
+    decreases panels_to_go(waiting.items())
 
     match task.tree {
       :part(piece) => bench.set_aside(task.panel, piece)
-      :strips(direction, strips) => cut_strips(edit bench, edit waiting, task, direction, strips)
+      :strips(direction, strips) =>
+        cut_strips(edit bench, edit waiting, task, direction, strips, proof_only(job))
     }
   }
 
@@ -59,38 +108,49 @@ fn cut_strips(
   task: Task,
   direction: Direction,
   strips: [Strip],
+  job: ProofOnly<Job>,
 ) {
   from strips
+  proved require are_ready(waiting.items(), bench, job)
+  proved require is_next(task.panel, task.place, waiting.items(), bench)
+  proved require task.tree is :strips(way, all) and way == direction and all == strips
+  proved require suits(task.tree, task.place, job)
+  claim bench.sheet == old bench.sheet and are_ready(waiting.items(), bench, job)
+  claim adds_strips(
+    strips,
+    strips.size,
+    task.place,
+    task.place,
+    old waiting.items(),
+    old bench,
+    waiting.items(),
+    bench,
+  )
+  claim never panics
 
-  spec blade_width = (old bench).blade_width
-  proved require are_ready(waiting.items(), bench)
-    and is_unclaimed(task.panel, task.region, waiting.items(), bench)
-  claim bench.sheet == old bench.sheet and bench.blade_width == blade_width
-  claim are_ready(waiting.items(), bench)
-  claim every action: Action {
-    times_in_all(waiting.items(), bench, action)
-      == times_in_all(old waiting.items(), old bench, action)
-        + strips_call_for(strips, 0, direction, task.region, blade_width, action)
-  }
-
-  spec var left: Region = task.region
+  spec var left: Place = task.place
   var rest: Size? = task.panel
   for at, strip in strips {
-    invariant bench.sheet == old bench.sheet and bench.blade_width == blade_width
-    invariant are_ready(waiting.items(), bench)
-    invariant if rest is some(panel) { is_unclaimed(panel, left, waiting.items(), bench) }
-    invariant every action: Action {
-      times_in_all(waiting.items(), bench, action)
-          + strips_call_for(strips, at, direction, left, blade_width, action)
-        == times_in_all(old waiting.items(), old bench, action)
-          + strips_call_for(strips, 0, direction, task.region, blade_width, action)
-    }
+    invariant bench.sheet == old bench.sheet and are_ready(waiting.items(), bench, job)
+    invariant has_room(left, task.place, strips[at..], job.blade_width)
+    invariant at == strips.size
+      or (rest is some(panel) and is_next(panel, left, waiting.items(), bench))
+    invariant adds_strips(
+      strips,
+      at,
+      task.place,
+      left,
+      old waiting.items(),
+      old bench,
+      waiting.items(),
+      bench,
+    )
 
+    proof strip_fits(strips, at, job.blade_width)
     panel = rest else panic("the strips don't fit in their panel")
     rest = cut_strip(edit bench, panel, direction, strip.size)
-    spec near = left.up_to(direction, strip.size)
-    waiting.push_back(Task { panel, tree: strip.tree, region: proof_only(near) })
-    spec left = left.beyond(direction, strip.size + blade_width)
+    waiting.push_back(Task { panel, tree: strip.tree, place: proof_only(left.strip(strip.size)) })
+    spec left = left.beyond(strip.size + job.blade_width)
   }
 }
 
