@@ -45,6 +45,9 @@ pub fn best_start(job: Job, style: Style, piece: Size, sheet: Size) -> (Directio
   require piece < job.pieces.size and sheet < job.sheets.size
   claim (result is not none)
     == rules.can_give(job.sheets[sheet], job.pieces[piece], rules.may_change_direction(job))
+  claim if result is some((direction, choice)) {
+    choice.fit.piece == piece and choice.fit.suits(whole_space(job, sheet, direction), job)
+  }
 
   var best: (Direction, Choice)? = none
   for direction in Direction.all {
@@ -64,6 +67,9 @@ pub fn best_fit(
   space: Space,
   may_cross: Bool = true,
 ) -> Choice? {
+  require piece < job.pieces.size
+  claim if result is some(choice) { choice.fit.piece == piece and choice.fit.suits(space, job) }
+
   order = job.pieces[piece]
   var best: Choice? = none
   for is_turned in [false, true] {

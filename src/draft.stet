@@ -1,7 +1,11 @@
 // A tree of cuts for one sheet, in a form that's cheap to copy and to change.
-import ./geometry { Direction }
+import ./geometry { Direction, max_length }
 import ./job { Job }
 import ./layout { Strip, Tree }
+import ./rules
+import ./tree { is_part_size }
+
+part proofs/draft
 
 // A panel. It's either a part, or is divided into strips, which are its children. Their cuts run
 // the other way from its own.
@@ -38,6 +42,28 @@ pub fn Fit.levels(self, space: Space) -> Int {
   if @is_crosswise { 2 } else if @breadth < space.breadth { 1 } else { 0 }
 }
 
+// The piece has room in the space, lies in a way that it may, and can be freed within the limit.
+pub spec fn Fit.suits(self, space: Space, job: Job) -> Bool {
+  is_part_size(job, @piece, space.direction, @length, @breadth)
+    and @length <= space.room
+    and @breadth <= space.breadth
+    and rules.allows_changes(job, space.level + @levels(space))
+}
+
+// The draft describes cuts that the job allows, and that free parts of the right sizes. Only a new
+// one has no parts.
+pub spec fn Draft.is_valid(self, job: Job) -> Bool {
+  opaque
+
+  claim if result { @sheet < job.sheets.size and @node_count() > 0 }
+
+  is_shaped(@nodes, job, @sheet)
+    and (@nodes.size == 1 or every node in @nodes { node.is_finished(job) })
+    and @part_area == area_of_parts(@nodes)
+}
+
+pub spec fn Draft.parts_for(self, piece: Int) -> Int { count_parts(@nodes, piece) }
+
 // The space that an uncut sheet offers, if its first cuts run in this direction.
 pub fn whole_space(job: Job, sheet: Size, direction: Direction) -> Space {
   rect = job.sheets[sheet].rect()
@@ -51,6 +77,11 @@ pub fn whole_space(job: Job, sheet: Size, direction: Direction) -> Space {
 }
 
 pub fn Draft.new(job: Job, sheet: Size, direction: Direction) -> Draft {
+  proved require sheet < job.sheets.size
+  claim result.is_valid(job) and result.sheet == sheet and result.part_area == 0
+  claim result.node_count() == 1 and result.space(0) == whole_space(job, sheet, direction)
+  claim every piece: Int { result.parts_for(piece) == 0 }
+
   Space { room, breadth, .. } = whole_space(job, sheet, direction)
   Draft { sheet, nodes: [Node { parent: 0, level: 0, direction, length: room, breadth, room }] }
 }
@@ -65,25 +96,49 @@ pub fn Draft.space(self, node: Size) -> Space? {
 }
 
 // Any nodes that this adds come after the existing ones.
-pub fn Draft.place(edit self, node: Size, fit: Fit, blade_width: Int) {
-  var last = node
-  if fit.is_crosswise {
-    last = @add_strip(last, @nodes[node].room, blade_width)
-    last = @add_strip(last, fit.breadth, blade_width)
-    last = @add_strip(last, fit.length, blade_width)
-  } else {
-    last = @add_strip(last, fit.length, blade_width)
-    if fit.breadth < @nodes[node].breadth { last = @add_strip(last, fit.breadth, blade_width) }
+pub fn Draft.place(edit self, node: Size, fit: Fit, job: Job) {
+  proved require @is_valid(job) and node < @node_count()
+  proved require @space(node) is some(space) and fit.suits(space, job)
+  claim @is_valid(job) and @sheet == old @sheet and @node_count() > old @node_count()
+  claim @part_area == old @part_area + job.pieces[fit.piece].area()
+  claim every piece: Int {
+    @parts_for(piece) == (old self).parts_for(piece) + Int(piece == fit.piece)
   }
 
+  claim every other in 0..old @node_count() {
+    other == node or @space(other) == (old self).space(other)
+  }
+
+  claim never panics
+
+  var last = node
+  if fit.is_crosswise {
+    last = @add_strip(last, @nodes[node].room, job)
+    last = @add_strip(last, fit.breadth, job)
+    last = @add_strip(last, fit.length, job)
+  } else {
+    last = @add_strip(last, fit.length, job)
+    if fit.breadth < @nodes[node].breadth { last = @add_strip(last, fit.breadth, job) }
+  }
+
+  spec before = @nodes
   @nodes[last].piece = fit.piece
   @nodes[last].room = 0
+  proof last_becomes_part(before, @nodes, job, @sheet)
+  proof parts_fit_sheet(@nodes, job, @sheet)
   @part_area += fit.length * fit.breadth
 }
 
-fn Draft.add_strip(edit self, parent: Size, size: Int, blade_width: Int) -> Size {
+fn Draft.add_strip(edit self, parent: Size, size: Int, job: Job) -> Size {
+  proved require is_shaped(@nodes, job, @sheet) and parent < @nodes.size
+  proved require 1 <= size <= @nodes[parent].room
+  claim is_shaped(@nodes, job, @sheet)
+  claim area_of_parts(@nodes) == area_of_parts(old @nodes)
+  claim every piece: Int { @parts_for(piece) == (old self).parts_for(piece) }
+  claim never panics
+
   Node { level, direction, breadth, .. } = @nodes[parent]
-  @nodes[parent].room -= size + blade_width
+  @nodes[parent].room -= size + job.blade_width
   @nodes.push(Node {
     parent,
     level: level + 1,

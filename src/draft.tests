@@ -19,7 +19,7 @@ fn Draft.space_sizes(self) -> List<(Int, Int)> {
 
 fn with_one_part(is_crosswise: Bool) -> Draft {
   var draft = Draft.new(small_job, 0, :vertical)
-  draft.place(0, Fit { piece: 0, length: 30, breadth: 20, is_crosswise }, 2)
+  draft.place(0, Fit { piece: 0, length: 30, breadth: 20, is_crosswise }, small_job)
   draft
 }
 
@@ -38,7 +38,7 @@ test "a draft's spaces become its layout's remnants" {
 
 test "removing a part gives back its room, and empty panels go with it" {
   var draft = with_one_part(false)
-  draft.place(0, Fit { piece: 0, length: 30, breadth: 20, is_crosswise: true }, 2)
+  draft.place(0, Fit { piece: 0, length: 30, breadth: 20, is_crosswise: true }, small_job)
   expect draft.remove(draft.node_count() - 1, 2) == [0]
   expect draft == with_one_part(false)
   expect draft.remove(2, 2) == [0] and draft.node_count() == 0 and draft.part_area == 0
@@ -46,9 +46,9 @@ test "removing a part gives back its room, and empty panels go with it" {
 
 test "later strips close the gap that a removed one leaves" {
   var draft = Draft.new(small_job, 0, :vertical)
-  draft.place(0, Fit { piece: 7, length: 10, breadth: 10, is_crosswise: false }, 2)
-  draft.place(0, Fit { piece: 0, length: 30, breadth: 20, is_crosswise: false }, 2)
-  draft.place(1, Fit { piece: 8, length: 10, breadth: 5, is_crosswise: false }, 2)
+  draft.place(0, Fit { piece: 7, length: 10, breadth: 10, is_crosswise: false }, small_job)
+  draft.place(0, Fit { piece: 0, length: 30, breadth: 20, is_crosswise: false }, small_job)
+  draft.place(1, Fit { piece: 8, length: 10, breadth: 5, is_crosswise: false }, small_job)
   expect draft.remove(1, 2) == [7, 8]
   expect draft == with_one_part(false)
 }
@@ -56,7 +56,7 @@ test "later strips close the gap that a removed one leaves" {
 // Two columns of different heights, in a sheet that's cut vertically first.
 fn with_two_columns() -> Draft {
   var draft = with_one_part(false)
-  draft.place(0, Fit { piece: 0, length: 68, breadth: 10, is_crosswise: false }, 2)
+  draft.place(0, Fit { piece: 0, length: 68, breadth: 10, is_crosswise: false }, small_job)
   draft
 }
 

@@ -105,7 +105,7 @@ pub fn Packing.fill(edit self, job: Job, style: Style, area_limit: i128 = no_lim
       @part_area += job.pieces[piece].area()
       edit draft = @drafts[index]
       first_new = draft.node_count()
-      draft.place(space.node, fit, job.blade_width)
+      draft.place(space.node, fit, job)
       openings.add(index, draft.space(space.node))
       openings.add_from(index, draft, first_new)
     }

@@ -1,0 +1,145 @@
+// What a draft's nodes have to be like, and lemmas about them.
+part of draft
+
+// The room that the node takes from this parent. The first node is nobody's strip.
+spec fn Node.share_of(self, parent: Int, blade_width: Int) -> Int {
+  if @level > 0 and @parent == parent { @breadth + blade_width } else { 0 }
+}
+
+spec fn taken(nodes: [Node], parent: Int, blade_width: Int) -> Int {
+  nodes.sum(node => node.share_of(parent, blade_width))
+}
+
+spec fn Node.part_area(self) -> Int {
+  if @piece is none { 0 } else { @length * @breadth }
+}
+
+spec fn area_of_parts(nodes: [Node]) -> Int { nodes.sum(node => node.part_area()) }
+
+spec fn Node.is_part_for(self, piece: Int) -> Bool { @piece is some(index) and index == piece }
+
+spec fn count_parts(nodes: [Node], piece: Int) -> Int {
+  nodes.count(node => node.is_part_for(piece))
+}
+
+spec fn Node.is_whole(self, job: Job, sheet: Int) -> Bool {
+  stock = job.sheets.get(sheet) else return false
+  @level == 0
+    and @parent == 0
+    and @piece is none
+    and @length == rules.whole(stock).span(@direction)
+    and @breadth == rules.whole(stock).span(@direction.other())
+}
+
+spec fn Node.is_strip_of(self, parent: Node) -> Bool {
+  parent.piece is none
+    and @level == parent.level + 1
+    and @direction != parent.direction
+    and @length == parent.breadth
+}
+
+spec fn Node.is_in_range(self, blade_width: Int) -> Bool {
+  1 <= @length <= max_length
+    and 1 <= @breadth <= max_length
+    and -blade_width <= @room <= @length
+    and (@piece is none or @room == 0)
+}
+
+// The nodes make a tree on this sheet.
+spec fn is_linked(nodes: [Node], job: Job, sheet: Int) -> Bool {
+  nodes.size > 0
+    and nodes[0].is_whole(job, sheet)
+    and (every i in 0..nodes.size {
+      nodes[i].is_in_range(job.blade_width) and nodes[i].level <= i
+    })
+    and every i in 1..nodes.size {
+      nodes[i].parent < i and nodes[i].is_strip_of(nodes[nodes[i].parent])
+    }
+}
+
+// Each panel's room is what its strips have left.
+spec fn has_true_rooms(nodes: [Node], blade_width: Int) -> Bool {
+  every i in 0..nodes.size {
+    if nodes[i].piece is none {
+      nodes[i].room == nodes[i].length - taken(nodes, i, blade_width)
+    }
+  }
+}
+
+// This holds even while a piece is being placed.
+spec fn is_shaped(nodes: [Node], job: Job, sheet: Int) -> Bool {
+  is_linked(nodes, job, sheet) and has_true_rooms(nodes, job.blade_width)
+}
+
+// It's either a part of the right size, or has strips, at a level that the job allows.
+spec fn Node.is_finished(self, job: Job) -> Bool {
+  if @piece is some(piece) {
+    is_part_size(job, piece, @direction, @length, @breadth)
+  } else {
+    @room + job.blade_width < @length and rules.allows_changes(job, @level)
+  }
+}
+
+proof fn last_becomes_part(before: [Node], after: [Node], job: Job, sheet: Int) {
+  require is_shaped(before, job, sheet) and before.size > 1 and after.size == before.size
+
+  spec last = before.size - 1
+
+  require before[last].piece is none and after[last].piece is not none
+  require after
+    == before.with_item_at(last, Node { ..before[last], piece: after[last].piece, room: 0 })
+
+  claim is_shaped(after, job, sheet)
+}
+
+// A node's area, if each side were longer by a blade's width. Its strips' add up to no more.
+spec fn Node.padded_area(self, blade_width: Int) -> Int {
+  (@length + blade_width) * (@breadth + blade_width)
+}
+
+// The padded area of the strips in these nodes that are cut from panels before `end`.
+spec fn area_hanging_from(nodes: [Node], end: Int, blade_width: Int) -> Int {
+  nodes.sum(node => if node.parent < end { node.padded_area(blade_width) } else { 0 })
+}
+
+// So no total of their areas can overflow.
+proof fn parts_fit_sheet(nodes: [Node], job: Job, sheet: Int) {
+  require is_shaped(nodes, job, sheet)
+  claim 0 <= area_of_parts(nodes) <= 4 * max_length * max_length
+
+  opened_up_to(nodes, job, sheet, nodes.size)
+}
+
+// Replacing panels by their strips, one at a time, never adds to the area.
+proof fn opened_up_to(nodes: [Node], job: Job, sheet: Int, end: Int) {
+  require is_shaped(nodes, job, sheet) and 1 <= end <= nodes.size
+  claim area_of_parts(nodes[..end]) + area_hanging_from(nodes[end..], end, job.blade_width)
+    <= nodes[0].padded_area(job.blade_width)
+  decreases end
+
+  strips_fit_panel(nodes, job, sheet, end - 1)
+  if end > 1 { opened_up_to(nodes, job, sheet, end - 1) }
+}
+
+proof fn strips_fit_panel(nodes: [Node], job: Job, sheet: Int, at: Int) {
+  require is_shaped(nodes, job, sheet) and 0 <= at < nodes.size
+
+  spec blade_width = job.blade_width
+  spec later = nodes[at + 1..]
+  claim nodes[at].part_area() + area_hanging_from(later, at + 1, blade_width)
+    <= area_hanging_from(later, at, blade_width) + nodes[at].padded_area(blade_width)
+
+  spec side = nodes[at].breadth + blade_width
+  prove taken(nodes[..at + 1], at, blade_width) == 0
+  prove taken(later, at, blade_width) == taken(nodes, at, blade_width)
+  sum_scaled(
+    later,
+    side,
+    node => node.share_of(at, blade_width),
+    node => if node.parent == at { node.padded_area(blade_width) } else { 0 },
+  )
+  prove area_hanging_from(later, at + 1, blade_width)
+    == area_hanging_from(later, at, blade_width) + side * taken(later, at, blade_width)
+  prove if nodes[at].piece is not none { taken(later, at, blade_width) == 0 }
+  scaling_keeps_order(taken(later, at, blade_width), nodes[at].length + blade_width, side)
+}
