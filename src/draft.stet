@@ -62,6 +62,8 @@ pub spec fn Draft.is_valid(self, job: Job) -> Bool {
     and @part_area == area_of_parts(@nodes)
 }
 
+pub spec fn Draft.is_in_use(self, job: Job) -> Bool { @is_valid(job) and @node_count() > 1 }
+
 pub spec fn Draft.parts_for(self, piece: Int) -> Int { count_parts(@nodes, piece) }
 
 // The space that an uncut sheet offers, if its first cuts run in this direction.
@@ -153,21 +155,58 @@ fn Draft.add_strip(edit self, parent: Size, size: Int, job: Job) -> Size {
 
 // Removes a node with all that's in it, and any panel that this leaves empty. The strips beyond it
 // close the gap. Returns the pieces that it held. A draft with nothing left has no nodes.
-pub fn Draft.remove(edit self, target: Size, blade_width: Int) -> List<Size> {
+pub fn Draft.remove(edit self, target: Size, job: Job) -> List<Size> {
+  proved require @is_valid(job) and target < @node_count()
+  claim @sheet == old @sheet
+  claim if @node_count() == 0 { @part_area == 0 } else { target > 0 and @is_in_use(job) }
+  claim every piece: Int {
+    @parts_for(piece) + result.count(each => each == piece) == (old self).parts_for(piece)
+  }
+
+  claim every piece in result { piece < job.pieces.size }
+  claim never panics
+  claim terminates
+
+  spec start = @nodes
   var top = target
-  while top > 0 and @is_only_strip(top, blade_width) { top = @nodes[top].parent }
+  while top > 0 and @is_only_strip(top, job.blade_width) {
+    invariant top <= target
+    decreases top
+
+    top = @nodes[top].parent
+  }
+
   if top > 0 {
-    @nodes[@nodes[top].parent].room += @nodes[top].breadth + blade_width
+    @nodes[@nodes[top].parent].room += @nodes[top].breadth + job.blade_width
   }
 
   var pieces = List<Size>(), kept = top
   var new_index = List.filled_by(@nodes.size, index => if index < top { some(index) } else { none })
+  spec var origins: List<Int> = range_list(0, top)
+  proof parts_fit_sheet(start, job, @sheet)
   for index in top..@nodes.size {
+    invariant top <= kept <= index and @nodes.size == start.size
+    invariant every i in index..start.size { @nodes[i] == start[i] }
+    invariant new_index.size == start.size and are_inverses(new_index, origins, index, top)
+    invariant are_moved(@nodes[..kept], origins, start, top, job.blade_width)
+    invariant keep_their_strips(@nodes[..kept], origins, start, index, top, job.blade_width)
+    invariant @part_area == area_of_parts(@nodes[..kept]) + area_of_parts(start[index..])
+    invariant 0 <= area_of_parts(@nodes[..kept])
+    invariant every piece in pieces { piece < job.pieces.size }
+    invariant every piece: Int {
+      count_parts(@nodes[..kept], piece) + pieces.count(each => each == piece)
+        == count_parts(start[..index], piece)
+    }
+
     node = @nodes[index]
+    spec before = @nodes[..kept]
     if index > top and new_index[node.parent] is some(parent) {
       @nodes[kept] = Node { ..node, parent }
       new_index[index] = kept
       kept += 1
+      prove @nodes[..kept] == before + [Node { ..node, parent }]
+      proof keeping_a_node(before, origins, start, index, top, parent, job, @sheet)
+      spec origins = origins + [index]
     } else if node.piece is some(piece) {
       pieces.push(piece)
       @part_area -= node.length * node.breadth
@@ -175,6 +214,7 @@ pub fn Draft.remove(edit self, target: Size, blade_width: Int) -> List<Size> {
   }
 
   @nodes.truncate(kept)
+  proof if_any_are_kept(@nodes, origins, start, top, job, @sheet)
   pieces
 }
 

@@ -39,9 +39,9 @@ test "a draft's spaces become its layout's remnants" {
 test "removing a part gives back its room, and empty panels go with it" {
   var draft = with_one_part(false)
   draft.place(0, Fit { piece: 0, length: 30, breadth: 20, is_crosswise: true }, small_job)
-  expect draft.remove(draft.node_count() - 1, 2) == [0]
+  expect draft.remove(draft.node_count() - 1, small_job) == [0]
   expect draft == with_one_part(false)
-  expect draft.remove(2, 2) == [0] and draft.node_count() == 0 and draft.part_area == 0
+  expect draft.remove(2, small_job) == [0] and draft.node_count() == 0 and draft.part_area == 0
 }
 
 test "later strips close the gap that a removed one leaves" {
@@ -49,7 +49,7 @@ test "later strips close the gap that a removed one leaves" {
   draft.place(0, Fit { piece: 7, length: 10, breadth: 10, is_crosswise: false }, small_job)
   draft.place(0, Fit { piece: 0, length: 30, breadth: 20, is_crosswise: false }, small_job)
   draft.place(1, Fit { piece: 8, length: 10, breadth: 5, is_crosswise: false }, small_job)
-  expect draft.remove(1, 2) == [7, 8]
+  expect draft.remove(1, small_job) == [7, 8]
   expect draft == with_one_part(false)
 }
 

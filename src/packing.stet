@@ -156,7 +156,7 @@ fn Packing.start_sheet(
 // Takes a node off one of the drafts, and has its pieces wait. If that empties the draft, its sheet
 // goes back to the stock, and the last draft takes its index.
 pub fn Packing.remove(edit self, job: Job, index: Size, node: Size) {
-  for piece in @drafts[index].remove(node, job.blade_width) {
+  for piece in @drafts[index].remove(node, job) {
     @part_area -= job.pieces[piece].area()
     @waiting.push(Batch { piece, count: 1 })
   }

@@ -143,3 +143,118 @@ proof fn strips_fit_panel(nodes: [Node], job: Job, sheet: Int, at: Int) {
   prove if nodes[at].piece is not none { taken(later, at, blade_width) == 0 }
   scaling_keeps_order(taken(later, at, blade_width), nodes[at].length + blade_width, side)
 }
+
+// While `remove` moves nodes up, each one that's kept has an origin, which is its old index.
+spec fn are_inverses(new_index: [Size?], origins: [Int], done: Int, top: Int) -> Bool {
+  (every at, origin in origins {
+    0 <= origin < min(done, new_index.size)
+      and origin != top
+      and new_index[origin] is some(same)
+      and same == at
+  })
+    and every origin, moved in new_index {
+      if moved is some(at) { at < origins.size and origins[at] == origin }
+    }
+}
+
+// The nodes that are kept have their old parents, and the parent of `top` has its room back.
+spec fn are_moved(kept: [Node], origins: [Int], start: [Node], top: Int, blade_width: Int) -> Bool {
+  kept.size == origins.size and 0 <= top < start.size and every at in 0..kept.size {
+    0 <= origins[at] < start.size
+      and (at == 0) == (origins[at] == 0)
+      and kept[at].level <= at
+      and kept[at].is_like(start[origins[at]])
+      and kept[at].room == start[origins[at]].room + start[top].share_of(origins[at], blade_width)
+      and kept[at].parent < max(at, 1)
+      and origins[kept[at].parent] == start[origins[at]].parent
+  }
+}
+
+spec fn Node.is_like(self, other: Node) -> Bool {
+  self == Node { ..other, parent: @parent, room: @room }
+}
+
+// They have all of the strips that they had among the first `done` nodes, apart from `top`.
+spec fn keep_their_strips(
+  kept: [Node],
+  origins: [Int],
+  start: [Node],
+  done: Int,
+  top: Int,
+  blade_width: Int,
+) -> Bool {
+  0 <= top < start.size and 0 <= done <= start.size and every at in 0..origins.size {
+    taken(kept, at, blade_width)
+      == taken(start[..done], origins[at], blade_width)
+        - if top < done { start[top].share_of(origins[at], blade_width) } else { 0 }
+  }
+}
+
+proof fn keeping_a_node(
+  kept: [Node],
+  origins: [Int],
+  start: [Node],
+  index: Int,
+  top: Int,
+  parent: Size,
+  job: Job,
+  sheet: Int,
+) {
+  require is_linked(start, job, sheet) and 0 <= top < index < start.size
+  require are_moved(kept, origins, start, top, job.blade_width)
+  require keep_their_strips(kept, origins, start, index, top, job.blade_width)
+  require parent < origins.size and origins[parent] == start[index].parent
+  require every at in 0..origins.size { at == parent or origins[at] != origins[parent] }
+
+  spec more = kept + [Node { ..start[index], parent }]
+  claim are_moved(more, origins + [index], start, top, job.blade_width)
+  claim keep_their_strips(more, origins + [index], start, index + 1, top, job.blade_width)
+
+  prove taken(more, kept.size, job.blade_width) == 0
+  prove taken(start[..index + 1], index, job.blade_width) == 0
+}
+
+// A strip takes some of its parent's room, and any other strip takes more than a blade's width.
+proof fn strip_takes_room(nodes: [Node], at: Int, blade_width: Int) {
+  require 0 <= at < nodes.size and nodes[at].level > 0 and blade_width >= 0
+  require every node in nodes { node.breadth >= 1 }
+
+  spec by_others = taken(nodes, nodes[at].parent, blade_width) - nodes[at].breadth - blade_width
+  claim by_others == 0 or by_others > blade_width
+
+  sum_without(nodes, at, node => node.share_of(nodes[at].parent, blade_width))
+  takes_none_or_some(nodes.without(at), nodes[at].parent, blade_width)
+}
+
+proof fn takes_none_or_some(nodes: [Node], parent: Int, blade_width: Int) {
+  require blade_width >= 0 and every node in nodes { node.breadth >= 1 }
+  claim taken(nodes, parent, blade_width) == 0 or taken(nodes, parent, blade_width) > blade_width
+}
+
+proof fn if_any_are_kept(
+  kept: [Node],
+  origins: [Int],
+  start: [Node],
+  top: Int,
+  job: Job,
+  sheet: Int,
+) {
+  require is_shaped(start, job, sheet) and 0 <= top < start.size
+  require start.size == 1 or every node in start { node.is_finished(job) }
+  require are_moved(kept, origins, start, top, job.blade_width)
+  require keep_their_strips(kept, origins, start, start.size, top, job.blade_width)
+  require top == 0
+    or taken(start, start[top].parent, job.blade_width) != start[top].breadth + job.blade_width
+  claim if top > 0 and kept.size > 0 {
+    is_shaped(kept, job, sheet) and kept.size > 1 and every node in kept { node.is_finished(job) }
+  }
+
+  if top > 0 and kept.size > 0 {
+    strip_takes_room(start, top, job.blade_width)
+    prove start[..start.size] == start
+    prove every at in 0..kept.size { kept[at].is_finished(job) }
+    prove is_linked(kept, job, sheet)
+    prove has_true_rooms(kept, job.blade_width)
+    prove taken(kept, 0, job.blade_width) > 0
+  }
+}
