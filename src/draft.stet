@@ -66,6 +66,12 @@ pub spec fn Draft.is_in_use(self, job: Job) -> Bool { @is_valid(job) and @node_c
 
 pub spec fn Draft.parts_for(self, piece: Int) -> Int { count_parts(@nodes, piece) }
 
+pub spec fn Draft.holds_the_same_as(self, other: Draft) -> Bool {
+  @sheet == other.sheet
+    and @part_area == other.part_area
+    and every piece: Int { @parts_for(piece) == other.parts_for(piece) }
+}
+
 // The space that an uncut sheet offers, if its first cuts run in this direction.
 pub fn whole_space(job: Job, sheet: Size, direction: Direction) -> Space {
   rect = job.sheets[sheet].rect()
@@ -226,31 +232,58 @@ fn Draft.is_only_strip(self, index: Size, blade_width: Int) -> Bool {
 // If all of a panel's strips stop short of its far edge, moving that edge in turns their separate
 // ends into one space. This does so wherever it can and `is_wanted` agrees.
 pub fn Draft.tighten(edit self, job: Job, is_wanted: fn() -> Bool) {
-  has_ends_to_join = @nodes.count(node => node.level == 1) > 1 and @slacks(job.blade_width)[0] > 0
-  is_wrapped = has_ends_to_join and @has_level_to_spare(job) and is_wanted()
-  if is_wrapped { @wrap(job.blade_width) }
+  proved require @is_in_use(job)
+  claim @is_in_use(job) and @holds_the_same_as(old self)
+  claim never panics
 
-  var slacks = @slacks(job.blade_width)
+  has_ends_to_join = @nodes.count(node => node.level == 1) > 1 and @slacks(job)[0] > 0
+  is_wrapped = has_ends_to_join and @has_level_to_spare(job) and is_wanted()
+  if is_wrapped { @wrap(job) }
+
+  spec start = @nodes
+  var slacks = @slacks(job)
   slacks[0] = 0
   for index in 1..@nodes.size {
+    invariant are_slacks(slacks, start, job.blade_width) and slacks[0] == 0
+    invariant is_tightened_up_to(index, @nodes, start, slacks, job)
+    invariant has_true_rooms(@nodes, job.blade_width)
+    invariant area_of_parts(@nodes) == area_of_parts(start)
+    invariant every piece: Int { count_parts(@nodes, piece) == count_parts(start, piece) }
+
     is_forced = is_wrapped and index == 1
     if slacks[index] > 0 and not is_forced and not is_wanted() { slacks[index] = 0 }
     parent = @nodes[index].parent
+    proof strip_takes_room(@nodes, index, job.blade_width)
     @nodes[index].breadth -= slacks[index]
     @nodes[parent].room += slacks[index]
     @nodes[index].length -= slacks[parent]
     @nodes[index].room -= slacks[parent]
+    proof strip_takes_room(@nodes, index, job.blade_width)
   }
 }
 
 // How much breadth each node could lose without touching a part.
-fn Draft.slacks(self, blade_width: Int) -> List<Int> {
+fn Draft.slacks(self, job: Job) -> List<Int> {
+  proved require @is_in_use(job)
+  claim are_slacks(result, @nodes, job.blade_width)
+  claim never panics
+
   var slacks = @nodes.map(node => if node.piece is none { node.breadth } else { 0 })
-  for node in @nodes[1..] {
-    unused = if node.piece is none { node.room + blade_width } else { 0 }
+  for done, node in @nodes[1..] {
+    invariant slacks.size == @nodes.size
+    invariant every i in 0..slacks.size {
+      slacks[i] >= 0 and (@nodes[i].piece is none or slacks[i] == 0)
+    }
+
+    invariant every i in 1..done + 1 {
+      slacks[@nodes[i].parent] <= @nodes[i].unused(job.blade_width)
+    }
+
+    unused = if node.piece is none { node.room + job.blade_width } else { 0 }
     slacks[node.parent] = min(slacks[node.parent], unused)
   }
 
+  proof panels_have_strips(@nodes, job, @sheet)
   slacks
 }
 
@@ -261,9 +294,17 @@ fn Draft.has_level_to_spare(self, job: Job) -> Bool {
 }
 
 // Makes the whole sheet the only strip of a new first node, so that it can be tightened too.
-fn Draft.wrap(edit self, blade_width: Int) {
+fn Draft.wrap(edit self, job: Job) {
+  proved require @is_in_use(job) and every node in @nodes { rules.allows_changes(job, node.level) }
+  claim @is_in_use(job) and @holds_the_same_as(old self)
+  claim never panics
+
   Node { direction, length, breadth, .. } = @nodes[0]
   for index, edit node in @nodes {
+    invariant every i in 0..@nodes.size {
+      if i < index { @nodes[i].is_lowered((old @nodes)[i]) } else { @nodes[i] == (old @nodes)[i] }
+    }
+
     node.level += 1
     if index > 0 { node.parent += 1 }
   }
@@ -274,8 +315,10 @@ fn Draft.wrap(edit self, blade_width: Int) {
     direction: direction.other(),
     length: breadth,
     breadth: length,
-    room: -blade_width,
+    room: -job.blade_width,
   })
+
+  proof wrapping(old @nodes, @nodes, job, @sheet)
 }
 
 pub fn Draft.tree(self) -> Tree {

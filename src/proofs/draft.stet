@@ -258,3 +258,93 @@ proof fn if_any_are_kept(
     prove taken(kept, 0, job.blade_width) > 0
   }
 }
+
+proof fn panels_have_strips(nodes: [Node], job: Job, sheet: Int) {
+  require is_shaped(nodes, job, sheet) and every node in nodes { node.is_finished(job) }
+  claim every i in 0..nodes.size {
+    nodes[i].piece is not none or any j in 1..nodes.size { nodes[j].parent == i }
+  }
+}
+
+spec fn Node.unused(self, blade_width: Int) -> Int {
+  if @piece is none { @room + blade_width } else { 0 }
+}
+
+// Each panel can lose this much breadth and keep some, and each of its strips that much length.
+spec fn are_slacks(slacks: [Int], nodes: [Node], blade_width: Int) -> Bool {
+  slacks.size == nodes.size
+    and (every i in 0..nodes.size {
+      0 <= slacks[i] < nodes[i].breadth and (nodes[i].piece is none or slacks[i] == 0)
+    })
+    and every i in 1..nodes.size {
+      nodes[i].parent < i and slacks[nodes[i].parent] <= nodes[i].unused(blade_width)
+    }
+}
+
+// The nodes before `done` have lost their own slacks, and their parents'.
+spec fn is_tightened_up_to(
+  done: Int,
+  nodes: [Node],
+  start: [Node],
+  slacks: [Int],
+  job: Job,
+) -> Bool {
+  nodes.size == start.size == slacks.size and every i in 0..nodes.size {
+    node = nodes[i]
+    shorter = if i < done { slacks.get(start[i].parent) else 0 } else { 0 }
+    narrower = if i < done { slacks[i] } else { 0 }
+    node == Node { ..start[i], length: node.length, breadth: node.breadth, room: node.room }
+      and node.length == start[i].length - shorter
+      and node.breadth == start[i].breadth - narrower
+      and node.room >= start[i].room - shorter
+      and node.is_in_range(job.blade_width)
+      and node.is_finished(job)
+  }
+}
+
+// It's the same node, one level down and one place on.
+spec fn Node.is_lowered(self, before: Node) -> Bool {
+  self == Node { ..before, level: @level, parent: @parent }
+    and @level == before.level + 1
+    and @parent == if before.level == 0 { 0 } else { before.parent + 1 }
+}
+
+proof fn wrapping(before: [Node], after: [Node], job: Job, sheet: Int) {
+  require is_shaped(before, job, sheet)
+  require every node in before {
+    node.is_finished(job) and rules.allows_changes(job, node.level)
+  }
+
+  require after.size == before.size + 1
+  require every i in 0..before.size { after[i + 1].is_lowered(before[i]) }
+  require after[0].is_whole(job, sheet) and after[0].direction != before[0].direction
+  require after[0].room == -job.blade_width
+  claim is_shaped(after, job, sheet) and every node in after { node.is_finished(job) }
+  claim area_of_parts(after) == area_of_parts(before)
+  claim every piece: Int { count_parts(after, piece) == count_parts(before, piece) }
+
+  panels_have_strips(before, job, sheet)
+  lowering(before, after[1..], job.blade_width)
+  prove after == [after[0]] + after[1..]
+  prove every i in 1..after.size { after[i].is_lowered(before[i - 1]) }
+  prove taken(after[2..], 0, job.blade_width) == 0
+  prove taken(after, 0, job.blade_width) == after[1].breadth + job.blade_width
+  prove every i in 1..after.size {
+    taken(after, i, job.blade_width) == taken(before, i - 1, job.blade_width)
+  }
+
+  prove is_linked(after, job, sheet)
+}
+
+proof fn lowering(before: [Node], after: [Node], blade_width: Int) {
+  require after.size == before.size and every i in 0..before.size { after[i].is_lowered(before[i]) }
+  claim area_of_parts(after) == area_of_parts(before)
+  claim every piece: Int { count_parts(after, piece) == count_parts(before, piece) }
+  claim every parent: Size {
+    taken(after, parent + 1, blade_width) == taken(before, parent, blade_width)
+  }
+
+  if before.size > 0 {
+    lowering(before[..before.size - 1], after[..after.size - 1], blade_width)
+  }
+}
