@@ -40,6 +40,10 @@ pub fn plan(job: Job, effort: Size = 10) -> Plan {
   claim rules.explains_each_entry(result.unplaced, job)
   claim rules.stays_within_stock(result, job)
 
-  drafts = search(job, effort).fullest_first(job)
-  plans.account_for(job, drafts.map(draft => lay_out(job, draft.sheet, draft.tree())))
+  var all = List<Layout>()
+  for draft in search(job, effort).fullest_first(job) {
+    all.push(lay_out(job, draft.sheet, draft.tree(proof_only(job))))
+  }
+
+  plans.account_for(job, all)
 }

@@ -3,7 +3,7 @@ import ./geometry { Direction, max_length }
 import ./job { Job }
 import ./layout { Strip, Tree }
 import ./rules
-import ./tree { is_part_size }
+import ./tree { can_be_cut, fits_sheet, is_part_size, parts_for, room_taken }
 
 part proofs/draft
 
@@ -321,18 +321,46 @@ fn Draft.wrap(edit self, job: Job) {
   proof wrapping(old @nodes, @nodes, job, @sheet)
 }
 
-pub fn Draft.tree(self) -> Tree {
+pub fn Draft.tree(self, job: ProofOnly<Job>) -> Tree {
+  proved require @is_in_use(job)
+  claim fits_sheet(result, job, @sheet) and rules.is_widest_first(result)
+  claim every piece: Int { parts_for(result, piece) == @parts_for(piece) }
+  claim never panics
+
   var strips = List.filled(@nodes.size, List<Strip>())
   for index in reverse 1..@nodes.size {
+    invariant strips.size == @nodes.size
+    invariant every i in 0..index {
+      @nodes[i].can_have(strips[i], job)
+        and room_taken(strips[i], job.blade_width) == taken(@nodes[index..], i, job.blade_width)
+    }
+
+    invariant every i in index..strips.size { strips[i].is_empty() }
+    invariant every piece: Int {
+      parts_in(strips, piece) == count_parts(@nodes[index..], piece)
+    }
+
     node = @nodes[index]
-    tree = node.tree(replace(edit strips[index], []))
+    proof strips_come_later(@nodes, job, @sheet, index)
+    tree = node.tree(replace(edit strips[index], []), job)
     strips[node.parent].push(Strip { size: node.breadth, tree })
   }
 
-  @nodes[0].tree(replace(edit strips[0], []))
+  proof strips_come_later(@nodes, job, @sheet, 0)
+  @nodes[0].tree(replace(edit strips[0], []), job)
 }
 
-fn Node.tree(self, take strips: List<Strip>) -> Tree {
+fn Node.tree(self, take strips: List<Strip>, job: ProofOnly<Job>) -> Tree {
+  proved require @is_finished(job) and @can_have(strips, job)
+  proved require room_taken(strips, job.blade_width) <= @length + job.blade_width
+  claim can_be_cut(result, job, @direction, @length, @breadth, @level)
+    and rules.is_widest_first(result)
+  claim every piece: Int {
+    parts_for(result, piece) == Int(@is_part_for(piece)) + parts_among(old strips, piece)
+  }
+
+  claim never panics
+
   if @piece is some(piece) { return :part(piece) }
   if strips is [Strip { size, tree: :part(piece) }] and size == @length { return :part(piece) }
 

@@ -30,7 +30,7 @@ test "the first cut decides the shapes of the spaces beside a part" {
 
 test "a draft's spaces become its layout's remnants" {
   draft = with_one_part(each(false, true))
-  layout = lay_out(small_job, 0, draft.tree())
+  layout = lay_out(small_job, 0, draft.tree(proof_only(small_job)))
   expect layout.part_area() == draft.part_area
   expect layout.remnants.map(remnant => remnant.rect.area())
     == draft.space_sizes().map(((room, breadth)) => room * breadth)

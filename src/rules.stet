@@ -201,6 +201,12 @@ pub spec fn matches_its_tree(sheet: Sheet, layout: Layout, blade_width: Int) -> 
   }
 }
 
+pub spec fn is_widest_first(tree: Tree) -> Bool {
+  :strips(_, strips) = tree else return true
+  (every i in 1..strips.size { strips[i - 1].size >= strips[i].size })
+    and every strip in strips { is_widest_first(strip.tree) }
+}
+
 // Every rule about one sheet.
 pub spec fn is_sound(layout: Layout, job: Job) -> Bool {
   sheet = job.sheets.get(layout.sheet) else return false

@@ -130,8 +130,7 @@ proof fn strips_fit_panel(nodes: [Node], job: Job, sheet: Int, at: Int) {
     <= area_hanging_from(later, at, blade_width) + nodes[at].padded_area(blade_width)
 
   spec side = nodes[at].breadth + blade_width
-  prove taken(nodes[..at + 1], at, blade_width) == 0
-  prove taken(later, at, blade_width) == taken(nodes, at, blade_width)
+  strips_come_later(nodes, job, sheet, at)
   sum_scaled(
     later,
     side,
@@ -347,4 +346,27 @@ proof fn lowering(before: [Node], after: [Node], blade_width: Int) {
   if before.size > 0 {
     lowering(before[..before.size - 1], after[..after.size - 1], blade_width)
   }
+}
+
+// These strips could be cut from the node, if it had the room. A part has none.
+spec fn Node.can_have(self, strips: [Strip], job: Job) -> Bool {
+  (@piece is none or strips.size == 0) and every strip in strips {
+    can_be_cut(strip.tree, job, @direction.other(), @breadth, strip.size, @level + 1)
+      and rules.is_widest_first(strip.tree)
+  }
+}
+
+spec fn parts_among(strips: [Strip], piece: Int) -> Int {
+  strips.sum(strip => parts_for(strip.tree, piece))
+}
+
+spec fn parts_in(lists: [List<Strip>], piece: Int) -> Int {
+  lists.sum(strips => parts_among(strips, piece))
+}
+
+proof fn strips_come_later(nodes: [Node], job: Job, sheet: Int, at: Int) {
+  require is_linked(nodes, job, sheet) and 0 <= at < nodes.size
+  claim taken(nodes[at + 1..], at, job.blade_width) == taken(nodes, at, job.blade_width)
+
+  prove taken(nodes[..at + 1], at, job.blade_width) == 0
 }
