@@ -50,12 +50,21 @@ pub spec fn Fit.suits(self, space: Space, job: Job) -> Bool {
     and rules.allows_changes(job, space.level + @levels(space))
 }
 
+// A loose bound, which is only used to rule out overflow.
+pub const most_part_area = 4 * max_length * max_length
+
 // The draft describes cuts that the job allows, and that free parts of the right sizes. Only a new
 // one has no parts.
 pub spec fn Draft.is_valid(self, job: Job) -> Bool {
   opaque
 
   claim if result { @sheet < job.sheets.size and @node_count() > 0 }
+  claim if result {
+    0 <= @part_area <= most_part_area and (@part_area > 0) == (@node_count() > 1)
+  } by {
+    parts_fit_sheet(@nodes, job, @sheet)
+    last_is_a_part(@nodes, job, @sheet)
+  }
 
   is_shaped(@nodes, job, @sheet)
     and (@nodes.size == 1 or every node in @nodes { node.is_finished(job) })
@@ -64,7 +73,13 @@ pub spec fn Draft.is_valid(self, job: Job) -> Bool {
 
 pub spec fn Draft.is_in_use(self, job: Job) -> Bool { @is_valid(job) and @node_count() > 1 }
 
-pub spec fn Draft.parts_for(self, piece: Int) -> Int { count_parts(@nodes, piece) }
+pub spec fn Draft.parts_for(self, piece: Int) -> Int {
+  opaque
+
+  claim result >= 0
+
+  count_parts(@nodes, piece)
+}
 
 pub spec fn Draft.holds_the_same_as(self, other: Draft) -> Bool {
   @sheet == other.sheet

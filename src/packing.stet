@@ -1,9 +1,12 @@
 // Drafts for some sheets, and the greedy rule that adds pieces to them.
 import ./choice { Choice, best_fit, best_start, can_ever_place, worth }
-import ./draft { Draft, Fit, Space, whole_space }
-import ./geometry { Direction }
+import ./draft { Draft, Fit, Space, most_part_area, whole_space }
+import ./geometry { Direction, max_length }
 import ./job { Job }
+import ./rules
 import ./style { Style }
+
+part proofs/packing
 
 // Some of one piece, by its index in the job.
 pub data Batch { piece: Size, count: Size }
@@ -33,6 +36,54 @@ const most_compared = 200
 const fit_work = 20
 
 pub const no_limit: i128 = i128.max_value()
+
+// This would only overflow after centuries of searching. It's the one panic that isn't ruled out.
+pub inline fn add_work(edit work: Int, amount: i128) { work = Int(work + amount) }
+
+// Each draft is valid and in use, the totals are right, and it has no more than the job does of any
+// piece or sheet. An excerpt may have less.
+pub spec fn Packing.is_valid(self, job: Job) -> Bool {
+  @is_consistent(job)
+    and (every draft in @drafts { draft.node_count() > 1 })
+    and (every piece in 0..job.pieces.size { @pieces_held(piece) <= job.pieces[piece].quantity })
+    and every sheet in 0..job.sheets.size { @sheets_held(sheet) <= job.sheets[sheet].quantity }
+}
+
+// How many are placed or waiting.
+pub spec fn Packing.pieces_held(self, piece: Int) -> Int {
+  parts_placed(@drafts, piece) + count_of_piece(@waiting, piece)
+}
+
+// How many are started or spare.
+pub spec fn Packing.sheets_held(self, sheet: Int) -> Int {
+  sheets_started(@drafts, sheet) + (@spare.get(sheet) else 0)
+}
+
+pub spec fn parts_placed(drafts: [Draft], piece: Int) -> Int {
+  drafts.sum(draft => draft.parts_for(piece))
+}
+
+pub spec fn sheets_started(drafts: [Draft], sheet: Int) -> Int {
+  drafts.sum(draft => Int(draft.sheet == sheet))
+}
+
+pub spec fn count_of_piece(batches: [Batch], piece: Int) -> Int {
+  batches.sum(batch => if batch.piece == piece { batch.count } else { 0 })
+}
+
+pub spec fn Packing.holds_the_same_as(self, other: Packing) -> Bool {
+  (every piece: Size { @pieces_held(piece) == other.pieces_held(piece) })
+    and every sheet: Size { @sheets_held(sheet) == other.sheets_held(sheet) }
+}
+
+// No spare sheet could give the piece.
+pub spec fn is_out_of_stock(piece: Int, spare: [Size], job: Job) -> Bool {
+  order = job.pieces.get(piece) else return false
+  spare.size == job.sheets.size and every sheet in 0..spare.size {
+    spare[sheet] == 0
+      or not rules.can_give(job.sheets[sheet], order, rules.may_change_direction(job))
+  }
+}
 
 // Nothing is placed yet. Pieces that no sheet could yield are left out.
 pub fn Packing.new(job: Job) -> Packing {
@@ -66,6 +117,11 @@ pub fn Packing.by_repeating(job: Job, drafts: [Draft]) -> Packing {
 }
 
 fn Packing.add(edit self, take draft: Draft, job: Job) {
+  proved require @is_consistent(job) and draft.is_valid(job)
+  claim @is_consistent(job) and @drafts == old @drafts + [old draft]
+  claim never panics
+
+  proof totals_are_bounded(@drafts, job)
   @part_area += draft.part_area
   @sheet_area += job.sheets[draft.sheet].area()
   @drafts.push(draft)
@@ -82,45 +138,134 @@ pub fn Packing.rank(self) -> (i128, i128) { (@part_area, -@sheet_area) }
 // It starts a sheet only for a piece that fits nowhere else, and only while the total area of the
 // sheets stays within the limit. Returns the work that this took.
 pub fn Packing.fill(edit self, job: Job, style: Style, area_limit: i128 = no_limit) -> Int {
+  proved require @is_valid(job)
+  claim @is_valid(job) and @holds_the_same_as(old self) and result >= 0
+  claim if area_limit == no_limit {
+    every batch in @waiting { is_out_of_stock(batch.piece, @spare, job) }
+  }
+
+  claim never panics except [add_work]
+
   batches = in_order(replace(edit @waiting, []), job, style)
   narrowest = batches.map(batch => job.pieces[batch.piece].short_side()).min() else return 0
   var openings = Openings { narrowest }
-  for index, draft in @drafts { openings.add_from(index, draft, 0) }
+  for index, draft in @drafts {
+    invariant are_open(openings.list, @drafts)
+    invariant every opening in openings.list { opening.draft < index }
+
+    spec listed = openings.list
+    openings.add_from(index, draft, 0)
+    proof new_nodes_are_open(openings.list, listed, @drafts, index, 0)
+  }
 
   var work = batches.size * fit_work
-  for Batch { piece, count } in batches {
-    openings.ruled_out = 0
-    for placed in 0..count {
-      var found = openings.take_best(job, style, piece, edit work)
-      if found is none {
-        found = @start_sheet(job, style, piece, area_limit)
-        work += @spare.size * fit_work
-      }
+  for done, batch in batches {
+    invariant @is_ready_for(openings, job) and work >= 0
+    invariant every piece: Size {
+      @pieces_held(piece) + count_of_piece(batches[done..], piece) == (old self).pieces_held(piece)
+    }
 
-      (Opening { draft: index, space }, fit) = found else {
-        @waiting.push(Batch { piece, count: count - placed })
-        break
-      }
+    invariant every sheet: Size { @sheets_held(sheet) == (old self).sheets_held(sheet) }
+    invariant if area_limit == no_limit {
+      every left in @waiting { is_out_of_stock(left.piece, @spare, job) }
+    }
 
-      @part_area += job.pieces[piece].area()
-      edit draft = @drafts[index]
-      first_new = draft.node_count()
-      draft.place(space.node, fit, job)
-      openings.add(index, draft.space(space.node))
-      openings.add_from(index, draft, first_new)
+    placed = @place_batch(batch, edit openings, job, style, area_limit, edit work)
+    if placed < batch.count {
+      @waiting.push(Batch { piece: batch.piece, count: batch.count - placed })
     }
   }
 
   work
 }
 
+// Returns how many of the batch it found room for.
+fn Packing.place_batch(
+  edit self,
+  batch: Batch,
+  edit openings: Openings,
+  job: Job,
+  style: Style,
+  area_limit: i128,
+  edit work: Int,
+) -> Size {
+  proved require @is_ready_for(openings, job) and batch.piece < job.pieces.size
+  claim @is_ready_for(openings, job) and work >= old work
+  claim result <= batch.count and @has_gained(batch.piece, result, old self)
+  claim if area_limit == no_limit and result < batch.count {
+    is_out_of_stock(batch.piece, @spare, job)
+  }
+
+  claim never panics except [add_work]
+
+  openings.ruled_out = 0
+  for placed in 0..batch.count {
+    invariant @is_ready_for(openings, job) and work >= old work
+    invariant @has_gained(batch.piece, placed, old self)
+
+    var found = openings.take_best(job, style, batch.piece, edit work)
+    if found is none {
+      found = @start_sheet(job, style, batch.piece, area_limit)
+      add_work(edit work, @spare.size * fit_work)
+    }
+
+    (opening, fit) = found else return placed
+    @place(opening, fit, edit openings, job)
+  }
+
+  batch.count
+}
+
+// Puts a piece in an opening that's been taken off the list, and lists the spaces that it leaves.
+fn Packing.place(edit self, opening: Opening, fit: Fit, edit openings: Openings, job: Job) {
+  proved require @is_consistent(job) and fit.suits(opening.space, job)
+  proved require every i, draft in @drafts { i == opening.draft or draft.node_count() > 1 }
+  proved require are_open(openings.list, @drafts) and opening.is_in(@drafts)
+  proved require times_listed(openings.list, opening.draft, opening.space.node) == 0
+  claim @is_ready_for(openings, job) and @has_gained(fit.piece, 1, old self)
+  claim never panics
+
+  proof totals_are_bounded(@drafts, job)
+  @part_area += job.pieces[fit.piece].area()
+  index = opening.draft
+  first_new = @drafts[index].node_count()
+  @drafts[index].place(opening.space.node, fit, job)
+  proof others_stay_open(openings.list, old @drafts, @drafts, opening)
+  openings.add(index, @drafts[index].space(opening.space.node))
+  prove are_open(openings.list, @drafts)
+  spec listed = openings.list
+  prove every other in listed { other.draft != index or other.space.node < first_new }
+  openings.add_from(index, @drafts[index], first_new)
+  proof new_nodes_are_open(openings.list, listed, @drafts, index, first_new)
+}
+
 // One batch for each piece, with the highest priority first.
 fn in_order(batches: [Batch], job: Job, style: Style) -> List<Batch> {
+  proved require are_for_real_pieces(batches, job)
+  proved require every piece in 0..job.pieces.size {
+    count_of_piece(batches, piece) <= job.pieces[piece].quantity
+  }
+
+  claim are_for_real_pieces(result, job)
+  claim every piece: Size {
+    count_of_piece(result, piece) == count_of_piece(batches, piece)
+  }
+
+  claim never panics
+
   var ranked = batches.map(batch => (-style.priority(job, batch.piece), batch))
   ranked.sort_by(((rank, batch)) => (rank, batch.piece))
   var merged = List<Batch>()
-  for (_, batch) in ranked {
+  for done, (_, batch) in ranked {
+    invariant are_for_real_pieces(merged, job)
+    invariant every piece: Size {
+      count_of_piece(merged, piece) + count_among(ranked[done..], piece)
+        == count_of_piece(batches, piece)
+    }
+
     if merged.last()?.piece == batch.piece {
+      prove count_of_piece(merged, batch.piece) >= merged[merged.size - 1].count
+      prove count_among(ranked[done..], batch.piece) >= batch.count
       merged[merged.size - 1].count += batch.count
     } else {
       merged.push(batch)
@@ -137,11 +282,38 @@ fn Packing.start_sheet(
   piece: Size,
   area_limit: i128,
 ) -> (Opening, Fit)? {
-  var best: (Size, Direction, Fit)? = none, best_priority = -F64.infinity()
+  proved require @is_consistent(job) and piece < job.pieces.size
+  claim @is_consistent(job) and @has_gained(piece, 0, old self)
+  claim if result is some((opening, fit)) {
+    opening.draft == old @drafts.size
+      and opening.is_in(@drafts)
+      and @drafts == old @drafts + [@drafts[opening.draft]]
+      and fit.piece == piece
+      and fit.suits(opening.space, job)
+  } else {
+    @drafts == old @drafts and (area_limit != no_limit or is_out_of_stock(piece, @spare, job))
+  }
+
+  claim never panics
+
+  proof totals_are_bounded(@drafts, job)
+  var best: (Size, Direction, Fit)? = none, best_priority = 0.0
   for sheet, count in @spare {
+    invariant if best is some((chosen, direction, fit)) {
+      chosen < sheet
+        and @spare[chosen] > 0
+        and fit.piece == piece
+        and fit.suits(whole_space(job, chosen, direction), job)
+    } else {
+      area_limit != no_limit or every i in 0..sheet {
+        @spare[i] == 0
+          or not rules.can_give(job.sheets[i], job.pieces[piece], rules.may_change_direction(job))
+      }
+    }
+
     if count == 0 or @sheet_area + job.sheets[sheet].area() > area_limit { continue }
     priority = style.sheet_priority(job, sheet, piece)
-    if priority <= best_priority { continue }
+    if best is not none and priority <= best_priority { continue }
     (direction, choice) = best_start(job, style, piece, sheet) else continue
     best = (sheet, direction, choice.fit)
     best_priority = priority
@@ -211,7 +383,14 @@ fn Openings.add(edit self, draft: Size, found: Space?) {
 }
 
 fn Openings.add_from(edit self, index: Size, draft: Draft, first_node: Size) {
-  for node in first_node..draft.node_count() { @add(index, draft.space(node)) }
+  claim is_extended(@list, old @list, index, draft, first_node, draft.node_count())
+  claim never panics
+
+  for node in first_node..draft.node_count() {
+    invariant is_extended(@list, old @list, index, draft, first_node, node)
+
+    @add(index, draft.space(node))
+  }
 }
 
 fn Openings.take_best(
@@ -221,16 +400,38 @@ fn Openings.take_best(
   piece: Size,
   edit work: Int,
 ) -> (Opening, Fit)? {
+  proved require piece < job.pieces.size
+  claim if result is some((opening, fit)) {
+    (old @list).has(opening) and fit.piece == piece and fit.suits(opening.space, job)
+  }
+
+  claim every opening in @list { (old @list).has(opening) }
+  claim every draft: Size, node: Size {
+    times_listed(@list, draft, node)
+        + Int(result is some((opening, _)) and opening.is_at(draft, node))
+      == times_listed(old @list, draft, node)
+  }
+
+  claim work >= old work
+  claim never panics except [add_work]
+
   short_side = job.pieces[piece].short_side()
   long_side = job.pieces[piece].long_side()
   var best: Choice? = none, best_at = 0, first_fit = @list.size
   for at in reverse @ruled_out..@list.size {
+    invariant is_permutation(@list, old @list) and work >= old work
+    invariant if best is some(choice) {
+      first_fit <= best_at < @list.size
+        and choice.fit.piece == piece
+        and choice.fit.suits(@list[best_at].space, job)
+    }
+
     space = @list[at].space
     might_fit =
       (min(space.room, space.breadth) >= short_side) & (max(space.room, space.breadth) >= long_side)
-    work += 1
+    add_work(edit work, 1)
     if not might_fit { continue }
-    work += fit_work
+    add_work(edit work, fit_work)
     choice = best_fit(job, style, piece, space) else continue
 
     // Gather those that fit at the back.

@@ -105,7 +105,7 @@ spec fn area_hanging_from(nodes: [Node], end: Int, blade_width: Int) -> Int {
 // So no total of their areas can overflow.
 proof fn parts_fit_sheet(nodes: [Node], job: Job, sheet: Int) {
   require is_shaped(nodes, job, sheet)
-  claim 0 <= area_of_parts(nodes) <= 4 * max_length * max_length
+  claim 0 <= area_of_parts(nodes) <= most_part_area
 
   opened_up_to(nodes, job, sheet, nodes.size)
 }
@@ -263,6 +263,17 @@ proof fn panels_have_strips(nodes: [Node], job: Job, sheet: Int) {
   claim every i in 0..nodes.size {
     nodes[i].piece is not none or any j in 1..nodes.size { nodes[j].parent == i }
   }
+}
+
+proof fn last_is_a_part(nodes: [Node], job: Job, sheet: Int) {
+  require is_shaped(nodes, job, sheet)
+  require nodes.size == 1 or every node in nodes { node.is_finished(job) }
+  claim (area_of_parts(nodes) > 0) == (nodes.size > 1)
+
+  spec last = nodes.size - 1
+  strips_come_later(nodes, job, sheet, last)
+  prove if last > 0 { nodes[last].part_area() > 0 }
+  prove area_of_parts(nodes[..last]) >= 0
 }
 
 spec fn Node.unused(self, blade_width: Int) -> Int {

@@ -1,0 +1,131 @@
+// What stays true of a packing while it's being changed, and lemmas about that.
+part of packing
+
+spec fn area_placed(drafts: [Draft]) -> Int { drafts.sum(draft => draft.part_area) }
+
+spec fn area_started(drafts: [Draft], job: Job) -> Int {
+  drafts.sum(draft => sheet_area_of(draft, job))
+}
+
+spec fn sheet_area_of(draft: Draft, job: Job) -> Int {
+  claim 0 <= result <= max_length * max_length
+
+  sheet = job.sheets.get(draft.sheet) else return 0
+  sheet.width * sheet.height
+}
+
+spec fn are_for_real_pieces(batches: [Batch], job: Job) -> Bool {
+  every batch in batches { batch.piece < job.pieces.size }
+}
+
+// This holds even while a sheet has been started, and has no part yet.
+spec fn Packing.is_consistent(self, job: Job) -> Bool {
+  (every draft in @drafts { draft.is_valid(job) })
+    and are_for_real_pieces(@waiting, job)
+    and @spare.size == job.sheets.size
+    and @part_area == area_placed(@drafts)
+    and @sheet_area == area_started(@drafts, job)
+}
+
+proof fn totals_are_bounded(drafts: [Draft], job: Job) {
+  require every draft in drafts { draft.is_valid(job) }
+  claim 0 <= area_placed(drafts) <= most_part_area * drafts.size
+  claim 0 <= area_started(drafts, job) <= max_length * max_length * drafts.size
+}
+
+// This many of the piece have been placed, and all that it's taken is spare sheets.
+spec fn Packing.has_gained(self, piece: Int, count: Int, before: Packing) -> Bool {
+  @waiting == before.waiting
+    and (every other: Size {
+      parts_placed(@drafts, other)
+        == parts_placed(before.drafts, other) + if other == piece { count } else { 0 }
+    })
+    and (every sheet: Size { @sheets_held(sheet) == before.sheets_held(sheet) })
+    and @spare.size == before.spare.size
+    and every sheet in 0..@spare.size { @spare[sheet] <= before.spare[sheet] }
+}
+
+spec fn count_among(ranked: [(F64, Batch)], piece: Int) -> Int {
+  ranked.sum(((_, batch)) => if batch.piece == piece { batch.count } else { 0 })
+}
+
+spec fn Opening.is_at(self, draft: Int, node: Int) -> Bool {
+  @draft == draft and @space.node == node
+}
+
+spec fn Opening.is_of(self, draft: Draft) -> Bool {
+  @space.node < draft.node_count() and draft.space(@space.node) == @space
+}
+
+spec fn Opening.is_in(self, drafts: [Draft]) -> Bool {
+  @draft < drafts.size and @is_of(drafts[@draft])
+}
+
+spec fn times_listed(list: [Opening], draft: Int, node: Int) -> Int {
+  list.count(opening => opening.is_at(draft, node))
+}
+
+// Each opening is up to date. It's only listed once, so using one leaves the others up to date.
+spec fn are_open(list: [Opening], drafts: [Draft]) -> Bool {
+  (every opening in list { opening.is_in(drafts) })
+    and every draft: Size, node: Size { times_listed(list, draft, node) <= 1 }
+}
+
+spec fn Packing.is_ready_for(self, openings: Openings, job: Job) -> Bool {
+  @is_consistent(job)
+    and (every draft in @drafts { draft.node_count() > 1 })
+    and are_open(openings.list, @drafts)
+}
+
+// The list has gained some of the spaces of the draft's nodes from `first` up to `end`, once each.
+spec fn is_extended(
+  list: [Opening],
+  before: [Opening],
+  index: Int,
+  draft: Draft,
+  first: Int,
+  end: Int,
+) -> Bool {
+  before.size <= list.size
+    and (every i in 0..list.size {
+      if i < before.size {
+        list[i] == before[i]
+      } else {
+        list[i].draft == index and list[i].is_of(draft)
+      }
+    })
+    and every other: Size, node: Size {
+      times_listed(list, other, node)
+        <= times_listed(before, other, node) + Int(other == index and first <= node < end)
+    }
+}
+
+// Placing a piece only changes the space that it's put in.
+proof fn others_stay_open(list: [Opening], before: [Draft], after: [Draft], used: Opening) {
+  require are_open(list, before) and used.is_in(before) and after.size == before.size
+  require times_listed(list, used.draft, used.space.node) == 0
+  require every i in 0..after.size { i == used.draft or after[i] == before[i] }
+  require after[used.draft].node_count() >= before[used.draft].node_count()
+  require every node in 0..before[used.draft].node_count() {
+    node == used.space.node or after[used.draft].space(node) == before[used.draft].space(node)
+  }
+
+  claim are_open(list, after)
+
+  prove every opening in list { not opening.is_at(used.draft, used.space.node) }
+}
+
+proof fn new_nodes_are_open(
+  list: [Opening],
+  before: [Opening],
+  drafts: [Draft],
+  index: Int,
+  first: Int,
+) {
+  require 0 <= index < drafts.size and are_open(before, drafts)
+  require every opening in before { opening.draft != index or opening.space.node < first }
+  require is_extended(list, before, index, drafts[index], first, drafts[index].node_count())
+  claim are_open(list, drafts)
+
+  prove every node: Size { node < first or times_listed(before, index, node) == 0 }
+}
