@@ -29,9 +29,7 @@ pub fn worth(job: Job, width: Int, height: Int) -> F64 {
 // Whether the piece could be cut from a fresh sheet of any of the job's sizes.
 pub fn can_ever_place(job: Job, piece: Size) -> Bool {
   require piece < job.pieces.size
-  claim result == any sheet in job.sheets {
-    rules.can_give(sheet, job.pieces[piece], rules.may_change_direction(job))
-  }
+  claim result == rules.is_possible(job.pieces[piece], job)
 
   for sheet in 0..job.sheets.size {
     if best_start(job, Style {}, piece, sheet) is not none { return true }

@@ -111,7 +111,16 @@ pub fn Draft.new(job: Job, sheet: Size, direction: Direction) -> Draft {
 
 pub fn Draft.node_count(self) -> Size { @nodes.size }
 
-pub fn Draft.pieces(self) -> List<Size> { @nodes.filter_map(node => node.piece) }
+pub fn Draft.pieces(self) -> List<Size> {
+  claim every piece: Size { result.count(each => each == piece) == @parts_for(piece) }
+
+  @nodes.filter_map(node => node.piece)
+}
+
+pub proof fn Draft.has_real_pieces(self, job: Job) {
+  require @is_valid(job)
+  claim every piece: Size { piece < job.pieces.size or @parts_for(piece) == 0 }
+}
 
 pub fn Draft.space(self, node: Size) -> Space? {
   Node { level, direction, room, breadth, .. } = @nodes[node]

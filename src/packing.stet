@@ -49,6 +49,17 @@ pub spec fn Packing.is_valid(self, job: Job) -> Bool {
     and every sheet in 0..job.sheets.size { @sheets_held(sheet) <= job.sheets[sheet].quantity }
 }
 
+// It has all of the stock, and all of each piece that some sheet could give.
+pub spec fn Packing.is_complete(self, job: Job) -> Bool {
+  @is_valid(job)
+    and (every piece in 0..job.pieces.size {
+      if rules.is_possible(job.pieces[piece], job) {
+        @pieces_held(piece) == job.pieces[piece].quantity
+      }
+    })
+    and every sheet in 0..job.sheets.size { @sheets_held(sheet) == job.sheets[sheet].quantity }
+}
+
 // How many are placed or waiting.
 pub spec fn Packing.pieces_held(self, piece: Int) -> Int {
   parts_placed(@drafts, piece) + count_of_piece(@waiting, piece)
@@ -85,35 +96,108 @@ pub spec fn is_out_of_stock(piece: Int, spare: [Size], job: Job) -> Bool {
   }
 }
 
-// Nothing is placed yet. Pieces that no sheet could yield are left out.
+// Nothing is placed yet.
 pub fn Packing.new(job: Job) -> Packing {
-  var waiting = List<Batch>()
-  for piece, order in job.pieces {
-    if order.quantity > 0 and can_ever_place(job, piece) {
-      waiting.push(Batch { piece, count: order.quantity })
-    }
-  }
+  claim result.is_complete(job)
+  claim never panics
 
-  Packing { waiting, spare: job.sheets.map(sheet => sheet.quantity) }
+  Packing.by_repeating(job, [])
 }
 
 // Uses each of the drafts in turn, as many times as the remaining pieces and stock allow.
 pub fn Packing.by_repeating(job: Job, drafts: [Draft]) -> Packing {
-  var packing = Packing.new(job), left = job.pieces.map(piece => piece.quantity)
-  for draft in drafts {
-    var needed = Map<Size, Int>()
-    for piece in draft.pieces() { needed.increment(piece) }
+  proved require every draft in drafts { draft.is_in_use(job) }
+  claim result.is_complete(job)
+  claim never panics
 
-    var times = packing.spare[draft.sheet]
-    for piece, count in needed { times = min(times, left[piece] / count) }
-    for piece, count in needed { left[piece] -= times * count }
-    packing.spare[draft.sheet] -= times
-    for _ in 0..times { packing.add(draft, job) }
+  var packing = Packing { waiting: [], spare: job.sheets.map(sheet => sheet.quantity) }
+  var left: List<Size> = job.pieces.map(piece => piece.quantity)
+  for draft in drafts {
+    invariant packing.lacks_only(left, job)
+
+    packing.repeat(draft, edit left, job)
   }
 
-  for edit batch in packing.waiting { batch.count = left[batch.piece] }
-  packing.waiting.retain(batch => batch.count > 0)
+  packing.waiting = batches_of(left, job)
   packing
+}
+
+fn Packing.repeat(edit self, draft: Draft, edit left: List<Size>, job: Job) {
+  proved require @lacks_only(left, job) and draft.is_in_use(job)
+  claim @lacks_only(left, job)
+  claim never panics
+
+  pieces = draft.pieces()
+  proof draft.has_real_pieces(job)
+  var needed = Map<Size, Int>()
+  for done, piece in pieces {
+    invariant every each: Size {
+      (needed.get(each) else 0) == pieces[..done].count(other => other == each)
+    }
+
+    invariant every each, count in needed { each < left.size and 1 <= count <= done }
+
+    needed.increment(piece)
+  }
+
+  var times = @spare[draft.sheet]
+  for piece, count in needed {
+    invariant times <= @spare[draft.sheet]
+    invariant every each, number in needed { _rest.has(each) or times * number <= left[each] }
+
+    times = min(times, left[piece] / count)
+  }
+
+  for piece, count in needed {
+    invariant left.size == old left.size
+    invariant every each in 0..left.size {
+      left[each]
+        == (old left)[each] - if _rest.has(each) { 0 } else { times * draft.parts_for(each) }
+    }
+
+    left[piece] -= times * count
+  }
+
+  @spare[draft.sheet] -= times
+  for copies in 0..times {
+    invariant @is_consistent(job) and every each in @drafts { each.node_count() > 1 }
+    invariant every piece: Size {
+      parts_placed(@drafts, piece)
+        == parts_placed(old @drafts, piece) + copies * draft.parts_for(piece)
+    }
+
+    invariant every sheet: Size {
+      sheets_started(@drafts, sheet)
+        == sheets_started(old @drafts, sheet) + if sheet == draft.sheet { copies } else { 0 }
+    }
+
+    @add(draft, job)
+  }
+}
+
+// Pieces that no sheet could yield are left out.
+fn batches_of(counts: [Size], job: Job) -> List<Batch> {
+  proved require counts.size == job.pieces.size
+  claim are_for_real_pieces(result, job)
+  claim every piece in 0..counts.size {
+    count_of_piece(result, piece)
+      == if rules.is_possible(job.pieces[piece], job) { counts[piece] } else { 0 }
+  }
+
+  claim never panics
+
+  var batches = List<Batch>()
+  for piece, count in counts {
+    invariant are_for_real_pieces(batches, job)
+    invariant every i in 0..counts.size {
+      count_of_piece(batches, i)
+        == if i < piece and rules.is_possible(job.pieces[i], job) { counts[i] } else { 0 }
+    }
+
+    if count > 0 and can_ever_place(job, piece) { batches.push(Batch { piece, count }) }
+  }
+
+  batches
 }
 
 fn Packing.add(edit self, take draft: Draft, job: Job) {

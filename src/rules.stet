@@ -256,13 +256,17 @@ spec fn can_give_size(sheet: Sheet, width: Int, height: Int, may_change_directio
 
 pub spec fn may_change_direction(job: Job) -> Bool { job.max_direction_changes != some(0) }
 
+// Whether a fresh sheet of any of the job's sizes could give the piece.
+pub spec fn is_possible(piece: Piece, job: Job) -> Bool {
+  any sheet in job.sheets { can_give(sheet, piece, may_change_direction(job)) }
+}
+
 pub spec fn is_true_reason(reason: Reason, piece: Piece, job: Job) -> Bool {
   fits = any sheet in job.sheets { can_give(sheet, piece, true) }
-  can_be_cut = any sheet in job.sheets { can_give(sheet, piece, may_change_direction(job)) }
   match reason {
     :too_large => not fits
-    :needs_direction_change => fits and not can_be_cut
-    :out_of_stock => can_be_cut
+    :needs_direction_change => fits and not is_possible(piece, job)
+    :out_of_stock => is_possible(piece, job)
   }
 }
 

@@ -129,3 +129,14 @@ proof fn new_nodes_are_open(
 
   prove every node: Size { node < first or times_listed(before, index, node) == 0 }
 }
+
+// Nothing is waiting yet. It would be complete if this many of each piece were.
+spec fn Packing.lacks_only(self, left: [Size], job: Job) -> Bool {
+  @is_consistent(job)
+    and (every draft in @drafts { draft.node_count() > 1 })
+    and left.size == job.pieces.size
+    and (every piece in 0..left.size {
+      parts_placed(@drafts, piece) + left[piece] == job.pieces[piece].quantity
+    })
+    and every sheet in 0..job.sheets.size { @sheets_held(sheet) == job.sheets[sheet].quantity }
+}
