@@ -87,6 +87,32 @@ pub spec fn Packing.holds_the_same_as(self, other: Packing) -> Bool {
     and every sheet: Size { @sheets_held(sheet) == other.sheets_held(sheet) }
 }
 
+// They're different indexes into a list of this size.
+pub spec fn is_group(group: [Size], size: Int) -> Bool {
+  every j in 0..group.size {
+    group[j] < size and every i in 0..j { group[i] != group[j] }
+  }
+}
+
+pub spec fn picked(drafts: [Draft], group: [Size]) -> [Draft] {
+  require every index in group { index < drafts.size }
+
+  group.map(index => drafts[index])
+}
+
+// It holds what the whole does, apart from the drafts that aren't in the group.
+pub spec fn Packing.can_replace(self, group: [Size], whole: Packing) -> Bool {
+  is_group(group, whole.drafts.size)
+    and (every piece: Size {
+      @pieces_held(piece)
+        == parts_placed(picked(whole.drafts, group), piece) + count_of_piece(whole.waiting, piece)
+    })
+    and every sheet: Size {
+      @sheets_held(sheet)
+        == sheets_started(picked(whole.drafts, group), sheet) + (whole.spare.get(sheet) else 0)
+    }
+}
+
 // No spare sheet could give the piece.
 pub spec fn is_out_of_stock(piece: Int, spare: [Size], job: Job) -> Bool {
   order = job.pieces.get(piece) else return false
@@ -412,13 +438,29 @@ fn Packing.start_sheet(
 // Takes a node off one of the drafts, and has its pieces wait. If that empties the draft, its sheet
 // goes back to the stock, and the last draft takes its index.
 pub fn Packing.remove(edit self, job: Job, index: Size, node: Size) {
-  for piece in @drafts[index].remove(node, job) {
-    @part_area -= job.pieces[piece].area()
+  proved require @is_valid(job) and index < @drafts.size and node < @drafts[index].node_count()
+  claim @is_valid(job) and @holds_the_same_as(old self)
+  claim @drafts.size == old @drafts.size - 1 or (node > 0 and @drafts.size == old @drafts.size)
+  claim never panics
+  claim terminates
+
+  proof totals_are_bounded(@drafts, job)
+  @part_area -= @drafts[index].part_area
+  pieces = @drafts[index].remove(node, job)
+  @part_area += @drafts[index].part_area
+  for done, piece in pieces {
+    invariant are_for_real_pieces(@waiting, job)
+    invariant every other: Size {
+      count_of_piece(@waiting, other)
+        == count_of_piece(old @waiting, other) + pieces[..done].count(each => each == other)
+    }
+
     @waiting.push(Batch { piece, count: 1 })
   }
 
   if @drafts[index].node_count() == 0 {
     sheet = @drafts.swap_remove(index).sheet
+    prove sheets_started(old @drafts, sheet) >= 1
     @spare[sheet] += 1
     @sheet_area -= job.sheets[sheet].area()
   }
@@ -426,27 +468,66 @@ pub fn Packing.remove(edit self, job: Job, index: Size, node: Size) {
 
 // A copy that has only some of the drafts, so that a change to those is cheap to try.
 pub fn Packing.excerpt(self, group: [Size], job: Job) -> Packing {
+  proved require @is_valid(job) and is_group(group, @drafts.size)
+  claim result.is_valid(job) and result.can_replace(group, self)
+  claim result.drafts.size == group.size and result.sheet_area <= @sheet_area
+  claim never panics
+
   var excerpt = Packing { waiting: @waiting, spare: @spare }
-  for index in group { excerpt.add(@drafts[index], job) }
+  for done, index in group {
+    invariant excerpt.is_consistent(job) and excerpt.drafts == picked(@drafts, group[..done])
+
+    excerpt.add(@drafts[index], job)
+  }
+
+  proof group_has_no_more(@drafts, group, job)
   excerpt
 }
 
 // Takes on the changes that were made to an excerpt of this group.
 pub fn Packing.adopt(edit self, group: [Size], take excerpt: Packing, job: Job) {
-  for index in reverse group.sorted() {
+  proved require @is_valid(job) and excerpt.is_valid(job) and excerpt.can_replace(group, self)
+  claim @is_valid(job) and @holds_the_same_as(old self)
+  claim never panics
+
+  sorted = group.sorted()
+  for at, index in reverse sorted {
+    invariant @is_consistent(job) and every each in @drafts { each.node_count() > 1 }
+    invariant @drafts.size == old @drafts.size - (sorted.size - at)
+    invariant at == 0
+      or every i in 0..sorted[at - 1] + 1 { i < @drafts.size and @drafts[i] == (old @drafts)[i] }
+    invariant add_up_to(@drafts, picked(old @drafts, sorted[at..]), old @drafts)
+
+    proof totals_are_bounded(@drafts, job)
     draft = @drafts.swap_remove(index)
     @part_area -= draft.part_area
     @sheet_area -= job.sheets[draft.sheet].area()
   }
 
+  spec others = @drafts
+  prove add_up_to(others, picked(old @drafts, group), old @drafts) by {
+    order_is_ignored(old @drafts, sorted, group)
+  }
+
   Packing { drafts, waiting, spare, .. } = take excerpt
-  for draft in take drafts { @add(draft, job) }
+  for done, draft in take drafts {
+    invariant @is_consistent(job) and @drafts == others + (old excerpt).drafts[..done]
+
+    @add(draft, job)
+  }
+
+  prove @drafts == others + (old excerpt).drafts
   (@waiting, @spare) = (waiting, spare)
 }
 
 // The work that it takes to copy this, or to look over it once.
 pub fn Packing.bulk(self) -> Int {
-  2 * (@drafts.sum(draft => draft.node_count() + fit_work) + @waiting.size + @spare.size)
+  claim result >= 0
+  claim never panics except [add_work]
+
+  var work = 2 * (@waiting.size + @spare.size)
+  for draft in @drafts { add_work(edit work, 2 * (draft.node_count() + fit_work)) }
+  work
 }
 
 pub fn Packing.leftover_worth(self, job: Job) -> F64 {

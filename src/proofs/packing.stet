@@ -140,3 +140,56 @@ spec fn Packing.lacks_only(self, left: [Size], job: Job) -> Bool {
     })
     and every sheet in 0..job.sheets.size { @sheets_held(sheet) == job.sheets[sheet].quantity }
 }
+
+// Between them, the first two have the parts and the sheets of the third.
+spec fn add_up_to(first: [Draft], second: [Draft], all: [Draft]) -> Bool {
+  (every piece: Size {
+    parts_placed(first, piece) + parts_placed(second, piece) == parts_placed(all, piece)
+  })
+    and every sheet: Size {
+      sheets_started(first, sheet) + sheets_started(second, sheet) == sheets_started(all, sheet)
+    }
+}
+
+proof fn order_is_ignored(drafts: [Draft], a: [Size], b: [Size]) {
+  require is_permutation(a, b) and every index in b { index < drafts.size }
+  claim every piece: Size {
+    parts_placed(picked(drafts, a), piece) == parts_placed(picked(drafts, b), piece)
+  }
+
+  claim every sheet: Size {
+    sheets_started(picked(drafts, a), sheet) == sheets_started(picked(drafts, b), sheet)
+  }
+}
+
+proof fn group_has_no_more(drafts: [Draft], group: [Size], job: Job) {
+  require is_group(group, drafts.size)
+
+  spec chosen = picked(drafts, group)
+  claim every piece: Size { parts_placed(chosen, piece) <= parts_placed(drafts, piece) } by {
+    group_sum(drafts.map(draft => draft.parts_for(piece)), group)
+  }
+
+  claim every sheet: Size {
+    sheets_started(chosen, sheet) <= sheets_started(drafts, sheet)
+  } by {
+    group_sum(drafts.map(draft => Int(draft.sheet == sheet)), group)
+  }
+
+  claim area_started(chosen, job) <= area_started(drafts, job) by {
+    group_sum(drafts.map(draft => sheet_area_of(draft, job)), group)
+  }
+}
+
+proof fn group_sum(amounts: [Int], group: [Size]) {
+  require is_group(group, amounts.size) and every amount in amounts { amount >= 0 }
+  claim group.sum(index => amounts[index]) <= amounts.sum()
+  decreases group.size
+
+  if group.last() is some(last) {
+    spec rest = group[..group.size - 1]
+    spec others = amounts.with_item_at(last, 0)
+    group_sum(others, rest)
+    prove rest.sum(index => others[index]) == rest.sum(index => amounts[index])
+  }
+}
