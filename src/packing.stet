@@ -43,6 +43,13 @@ pub inline fn add_work(edit work: Int, amount: i128) { work = Int(work + amount)
 // Each draft is valid and in use, the totals are right, and it has no more than the job does of any
 // piece or sheet. An excerpt may have less.
 pub spec fn Packing.is_valid(self, job: Job) -> Bool {
+  claim if result {
+    0 <= @part_area <= most_part_area * @drafts.size
+      and 0 <= @sheet_area <= max_length * max_length * @drafts.size
+  } by {
+    totals_are_bounded(@drafts, job)
+  }
+
   @is_consistent(job)
     and (every draft in @drafts { draft.node_count() > 1 })
     and (every piece in 0..job.pieces.size { @pieces_held(piece) <= job.pieces[piece].quantity })
@@ -238,6 +245,10 @@ fn Packing.add(edit self, take draft: Draft, job: Job) {
 }
 
 pub fn Packing.fullest_first(self, job: Job) -> List<Draft> {
+  proved require @is_valid(job)
+  claim is_permutation(result, @drafts)
+  claim never panics
+
   @drafts.sorted_by(draft => -F64(draft.part_area) / F64(job.sheets[draft.sheet].area()))
 }
 

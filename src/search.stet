@@ -1,10 +1,10 @@
 // Looks for a good packing. It starts from the best of some greedy passes, and then takes a few
 // parts off a few sheets and puts them back another way, many times over.
 //
-// Nothing here is trusted: the bench checks each tree that it proposes.
+// The claims here only say that the packing stays valid and complete. How good it is is tested.
 import random
 import ./job { Job }
-import ./packing { Packing, no_limit }
+import ./packing { Packing, add_work, is_group, is_out_of_stock, no_limit }
 import ./style { Lie, Order, Stock, Style }
 
 // The work that each unit of effort buys for each piece, for up to this many pieces.
@@ -20,12 +20,16 @@ const most_removals_from_sheet = 4
 const leftover_weight = 0.4  // Of a sheet-sized remnant, against the same area of parts.
 const starting_heat = 0.02  // The usual setback that a step may cause, as a share of a part's area.
 
-type Search { job: read Job, rng: random.Rng, budget: i128, work: Int = 0, best: Packing }
+// An amount of work that's well beyond what any effort buys, or a point that's that far in.
+type Budget = i128 where 0 <= it <= 1 << 100
+
+type Search { job: read Job, rng: random.Rng, budget: Budget, work: Int = 0, best: Packing }
+  claim @best.is_complete(@job) and @work >= 0
 
 // A stretch of the search. It tolerates smaller setbacks as it nears its end.
 data Phase {
   start: Int,
-  end: i128,
+  end: Budget,
   heat: F64,
   sheet_area: F64,  // The largest that's in use, which scales a remnant's worth to an area.
 }
@@ -34,18 +38,23 @@ data Phase {
 data Step { group: List<Size>, before: Packing, after: Packing }
 
 pub fn search(job: Job, effort: Size) -> Packing {
+  claim result.is_complete(job)
+  claim every batch in result.waiting { is_out_of_stock(batch.piece, result.spare, job) }
+  claim never panics except [add_work]
+  claim terminates
+
   empty = Packing.new(job)
   pieces = min(empty.waiting.sum(batch => min(batch.count, most_funded_pieces)), most_funded_pieces)
   budget = i128(effort) * pieces * work_per_piece
   var run = Search { job, rng: random.new(0), budget, best: empty }
   run.try_plain_styles(empty)
-  if run.best.drafts.is_empty() { return empty }
-
-  run.place_more()
-  run.save_stock()
-  run.repeat_fullest_sheets()
-  run.gather_leftovers()
-  run.repeat_fullest_sheets()  // Gathering may have found a fuller one.
+  if run.best.part_area > 0 {
+    run.place_more()
+    run.save_stock()
+    run.repeat_fullest_sheets()
+    run.gather_leftovers()
+    run.repeat_fullest_sheets()  // Gathering may have found a fuller one.
+  }
 
   // A step only looks at a few sheets, so there may still be room on others.
   var best = take run.best
@@ -56,10 +65,13 @@ pub fn search(job: Job, effort: Size) -> Packing {
 // If there's only one kind of piece, a pass that lays them all the same way makes a plain grid. The
 // passes in rows by area are made whatever the budget, so the result is never worse than that.
 fn Search.try_plain_styles(edit self, empty: Packing) {
+  proved require empty.is_complete(@job)
+  claim never panics except [add_work]
+
   for style in plain_styles(@job) {
     if (style.order != :area or style.may_cross) and @work >= @budget / 2 { continue }
     var packing = copy empty
-    @work += packing.fill(@job, style)
+    add_work(edit @work, packing.fill(@job, style))
     @offer(packing)
   }
 }
@@ -85,9 +97,17 @@ fn plain_styles(job: Job) -> List<Style> {
 
 // Tries to find room for the pieces that are waiting.
 fn Search.place_more(edit self) {
+  proved require @best.part_area > 0
+  claim @best.part_area >= old @best.part_area
+  claim never panics except [add_work]
+  claim terminates
+
   phase = @begin(percent: 60)
   var packing = copy @best
   while @work < phase.end and not @best.waiting.is_empty() {
+    invariant packing.is_complete(@job) and @best.part_area >= old @best.part_area
+    decreases phase.end - @work
+
     @squeeze(edit packing, no_limit, phase)
   }
 }
@@ -95,15 +115,26 @@ fn Search.place_more(edit self) {
 // Clears the emptiest sheet, and tries to place as much as before with less stock. Each time that
 // works, it clears another.
 fn Search.save_stock(edit self) {
+  proved require @best.part_area > 0
+  claim @best.part_area >= old @best.part_area
+  claim never panics except [add_work]
+  claim terminates
+
   phase = @begin(percent: 60)
   var least_saving = 0
   for sheet in @job.sheets { least_saving = least_saving.gcd(sheet.area()) }
 
   var packing = copy @best
   while @work < phase.end {
+    invariant packing.is_complete(@job) and @best.part_area >= old @best.part_area
+    decreases phase.end - @work
+
     area_limit = @best.sheet_area - least_saving
     if area_limit < @best.part_area { return }
     while packing.sheet_area > area_limit {
+      invariant packing.is_complete(@job)
+      decreases packing.drafts.size
+
       emptiest = packing.drafts.find_min_by(draft => draft.part_area)
       packing.remove(@job, emptiest else panic("no sheet is in use"), 0)
     }
@@ -115,6 +146,12 @@ fn Search.save_stock(edit self) {
 // Takes one step toward placing more. Large leftovers count too, since they make room for later
 // steps.
 fn Search.squeeze(edit self, edit packing: Packing, area_limit: i128, phase: Phase) {
+  proved require packing.is_complete(@job) and area_limit >= 0
+  claim packing.is_complete(@job) and @work > old @work
+  claim @best.part_area >= old @best.part_area
+  claim never panics except [add_work]
+  claim terminates
+
   step = @propose(packing, area_limit)
   gain = F64(step.after.part_area - step.before.part_area)
   is_taken =
@@ -124,12 +161,15 @@ fn Search.squeeze(edit self, edit packing: Packing, area_limit: i128, phase: Pha
   packing.adopt(step.group, step.after, @job)
   if packing.rank() > @best.rank() {
     @best = copy packing
-    @work += packing.bulk()
+    add_work(edit @work, packing.bulk())
   }
 }
 
 // In a long run of equal pieces, the steps only have time to improve some of the sheets.
 fn Search.repeat_fullest_sheets(edit self) {
+  claim @best.part_area >= old @best.part_area
+  claim never panics except [add_work]
+
   var packing = Packing.by_repeating(@job, @best.fullest_first(@job))
   _ = packing.fill(@job, Style {})
   @offer(packing)
@@ -138,9 +178,17 @@ fn Search.repeat_fullest_sheets(edit self) {
 // Rearranges the parts so that the leftovers are fewer and larger. It never places less for that,
 // or starts more stock.
 fn Search.gather_leftovers(edit self) {
+  proved require @best.part_area > 0
+  claim @best.part_area >= old @best.part_area
+  claim never panics except [add_work]
+  claim terminates
+
   phase = @begin(percent: 100)
   var packing = copy @best
   while @work < phase.end {
+    invariant packing.is_complete(@job) and @best.part_area >= old @best.part_area
+    decreases phase.end - @work
+
     var step = @propose(packing, packing.sheet_area)
     if @rng.chance(0.3) { @tighten(edit step.after) }
     is_taken = if step.after.rank() == step.before.rank() {
@@ -156,6 +204,10 @@ fn Search.gather_leftovers(edit self) {
 }
 
 fn Search.offer(edit self, take packing: Packing) {
+  proved require packing.is_complete(@job)
+  claim @best.part_area >= old @best.part_area
+  claim never panics
+
   is_better = if packing.rank() == @best.rank() {
     packing.leftover_worth(@job) > @best.leftover_worth(@job)
   } else {
@@ -167,12 +219,15 @@ fn Search.offer(edit self, take packing: Packing) {
 
 // Starts a phase that may use this much of the budget that's left.
 fn Search.begin(self, percent: Int) -> Phase {
-  part_count = @best.drafts.sum(draft => draft.pieces().size)
+  proved require @best.part_area > 0 and 0 <= percent <= 100
+  claim never panics
+
+  part_count = @best.drafts.sum(draft => F64(draft.pieces().size))
   largest = @best.drafts.map(draft => @job.sheets[draft.sheet].area()).max()
   Phase {
     start: @work,
     end: @work + (@budget - @work) * percent / 100,
-    heat: starting_heat * F64(@best.part_area) / F64(part_count),
+    heat: starting_heat * F64(@best.part_area) / part_count,
     sheet_area: F64(largest else panic("no sheet is in use")),
   }
 }
@@ -188,11 +243,25 @@ fn Step.leftover_gain(self, job: Job, phase: Phase) -> F64 {
 }
 
 fn Search.propose(edit self, packing: Packing, area_limit: i128) -> Step {
+  proved require packing.is_valid(@job) and area_limit >= 0
+  claim result.before.is_valid(@job) and result.after.is_valid(@job)
+  claim result.after.can_replace(result.group, packing) and @work > old @work
+  claim never panics except [add_work]
+  claim terminates
+
   group = @pick_sheets(packing)
   before = packing.excerpt(group, @job)
   var after = copy before
   for index in reverse 0..group.size {
+    invariant after.is_valid(@job)
+      and after.holds_the_same_as(before)
+      and index <= after.drafts.size
+
     for _ in 0..@rng.between(1, most_removals_from_sheet) {
+      invariant after.is_valid(@job)
+        and after.holds_the_same_as(before)
+        and index < after.drafts.size
+
       count = after.drafts.size
       after.remove(@job, index, @rng.below(after.drafts[index].node_count()))
       if after.drafts.size < count { break }
@@ -203,17 +272,28 @@ fn Search.propose(edit self, packing: Packing, area_limit: i128) -> Step {
 
   other_sheets = packing.sheet_area - before.sheet_area
   style = @random_style()
-  @work += after.fill(@job, style, area_limit - other_sheets)
-  @work += step_work + 10 * before.bulk()
+  add_work(edit @work, after.fill(@job, style, area_limit - other_sheets))
+  add_work(edit @work, step_work + 10 * i128(before.bulk()))
   Step { group, before, after }
 }
 
 fn Search.tighten(edit self, edit packing: Packing) {
-  for edit draft in packing.drafts { draft.tighten(@job, () => @rng.chance(0.6)) }
+  proved require packing.is_valid(@job)
+  claim packing.is_valid(@job) and packing.holds_the_same_as(old packing)
+  claim never panics
+
+  for index in 0..packing.drafts.size {
+    invariant packing.is_valid(@job) and packing.holds_the_same_as(old packing)
+
+    packing.drafts[index].tighten(@job, () => @rng.chance(0.6))
+  }
 }
 
 // The first is likely to be one of the emptier sheets, where there's most to gain.
 fn Search.pick_sheets(edit self, packing: Packing) -> List<Size> {
+  claim is_group(result, packing.drafts.size)
+  claim never panics
+
   count = packing.drafts.size
   if count == 0 { return [] }
   rivals = List.filled_by(3, _ => @rng.below(count))
