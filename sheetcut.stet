@@ -7,10 +7,10 @@ pub module
 import ./src/geometry
 import ./src/job as jobs
 import ./src/layout as layouts
+import ./src/packing
 import ./src/plan as plans
 import ./src/rules
 import ./src/search { search }
-import ./src/tree { lay_out }
 
 pub type Length = geometry.Length
 pub type Distance = geometry.Distance
@@ -36,14 +36,16 @@ pub type Rect = geometry.Rect
 // The search for a better plan takes time in proportion to the effort. With 0, there's no search.
 pub fn plan(job: Job, effort: Size = 10) -> Plan {
   claim every layout in result.layouts { rules.is_sound(layout, job) }
+  claim every layout in result.layouts {
+    layout.parts.size > 0 and rules.is_widest_first(layout.tree)
+  }
+
   claim rules.accounts_for_every_piece(result, job)
   claim rules.explains_each_entry(result.unplaced, job)
   claim rules.stays_within_stock(result, job)
+  claim rules.withholds_nothing(result, job)
+  claim never panics except [packing.add_work]
+  claim terminates
 
-  var all = List<Layout>()
-  for draft in search(job, effort).fullest_first(job) {
-    all.push(lay_out(job, draft.sheet, draft.tree(proof_only(job))))
-  }
-
-  plans.account_for(job, all)
+  plans.of_packing(job, search(job, effort))
 }

@@ -106,7 +106,7 @@ pub fn Bench.finish(self, job: Job, sheet: Size, take tree: Tree) -> Layout {
     @times_done(action) == rules.calls_for(tree, rules.whole(@sheet), @blade_width, action)
   }
 
-  claim result.sheet == sheet and rules.is_sound(result, job)
+  claim result.sheet == sheet and result.tree == old tree and rules.is_sound(result, job)
   claim every piece: Int {
     result.parts.count(part => part.piece == piece) == @parts_for(piece)
   }

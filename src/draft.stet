@@ -117,6 +117,14 @@ pub fn Draft.pieces(self) -> List<Size> {
   @nodes.filter_map(node => node.piece)
 }
 
+pub proof fn Draft.has_a_part(self, job: Job) {
+  require @is_in_use(job)
+  claim any piece: Size { @parts_for(piece) > 0 }
+
+  strips_come_later(@nodes, job, @sheet, @nodes.size - 1)
+  prove @nodes[@nodes.size - 1].piece is some(piece) and @parts_for(piece) > 0
+}
+
 pub proof fn Draft.has_real_pieces(self, job: Job) {
   require @is_valid(job)
   claim every piece: Size { piece < job.pieces.size or @parts_for(piece) == 0 }

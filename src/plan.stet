@@ -1,8 +1,11 @@
 // The answer to a job, and the count of what it makes and uses.
 import ./choice { can_ever_place }
+import ./draft { Draft }
 import ./job { Job, Piece }
 import ./layout { Layout }
+import ./packing { Packing, count_of_piece, is_out_of_stock, parts_placed, sheets_started }
 import ./rules
+import ./tree { lay_out }
 
 pub type Reason =
   | too_large               // It's larger than every sheet, in each way that it may lie.
@@ -20,12 +23,80 @@ pub data Plan {
   unplaced: List<Unplaced>,  // In the order of the job's pieces.
 }
 
-// Lists what the layouts leave out. It panics if they make too many of a piece or use too many of a
-// sheet, which only a bug in the search could cause.
-pub fn account_for(job: Job, take layouts: List<Layout>) -> Plan {
+pub fn of_packing(job: Job, packing: Packing) -> Plan {
+  proved require packing.is_complete(job)
+  proved require every batch in packing.waiting { is_out_of_stock(batch.piece, packing.spare, job) }
+  claim every layout in result.layouts { is_worth_cutting(layout, job) }
+  claim rules.accounts_for_every_piece(result, job) and rules.stays_within_stock(result, job)
+  claim rules.explains_each_entry(result.unplaced, job) and rules.withholds_nothing(result, job)
+  claim never panics
+  claim terminates
+
+  drafts = packing.fullest_first(job)
+  var layouts = List<Layout>()
+  for done, draft in drafts {
+    invariant every layout in layouts { is_worth_cutting(layout, job) }
+    invariant every piece: Size {
+      rules.made(layouts, piece) == parts_placed(drafts[..done], piece)
+    }
+
+    invariant every sheet: Size {
+      layouts.count(layout => layout.sheet == sheet) == sheets_started(drafts[..done], sheet)
+    }
+
+    layouts.push(layout_of(draft, job))
+  }
+
+  prove every piece: Size {
+    rules.made(layouts, piece) == parts_placed(packing.drafts, piece)
+  }
+
+  prove every sheet: Size {
+    layouts.count(layout => layout.sheet == sheet) == sheets_started(packing.drafts, sheet)
+  }
+
+  prove every piece in 0..job.pieces.size {
+    count_of_piece(packing.waiting, piece) == 0 or is_out_of_stock(piece, packing.spare, job)
+  }
+
+  account_for(job, layouts)
+}
+
+pub spec fn is_worth_cutting(layout: Layout, job: Job) -> Bool {
+  rules.is_sound(layout, job) and layout.parts.size > 0 and rules.is_widest_first(layout.tree)
+}
+
+fn layout_of(draft: Draft, job: Job) -> Layout {
+  proved require draft.is_in_use(job)
+  claim is_worth_cutting(result, job) and result.sheet == draft.sheet
+  claim every piece: Int {
+    result.parts.count(part => part.piece == piece) == draft.parts_for(piece)
+  }
+
+  claim never panics
+  claim terminates
+
+  proof draft.has_a_part(job)
+  lay_out(job, draft.sheet, draft.tree(proof_only(job)))
+}
+
+// Lists what the layouts leave out. It's proved that they don't make too many of a piece or use too
+// many of a sheet. A build that skips the proofs panics here if they do.
+fn account_for(job: Job, take layouts: List<Layout>) -> Plan {
+  proved require every layout in layouts { names_real_things(layout, job) }
+  proved require every i, piece in job.pieces { rules.made(layouts, i) <= piece.quantity }
+  proved require every i, sheet in job.sheets {
+    layouts.count(layout => layout.sheet == i) <= sheet.quantity
+  }
+
   claim result.layouts == old layouts
   claim rules.accounts_for_every_piece(result, job) and rules.stays_within_stock(result, job)
   claim rules.explains_each_entry(result.unplaced, job)
+  claim every entry in result.unplaced {
+    rules.made(result.layouts, entry.piece) < job.pieces[entry.piece].quantity
+  }
+
+  claim never panics
 
   for sheet, used in sheets_used(job, layouts) {
     if used > job.sheets[sheet].quantity { panic("a sheet is used too many times") }
@@ -39,7 +110,9 @@ pub fn account_for(job: Job, take layouts: List<Layout>) -> Plan {
     }
 
     invariant rules.explains_each_entry(unplaced, job)
-    invariant every entry in unplaced { entry.piece < piece }
+    invariant every entry in unplaced {
+      entry.piece < piece and made[entry.piece] < job.pieces[entry.piece].quantity
+    }
 
     quantity = Size.of(order.quantity - made[piece]) else panic("a piece is made too many times")
     if quantity > 0 {
@@ -50,9 +123,15 @@ pub fn account_for(job: Job, take layouts: List<Layout>) -> Plan {
   Plan { layouts, unplaced }
 }
 
+spec fn names_real_things(layout: Layout, job: Job) -> Bool {
+  layout.sheet < job.sheets.size and every part in layout.parts { part.piece < job.pieces.size }
+}
+
 fn sheets_used(job: Job, layouts: [Layout]) -> List<Int> {
+  proved require every layout in layouts { names_real_things(layout, job) }
   claim result.size == job.sheets.size
   claim every i in 0..result.size { result[i] == layouts.count(layout => layout.sheet == i) }
+  claim never panics
 
   var used = List.filled(job.sheets.size, 0)
   for layout in layouts { used[layout.sheet] += 1 }
@@ -60,8 +139,11 @@ fn sheets_used(job: Job, layouts: [Layout]) -> List<Int> {
 }
 
 fn parts_made(job: Job, layouts: [Layout]) -> List<Int> {
+  proved require every layout in layouts { names_real_things(layout, job) }
+  proved require every i, piece in job.pieces { rules.made(layouts, i) <= piece.quantity }
   claim result.size == job.pieces.size
   claim every i in 0..result.size { result[i] == rules.made(layouts, i) }
+  claim never panics
 
   var made = List.filled(job.pieces.size, 0)
   for done, layout in layouts {
@@ -71,6 +153,9 @@ fn parts_made(job: Job, layouts: [Layout]) -> List<Int> {
           == rules.made(layouts[..done], i) + layout.parts[..at].count(each => each.piece == i)
       }
 
+      prove made[part.piece]
+        <= rules.made(layouts[..done + 1], part.piece)
+        <= rules.made(layouts, part.piece)
       made[part.piece] += 1
     }
   }

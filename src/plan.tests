@@ -1,7 +1,6 @@
 import sim
 import tasks
 import ./job { Sheet }
-import ./tree { lay_out }
 
 // Accounts for two sheets that each make one piece. Returns none if that's refused.
 fn account_for_two(pieces: Size, sheets: Size) -> Plan? {

@@ -280,3 +280,13 @@ pub spec fn explains_each_entry(unplaced: [Unplaced], job: Job) -> Bool {
       and every earlier in 0..i { unplaced[earlier].piece < entry.piece }
   }
 }
+
+// A piece is only left out if no sheet that's still in stock could give it.
+pub spec fn withholds_nothing(plan: Plan, job: Job) -> Bool {
+  every entry in plan.unplaced {
+    job.pieces.get(entry.piece) is some(piece) and every i, sheet in job.sheets {
+      plan.layouts.count(layout => layout.sheet == i) == sheet.quantity
+        or not can_give(sheet, piece, may_change_direction(job))
+    }
+  }
+}

@@ -66,7 +66,7 @@ pub spec fn parts_for(tree: Tree, piece: Int) -> Int {
 // direction no more often than the tree's deepest branch does.
 pub fn lay_out(job: Job, sheet: Size, take tree: Tree) -> Layout {
   proved require fits_sheet(tree, job, sheet)
-  claim result.sheet == sheet and rules.is_sound(result, job)
+  claim result.sheet == sheet and result.tree == old tree and rules.is_sound(result, job)
   claim every piece: Int {
     result.parts.count(part => part.piece == piece) == parts_for(old tree, piece)
   }
