@@ -40,6 +40,7 @@ pub fn plan(job: Job, effort: Size = 10) -> Plan {
     layout.parts.size > 0 and rules.is_widest_first(layout.tree)
   }
 
+  claim rules.is_fullest_first(result.layouts, job)
   claim rules.accounts_for_every_piece(result, job)
   claim rules.explains_each_entry(result.unplaced, job)
   claim rules.stays_within_stock(result, job)

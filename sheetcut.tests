@@ -42,6 +42,23 @@ test "the sheets are listed by how full they are, and not by how much they hold"
   expect result.layouts.map(layout => layout.sheet) == [1, 0]
 }
 
+test "of two huge sheets, the fuller comes first even if it's only by one square unit" {
+  side = 1_000_000_000
+  result = plan(
+    Job {
+      pieces: [
+        Piece { width: side, height: side - 2 },
+        Piece { width: side - 1, height: side - 1 },
+      ],
+      sheets: [Sheet { width: side, height: side, quantity: 2 }],
+      blade_width: 0,
+    },
+    effort: 0,
+  )
+
+  expect result.layouts.map(layout => layout.parts[0].piece) == [1, 0]
+}
+
 test "with no change of direction, only pieces that span the sheet are placed" {
   result =
     one_sheet([Piece { width: 100, height: 10, quantity: 4 }, Piece { width: 9, height: 9 }], 1, 0)

@@ -125,6 +125,16 @@ pub proof fn Draft.has_a_part(self, job: Job) {
   prove @nodes[@nodes.size - 1].piece is some(piece) and @parts_for(piece) > 0
 }
 
+pub proof fn Draft.area_is_that_of(self, pieces: [Size], job: Job) {
+  require @is_in_use(job)
+  require every piece: Size { pieces.count(each => each == piece) == @parts_for(piece) }
+  claim @part_area == pieces.sum(piece => rules.piece_area(job, piece))
+
+  spec own = @nodes.filter_map(node => node.piece)
+  pieces_of_nodes(@nodes, job)
+  same_counts(own, pieces)
+}
+
 pub proof fn Draft.has_real_pieces(self, job: Job) {
   require @is_valid(job)
   claim every piece: Size { piece < job.pieces.size or @parts_for(piece) == 0 }

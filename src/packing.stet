@@ -247,9 +247,25 @@ fn Packing.add(edit self, take draft: Draft, job: Job) {
 pub fn Packing.fullest_first(self, job: Job) -> List<Draft> {
   proved require @is_valid(job)
   claim is_permutation(result, @drafts)
+  claim every i in 1..result.size { not fills_more(result[i], result[i - 1], job) }
   claim never panics
 
-  @drafts.sorted_by(draft => -F64(draft.part_area) / F64(job.sheets[draft.sheet].area()))
+  var drafts = copy @drafts
+  proof fullness_is_an_order(drafts, job)
+  drafts.sort_with((a, b) => is_fuller(a, b, job))
+  drafts
+}
+
+// Floats would round the shares of two large sheets to a tie.
+fn is_fuller(a: Draft, b: Draft, job: Job) -> Bool {
+  require a.sheet < job.sheets.size and b.sheet < job.sheets.size
+  claim result == fills_more(a, b, job)
+
+  i128(a.part_area) * job.sheets[b.sheet].area() > i128(b.part_area) * job.sheets[a.sheet].area()
+}
+
+pub spec fn fills_more(a: Draft, b: Draft, job: Job) -> Bool {
+  a.part_area * sheet_area_of(b, job) > b.part_area * sheet_area_of(a, job)
 }
 
 // Higher is better: the most placed, and then the least stock started.

@@ -27,6 +27,7 @@ pub fn of_packing(job: Job, packing: Packing) -> Plan {
   proved require packing.is_complete(job)
   proved require every batch in packing.waiting { is_out_of_stock(batch.piece, packing.spare, job) }
   claim every layout in result.layouts { is_worth_cutting(layout, job) }
+  claim rules.is_fullest_first(result.layouts, job)
   claim rules.accounts_for_every_piece(result, job) and rules.stays_within_stock(result, job)
   claim rules.explains_each_entry(result.unplaced, job) and rules.withholds_nothing(result, job)
   claim never panics
@@ -36,6 +37,11 @@ pub fn of_packing(job: Job, packing: Packing) -> Plan {
   var layouts = List<Layout>()
   for done, draft in drafts {
     invariant every layout in layouts { is_worth_cutting(layout, job) }
+    invariant layouts.size == done
+    invariant every i in 0..done {
+      layouts[i].sheet == drafts[i].sheet and rules.area_of_parts(layouts[i]) == drafts[i].part_area
+    }
+
     invariant every piece: Size {
       rules.made(layouts, piece) == parts_placed(drafts[..done], piece)
     }
@@ -69,6 +75,10 @@ pub spec fn is_worth_cutting(layout: Layout, job: Job) -> Bool {
 fn layout_of(draft: Draft, job: Job) -> Layout {
   proved require draft.is_in_use(job)
   claim is_worth_cutting(result, job) and result.sheet == draft.sheet
+  claim rules.area_of_parts(result) == draft.part_area by {
+    same_parts_same_area(result, draft, job)
+  }
+
   claim every piece: Int {
     result.parts.count(part => part.piece == piece) == draft.parts_for(piece)
   }
@@ -78,6 +88,20 @@ fn layout_of(draft: Draft, job: Job) -> Layout {
 
   proof draft.has_a_part(job)
   lay_out(job, draft.sheet, draft.tree(proof_only(job)))
+}
+
+proof fn same_parts_same_area(layout: Layout, draft: Draft, job: Job) {
+  require draft.is_in_use(job)
+    and every part in layout.parts { rules.is_as_ordered(part, job.pieces) }
+  require every piece: Int {
+    layout.parts.count(part => part.piece == piece) == draft.parts_for(piece)
+  }
+
+  claim rules.area_of_parts(layout) == draft.part_area
+
+  spec pieces = layout.parts.map(part => part.piece)
+  prove rules.area_of_parts(layout) == pieces.sum(piece => rules.piece_area(job, piece))
+  draft.area_is_that_of(pieces, job)
 }
 
 // Lists what the layouts leave out. It's proved that they don't make too many of a piece or use too

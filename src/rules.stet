@@ -290,3 +290,21 @@ pub spec fn withholds_nothing(plan: Plan, job: Job) -> Bool {
     }
   }
 }
+
+pub spec fn area_of_parts(layout: Layout) -> Int { layout.parts.sum(part => area(part.rect)) }
+
+// Parts cover no larger a share of any sheet than they do of the one before.
+pub spec fn is_fullest_first(layouts: [Layout], job: Job) -> Bool {
+  every i in 1..layouts.size {
+    job.sheets.get(layouts[i - 1].sheet) is some(earlier)
+      and job.sheets.get(layouts[i].sheet) is some(later)
+      and area_of_parts(layouts[i]) * (earlier.width * earlier.height)
+        <= area_of_parts(layouts[i - 1]) * (later.width * later.height)
+  }
+}
+
+// The area of one of this piece.
+pub spec fn piece_area(job: Job, index: Int) -> Int {
+  piece = job.pieces.get(index) else return 0
+  piece.width * piece.height
+}

@@ -381,3 +381,32 @@ proof fn strips_come_later(nodes: [Node], job: Job, sheet: Int, at: Int) {
 
   prove taken(nodes[..at + 1], at, job.blade_width) == 0
 }
+
+proof fn pieces_of_nodes(nodes: [Node], job: Job) {
+  require every node in nodes { node.is_finished(job) }
+
+  spec pieces = nodes.filter_map(node => node.piece)
+  claim every piece: Size {
+    pieces.count(each => each == piece) == count_parts(nodes, piece)
+  }
+
+  claim pieces.sum(piece => rules.piece_area(job, piece)) == area_of_parts(nodes)
+
+  if nodes.last() is some(last) {
+    pieces_of_nodes(nodes[..nodes.size - 1], job)
+    prove if last.piece is some(piece) { last.part_area() == rules.piece_area(job, piece) }
+  }
+}
+
+proof fn same_counts(a: [Size], b: [Size]) {
+  require every piece: Size {
+    a.count(each => each == piece) == b.count(each => each == piece)
+  }
+
+  claim is_permutation(a, b)
+
+  prove every piece in a + b { a.count_of(piece) == b.count_of(piece) } by {
+    prove a.count_of(piece) == a.count(each => each == piece)
+    prove b.count_of(piece) == b.count(each => each == piece)
+  }
+}

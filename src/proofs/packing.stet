@@ -193,3 +193,35 @@ proof fn group_sum(amounts: [Int], group: [Size]) {
     prove rest.sum(index => others[index]) == rest.sum(index => amounts[index])
   }
 }
+
+proof fn fullness_is_an_order(drafts: [Draft], job: Job) {
+  require every draft in drafts { draft.sheet < job.sheets.size }
+  claim is_strict_weak_order(drafts, (a, b) => fills_more(a, b, job))
+
+  prove every a in drafts {
+    every b in drafts {
+      every c in drafts {
+        not fills_more(a, c, job) or fills_more(a, b, job) or fills_more(b, c, job)
+      }
+    }
+  } by {
+    fractions_are_ordered(
+      a.part_area,
+      sheet_area_of(a, job),
+      b.part_area,
+      sheet_area_of(b, job),
+      c.part_area,
+      sheet_area_of(c, job),
+    )
+  }
+}
+
+// If a/x <= b/y <= c/z, then a/x <= c/z.
+proof fn fractions_are_ordered(a: Int, x: Int, b: Int, y: Int, c: Int, z: Int) {
+  require x > 0 and y > 0 and z > 0
+  claim if a * y <= b * x and b * z <= c * y { a * z <= c * x }
+
+  scaling_keeps_order(a * y, b * x, z)
+  scaling_keeps_order(b * z, c * y, x)
+  scaling_keeps_order(a * z, c * x, y)
+}
