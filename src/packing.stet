@@ -317,7 +317,7 @@ pub fn Packing.fill(edit self, job: Job, style: Style, area_limit: i128 = no_lim
 }
 
 // Returns how many of the batch it found room for.
-fn Packing.place_batch(
+inline fn Packing.place_batch(
   edit self,
   batch: Batch,
   edit openings: Openings,
@@ -354,7 +354,7 @@ fn Packing.place_batch(
 }
 
 // Puts a piece in an opening that's been taken off the list, and lists the spaces that it leaves.
-fn Packing.place(edit self, opening: Opening, fit: Fit, edit openings: Openings, job: Job) {
+inline fn Packing.place(edit self, opening: Opening, fit: Fit, edit openings: Openings, job: Job) {
   proved require @is_consistent(job) and fit.suits(opening.space, job)
   proved require every i, draft in @drafts { i == opening.draft or draft.node_count() > 1 }
   proved require are_open(openings.list, @drafts) and opening.is_in(@drafts)
@@ -609,9 +609,9 @@ fn Openings.take_best(
 
   short_side = job.pieces[piece].short_side()
   long_side = job.pieces[piece].long_side()
-  var best: Choice? = none, best_at = 0, first_fit = @list.size
+  var best: Choice? = none, best_at = 0, first_fit = @list.size, spent = 0
   for at in reverse @ruled_out..@list.size {
-    invariant is_permutation(@list, old @list) and work >= old work
+    invariant is_permutation(@list, old @list) and 0 <= spent <= (@list.size - at) * (1 + fit_work)
     invariant if best is some(choice) {
       first_fit <= best_at < @list.size
         and choice.fit.piece == piece
@@ -621,9 +621,9 @@ fn Openings.take_best(
     space = @list[at].space
     might_fit =
       (min(space.room, space.breadth) >= short_side) & (max(space.room, space.breadth) >= long_side)
-    add_work(edit work, 1)
+    spent += 1
     if not might_fit { continue }
-    add_work(edit work, fit_work)
+    spent += fit_work
     choice = best_fit(job, style, piece, space) else continue
 
     // Gather those that fit at the back.
@@ -633,6 +633,7 @@ fn Openings.take_best(
     if @list.size - first_fit == most_compared { break }
   }
 
+  add_work(edit work, spent)
   if @list.size - first_fit < most_compared { @ruled_out = first_fit }
 
   fit = try best?.fit
