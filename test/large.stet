@@ -1,4 +1,4 @@
-// Plans jobs that are too large for the tests' grid. A broken rule would stop `plan` with a panic.
+// Plans jobs that are too large for the tests' grid. The proofs don't cover time or memory.
 import random
 import sheetcut { Job, Piece, Sheet, plan }
 
@@ -14,6 +14,21 @@ fn main() {
     pieces: [Piece { width: 9, height: 7, quantity: 1_000_000 }],
     sheets: [Sheet { width: 9000, height: 9000 }],
     blade_width: 1,
+  })
+
+  // Each of these spans what's left of the sheet, so the tree is as deep as there are pieces.
+  side = 50_000
+  expect_all_placed("nested strips", Job {
+    pieces: List.filled_by(2 * side - 1, index => {
+      left = side - (index + 1) / 2
+      if index % 2 == 0 {
+        Piece { width: left, height: 1 }
+      } else {
+        Piece { width: 1, height: left }
+      }
+    }),
+    sheets: [Sheet { width: side, height: side }],
+    blade_width: 0,
   })
 
   var rng = random.new(1)
