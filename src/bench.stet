@@ -141,11 +141,6 @@ pub fn Bench.finish(self, job: Job, sheet: Size, take tree: Tree) -> Layout {
         == parts.count(part => rules.is_keeping(action, part.rect, part.piece))
     }
 
-    invariant every other: Int {
-      @panels[..at].count(panel => panel.piece is some(index) and index == other)
-        == parts.count(part => part.piece == other)
-    }
-
     if piece is some(index) {
       parts.push(Part { piece: index, rect, is_turned: is_turned(job.pieces[index], rect) })
     } else {

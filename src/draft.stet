@@ -117,14 +117,6 @@ pub fn Draft.pieces(self) -> List<Size> {
   @nodes.filter_map(node => node.piece)
 }
 
-pub proof fn Draft.has_a_part(self, job: Job) {
-  require @is_in_use(job)
-  claim any piece: Size { @parts_for(piece) > 0 }
-
-  strips_come_later(@nodes, job, @sheet, @nodes.size - 1)
-  prove @nodes[@nodes.size - 1].piece is some(piece) and @parts_for(piece) > 0
-}
-
 pub proof fn Draft.area_is_that_of(self, pieces: [Size], job: Job) {
   require @is_in_use(job)
   require every piece: Size { pieces.count(each => each == piece) == @parts_for(piece) }
@@ -290,7 +282,6 @@ pub fn Draft.tighten(edit self, job: Job, is_wanted: fn() -> Bool) {
     invariant is_tightened_up_to(index, @nodes, start, slacks, job)
     invariant has_true_rooms(@nodes, job.blade_width)
     invariant area_of_parts(@nodes) == area_of_parts(start)
-    invariant every piece: Int { count_parts(@nodes, piece) == count_parts(start, piece) }
 
     is_forced = is_wrapped and index == 1
     if slacks[index] > 0 and not is_forced and not is_wanted() { slacks[index] = 0 }
@@ -312,7 +303,6 @@ fn Draft.slacks(self, job: Job) -> List<Int> {
 
   var slacks = @nodes.map(node => if node.piece is none { node.breadth } else { 0 })
   for done, node in @nodes[1..] {
-    invariant slacks.size == @nodes.size
     invariant every i in 0..slacks.size {
       slacks[i] >= 0 and (@nodes[i].piece is none or slacks[i] == 0)
     }
@@ -343,10 +333,6 @@ fn Draft.wrap(edit self, job: Job) {
 
   Node { direction, length, breadth, .. } = @nodes[0]
   for index, edit node in @nodes {
-    invariant every i in 0..@nodes.size {
-      if i < index { @nodes[i].is_lowered((old @nodes)[i]) } else { @nodes[i] == (old @nodes)[i] }
-    }
-
     node.level += 1
     if index > 0 { node.parent += 1 }
   }

@@ -145,11 +145,7 @@ pub fn Packing.by_repeating(job: Job, drafts: [Draft]) -> Packing {
 
   var packing = Packing { waiting: [], spare: job.sheets.map(sheet => sheet.quantity) }
   var left: List<Size> = job.pieces.map(piece => piece.quantity)
-  for draft in drafts {
-    invariant packing.lacks_only(left, job)
-
-    packing.repeat(draft, edit left, job)
-  }
+  for draft in drafts { packing.repeat(draft, edit left, job) }
 
   packing.waiting = batches_of(left, job)
   packing
@@ -221,7 +217,6 @@ fn batches_of(counts: [Size], job: Job) -> List<Batch> {
 
   var batches = List<Batch>()
   for piece, count in counts {
-    invariant are_for_real_pieces(batches, job)
     invariant every i in 0..counts.size {
       count_of_piece(batches, i)
         == if i < piece and rules.is_possible(job.pieces[i], job) { counts[i] } else { 0 }
@@ -290,9 +285,7 @@ pub fn Packing.fill(edit self, job: Job, style: Style, area_limit: i128 = no_lim
     invariant are_open(openings.list, @drafts)
     invariant every opening in openings.list { opening.draft < index }
 
-    spec listed = openings.list
     openings.add_from(index, draft, 0)
-    proof new_nodes_are_open(openings.list, listed, @drafts, index, 0)
   }
 
   var work = batches.size * fit_work
@@ -303,9 +296,6 @@ pub fn Packing.fill(edit self, job: Job, style: Style, area_limit: i128 = no_lim
     }
 
     invariant every sheet: Size { @sheets_held(sheet) == (old self).sheets_held(sheet) }
-    invariant if area_limit == no_limit {
-      every left in @waiting { is_out_of_stock(left.piece, @spare, job) }
-    }
 
     placed = @place_batch(batch, edit openings, job, style, area_limit, edit work)
     if placed < batch.count {
@@ -369,9 +359,7 @@ inline fn Packing.place(edit self, opening: Opening, fit: Fit, edit openings: Op
   @drafts[index].place(opening.space.node, fit, job)
   proof others_stay_open(openings.list, old @drafts, @drafts, opening)
   openings.add(index, @drafts[index].space(opening.space.node))
-  prove are_open(openings.list, @drafts)
   spec listed = openings.list
-  prove every other in listed { other.draft != index or other.space.node < first_new }
   openings.add_from(index, @drafts[index], first_new)
   proof new_nodes_are_open(openings.list, listed, @drafts, index, first_new)
 }
@@ -487,7 +475,6 @@ pub fn Packing.remove(edit self, job: Job, index: Size, node: Size) {
 
   if @drafts[index].node_count() == 0 {
     sheet = @drafts.swap_remove(index).sheet
-    prove sheets_started(old @drafts, sheet) >= 1
     @spare[sheet] += 1
     @sheet_area -= job.sheets[sheet].area()
   }

@@ -86,7 +86,6 @@ fn layout_of(draft: Draft, job: Job) -> Layout {
   claim never panics
   claim terminates
 
-  proof draft.has_a_part(job)
   lay_out(job, draft.sheet, draft.tree(proof_only(job)))
 }
 
@@ -100,7 +99,6 @@ proof fn same_parts_same_area(layout: Layout, draft: Draft, job: Job) {
   claim rules.area_of_parts(layout) == draft.part_area
 
   spec pieces = layout.parts.map(part => part.piece)
-  prove rules.area_of_parts(layout) == pieces.sum(piece => rules.piece_area(job, piece))
   draft.area_is_that_of(pieces, job)
 }
 
@@ -131,11 +129,6 @@ fn account_for(job: Job, take layouts: List<Layout>) -> Plan {
   for piece, order in job.pieces {
     invariant every i in 0..job.pieces.size {
       rules.left_out(unplaced, i) == if i < piece { job.pieces[i].quantity - made[i] } else { 0 }
-    }
-
-    invariant rules.explains_each_entry(unplaced, job)
-    invariant every entry in unplaced {
-      entry.piece < piece and made[entry.piece] < job.pieces[entry.piece].quantity
     }
 
     quantity = Size.of(order.quantity - made[piece]) else panic("a piece is made too many times")

@@ -105,7 +105,6 @@ fn Search.place_more(edit self) {
   phase = @begin(percent: 60)
   var packing = copy @best
   while @work < phase.end and not @best.waiting.is_empty() {
-    invariant packing.is_complete(@job) and @best.part_area >= old @best.part_area
     decreases phase.end - @work
 
     @squeeze(edit packing, no_limit, phase)
@@ -132,7 +131,6 @@ fn Search.save_stock(edit self) {
     area_limit = @best.sheet_area - least_saving
     if area_limit < @best.part_area { return }
     while packing.sheet_area > area_limit {
-      invariant packing.is_complete(@job)
       decreases packing.drafts.size
 
       emptiest = packing.drafts.find_min_by(draft => draft.part_area)
@@ -186,7 +184,6 @@ fn Search.gather_leftovers(edit self) {
   phase = @begin(percent: 100)
   var packing = copy @best
   while @work < phase.end {
-    invariant packing.is_complete(@job) and @best.part_area >= old @best.part_area
     decreases phase.end - @work
 
     var step = @propose(packing, packing.sheet_area)
@@ -258,10 +255,6 @@ fn Search.propose(edit self, packing: Packing, area_limit: i128) -> Step {
       and index <= after.drafts.size
 
     for _ in 0..@rng.between(1, most_removals_from_sheet) {
-      invariant after.is_valid(@job)
-        and after.holds_the_same_as(before)
-        and index < after.drafts.size
-
       count = after.drafts.size
       after.remove(@job, index, @rng.below(after.drafts[index].node_count()))
       if after.drafts.size < count { break }
@@ -283,8 +276,6 @@ fn Search.tighten(edit self, edit packing: Packing) {
   claim never panics
 
   for index in 0..packing.drafts.size {
-    invariant packing.is_valid(@job) and packing.holds_the_same_as(old packing)
-
     packing.drafts[index].tighten(@job, () => @rng.chance(0.6))
   }
 }

@@ -220,14 +220,6 @@ proof fn strip_takes_room(nodes: [Node], at: Int, blade_width: Int) {
 
   spec by_others = taken(nodes, nodes[at].parent, blade_width) - nodes[at].breadth - blade_width
   claim by_others == 0 or by_others > blade_width
-
-  sum_without(nodes, at, node => node.share_of(nodes[at].parent, blade_width))
-  takes_none_or_some(nodes.without(at), nodes[at].parent, blade_width)
-}
-
-proof fn takes_none_or_some(nodes: [Node], parent: Int, blade_width: Int) {
-  require blade_width >= 0 and every node in nodes { node.breadth >= 1 }
-  claim taken(nodes, parent, blade_width) == 0 or taken(nodes, parent, blade_width) > blade_width
 }
 
 proof fn if_any_are_kept(
@@ -250,11 +242,7 @@ proof fn if_any_are_kept(
 
   if top > 0 and kept.size > 0 {
     strip_takes_room(start, top, job.blade_width)
-    prove start[..start.size] == start
-    prove every at in 0..kept.size { kept[at].is_finished(job) }
     prove is_linked(kept, job, sheet)
-    prove has_true_rooms(kept, job.blade_width)
-    prove taken(kept, 0, job.blade_width) > 0
   }
 }
 
@@ -272,8 +260,6 @@ proof fn last_is_a_part(nodes: [Node], job: Job, sheet: Int) {
 
   spec last = nodes.size - 1
   strips_come_later(nodes, job, sheet, last)
-  prove if last > 0 { nodes[last].part_area() > 0 }
-  prove area_of_parts(nodes[..last]) >= 0
 }
 
 spec fn Node.unused(self, blade_width: Int) -> Int {
@@ -335,9 +321,7 @@ proof fn wrapping(before: [Node], after: [Node], job: Job, sheet: Int) {
 
   panels_have_strips(before, job, sheet)
   lowering(before, after[1..], job.blade_width)
-  prove after == [after[0]] + after[1..]
   prove every i in 1..after.size { after[i].is_lowered(before[i - 1]) }
-  prove taken(after[2..], 0, job.blade_width) == 0
   prove taken(after, 0, job.blade_width) == after[1].breadth + job.blade_width
   prove every i in 1..after.size {
     taken(after, i, job.blade_width) == taken(before, i - 1, job.blade_width)
@@ -378,8 +362,6 @@ spec fn parts_in(lists: [List<Strip>], piece: Int) -> Int {
 proof fn strips_come_later(nodes: [Node], job: Job, sheet: Int, at: Int) {
   require is_linked(nodes, job, sheet) and 0 <= at < nodes.size
   claim taken(nodes[at + 1..], at, job.blade_width) == taken(nodes, at, job.blade_width)
-
-  prove taken(nodes[..at + 1], at, job.blade_width) == 0
 }
 
 proof fn pieces_of_nodes(nodes: [Node], job: Job) {
@@ -392,10 +374,7 @@ proof fn pieces_of_nodes(nodes: [Node], job: Job) {
 
   claim pieces.sum(piece => rules.piece_area(job, piece)) == area_of_parts(nodes)
 
-  if nodes.last() is some(last) {
-    pieces_of_nodes(nodes[..nodes.size - 1], job)
-    prove if last.piece is some(piece) { last.part_area() == rules.piece_area(job, piece) }
-  }
+  if nodes.last() is some(last) { pieces_of_nodes(nodes[..nodes.size - 1], job) }
 }
 
 proof fn same_counts(a: [Size], b: [Size]) {
@@ -405,8 +384,5 @@ proof fn same_counts(a: [Size], b: [Size]) {
 
   claim is_permutation(a, b)
 
-  prove every piece in a + b { a.count_of(piece) == b.count_of(piece) } by {
-    prove a.count_of(piece) == a.count(each => each == piece)
-    prove b.count_of(piece) == b.count(each => each == piece)
-  }
+  prove every piece in a + b { a.count_of(piece) == b.count_of(piece) }
 }

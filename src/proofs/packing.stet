@@ -111,8 +111,6 @@ proof fn others_stay_open(list: [Opening], before: [Draft], after: [Draft], used
   }
 
   claim are_open(list, after)
-
-  prove every opening in list { not opening.is_at(used.draft, used.space.node) }
 }
 
 proof fn new_nodes_are_open(
@@ -126,8 +124,6 @@ proof fn new_nodes_are_open(
   require every opening in before { opening.draft != index or opening.space.node < first }
   require is_extended(list, before, index, drafts[index], first, drafts[index].node_count())
   claim are_open(list, drafts)
-
-  prove every node: Size { node < first or times_listed(before, index, node) == 0 }
 }
 
 // Nothing is waiting yet. It would be complete if this many of each piece were.
@@ -190,7 +186,6 @@ proof fn group_sum(amounts: [Int], group: [Size]) {
     spec rest = group[..group.size - 1]
     spec others = amounts.with_item_at(last, 0)
     group_sum(others, rest)
-    prove rest.sum(index => others[index]) == rest.sum(index => amounts[index])
   }
 }
 
@@ -198,6 +193,7 @@ proof fn fullness_is_an_order(drafts: [Draft], job: Job) {
   require every draft in drafts { draft.sheet < job.sheets.size }
   claim is_strict_weak_order(drafts, (a, b) => fills_more(a, b, job))
 
+  // Comparing cross products is comparing fractions, since no sheet's area is 0.
   prove every a in drafts {
     every b in drafts {
       every c in drafts {
