@@ -52,10 +52,10 @@ Lengths are whole numbers up to 1,000,000,000, in any one unit, such as tenths o
 | `useful_size` | The smallest leftover that's worth keeping, either way around. By default, any is. |
 
 ## The plan
-`plan(job)` returns one layout for each sheet to be cut, fullest first, and the pieces that are
-`unplaced`, each with its quantity and a reason: `too_large`, `needs_direction_change` or
-`out_of_stock`. Pieces and sheets are named by their indexes in the job, and positions are measured
-from the sheet's top left corner.
+`plan(job)` returns one layout for each sheet to be cut, fullest first by the share of it that
+becomes parts, and the pieces that are `unplaced`, each with its quantity and a reason: `too_large`,
+`needs_direction_change` or `out_of_stock`. Pieces and sheets are named by their indexes in the job,
+and positions are measured from the sheet's top left corner.
 
 | A layout's | Holds |
 |-|-|
@@ -76,23 +76,44 @@ equal cards 2 s. Beyond that, time grows with the square of the number of differ
 100,000 of them took up to 30 s. A plan takes about 500 bytes for each part while it's being made.
 
 ## How sure it is
-**Proved** of every plan that's returned (src/rules.stet has the exact words):
+**Proved** for every job and every effort. The claims are on `plan`, and src/rules.stet has their
+exact words.
+- `plan` comes to an end and doesn't panic, within the limits below.
 - Each cut runs from edge to edge of a panel that's loose at that point in the sequence. It removes
   the blade's width, or as much as there is before the edge.
-- Following the sequence leaves exactly the listed parts and remnants.
+- Following the sequence leaves exactly the listed parts and remnants, and at least one part.
+- The tree has exactly the sequence's cuts and the listed parts, each in the same place. Within a
+  panel, its widest strips come first.
 - Parts, remnants and blade losses add up to the sheet's area. They cover all of it, never overlap,
   and never stick out.
-
-**Checked on every call,** by checks that are proved to be enough. The search itself isn't proved, and
-a bug in it would cause a panic, and not a plan that breaks one of these:
-- Each part has its piece's exact size, and one with a fixed grain is never turned.
+- Each part has its piece's exact size. One with a fixed grain is never turned, and a square one is
+  never marked as turned.
 - No sheet's sequence changes direction more often than allowed.
-- The placed and unplaced quantities of each piece add up to what was asked for.
-- No more sheets are used than there are.
+- The placed and unplaced quantities of each piece add up to what was asked for, and no more sheets
+  are used than there are.
+- A piece is only left out if no sheet that's still in stock could give it.
+- Each entry in `unplaced` is for at least one of a real piece, with a true reason. They're in the
+  order of the job's pieces, and none is listed twice.
+- The layouts come fullest first, the remnants largest first, and `is_useful` is right.
 
-**Only tested,** mostly by carrying out generated jobs' plans on a grid:
-- That `plan` returns, and how much it places, how little stock it starts and how large the remnants are.
-- That no unplaced piece could be cut from a spare sheet, or from a remnant if direction changes
-  aren't limited.
-- That the tree puts the parts where the sequence does.
-- The reasons for unplaced pieces, `is_useful`, and the order of the remnants.
+**Where the proofs stop:**
+- They say nothing of time or memory. A job that has the stock for billions of parts will run out of
+  memory.
+- One panic isn't ruled out. The search's count of its work would overflow after centuries.
+- They don't say that a sheet is well used. A plan with one part on each sheet would meet them, and
+  `out_of_stock` only means that the sheets which could give the piece have all been started, or
+  that there are none.
+- They take Stet's standard library and `random` as given.
+
+Sizes, grain, changes of direction and counts are still checked on every call too. Those checks are
+proved never to fail, and only matter in a build of changed code that hasn't been proved.
+
+**Only tested:**
+- How much is placed, how little stock is started and how large the remnants are, on small puzzles
+  and on kitchens of 80 panels.
+- That no unplaced piece could be cut from a remnant, if direction changes aren't limited.
+- That the sequence takes the tree one level at a time.
+- That the same job gets the same plan.
+- That a million parts, 10,000 different pieces and a tree 100,000 levels deep can be planned.
+
+The tests also carry out generated jobs' plans on a grid, which would show a rule that's misworded.

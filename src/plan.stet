@@ -23,6 +23,7 @@ pub data Plan {
   unplaced: List<Unplaced>,  // In the order of the job's pieces.
 }
 
+// Lays out the packing's drafts, fullest first, and lists the pieces that they leave out.
 pub fn of_packing(job: Job, packing: Packing) -> Plan {
   proved require packing.is_complete(job)
   proved require every batch in packing.waiting { is_out_of_stock(batch.piece, packing.spare, job) }

@@ -1,7 +1,7 @@
 // Looks for a good packing. It starts from the best of some greedy passes, and then takes a few
 // parts off a few sheets and puts them back another way, many times over.
 //
-// The claims here only say that the packing stays valid and complete. How good it is is tested.
+// The claims here only say that the packing stays valid and complete. Its yield is only tested.
 import random
 import ./job { Job }
 import ./packing { Packing, add_work, is_group, is_out_of_stock, no_limit }
@@ -20,7 +20,7 @@ const most_removals_from_sheet = 4
 const leftover_weight = 0.4  // Of a sheet-sized remnant, against the same area of parts.
 const starting_heat = 0.02  // The usual setback that a step may cause, as a share of a part's area.
 
-// An amount of work that's well beyond what any effort buys, or a point that's that far in.
+// An amount of work. No effort buys this much, and the bound keeps its arithmetic from overflowing.
 type Budget = i128 where 0 <= it <= 1 << 100
 
 type Search { job: read Job, rng: random.Rng, budget: Budget, work: Int = 0, best: Packing }
