@@ -66,6 +66,24 @@ test "with no change of direction, only pieces that span the sheet are placed" {
   expect result.unplaced == [Unplaced { piece: 1, quantity: 1, reason: :needs_direction_change }]
 }
 
+// One cut frees the top, which leaves the change of direction for the doors.
+test "a piece that spans the sheet, either way, doesn't use up a change of direction" {
+  (top, door, board) =
+    each(((1300, 1220), (500, 600), (2440, 1220)), ((1220, 1300), (600, 500), (1220, 2440)))
+
+  job = Job {
+    pieces: [
+      Piece { width: top.0, height: top.1 },
+      Piece { width: door.0, height: door.1, quantity: 4 },
+    ],
+    sheets: [Sheet { width: board.0, height: board.1 }],
+    blade_width: 3,
+    max_direction_changes: 1,
+  }
+
+  expect plan(job, effort: 0).unplaced.is_empty()
+}
+
 test "a piece that's the size of the sheet needs no cuts" {
   layout = one_sheet([Piece { width: 100, height: 50 }], 3, 0).layouts[0]
   expect layout.cuts.is_empty() and layout.parts.size == 1

@@ -72,3 +72,16 @@ test "tightening never takes a change of direction that isn't allowed" {
   draft.tighten(Job { ..small_job, max_direction_changes: 1 }, () => true)
   expect draft == with_two_columns()
 }
+
+test "tightening never spends a change of direction where no cut is made" {
+  // A part, and beside it a row of two that's just as high.
+  var draft = with_one_part(false)
+  draft.place(0, Fit { piece: 0, length: 30, breadth: 20, is_crosswise: true }, small_job)
+  row = draft.node_count() - 2
+  draft.place(row, Fit { piece: 0, length: 30, breadth: 20, is_crosswise: false }, small_job)
+
+  draft.tighten(small_job, () => true)
+  cuts = lay_out(small_job, 0, draft.tree(proof_only(small_job))).cuts
+  deepest_part = draft.nodes.map(node => node.level).max()
+  expect deepest_part == cuts.chunks_by(cut => cut.direction).size
+}

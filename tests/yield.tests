@@ -1,4 +1,5 @@
 // How good the plans are. A plan that placed nothing would keep every rule.
+import random
 import sheetcut { Job, Piece, Plan, Sheet, UsefulSize, plan }
 
 type Side = Int where 3 <= it <= 40
@@ -145,4 +146,19 @@ test "equal pieces are cut in plain rows, even if the direction may change freel
   // The search adds a first cut, which takes off the ends of all of the rows in one piece.
   layout = plan(job, effort: 1).layouts[0]
   expect layout.cuts.chunks_by(cut => cut.direction).size == 3 and layout.remnants.size == 2
+}
+
+// The search only has time for a few of this many sheets, so each has to be started well.
+test "a thousand boards each give a full-height top and four doors, with one change of direction" {
+  var rng = random.new(1), pieces = List<Piece>()
+  for _ in 0..1000 {
+    pieces.append([
+      Piece { width: rng.between(1250, 1400), height: 1220 },
+      Piece { width: rng.between(400, 500), height: rng.between(450, 600), quantity: 4 },
+    ])
+  }
+
+  sheets: List<Sheet> = [Sheet { width: 2440, height: 1220, quantity: 1000 }]
+  result = plan(Job { pieces, sheets, blade_width: 3, max_direction_changes: 1 })
+  expect parts_placed(result) == 5000
 }
