@@ -92,6 +92,8 @@ fn cuts_of(tree: Tree, whole: Rect, blade_width: Int) -> List<(Rect, Direction, 
           )
         }
 
+        // A strip that's its whole panel would use up a change of direction, and make no cut.
+        expect inner != rect
         if inner != rest { found.push((rest, direction, strip.size)) }
         level.push((strip.tree, inner))
         at += strip.size + blade_width
@@ -131,11 +133,34 @@ fn expect_lists_agree(job: Job, layout: Layout) {
   }
 }
 
-// With no change of direction, a piece has to span the rectangle one way or the other.
-fn fits(piece: Piece, width: Int, height: Int, may_change: Bool) -> Bool {
+// The width and height of each way that the piece may lie.
+fn ways_to_lie(piece: Piece) -> List<(Int, Int)> {
   var sizes: List<(Int, Int)> = [(piece.width, piece.height)]
   if piece.may_turn { sizes.push((piece.height, piece.width)) }
-  sizes.any(((w, h)) => w <= width and h <= height and (may_change or w == width or h == height))
+  sizes
+}
+
+// With no change of direction, a piece has to span the rectangle one way or the other.
+fn fits(piece: Piece, width: Int, height: Int, may_change: Bool) -> Bool {
+  ways_to_lie(piece)
+    .any(((w, h)) => w <= width and h <= height and (may_change or w == width or h == height))
+}
+
+// The directions of the cuts that lead from the whole sheet to this panel, last first.
+fn cuts_that_free(layout: Layout, panel: Rect) -> List<Direction> {
+  cut = layout.cuts.first_where(cut => cut.near == panel or cut.far == some(panel)) else return []
+  [cut.direction] + cuts_that_free(layout, cut.panel)
+}
+
+// Once a remnant has used up the changes of direction, it can only be cut the way that it was last.
+fn remnant_could_give(job: Job, layout: Layout, remnant: Rect, piece: Piece) -> Bool {
+  directions = cuts_that_free(layout, remnant)
+  changes = directions.chunks_by(direction => direction).size - 1
+  may_change = job.max_direction_changes != some(changes)
+  ways_to_lie(piece).any(((w, h)) => {
+    spans = if directions[0] == :vertical { h == remnant.height } else { w == remnant.width }
+    w <= remnant.width and h <= remnant.height and (may_change or spans)
+  })
 }
 
 // Nothing is left out that a spare sheet or a remnant could have given.
@@ -154,12 +179,10 @@ fn expect_nothing_withheld(job: Job, result: Plan) {
       expect not (is_spare and fits(piece, sheet.width, sheet.height, may_change))
     }
 
-    if job.max_direction_changes is none {
-      for layout in result.layouts {
-        expect not layout.remnants.any(
-          remnant => fits(piece, remnant.rect.width, remnant.rect.height, true)
-        )
-      }
+    for layout in result.layouts {
+      expect not layout.remnants.any(
+        remnant => remnant_could_give(job, layout, remnant.rect, piece)
+      )
     }
   }
 }
@@ -222,6 +245,11 @@ test "any small job's plan can be carried out" (seed: Int, is_searched: Bool) {
 // Generated seeds lean toward a few values, so these make sure of some variety.
 test "three hundred small jobs' plans can be carried out" {
   expect_good_plan(random_job(each(0..300)), 1)
+}
+
+// A search would hide a sheet that was badly started, on jobs as small as these.
+test "two thousand small jobs' greedy plans can be carried out" {
+  for seed in 0..2000 { expect_good_plan(random_job(seed), 0) }
 }
 
 // A step of the search only sees a few sheets, so among this many it can leave a sheet spare that a
