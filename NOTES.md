@@ -22,8 +22,8 @@
 6. Every piece that I asked for is either placed or reported as unplaced, and none is made twice.
 7. The plan never uses a sheet that I don't have.
 8. A sheet's tree shows me the same cuts and parts as its sequence.
-9. No piece is left out while I still have a sheet that could give it, and the reason that I'm given
-   for one is true.
+9. No piece is left out while I still have a sheet or a remnant that could give it within my limit,
+   and the reason that I'm given for one is true.
 10. Every job gets a plan, if there's the memory for it. None stops my program with a panic.
 
 ## Other rules

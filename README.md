@@ -111,7 +111,7 @@ proved never to fail, and only matter in a build of changed code that hasn't bee
 **Only tested:**
 - How much is placed, how little stock is started and how large the remnants are, on small puzzles
   and on kitchens of 80 panels.
-- That no unplaced piece could be cut from a remnant, if direction changes aren't limited.
+- That no unplaced piece could be cut from a remnant, within the limit on changes of direction.
 - That the sequence takes the tree one level at a time.
 - That the same job gets the same plan.
 - That a million parts, 10,000 different pieces and a tree 100,000 levels deep can be planned.

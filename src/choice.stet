@@ -52,10 +52,19 @@ pub fn best_start(job: Job, style: Style, piece: Size, sheet: Size) -> (Directio
     // A crosswise fit would only be the other direction's, with a level wasted.
     space = whole_space(job, sheet, direction)
     choice = best_fit(job, style, piece, space, may_cross: false) else continue
-    if choice.beats(best?.1) { best = (direction, choice) }
+    if choice.beats(best?.1) { best = from_first_cut(space, choice) }
   }
 
   best
+}
+
+// A strip that's the whole sheet would use up a change of direction without a cut. So if the piece
+// spans the sheet, the first cuts run the way of the one that frees it.
+fn from_first_cut(space: Space, choice: Choice) -> (Direction, Choice) {
+  Fit { length, breadth, .. } = choice.fit
+  if length < space.room { return (space.direction, choice) }
+  fit = Fit { ..choice.fit, length: breadth, breadth: length }
+  (space.direction.other(), Choice { ..choice, fit })
 }
 
 pub fn best_fit(

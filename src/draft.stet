@@ -295,7 +295,7 @@ pub fn Draft.tighten(edit self, job: Job, is_wanted: fn() -> Bool) {
   }
 }
 
-// How much breadth each node could lose without touching a part.
+// How much breadth each node could lose without touching a part or wasting a change of direction.
 fn Draft.slacks(self, job: Job) -> List<Int> {
   proved require @is_in_use(job)
   claim are_slacks(result, @nodes, job.blade_width)
@@ -316,6 +316,18 @@ fn Draft.slacks(self, job: Job) -> List<Int> {
   }
 
   proof panels_have_strips(@nodes, job, @sheet)
+
+  // A strip that became its whole panel would use up changes of direction without a cut.
+  if job.max_direction_changes is not none {
+    for strip in @nodes[1..] {
+      invariant are_slacks(slacks, @nodes, job.blade_width)
+
+      panel = @nodes[strip.parent]
+      would_span = panel.level > 0 and panel.length - slacks[panel.parent] == strip.breadth
+      if would_span and strip.piece is none { slacks[panel.parent] = 0 }
+    }
+  }
+
   slacks
 }
 

@@ -80,7 +80,7 @@ test "tightening never spends a change of direction where no cut is made" {
   row = draft.node_count() - 2
   draft.place(row, Fit { piece: 0, length: 30, breadth: 20, is_crosswise: false }, small_job)
 
-  draft.tighten(small_job, () => true)
+  draft.tighten(Job { ..small_job, max_direction_changes: 3 }, () => true)
   cuts = lay_out(small_job, 0, draft.tree(proof_only(small_job))).cuts
   deepest_part = draft.nodes.map(node => node.level).max()
   expect deepest_part == cuts.chunks_by(cut => cut.direction).size

@@ -73,7 +73,7 @@ fn parts_of(tree: Tree, rect: Rect, blade_width: Int) -> List<(Size, Rect)> {
 }
 
 // The panel, direction and offset of each cut that a tree describes, one level after another.
-fn cuts_of(tree: Tree, whole: Rect, blade_width: Int) -> List<(Rect, Direction, Int)> {
+fn cuts_of(tree: Tree, whole: Rect, job: Job) -> List<(Rect, Direction, Int)> {
   var found = List<(Rect, Direction, Int)>(), level: List<(Tree, Rect)> = [(tree, whole)]
   while not level.is_empty() {
     for (branch, rect) in replace(edit level, []) {
@@ -93,10 +93,10 @@ fn cuts_of(tree: Tree, whole: Rect, blade_width: Int) -> List<(Rect, Direction, 
         }
 
         // A strip that's its whole panel would use up a change of direction, and make no cut.
-        expect inner != rect
+        if job.max_direction_changes is not none { expect inner != rect }
         if inner != rest { found.push((rest, direction, strip.size)) }
         level.push((strip.tree, inner))
-        at += strip.size + blade_width
+        at += strip.size + job.blade_width
       }
     }
   }
@@ -118,7 +118,7 @@ fn expect_lists_agree(job: Job, layout: Layout) {
   described = parts_of(layout.tree, whole, job.blade_width)
   expect described.size == layout.parts.size
   expect layout.parts.all(part => described.has((part.piece, part.rect)))
-  expect cuts_of(layout.tree, whole, job.blade_width)
+  expect cuts_of(layout.tree, whole, job)
     == layout.cuts.map(cut => (cut.panel, cut.direction, Int(cut.offset)))
 
   expect layout.remnants.map(remnant => -remnant.rect.area()).is_sorted()
@@ -245,6 +245,11 @@ test "any small job's plan can be carried out" (seed: Int, is_searched: Bool) {
 // Generated seeds lean toward a few values, so these make sure of some variety.
 test "three hundred small jobs' plans can be carried out" {
   expect_good_plan(random_job(each(0..300)), 1)
+}
+
+// It takes three changes before the ends of strips can be joined around a row of parts.
+test "small jobs' plans can be carried out with a generous limit" {
+  expect_good_plan(Job { ..random_job(each(0..300)), max_direction_changes: each(3, 5) }, 1)
 }
 
 // A search would hide a sheet that was badly started, on jobs as small as these.
