@@ -120,3 +120,14 @@ test "the time for many equal pieces grows in step with their number" {
 
   expect result.layouts.size == 20_000
 }
+
+test "a rack of offcuts doesn't slow down a long run of pieces that fit none of them" {
+  offcuts = List.filled_by(50_000, i => Sheet { width: 100 + i % 1400, height: 100 + i % 701 })
+  result = plan(Job {
+    pieces: [Piece { width: 1600, height: 900, quantity: 50_000, may_turn: true }],
+    sheets: offcuts + [Sheet { width: 2440, height: 1220, quantity: 50_000 }],
+    blade_width: 3,
+  })
+
+  expect result.layouts.size == 50_000
+}
