@@ -131,3 +131,25 @@ test "a rack of offcuts doesn't slow down a long run of pieces that fit none of 
 
   expect result.layouts.size == 50_000
 }
+
+// Looking at every size for every sheet that's started would run out of steps.
+test "a long run of equal pieces isn't slowed by sizes that it passes over, for whatever reason" {
+  passed_over = each(
+    Sheet { width: 50, height: 50 },               // Too small.
+    Sheet { width: 50, height: 170 },              // Across the grain.
+    Sheet { width: 95, height: 55 },               // Needs a change of direction.
+    Sheet { width: 90, height: 50, quantity: 0 },  // None in stock.
+    Sheet { width: 120, height: 50 },              // Neither the largest nor the smallest.
+  )
+
+  count = 100_000
+  job = Job {
+    pieces: [Piece { width: 90, height: 50, quantity: count }],
+    sheets: List.filled(count, passed_over)
+      + [100, 170].map(width => Sheet { width, height: 50, quantity: count }),
+    blade_width: 0,
+    max_direction_changes: 0,
+  }
+
+  expect plan(job, effort: 0).layouts.count(layout => layout.sheet == count) == count
+}
