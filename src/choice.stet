@@ -1,7 +1,7 @@
 // Which way to put a piece in a space, judged by the leftovers that it would leave.
 import ./draft { Fit, Space, whole_space }
 import ./geometry { Direction }
-import ./job { Job }
+import ./job { Job, Piece, Sheet }
 import ./rules
 import ./style { Style }
 
@@ -31,11 +31,21 @@ pub fn can_ever_place(job: Job, piece: Size) -> Bool {
   require piece < job.pieces.size
   claim result == rules.is_possible(job.pieces[piece], job)
 
-  for sheet in 0..job.sheets.size {
-    if best_start(job, Style {}, piece, sheet) is not none { return true }
-  }
+  job.sheets.any(sheet => can_start(job, job.pieces[piece], sheet))
+}
 
-  false
+// Whether the piece could be cut from this sheet, which is much quicker to tell than how.
+pub fn can_start(job: Job, piece: Piece, sheet: Sheet) -> Bool {
+  claim result == rules.can_give(sheet, piece, rules.may_change_direction(job))
+
+  must_span = job.max_direction_changes == some(0)
+  holds(sheet, piece.width, piece.height, must_span)
+    or (piece.may_turn and holds(sheet, piece.height, piece.width, must_span))
+}
+
+fn holds(sheet: Sheet, width: Int, height: Int, must_span: Bool) -> Bool {
+  spans = width == sheet.width or height == sheet.height
+  (width <= sheet.width) & (height <= sheet.height) & (spans or not must_span)
 }
 
 // The best way to start a sheet with this piece, and the direction of that sheet's first cuts.

@@ -1,5 +1,5 @@
 // Drafts for some sheets, and the greedy rule that adds pieces to them.
-import ./choice { Choice, best_fit, best_start, can_ever_place, worth }
+import ./choice { Choice, best_fit, best_start, can_ever_place, can_start, worth }
 import ./draft { Draft, Fit, Space, most_part_area, whole_space }
 import ./geometry { Direction, max_length }
 import ./job { Job }
@@ -326,17 +326,22 @@ inline fn Packing.place_batch(
   claim never panics except [add_work]
 
   openings.ruled_out = 0
+  var size: Size? = none  // The best size of sheet to start stays the best for as long as it lasts.
   for placed in 0..batch.count {
     invariant @is_ready_for(openings, job) and work >= old work
     invariant @has_gained(batch.piece, placed, old self)
+    invariant if size is some(sheet) { sheet < job.sheets.size }
 
-    var found = openings.take_best(job, style, batch.piece, edit work)
-    if found is none {
-      found = @start_sheet(job, style, batch.piece, area_limit)
+    (opening, fit) = openings.take_best(job, style, batch.piece, edit work) else {
       add_work(edit work, @spare.size * fit_work)
+      proof totals_are_bounded(@drafts, job)
+      if not (size is some(sheet) and @may_start(job, batch.piece, sheet, area_limit)) {
+        size = @choose_sheet(job, style, batch.piece, area_limit)
+      }
+
+      @start_sheet(job, style, batch.piece, size else return placed)
     }
 
-    (opening, fit) = found else return placed
     @place(opening, fit, edit openings, job)
   }
 
@@ -400,54 +405,60 @@ fn in_order(batches: [Batch], job: Job, style: Style) -> List<Batch> {
   merged
 }
 
-fn Packing.start_sheet(
-  edit self,
-  job: Job,
-  style: Style,
-  piece: Size,
-  area_limit: i128,
-) -> (Opening, Fit)? {
+// One of this size is spare, could give the piece, and wouldn't take the stock over the limit.
+inline fn Packing.may_start(self, job: Job, piece: Size, sheet: Size, area_limit: i128) -> Bool {
+  @spare[sheet] > 0
+    and can_start(job, job.pieces[piece], job.sheets[sheet])
+    and @sheet_area + job.sheets[sheet].area() <= area_limit
+}
+
+// The size that the style likes best, of those that may be started for the piece.
+fn Packing.choose_sheet(self, job: Job, style: Style, piece: Size, area_limit: i128) -> Size? {
   proved require @is_consistent(job) and piece < job.pieces.size
-  claim @is_consistent(job) and @has_gained(piece, 0, old self)
-  claim if result is some((opening, fit)) {
-    opening.draft == old @drafts.size
-      and opening.is_in(@drafts)
-      and @drafts == old @drafts + [@drafts[opening.draft]]
-      and fit.piece == piece
-      and fit.suits(opening.space, job)
+  claim if result is some(sheet) {
+    sheet < job.sheets.size and @may_start(job, piece, sheet, area_limit)
   } else {
-    @drafts == old @drafts and (area_limit != no_limit or is_out_of_stock(piece, @spare, job))
+    area_limit != no_limit or is_out_of_stock(piece, @spare, job)
   }
 
   claim never panics
 
   proof totals_are_bounded(@drafts, job)
-  var best: (Size, Direction, Fit)? = none, best_priority = 0.0
-  for sheet, count in @spare {
-    invariant if best is some((chosen, direction, fit)) {
-      chosen < sheet
-        and @spare[chosen] > 0
-        and fit.piece == piece
-        and fit.suits(whole_space(job, chosen, direction), job)
+  var best: Size? = none, best_priority = 0.0
+  for sheet in 0..job.sheets.size {
+    invariant if best is some(chosen) {
+      chosen < sheet and @may_start(job, piece, chosen, area_limit)
     } else {
-      area_limit != no_limit or every i in 0..sheet {
-        @spare[i] == 0
-          or not rules.can_give(job.sheets[i], job.pieces[piece], rules.may_change_direction(job))
-      }
+      every i in 0..sheet { not @may_start(job, piece, i, area_limit) }
     }
 
-    if count == 0 or @sheet_area + job.sheets[sheet].area() > area_limit { continue }
+    if not @may_start(job, piece, sheet, area_limit) { continue }
     priority = style.sheet_priority(job, sheet, piece)
-    if best is not none and priority <= best_priority { continue }
-    (direction, choice) = best_start(job, style, piece, sheet) else continue
-    best = (sheet, direction, choice.fit)
-    best_priority = priority
+    if best is none or priority > best_priority { (best, best_priority) = (sheet, priority) }
   }
 
-  (sheet, direction, fit) = try best
+  best
+}
+
+fn Packing.start_sheet(
+  edit self,
+  job: Job,
+  style: Style,
+  piece: Size,
+  sheet: Size,
+) -> (Opening, Fit) {
+  proved require @is_consistent(job) and piece < job.pieces.size and sheet < job.sheets.size
+  proved require @spare[sheet] > 0 and can_start(job, job.pieces[piece], job.sheets[sheet])
+  claim @is_consistent(job) and @has_gained(piece, 0, old self)
+  claim result.0.draft == old @drafts.size and result.0.is_in(@drafts)
+  claim @drafts == old @drafts + [@drafts[result.0.draft]]
+  claim result.1.piece == piece and result.1.suits(result.0.space, job)
+  claim never panics
+
+  (direction, choice) = best_start(job, style, piece, sheet) else panic("the piece doesn't fit")
   @spare[sheet] -= 1
   @add(Draft.new(job, sheet, direction), job)
-  (Opening { draft: @drafts.size - 1, space: whole_space(job, sheet, direction) }, fit)
+  (Opening { draft: @drafts.size - 1, space: whole_space(job, sheet, direction) }, choice.fit)
 }
 
 // Takes a node off one of the drafts, and has its pieces wait. If that empties the draft, its sheet
