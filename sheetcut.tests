@@ -153,3 +153,19 @@ test "a long run of equal pieces isn't slowed by sizes that it passes over, for 
 
   expect plan(job, effort: 0).layouts.count(layout => layout.sheet == count) == count
 }
+
+// Each top leaves a space for a door, and each door a space that only the label fits.
+test "the time for a few kinds of piece grows in step with their number" {
+  count = 200_000
+  job = Job {
+    pieces: [
+      Piece { name: "top", width: 1300, height: 1220, quantity: count },
+      Piece { name: "door", width: 1000, height: 700, quantity: count },
+      Piece { name: "label", width: 90, height: 50 },
+    ],
+    sheets: [Sheet { width: 2440, height: 1220, quantity: count }],
+    blade_width: 3,
+  }
+
+  expect plan(job, effort: 0).unplaced.is_empty()
+}
