@@ -1,3 +1,4 @@
+import random
 import ./job { Piece, Sheet }
 
 fn filled(job: Job, style: Style = Style {}) -> Packing {
@@ -71,4 +72,28 @@ test "an excerpt that's refilled within a limit and adopted changes only its own
   packing.adopt([2, 0], excerpt, job)
   expect packing.drafts.size == 2 and packing.rank() == (8 * 49 * 49, -20_000)
   expect packing.waiting == [Batch { piece: 0, count: 1 }] and packing.spare == [1]
+}
+
+test "four times as many of each piece take about four times the work, whatever the pieces" {
+  var rng = random.new(each(0..12))
+  kinds = List.filled_by(rng.between(2, 6), _ => Piece {
+    width: rng.between(100, 1500),
+    height: rng.between(100, 900),
+    may_turn: rng.chance(0.5),
+  })
+
+  limit = if rng.chance(0.5) { none } else { some(Size(rng.between(1, 3))) }
+  works = [10_000, 40_000].map(quantity => {
+    job = Job {
+      pieces: kinds.map(piece => Piece { ..piece, quantity }),
+      sheets: [Sheet { width: 2440, height: 1220, quantity: 1_000_000 }],
+      blade_width: 3,
+      max_direction_changes: limit,
+    }
+
+    var packing = Packing.new(job)
+    packing.fill(job, Style {})
+  })
+
+  expect works[1] <= 5 * works[0]
 }
