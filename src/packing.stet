@@ -607,7 +607,7 @@ fn Openings.take_best(
 
   short_side = job.pieces[piece].short_side()
   long_side = job.pieces[piece].long_side()
-  var best: Choice? = none, best_at = 0, first_fit = @list.size, spent = 0
+  var best: Choice? = none, best_at = 0, first_fit = @list.size, first_seen = @list.size, spent = 0
   for at in reverse @ruled_out..@list.size {
     invariant is_permutation(@list, old @list) and 0 <= spent <= (@list.size - at) * (1 + fit_work)
     invariant if best is some(choice) {
@@ -616,6 +616,7 @@ fn Openings.take_best(
         and choice.fit.suits(@list[best_at].space, job)
     }
 
+    first_seen = at
     space = @list[at].space
     might_fit =
       (min(space.room, space.breadth) >= short_side) & (max(space.room, space.breadth) >= long_side)
@@ -632,8 +633,19 @@ fn Openings.take_best(
   }
 
   add_work(edit work, spent)
-  if @list.size - first_fit < most_compared { @ruled_out = first_fit }
+  @rule_out(first_seen, first_fit)
 
   fit = try best?.fit
   (@list.swap_remove(best_at), fit)
+}
+
+// Moves these openings in front of any that haven't been seen, so that they aren't looked at again.
+inline fn Openings.rule_out(edit self, from: Size, to: Size) {
+  for i in 0..min(from - @ruled_out, to - from) {
+    invariant is_permutation(@list, old @list)
+
+    @list.swap(@ruled_out + i, to - 1 - i)
+  }
+
+  @ruled_out += to - from
 }
