@@ -333,10 +333,10 @@ inline fn Packing.place_batch(
     invariant if size is some(sheet) { sheet < job.sheets.size }
 
     (opening, fit) = openings.take_best(job, style, batch.piece, edit work) else {
-      add_work(edit work, @spare.size * fit_work)
       proof totals_are_bounded(@drafts, job)
       if not (size is some(sheet) and @may_start(job, batch.piece, sheet, area_limit)) {
         size = @choose_sheet(job, style, batch.piece, area_limit)
+        add_work(edit work, @spare.size * fit_work)
       }
 
       @start_sheet(job, style, batch.piece, size else return placed)

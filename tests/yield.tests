@@ -134,6 +134,17 @@ test "a long run of equal pieces repeats its best sheet" {
   expect layouts.count(layout => layout.parts.size < layouts[0].parts.size) <= 1
 }
 
+test "offcuts that nothing fits don't use up a long run's search" {
+  job = Job {
+    pieces: [Piece { width: 90, height: 55, quantity: 20_000, may_turn: true }],
+    sheets: [Sheet { width: 450, height: 320, quantity: 1000 }]
+      + List.filled(5000, Sheet { width: 50, height: 50 }),
+    blade_width: 2,
+  }
+
+  expect plan(job).layouts.size < plan(job, effort: 0).layouts.size
+}
+
 test "equal pieces are cut in plain rows, even if the direction may change freely" {
   job = Job {
     pieces: [Piece { width: 9, height: 7, quantity: 1000 }],
