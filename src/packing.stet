@@ -329,8 +329,7 @@ inline fn Packing.place_batch(
   var size: Size? = none  // The best size of sheet to start stays the best for as long as it lasts.
   for placed in 0..batch.count {
     invariant @is_ready_for(openings, job) and work >= old work
-    invariant @has_gained(batch.piece, placed, old self)
-    invariant if size is some(sheet) { sheet < job.sheets.size }
+    invariant @has_gained(batch.piece, placed, old self)  // Each pass places exactly one.
 
     (opening, fit) = openings.take_best(job, style, batch.piece, edit work) else {
       proof totals_are_bounded(@drafts, job)

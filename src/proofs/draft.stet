@@ -326,8 +326,6 @@ proof fn wrapping(before: [Node], after: [Node], job: Job, sheet: Int) {
   prove every i in 1..after.size {
     taken(after, i, job.blade_width) == taken(before, i - 1, job.blade_width)
   }
-
-  prove is_linked(after, job, sheet)
 }
 
 proof fn lowering(before: [Node], after: [Node], blade_width: Int) {

@@ -201,6 +201,7 @@ proof fn fullness_is_an_order(drafts: [Draft], job: Job) {
       }
     }
   } by {
+    // Fullness is a fraction, which is compared by cross-multiplying.
     fractions_are_ordered(
       a.part_area,
       sheet_area_of(a, job),
