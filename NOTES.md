@@ -11,6 +11,11 @@
   listed as remnants, so that the areas add up, but are marked as scrap.
 - **What comes first when aims conflict?** Placing the most area of pieces, then starting the least
   area of sheets, then keeping large remnants.
+- **Should a job that's too large for memory be refused?** It isn't, since the spec gives no limit and
+  `plan` can't fail. The alternative is an option for the most parts that a plan may have.
+- **Should the search grow with the job?** It stops growing at 200 parts, so that a large job stays
+  quick. One job of 300,000 parts got no search, and used about a fifth more stock for each part than
+  the same job did with 100,000.
 
 ## Rules that must always hold
 1. Every cut runs right across a panel that I have in front of me at that point in the sequence.

@@ -71,9 +71,15 @@ remnants. It searches, so a better plan may exist, and a piece that's `out_of_st
 The same job always gets the same plan. `plan(job, effort: 100)` searches ten times as long as the
 default, and an effort of 0 only makes a few greedy passes.
 
+Raise the effort for a job of many thousands of parts, since the search gets no more time than for
+200, and the greedy passes may use it all. And avoid an effort of 0 if only one change of direction
+is allowed, since that can take two or three times the stock.
+
 In bench/main.stet, a job of 100 pieces takes about 0.3 s, one of 10,000 under a second, and a million
-equal cards 2 s. Beyond that, time grows with the square of the number of different pieces, and
-100,000 of them took up to 30 s. A plan takes about 500 bytes for each part while it's being made.
+equal cards 2 s. Time grows in step with the quantities, but with the square of the number of entries
+in `pieces` and `sheets`. So list equal pieces once, with a quantity. 100,000 entries in `pieces` took
+up to 30 s, and about two minutes with as many offcuts in `sheets`. A plan takes about 600 bytes for
+each part while it's being made.
 
 ## How sure it is
 **Proved** for every job and every effort. The claims are on `plan`, and src/rules.stet has their
@@ -97,8 +103,8 @@ exact words.
 - The layouts come fullest first, the remnants largest first, and `is_useful` is right.
 
 **Where the proofs stop:**
-- They say nothing of time or memory. A job that has the stock for billions of parts will run out of
-  memory.
+- They say nothing of time or memory. Ten million parts take about 6 GB, and no job is refused for
+  its size, so check the quantities if they come from a user.
 - One panic isn't ruled out. The search's count of its work would overflow after centuries.
 - They don't say that a sheet is well used. A plan with one part on each sheet would meet them, and
   `out_of_stock` only means that the sheets which could give the piece have all been started, or
@@ -112,8 +118,10 @@ proved never to fail, and only matter in a build of changed code that hasn't bee
 - How much is placed, how little stock is started and how large the remnants are, on small puzzles
   and on kitchens of 80 panels.
 - That no unplaced piece could be cut from a remnant, within the limit on changes of direction.
+- That none of a limited number of direction changes is used up where no cut is made.
 - That the sequence takes the tree one level at a time.
 - That the same job gets the same plan.
+- That time grows in step with the quantities, even with a rack of offcuts in stock.
 - That a million parts, 10,000 different pieces and a tree 100,000 levels deep can be planned.
 
 The tests also carry out generated jobs' plans on a grid, which would show a rule that's misworded.
