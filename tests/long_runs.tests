@@ -1,0 +1,76 @@
+// Large orders of a few kinds of piece. Each limit is 2% above what a simple plan is known to take.
+import sheetcut { Job, Piece, Sheet, plan }
+
+const ample = 1_000_000
+
+fn boards(quantity: Size) -> List<Sheet> { [Sheet { width: 2440, height: 1220, quantity }] }
+
+fn panels(squares: Size, rails: Size, doors: Size, stock: Size = ample) -> Job {
+  Job {
+    pieces: [
+      Piece { width: 483, height: 465, quantity: squares },
+      Piece { width: 692, height: 180, quantity: rails },
+      Piece { width: 1226, height: 568, quantity: doors, may_turn: true },
+    ],
+    sheets: boards(stock),
+    blade_width: 3,
+    max_direction_changes: 1,
+  }
+}
+
+fn expect_all_placed(job: Job, most_sheets: Size) {
+  result = plan(job)
+  expect result.unplaced.is_empty()
+  expect result.layouts.size <= most_sheets
+}
+
+test "ten times the panels that take 80 boards all come out of a stock of 816" {
+  set_time_limit(120s)
+  expect_all_placed(panels(40, 450, 160), 80)
+  expect_all_placed(panels(400, 4500, 1600, stock: 816), 816)
+}
+
+test "a hundred times the panels that take 80 boards take at most 8,160" {
+  set_time_limit(120s)
+  expect_all_placed(panels(4000, 45_000, 16_000), 8160)
+}
+
+// Plain strips take 8,009.
+test "a long run's quantities needn't be round numbers" {
+  set_time_limit(120s)
+  expect_all_placed(panels(4649, 46_790, 16_018), 8169)
+}
+
+test "forty times the cards that take 538 sheets take at most 21,950" {
+  set_time_limit(120s)
+  job = Job {
+    pieces: [
+      Piece { width: 85, height: 55, quantity: 200_000, may_turn: true },
+      Piece { width: 148, height: 105, quantity: 80_000, may_turn: true },
+      Piece { width: 210, height: 99, quantity: 40_000, may_turn: true },
+    ],
+    sheets: [Sheet { width: 450, height: 320, quantity: ample }],
+    blade_width: 0,
+    max_direction_changes: 2,
+  }
+
+  expect_all_placed(job, 21_950)
+}
+
+test "a hundred times six kinds of panel that take 338 boards take at most 34,476" {
+  set_time_limit(120s)
+  job = Job {
+    pieces: [
+      Piece { width: 650, height: 773, quantity: 50_000 },
+      Piece { width: 392, height: 490, quantity: 10_000 },
+      Piece { width: 1088, height: 380, quantity: 40_000 },
+      Piece { width: 795, height: 315, quantity: 10_000 },
+      Piece { width: 1331, height: 333, quantity: 50_000, may_turn: true },
+      Piece { width: 1378, height: 248, quantity: 40_000, may_turn: true },
+    ],
+    sheets: boards(ample),
+    blade_width: 3,
+  }
+
+  expect_all_placed(job, 34_476)
+}
