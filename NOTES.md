@@ -1,22 +1,5 @@
 # Notes
 
-## Open questions about the spec
-- **What is a change of cutting direction?** It could be counted along a sheet's whole sequence, or
-  only along the cuts that free one part. The limit is kept in both senses, for each sheet by itself.
-  Directions are the sheet's own, and a cut that only trims a part counts like any other.
-- **May the blade hang over an edge?** It may. If less than a blade's width is to come off, the cut
-  shaves it away, and only what it removes is counted as lost. That suits a saw. A glass cutter
-  can't break off a very narrow strip, and the spec gives no minimum for one.
-- **What makes a leftover useful?** The user may give a smallest size. Smaller leftovers are still
-  listed as remnants, so that the areas add up, but are marked as scrap.
-- **What comes first when aims conflict?** Placing the most area of pieces, then starting the least
-  area of sheets, then keeping large remnants.
-- **Should a job that's too large for memory be refused?** It isn't, since the spec gives no limit and
-  `plan` can't fail. The alternative is an option for the most parts that a plan may have.
-- **Should the search grow with the job?** It stops growing at 200 parts, so that a large job stays
-  quick. One job of 300,000 parts got no search, and used about a fifth more stock for each part than
-  the same job did with 100,000.
-
 ## Rules that must always hold
 1. Every cut runs right across a panel that I have in front of me at that point in the sequence.
 2. When I've followed the sequence, I have each placed part at its exact size, and the remnants
@@ -30,8 +13,23 @@
 9. No piece is left out while I still have a sheet or a remnant that could give it within my limit,
    and the reason that I'm given for one is true.
 10. Every job gets a plan, if there's the memory for it. None stops my program with a panic.
+11. A long run of a few kinds is planned about as well as a short run of them. At the default effort,
+    it should take no more than 2% above what repeating the plan for a tenth or a hundredth of it
+    would. Where stock is short, the saving goes to placing more.
+12. The same job always gets the same plan.
 
 ## Other rules
+- When aims conflict, placing the most area of pieces comes first, then starting the least area of
+  sheets, then keeping large remnants.
+- The limit on changes of direction is for each sheet by itself. It's kept both along the sheet's whole
+  sequence and along the cuts that free one part. Directions are the sheet's own, and a cut that only
+  trims a part counts like any other.
+- The blade may hang over an edge. If less than a blade's width is to come off, the cut shaves it away,
+  and only what it removes is counted as lost. There's no narrowest strip.
+- The user may give the smallest size of a useful leftover. Smaller ones are still listed as remnants,
+  so that the areas add up, but are marked as scrap.
+- No job is refused for its size.
+- The search grows with the job only as far as rule 11 needs. An effort of 0 makes no search.
 - A sheet's sequence makes all of its first cuts, then all of the cuts in the resulting strips, and so
   on. The first cuts may run either way.
 - Within a panel, the widest strips are cut first.

@@ -132,6 +132,11 @@ pub proof fn Draft.has_real_pieces(self, job: Job) {
   claim every piece: Size { piece < job.pieces.size or @parts_for(piece) == 0 }
 }
 
+pub proof fn quantities_are_ignored(drafts: [Draft], job: Job, other: Job) {
+  require job.has_the_sizes_of(other) and every draft in drafts { draft.is_in_use(job) }
+  claim every draft in drafts { draft.is_in_use(other) }
+}
+
 pub fn Draft.space(self, node: Size) -> Space? {
   Node { level, direction, room, breadth, .. } = @nodes[node]
   if room > 0 { Space { node, level, direction, room, breadth } } else { none }

@@ -23,6 +23,32 @@ pub data Job {
   useful_size: UsefulSize = UsefulSize {},
 }
 
+// The same job with fewer of each piece and sheet, rounded down.
+internal fn Job.divided_by(self, divisor: Int) -> Job {
+  require divisor >= 1
+  claim @has_the_sizes_of(result) and result.has_the_sizes_of(self)
+
+  Job {
+    ..self,
+    pieces: @pieces.map(piece => Piece { ..piece, quantity: piece.quantity / divisor }),
+    sheets: @sheets.map(sheet => Sheet { ..sheet, quantity: sheet.quantity / divisor }),
+  }
+}
+
+// They have the same pieces, sheets and rules for cutting, but perhaps in other quantities.
+internal spec fn Job.has_the_sizes_of(self, other: Job) -> Bool {
+  @blade_width == other.blade_width
+    and @max_direction_changes == other.max_direction_changes
+    and @pieces.size == other.pieces.size
+    and @sheets.size == other.sheets.size
+    and (every i, piece in @pieces {
+      other.pieces[i] == Piece { ..piece, quantity: other.pieces[i].quantity }
+    })
+    and every i, sheet in @sheets {
+      other.sheets[i] == Sheet { ..sheet, quantity: other.sheets[i].quantity }
+    }
+}
+
 pub fn Piece.area(self) -> Int { @width * @height }
 
 internal fn Piece.short_side(self) -> Int { min(@width, @height) }

@@ -134,24 +134,25 @@ pub fn Packing.new(job: Job) -> Packing {
   claim result.is_complete(job)
   claim never panics
 
-  Packing.by_repeating(job, [])
+  Packing.by_repeating(job, [], most_copies: 0)
 }
 
-// Uses each of the drafts in turn, as many times as the remaining pieces and stock allow.
-pub fn Packing.by_repeating(job: Job, drafts: [Draft]) -> Packing {
+// Uses each of the drafts in turn, as many times as the limit and the remaining pieces and stock
+// allow.
+pub fn Packing.by_repeating(job: Job, drafts: [Draft], most_copies: Size) -> Packing {
   proved require every draft in drafts { draft.is_in_use(job) }
   claim result.is_complete(job)
   claim never panics
 
   var packing = Packing { waiting: [], spare: job.sheets.map(sheet => sheet.quantity) }
   var left: List<Size> = job.pieces.map(piece => piece.quantity)
-  for draft in drafts { packing.repeat(draft, edit left, job) }
+  for draft in drafts { packing.repeat(draft, most_copies, edit left, job) }
 
   packing.waiting = batches_of(left, job)
   packing
 }
 
-fn Packing.repeat(edit self, draft: Draft, edit left: List<Size>, job: Job) {
+fn Packing.repeat(edit self, draft: Draft, most_copies: Size, edit left: List<Size>, job: Job) {
   proved require @lacks_only(left, job) and draft.is_in_use(job)
   claim @lacks_only(left, job)
   claim never panics
@@ -169,7 +170,7 @@ fn Packing.repeat(edit self, draft: Draft, edit left: List<Size>, job: Job) {
     needed.increment(piece)
   }
 
-  var times = @spare[draft.sheet]
+  var times = min(most_copies, @spare[draft.sheet])
   for piece, count in needed {
     invariant times <= @spare[draft.sheet]
     invariant every each, number in needed { _rest.has(each) or times * number <= left[each] }

@@ -1,8 +1,10 @@
 // Looks for a good packing. It starts from the best of some greedy passes, and then takes a few
-// parts off a few sheets and puts them back another way, many times over.
+// parts off a few sheets and puts them back another way, many times over. A long run has
+// too many sheets for that, so it also starts from the packing for a tenth of it, repeated.
 //
 // The claims here only say that the packing stays valid and complete. Its yield is only tested.
 import random
+import ./draft { Draft, quantities_are_ignored }
 import ./job { Job }
 import ./packing { Packing, add_work, is_group, is_out_of_stock, no_limit }
 import ./style { Lie, Order, Stock, Style }
@@ -10,6 +12,9 @@ import ./style { Lie, Order, Stock, Style }
 // The work that each unit of effort buys for each piece, for up to this many pieces.
 const work_per_piece = 100_000
 const most_funded_pieces = 200
+
+// A job with more pieces than that is first planned at a size that's this many times smaller.
+const scale_step = 10
 
 // What any step takes, however small its sheets are.
 const step_work = 500
@@ -43,11 +48,53 @@ pub fn search(job: Job, effort: Size) -> Packing {
   claim never panics except [add_work]
   claim terminates
 
+  var divisor = if effort == 0 { 1 } else { divisor_for_short_run(job) }
+  var shorter_run = List<Draft>()
+  while divisor > 1 {
+    invariant every draft in shorter_run { draft.is_in_use(job) }
+    decreases divisor
+
+    share = job.divided_by(divisor)
+    proof quantities_are_ignored(shorter_run, job, share)
+    shorter_run = search_from(shorter_run, share, effort).drafts
+    proof quantities_are_ignored(shorter_run, share, job)
+    divisor /= scale_step
+  }
+
+  search_from(shorter_run, job, effort)
+}
+
+// The first power of the step that scales the job down to no more pieces than are funded.
+fn divisor_for_short_run(job: Job) -> Int {
+  claim never panics
+  claim terminates
+
+  var divisor = 1
+  while job.pieces.sum(piece => i128(piece.quantity / divisor)) > most_funded_pieces {
+    invariant divisor >= 1
+    decreases Int.max_value() - divisor
+
+    prove any piece in job.pieces { piece.quantity >= divisor }
+    divisor *= scale_step
+  }
+
+  divisor
+}
+
+// `shorter_run` has the drafts for the job at one step smaller, or none if it wasn't planned.
+fn search_from(shorter_run: [Draft], job: Job, effort: Size) -> Packing {
+  proved require every draft in shorter_run { draft.is_in_use(job) }
+  claim result.is_complete(job)
+  claim every batch in result.waiting { is_out_of_stock(batch.piece, result.spare, job) }
+  claim never panics except [add_work]
+  claim terminates
+
   empty = Packing.new(job)
   pieces = min(empty.waiting.sum(batch => min(batch.count, most_funded_pieces)), most_funded_pieces)
   budget = i128(effort) * pieces * work_per_piece
   var run = Search { job, rng: random.new(0), budget, best: empty }
   run.try_plain_styles(empty)
+  if not shorter_run.is_empty() { run.try_repeating(shorter_run, most_copies: scale_step) }
   if run.best.part_area > 0 {
     run.place_more()
     run.save_stock()
@@ -168,7 +215,16 @@ fn Search.repeat_fullest_sheets(edit self) {
   claim @best.part_area >= old @best.part_area
   claim never panics except [add_work]
 
-  var packing = Packing.by_repeating(@job, @best.fullest_first(@job))
+  @try_repeating(@best.fullest_first(@job), most_copies: Size.largest())
+}
+
+// Whatever the copies leave out is placed greedily.
+fn Search.try_repeating(edit self, drafts: [Draft], most_copies: Size) {
+  proved require every draft in drafts { draft.is_in_use(@job) }
+  claim @best.part_area >= old @best.part_area
+  claim never panics except [add_work]
+
+  var packing = Packing.by_repeating(@job, drafts, most_copies)
   _ = packing.fill(@job, Style {})
   @offer(packing)
 }
