@@ -137,6 +137,15 @@ pub proof fn quantities_are_ignored(drafts: [Draft], job: Job, other: Job) {
   claim every draft in drafts { draft.is_in_use(other) }
 }
 
+// Hands the draft to a job that only differs in its stock, where the same sheet has this index.
+pub fn Draft.renumber_sheet(edit self, sheet: Size, job: ProofOnly<Job>, other: ProofOnly<Job>) {
+  proved require @is_in_use(job) and other == Job { ..job, sheets: other.sheets }
+  proved require sheet < other.sheets.size and other.sheets[sheet] == job.sheets[@sheet]
+  claim @is_in_use(other)
+
+  @sheet = sheet
+}
+
 pub fn Draft.space(self, node: Size) -> Space? {
   Node { level, direction, room, breadth, .. } = @nodes[node]
   if room > 0 { Space { node, level, direction, room, breadth } } else { none }

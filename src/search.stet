@@ -48,20 +48,40 @@ pub fn search(job: Job, effort: Size) -> Packing {
   claim never panics except [add_work]
   claim terminates
 
-  var divisor = if effort == 0 { 1 } else { divisor_for_short_run(job) }
-  var shorter_run = List<Draft>()
+  shorter_run = if effort == 0 { List<Draft>() } else { search_shorter_run(job, effort) }
+  search_from(shorter_run, job, effort)
+}
+
+// Returns the drafts for the job at one step smaller, or none if it's small enough already.
+fn search_shorter_run(job: Job, effort: Size) -> List<Draft> {
+  claim every draft in result { draft.is_in_use(job) }
+  claim never panics except [add_work]
+  claim terminates
+
+  // Offcuts would round down to none, but each entry in the stock would still slow every step.
+  var sizes = List<Size>()
+  for index, sheet in job.sheets {
+    if sheet.quantity >= scale_step { sizes.push(index) }
+  }
+
+  in_bulk = Job { ..job, sheets: sizes.map(index => job.sheets[index]) }
+  var drafts = List<Draft>(), divisor = divisor_for_short_run(job)
   while divisor > 1 {
-    invariant every draft in shorter_run { draft.is_in_use(job) }
+    invariant every draft in drafts { draft.is_in_use(in_bulk) }
     decreases divisor
 
-    share = job.divided_by(divisor)
-    proof quantities_are_ignored(shorter_run, job, share)
-    shorter_run = search_from(shorter_run, share, effort).drafts
-    proof quantities_are_ignored(shorter_run, share, job)
+    share = in_bulk.divided_by(divisor)
+    proof quantities_are_ignored(drafts, in_bulk, share)
+    drafts = search_from(drafts, share, effort).drafts
+    proof quantities_are_ignored(drafts, share, in_bulk)
     divisor /= scale_step
   }
 
-  search_from(shorter_run, job, effort)
+  for edit draft in drafts {
+    draft.renumber_sheet(sizes[draft.sheet], proof_only(in_bulk), proof_only(job))
+  }
+
+  drafts
 }
 
 // The first power of the step that scales the job down to no more pieces than are funded.

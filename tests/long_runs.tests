@@ -35,6 +35,13 @@ test "a hundred times the panels that take 80 boards take at most 8,160" {
   expect_all_placed(panels(4000, 45_000, 16_000), 8160)
 }
 
+test "a rack of offcuts doesn't cost a long run any boards" {
+  set_time_limit(120s)
+  job = panels(4000, 45_000, 16_000)
+  offcuts = List.filled_by(5000, i => Sheet { width: 50 + i % 100, height: 50 + i % 97 })
+  expect_all_placed(Job { ..job, sheets: offcuts + job.sheets }, 8160)
+}
+
 // Plain strips take 8,009.
 test "a long run's quantities needn't be round numbers" {
   set_time_limit(120s)
