@@ -17,6 +17,8 @@
     it should take no more than 2% above what repeating the plan for a tenth or a hundredth of it
     would. Where stock is short, the saving goes to placing more.
 12. The same job always gets the same plan.
+13. I'm never told to start a sheet when the same parts, lying the same way, fit a spare one that's
+    smaller and neither wider nor taller. A sheet is spare if the plan doesn't use all of its quantity.
 
 ## Other rules
 - When aims conflict, placing the most area of pieces comes first, then starting the least area of

@@ -45,6 +45,7 @@ pub fn plan(job: Job, effort: Size = 10) -> Plan {
   claim rules.explains_each_entry(result.unplaced, job)
   claim rules.stays_within_stock(result, job)
   claim rules.withholds_nothing(result, job)
+  claim rules.starts_no_oversized_sheet(result, job)
   claim never panics except [packing.add_work]
   claim terminates
 

@@ -291,6 +291,30 @@ pub spec fn withholds_nothing(plan: Plan, job: Job) -> Bool {
   }
 }
 
+// It's smaller in area, and neither wider nor taller.
+pub spec fn is_smaller(sheet: Sheet, other: Sheet) -> Bool {
+  sheet.width * sheet.height < other.width * other.height
+    and sheet.width <= other.width
+    and sheet.height <= other.height
+}
+
+// The parts, lying where they are, would all be inside this sheet.
+pub spec fn are_inside(parts: [Part], sheet: Sheet) -> Bool {
+  every part in parts {
+    part.rect.x + part.rect.width <= sheet.width and part.rect.y + part.rect.height <= sheet.height
+  }
+}
+
+// No layout's parts would all be inside a smaller sheet that's still in stock.
+pub spec fn starts_no_oversized_sheet(plan: Plan, job: Job) -> Bool {
+  every layout in plan.layouts {
+    job.sheets.get(layout.sheet) is some(started) and every i, sheet in job.sheets {
+      plan.layouts.count(other => other.sheet == i) == sheet.quantity
+        or not (is_smaller(sheet, started) and are_inside(layout.parts, sheet))
+    }
+  }
+}
+
 pub spec fn area_of_parts(layout: Layout) -> Int { layout.parts.sum(part => area(part.rect)) }
 
 // Parts cover no larger a share of any sheet than they do of the one before.

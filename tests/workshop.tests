@@ -2,6 +2,7 @@
 // spec's words, and uses none of the package's geometry.
 import random
 import sheetcut { Direction, Job, Layout, Piece, Plan, Rect, Sheet, Tree, UsefulSize, plan }
+import ./oversized { smaller_sheets_that_would_do }
 
 type Square = (Int, Int)
 
@@ -211,6 +212,7 @@ fn expect_good_plan(job: Job, effort: Size) {
   }
 
   expect_nothing_withheld(job, result)
+  expect smaller_sheets_that_would_do(job, result) == []
 }
 
 // A job that's small enough for a grid, and busy enough that pieces compete for room.
@@ -255,6 +257,40 @@ test "small jobs' plans can be carried out with a generous limit" {
 // A search would hide a sheet that was badly started, on jobs as small as these.
 test "two thousand small jobs' greedy plans can be carried out" {
   for seed in 0..2000 { expect_good_plan(random_job(seed), 0) }
+}
+
+// A few sheets of one size and a rack of offcuts from them, for up to 25 of each piece.
+fn job_with_offcuts(seed: Int) -> Job {
+  var job = random_job(seed), rng = random.new(-seed)
+  (width, height) = (rng.between(12, 24), rng.between(12, 24))
+  offcuts = List.filled_by(rng.between(1, 12), _ => Sheet {
+    width: if rng.chance(0.3) { width } else { rng.between(3, width) },
+    height: if rng.chance(0.3) { height } else { rng.between(3, height) },
+    quantity: rng.below(3),
+  })
+
+  job.sheets = offcuts + [Sheet { width, height, quantity: rng.between(1, 12) }]
+  for edit piece in job.pieces { piece.quantity *= rng.between(1, 5) }
+  job
+}
+
+test "any small job's plan with a rack of offcuts can be carried out" (
+  seed: u32,
+  is_searched: Bool,
+) {
+  expect_good_plan(job_with_offcuts(seed), Int(is_searched))
+}
+
+test "two thousand greedy plans with a rack of offcuts can be carried out" {
+  set_time_limit(120s)
+  for seed in 0..2000 { expect_good_plan(job_with_offcuts(seed), 0) }
+}
+
+test "long runs' plans with a rack of offcuts can be carried out" {
+  var job = job_with_offcuts(each(0..12))
+  for edit piece in job.pieces { piece.quantity *= 13 }
+  for edit sheet in job.sheets { sheet.quantity *= 7 }
+  expect_good_plan(job, 1)
 }
 
 // A step of the search only sees a few sheets, so among this many it can leave a sheet spare that a
