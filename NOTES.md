@@ -30,6 +30,8 @@
   and only what it removes is counted as lost. There's no narrowest strip.
 - The user may give the smallest size of a useful leftover. Smaller ones are still listed as remnants,
   so that the areas add up, but are marked as scrap.
+- Parts are also moved to a smaller spare sheet if they only fit it once their strips are closed up. They
+  go to the smallest that will do, and the sheet that's freed is offered to any unplaced pieces.
 - No job is refused for its size.
 - The search grows with the job only as far as rule 11 needs. An effort of 0 makes no search.
 - A sheet's sequence makes all of its first cuts, then all of the cuts in the resulting strips, and so

@@ -1,11 +1,11 @@
 // A tree of cuts for one sheet, in a form that's cheap to copy and to change.
 import ./geometry { Direction, max_length }
-import ./job { Job }
+import ./job { Job, Sheet }
 import ./layout { Strip, Tree }
 import ./rules
 import ./tree { can_be_cut, fits_sheet, is_part_size, parts_for, room_taken }
 
-part proofs/draft
+part resize, proofs/draft
 
 // A panel. It's either a part, or is divided into strips, which are its children. Their cuts run
 // the other way from its own.
@@ -177,12 +177,17 @@ pub fn Draft.place(edit self, node: Size, fit: Fit, job: Job) {
     if fit.breadth < @nodes[node].breadth { last = @add_strip(last, fit.breadth, job) }
   }
 
+  @make_part(last, fit.piece, proof_only(job))
+}
+
+// Has the strip that was just added be a part for the piece.
+inline fn Draft.make_part(edit self, last: Size, piece: Size, job: ProofOnly<Job>) {
   spec before = @nodes
-  @nodes[last].piece = fit.piece
+  @nodes[last].piece = piece
   @nodes[last].room = 0
   proof last_becomes_part(before, @nodes, job, @sheet)
   proof parts_fit_sheet(@nodes, job, @sheet)
-  @part_area += fit.length * fit.breadth
+  @part_area += @nodes[last].length * @nodes[last].breadth
 }
 
 fn Draft.add_strip(edit self, parent: Size, size: Int, job: Job) -> Size {

@@ -1,3 +1,4 @@
+import ./geometry { Length }
 import ./job { Piece, Sheet }
 import ./tree { lay_out }
 
@@ -84,4 +85,42 @@ test "tightening never spends a change of direction where no cut is made" {
   cuts = lay_out(small_job, 0, draft.tree(proof_only(small_job))).cuts
   deepest_part = draft.nodes.map(node => node.level).max()
   expect deepest_part == cuts.chunks_by(cut => cut.direction).size
+}
+
+// The job with a second size of sheet.
+fn with_offcut(width: Length, height: Length) -> Job {
+  Job { ..small_job, sheets: small_job.sheets + [Sheet { width, height }] }
+}
+
+// Where the draft's parts are once it's moved to an offcut, and how many levels of cuts it has.
+fn Draft.on_offcut(self, width: Length, height: Length) -> (List<(Int, Int)>, Size?) {
+  job = with_offcut(width, height)
+  moved = @moved_to(1, job)
+  layout = lay_out(job, moved.sheet, moved.tree(proof_only(job)))
+  expect moved.sheet == 1 and moved.part_area == @part_area and layout.part_area() == @part_area
+  corners = layout.parts.map(part => (Int(part.rect.x), Int(part.rect.y)))
+  (corners.sorted(), moved.nodes.map(node => node.level).max())
+}
+
+// A row of two parts, in a column that's as wide as the sheet.
+fn with_one_row() -> Draft {
+  var draft = with_one_part(true)
+  draft.place(2, Fit { piece: 0, length: 30, breadth: 20, is_crosswise: false }, small_job)
+  draft
+}
+
+test "a draft's extent leaves out the room that its strips don't use" {
+  expect with_one_part(each(false, true)).extent(small_job) == Extent { width: 30, height: 20 }
+  expect with_one_row().extent(small_job) == Extent { width: 62, height: 20 }
+  expect with_two_columns().extent(small_job) == Extent { width: 100, height: 20 }
+}
+
+test "a moved draft's strips are narrowed to fit the smaller sheet" {
+  expect with_one_row().on_offcut(70, 30) == ([(0, 0), (32, 0)], 3)
+  expect with_one_row().moved_to(1, with_offcut(70, 30)).space_sizes() == [(6, 30), (8, 62)]
+}
+
+test "moving a draft never spends a change of direction where no cut is made" {
+  expect with_one_row().on_offcut(62, 30) == ([(0, 0), (32, 0)], 2)
+  expect with_one_row().on_offcut(each(62, 70), 20) == ([(0, 0), (32, 0)], 1)
 }

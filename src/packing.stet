@@ -1,6 +1,6 @@
 // Drafts for some sheets, and the greedy rule that adds pieces to them.
 import ./choice { Choice, best_fit, best_start, can_ever_place, can_start, worth }
-import ./draft { Draft, Fit, Space, most_part_area, whole_space }
+import ./draft { Draft, Extent, Fit, Space, most_part_area, whole_space }
 import ./geometry { Direction, max_length }
 import ./job { Job }
 import ./rules
@@ -489,6 +489,49 @@ pub fn Packing.remove(edit self, job: Job, index: Size, node: Size) {
     @spare[sheet] += 1
     @sheet_area -= job.sheets[sheet].area()
   }
+}
+
+// Moves each draft that a smaller spare sheet could hold to the smallest one that can. Returns
+// whether any was moved.
+pub fn Packing.downsize(edit self, job: Job) -> Bool {
+  proved require @is_valid(job)
+
+  // A sheet that's freed only helps drafts on larger ones, so those come later.
+  var order = List.filled_by(@drafts.size, index => Size(index))
+  order.sort_by_int(index => job.sheets[@drafts[index].sheet].area())
+
+  // A long run has few different drafts, so the stock is only looked through a few times.
+  var choices = Map<(Size, Extent), Size?>(), has_moved = false
+  for index in order {
+    (own, extent) = (@drafts[index].sheet, @drafts[index].extent(job))
+    edit choice = choices.get_or_insert_by((own, extent), () => @smallest_spare(job, own, extent))
+    if choice is some(sheet) and @spare[sheet] == 0 { choice = @smallest_spare(job, own, extent) }
+    @move(job, index, choice else continue)
+    has_moved = true
+  }
+
+  has_moved
+}
+
+// The smallest spare sheet that could take the place of this one, for a draft with this extent.
+fn Packing.smallest_spare(self, job: Job, own: Size, extent: Extent) -> Size? {
+  var best: Size? = none, best_area = job.sheets[own].area()
+  for index, sheet in job.sheets {
+    is_inside = sheet.width <= job.sheets[own].width and sheet.height <= job.sheets[own].height
+    if @spare[index] > 0 and extent.fits(sheet) and is_inside and sheet.area() < best_area {
+      (best, best_area) = (index, sheet.area())
+    }
+  }
+
+  best
+}
+
+fn Packing.move(edit self, job: Job, index: Size, sheet: Size) {
+  own = @drafts[index].sheet
+  @drafts[index] = @drafts[index].moved_to(sheet, job)
+  @spare[own] += 1
+  @spare[sheet] -= 1
+  @sheet_area -= job.sheets[own].area() - job.sheets[sheet].area()
 }
 
 // A copy that has only some of the drafts, so that a change to those is cheap to try.

@@ -97,3 +97,17 @@ test "four times as many of each piece take about four times the work, whatever 
 
   expect works[1] <= 5 * works[0]
 }
+
+test "a sheet that downsizing frees goes to a draft on a larger one" {
+  job = Job {
+    pieces: [50, 40].map(side => Piece { width: side, height: side }),
+    sheets: [70, 60, 45, 42].map(side => Sheet { width: side, height: side }),
+    blade_width: 0,
+  }
+
+  var packing = filled(job)
+  expect packing.spare == [0, 0, 1, 1]
+  expect packing.downsize(job)
+  expect packing.spare == [1, 0, 1, 0] and packing.sheet_area == 60 * 60 + 42 * 42
+  expect not packing.downsize(job)
+}

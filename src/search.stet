@@ -123,9 +123,11 @@ fn search_from(shorter_run: [Draft], job: Job, effort: Size) -> Packing {
     run.repeat_fullest_sheets()  // Gathering may have found a fuller one.
   }
 
-  // A step only looks at a few sheets, so there may still be room on others.
+  // A step only looks at a few sheets, so others may still have room, or be larger than they need
+  // to be. Moving a draft frees a sheet that a waiting piece may fit.
   var best = take run.best
   _ = best.fill(job, Style {})
+  while best.downsize(job) { _ = best.fill(job, Style {}) }
   best
 }
 
