@@ -5,7 +5,7 @@ import ./layout { Strip, Tree }
 import ./rules
 import ./tree { can_be_cut, fits_sheet, is_part_size, parts_for, room_taken }
 
-part resize, proofs/draft
+part resize, proofs/draft, proofs/resize
 
 // A panel. It's either a part, or is divided into strips, which are its children. Their cuts run
 // the other way from its own.
@@ -181,7 +181,13 @@ pub fn Draft.place(edit self, node: Size, fit: Fit, job: Job) {
 }
 
 // Has the strip that was just added be a part for the piece.
-inline fn Draft.make_part(edit self, last: Size, piece: Size, job: ProofOnly<Job>) {
+fn Draft.make_part(edit self, last: Size, piece: Size, job: ProofOnly<Job>) {
+  proved require is_shaped(@nodes, job, @sheet) and 0 < last == @nodes.size - 1
+  proved require @nodes[last].piece is none and @part_area == area_of_parts(@nodes)
+  claim is_shaped(@nodes, job, @sheet) and @part_area == area_of_parts(@nodes)
+  claim @nodes == (old @nodes).with_item_at(last, Node { ..(old @nodes)[last], piece, room: 0 })
+  claim never panics
+
   spec before = @nodes
   @nodes[last].piece = piece
   @nodes[last].room = 0

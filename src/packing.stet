@@ -94,6 +94,11 @@ pub spec fn Packing.holds_the_same_as(self, other: Packing) -> Bool {
     and every sheet: Size { @sheets_held(sheet) == other.sheets_held(sheet) }
 }
 
+pub spec fn Packing.is_no_worse_than(self, other: Packing) -> Bool {
+  @part_area > other.part_area
+    or (@part_area == other.part_area and @sheet_area <= other.sheet_area)
+}
+
 // They're different indexes into a list of this size.
 pub spec fn is_group(group: [Size], size: Int) -> Bool {
   every j in 0..group.size {
@@ -127,6 +132,28 @@ pub spec fn is_out_of_stock(piece: Int, spare: [Size], job: Job) -> Bool {
     spare[sheet] == 0
       or not rules.can_give(job.sheets[sheet], order, rules.may_change_direction(job))
   }
+}
+
+// The sheet is smaller than a draft's own, but large enough for its extent.
+pub spec fn could_hold(sheet: Int, own: Int, extent: Extent, job: Job) -> Bool {
+  job.sheets.get(sheet) is some(smaller)
+    and job.sheets.get(own) is some(larger)
+    and rules.is_smaller(smaller, larger)
+    and extent.fits(smaller)
+}
+
+pub spec fn can_take_over(sheet: Int, own: Int, extent: Extent, spare: [Size], job: Job) -> Bool {
+  (spare.get(sheet) else 0) > 0 and could_hold(sheet, own, extent, job)
+}
+
+pub spec fn is_oversized(draft: Draft, spare: [Size], job: Job) -> Bool {
+  draft.is_in_use(job) and any sheet in 0..spare.size {
+    can_take_over(sheet, draft.sheet, draft.extent(job), spare, job)
+  }
+}
+
+pub spec fn Packing.has_no_oversized_sheet(self, job: Job) -> Bool {
+  every draft in @drafts { not is_oversized(draft, @spare, job) }
 }
 
 // Nothing is placed yet.
@@ -273,6 +300,7 @@ pub fn Packing.rank(self) -> (i128, i128) { (@part_area, -@sheet_area) }
 pub fn Packing.fill(edit self, job: Job, style: Style, area_limit: i128 = no_limit) -> Int {
   proved require @is_valid(job)
   claim @is_valid(job) and @holds_the_same_as(old self) and result >= 0
+  claim @is_no_worse_than(old self)
   claim if area_limit == no_limit {
     every batch in @waiting { is_out_of_stock(batch.piece, @spare, job) }
   }
@@ -292,6 +320,7 @@ pub fn Packing.fill(edit self, job: Job, style: Style, area_limit: i128 = no_lim
   var work = batches.size * fit_work
   for done, batch in batches {
     invariant @is_ready_for(openings, job) and work >= 0
+    invariant @is_no_worse_than(old self)
     invariant every piece: Size {
       @pieces_held(piece) + count_of_piece(batches[done..], piece) == (old self).pieces_held(piece)
     }
@@ -319,6 +348,7 @@ inline fn Packing.place_batch(
 ) -> Size {
   proved require @is_ready_for(openings, job) and batch.piece < job.pieces.size
   claim @is_ready_for(openings, job) and work >= old work
+  claim @is_no_worse_than(old self)
   claim result <= batch.count and @has_gained(batch.piece, result, old self)
   claim if area_limit == no_limit and result < batch.count {
     is_out_of_stock(batch.piece, @spare, job)
@@ -330,6 +360,7 @@ inline fn Packing.place_batch(
   var size: Size? = none  // The best size of sheet to start stays the best for as long as it lasts.
   for placed in 0..batch.count {
     invariant @is_ready_for(openings, job) and work >= old work
+    invariant @is_no_worse_than(old self)
     invariant @has_gained(batch.piece, placed, old self)  // Each pass places exactly one.
 
     (opening, fit) = openings.take_best(job, style, batch.piece, edit work) else {
@@ -355,6 +386,7 @@ inline fn Packing.place(edit self, opening: Opening, fit: Fit, edit openings: Op
   proved require are_open(openings.list, @drafts) and opening.is_in(@drafts)
   proved require times_listed(openings.list, opening.draft, opening.space.node) == 0
   claim @is_ready_for(openings, job) and @has_gained(fit.piece, 1, old self)
+  claim @part_area > old @part_area
   claim never panics
 
   proof totals_are_bounded(@drafts, job)
@@ -449,7 +481,7 @@ fn Packing.start_sheet(
 ) -> (Opening, Fit) {
   proved require @is_consistent(job) and piece < job.pieces.size and sheet < job.sheets.size
   proved require @spare[sheet] > 0 and can_start(job, job.pieces[piece], job.sheets[sheet])
-  claim @is_consistent(job) and @has_gained(piece, 0, old self)
+  claim @is_consistent(job) and @has_gained(piece, 0, old self) and @part_area == old @part_area
   claim result.0.draft == old @drafts.size and result.0.is_in(@drafts)
   claim @drafts == old @drafts + [@drafts[result.0.draft]]
   claim result.1.piece == piece and result.1.suits(result.0.space, job)
@@ -495,6 +527,15 @@ pub fn Packing.remove(edit self, job: Job, index: Size, node: Size) {
 // whether any was moved.
 pub fn Packing.downsize(edit self, job: Job) -> Bool {
   proved require @is_valid(job)
+  claim @is_valid(job) and @holds_the_same_as(old self) and @part_area == old @part_area
+  claim if result {
+    @sheet_area < old @sheet_area
+  } else {
+    self == old self and @has_no_oversized_sheet(job)
+  }
+
+  claim never panics
+  claim terminates
 
   // A sheet that's freed only helps drafts on larger ones, so those come later.
   var order = List.filled_by(@drafts.size, index => Size(index))
@@ -502,7 +543,22 @@ pub fn Packing.downsize(edit self, job: Job) -> Bool {
 
   // A long run has few different drafts, so the stock is only looked through a few times.
   var choices = Map<(Size, Extent), Size?>(), has_moved = false
-  for index in order {
+  for done, index in order {
+    invariant @is_valid(job) and @holds_the_same_as(old self) and @part_area == old @part_area
+    invariant @drafts.size == old @drafts.size
+    invariant if has_moved { @sheet_area < old @sheet_area } else { self == old self }
+    invariant every key, found in choices {
+      if found is some(sheet) {
+        could_hold(sheet, key.0, key.1, job)
+      } else {
+        has_moved
+          or every sheet in 0..@spare.size { not can_take_over(sheet, key.0, key.1, @spare, job) }
+      }
+    }
+
+    invariant has_moved
+      or every at in 0..done { not is_oversized((old @drafts)[order[at]], old @spare, job) }
+
     (own, extent) = (@drafts[index].sheet, @drafts[index].extent(job))
     edit choice = choices.get_or_insert_by((own, extent), () => @smallest_spare(job, own, extent))
     if choice is some(sheet) and @spare[sheet] == 0 { choice = @smallest_spare(job, own, extent) }
@@ -515,8 +571,24 @@ pub fn Packing.downsize(edit self, job: Job) -> Bool {
 
 // The smallest spare sheet that could take the place of this one, for a draft with this extent.
 fn Packing.smallest_spare(self, job: Job, own: Size, extent: Extent) -> Size? {
+  proved require @spare.size == job.sheets.size and own < job.sheets.size
+  claim if result is some(sheet) {
+    can_take_over(sheet, own, extent, @spare, job)
+  } else {
+    every sheet in 0..@spare.size { not can_take_over(sheet, own, extent, @spare, job) }
+  }
+
+  claim never panics
+
   var best: Size? = none, best_area = job.sheets[own].area()
   for index, sheet in job.sheets {
+    invariant if best is some(chosen) {
+      can_take_over(chosen, own, extent, @spare, job) and best_area < job.sheets[own].area()
+    } else {
+      best_area == job.sheets[own].area()
+        and every i in 0..index { not can_take_over(i, own, extent, @spare, job) }
+    }
+
     is_inside = sheet.width <= job.sheets[own].width and sheet.height <= job.sheets[own].height
     if @spare[index] > 0 and extent.fits(sheet) and is_inside and sheet.area() < best_area {
       (best, best_area) = (index, sheet.area())
@@ -527,7 +599,16 @@ fn Packing.smallest_spare(self, job: Job, own: Size, extent: Extent) -> Size? {
 }
 
 fn Packing.move(edit self, job: Job, index: Size, sheet: Size) {
+  proved require @is_valid(job) and index < @drafts.size
+  proved require can_take_over(sheet, @drafts[index].sheet, @drafts[index].extent(job), @spare, job)
+  claim @is_valid(job) and @holds_the_same_as(old self) and @drafts.size == old @drafts.size
+  claim @part_area == old @part_area and @sheet_area < old @sheet_area
+  claim never panics
+  claim terminates
+
+  proof totals_are_bounded(@drafts, job)
   own = @drafts[index].sheet
+  prove sheets_started(@drafts, own) >= 1
   @drafts[index] = @drafts[index].moved_to(sheet, job)
   @spare[own] += 1
   @spare[sheet] -= 1

@@ -10,6 +10,7 @@ pub fn Extent.fits(self, sheet: Sheet) -> Bool { @width <= sheet.width and @heig
 pub fn Draft.extent(self, job: Job) -> Extent {
   proved require @is_in_use(job)
   claim never panics
+  claim terminates
 
   Node { direction, length, breadth, .. } = @closed_up(job)[0]
   match direction {
@@ -22,18 +23,26 @@ pub fn Draft.extent(self, job: Job) -> Extent {
 // brought up to date.
 fn Draft.closed_up(self, job: Job) -> List<Node> {
   proved require @is_in_use(job)
+  claim is_closed_up(result, @nodes, job.blade_width)
   claim never panics
+  claim terminates
 
   var nodes = @nodes.map(node => {
     if node.piece is none { Node { ..node, length: -job.blade_width, breadth: 0 } } else { node }
   })
 
   for index in reverse 1..nodes.size {
+    invariant is_closed_up_from(index, nodes, @nodes, job.blade_width)
+
+    spec before = nodes
+    proof strip_is_closed_up(nodes, @nodes, index, job, @sheet)
     Node { parent, length, breadth, .. } = nodes[index]
     nodes[parent].length += breadth + job.blade_width
     nodes[parent].breadth = max(nodes[parent].breadth, length)
+    proof closing_a_strip(before, nodes, @nodes, index, job, @sheet)
   }
 
+  proof all_are_closed_up(nodes, @nodes, job, @sheet)
   nodes
 }
 
@@ -45,42 +54,72 @@ pub fn Draft.moved_to(self, sheet: Size, job: Job) -> Draft {
   proved require @is_in_use(job) and sheet < job.sheets.size
   proved require rules.is_smaller(job.sheets[sheet], job.sheets[@sheet])
   proved require @extent(job).fits(job.sheets[sheet])
+  claim result.is_in_use(job) and result.sheet == sheet and result.part_area == @part_area
+  claim every piece: Int { result.parts_for(piece) == @parts_for(piece) }
   claim never panics
   claim terminates
 
   nodes = @closed_up(job)
   lone = lone_strips(nodes)
+  spec source = Source { nodes: @nodes, closed: nodes, job, sheet: @sheet }
+  proof source.lone_strips_are_alone(lone)
 
   // The whole sheet has no parent, so a strip that's all of it takes its place.
+  whole = job.sheets[sheet].rect()
   var top = 0
-  while lone[top] is some(strip)
-      and nodes[top].length == job.sheets[sheet].rect().span(nodes[top].direction) {
+  while lone[top] is some(strip) and nodes[top].length == whole.span(nodes[top].direction) {
+    invariant source.can_be_top(top, job.sheets[sheet])
+    decreases nodes.size - top
+
     top = strip
   }
 
   var moved = Draft.new(job, sheet, nodes[top].direction)
   var homes = List.filled<Size?>(nodes.size, none)  // The new node for each old one's strips.
   homes[top] = 0
+  proof source.top_has_room(top, homes, moved.nodes[0], sheet)
   for index in top + 1..nodes.size {
+    invariant is_shaped(moved.nodes, job, sheet) and moved.sheet == sheet
+    invariant source.is_moved_up_to(index, homes, moved.nodes)
+    invariant moved.part_area == area_of_parts(moved.nodes) == area_of_parts(@nodes[..index])
+    invariant every piece: Int {
+      count_parts(moved.nodes, piece) == count_parts(@nodes[..index], piece)
+    }
+
+    spec before = moved.nodes
+    proof source.next_strip(index, homes, before)
     node = nodes[index]
     home = homes[node.parent] else continue
     if lone[index] is some(strip) and node.length == moved.nodes[home].breadth {
+      proof source.leaving_out(index, strip, home, homes, before)
       homes[strip] = home
-    } else if node.piece is some(piece) {
-      last = moved.add_strip(home, node.breadth, job)
+      continue
+    }
+
+    last = moved.add_strip(home, node.breadth, job)
+    if node.piece is some(piece) {
       moved.make_part(last, piece, proof_only(job))
+      proof source.adding_a_part(index, homes, before, moved.nodes)
     } else {
-      homes[index] = moved.add_strip(home, node.breadth, job)
+      proof source.adding_a_panel(index, last, homes, before, moved.nodes)
+      homes[index] = last
     }
   }
 
+  prove every node in moved.nodes { node.is_finished(job) }
   moved
 }
 
 // For each closed-up node, its strip, if it has just one and that isn't a part.
 fn lone_strips(nodes: [Node]) -> List<Size?> {
+  proved require every node in nodes { node.parent < nodes.size }
+  claim are_lone_strips(result, nodes)
+  claim never panics
+
   var lone = List.filled<Size?>(nodes.size, none)
   for index in 1..nodes.size {
+    invariant are_lone_strips(lone, nodes)
+
     Node { parent, breadth, piece, .. } = nodes[index]
     if piece is none and breadth == nodes[parent].length { lone[parent] = index }
   }

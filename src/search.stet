@@ -43,7 +43,7 @@ data Phase {
 data Step { group: List<Size>, before: Packing, after: Packing }
 
 pub fn search(job: Job, effort: Size) -> Packing {
-  claim result.is_complete(job)
+  claim result.is_complete(job) and result.has_no_oversized_sheet(job)
   claim every batch in result.waiting { is_out_of_stock(batch.piece, result.spare, job) }
   claim never panics except [add_work]
   claim terminates
@@ -104,7 +104,7 @@ fn divisor_for_short_run(job: Job) -> Int {
 // `shorter_run` has the drafts for the job at one step smaller, or none if it wasn't planned.
 fn search_from(shorter_run: [Draft], job: Job, effort: Size) -> Packing {
   proved require every draft in shorter_run { draft.is_in_use(job) }
-  claim result.is_complete(job)
+  claim result.is_complete(job) and result.has_no_oversized_sheet(job)
   claim every batch in result.waiting { is_out_of_stock(batch.piece, result.spare, job) }
   claim never panics except [add_work]
   claim terminates
@@ -127,7 +127,14 @@ fn search_from(shorter_run: [Draft], job: Job, effort: Size) -> Packing {
   // to be. Moving a draft frees a sheet that a waiting piece may fit.
   var best = take run.best
   _ = best.fill(job, Style {})
-  while best.downsize(job) { _ = best.fill(job, Style {}) }
+  while best.downsize(job) {
+    invariant best.is_complete(job)
+    invariant every batch in best.waiting { is_out_of_stock(batch.piece, best.spare, job) }
+    decreases (no_limit - best.part_area, best.sheet_area)
+
+    _ = best.fill(job, Style {})
+  }
+
   best
 }
 
