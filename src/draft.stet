@@ -2,6 +2,7 @@
 import ./geometry { Direction, max_length }
 import ./job { Job, Sheet }
 import ./layout { Strip, Tree }
+import ./proofs/reach { least_room, none_reaches_further, reach, reaches }
 import ./rules
 import ./tree { can_be_cut, fits_sheet, is_part_size, parts_for, room_taken }
 
@@ -390,8 +391,17 @@ pub fn Draft.tree(self, job: ProofOnly<Job>) -> Tree {
   proved require @is_in_use(job)
   claim fits_sheet(result, job, @sheet) and rules.is_widest_first(result)
   claim every piece: Int { parts_for(result, piece) == @parts_for(piece) }
+  claim reaches(
+    result,
+    @extent(job).width,
+    @extent(job).height,
+    job.sheets[@sheet],
+    job.blade_width,
+  )
   claim never panics
 
+  spec closed = @closed_up(job)
+  spec source = Source { nodes: @nodes, closed, job, sheet: @sheet }
   var strips = List.filled(@nodes.size, List<Strip>())
   for index in reverse 1..@nodes.size {
     invariant strips.size == @nodes.size
@@ -405,13 +415,20 @@ pub fn Draft.tree(self, job: ProofOnly<Job>) -> Tree {
       parts_in(strips, piece) == count_parts(@nodes[index..], piece)
     }
 
+    invariant strips_reach(strips, index, closed, @nodes, job.blade_width)
+
     node = @nodes[index]
+    spec before = strips
     proof strips_come_later(@nodes, job, @sheet, index)
+    proof source.node_reaches(index, strips)
     tree = node.tree(replace(edit strips[index], []), job)
+    prove node.is_reached_by(tree, closed[index], job.blade_width)
     strips[node.parent].push(Strip { size: node.breadth, tree })
+    proof source.strip_reaches(index, before, strips)
   }
 
   proof strips_come_later(@nodes, job, @sheet, 0)
+  proof source.node_reaches(0, strips)
   @nodes[0].tree(replace(edit strips[0], []), job)
 }
 
@@ -424,6 +441,7 @@ fn Node.tree(self, take strips: List<Strip>, job: ProofOnly<Job>) -> Tree {
     parts_for(result, piece) == Int(@is_part_for(piece)) + parts_among(old strips, piece)
   }
 
+  claim @reaches_as_far_as(result, old strips, job.blade_width)
   claim never panics
 
   if @piece is some(piece) { return :part(piece) }
@@ -431,5 +449,6 @@ fn Node.tree(self, take strips: List<Strip>, job: ProofOnly<Job>) -> Tree {
 
   // With equal strips together, the saw's fence has to be moved less often.
   strips.sort_by(strip => -strip.size)
+  proof none_reaches_further(strips, 0, @direction.other(), @breadth, job.blade_width)
   :strips(@direction, strips)
 }

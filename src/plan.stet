@@ -3,7 +3,10 @@ import ./choice { can_ever_place }
 import ./draft { Draft }
 import ./job { Job, Piece }
 import ./layout { Layout }
-import ./packing { Packing, count_of_piece, is_out_of_stock, parts_placed, sheets_started }
+import ./packing {
+  Packing, count_of_piece, is_out_of_stock, is_oversized, parts_placed, sheets_started,
+}
+import ./proofs/reach { parts_are_not_inside_less }
 import ./rules
 import ./tree { lay_out }
 
@@ -25,12 +28,13 @@ pub data Plan {
 
 // Lays out the packing's drafts, fullest first, and lists the pieces that they leave out.
 pub fn of_packing(job: Job, packing: Packing) -> Plan {
-  proved require packing.is_complete(job)
+  proved require packing.is_complete(job) and packing.has_no_oversized_sheet(job)
   proved require every batch in packing.waiting { is_out_of_stock(batch.piece, packing.spare, job) }
   claim every layout in result.layouts { is_worth_cutting(layout, job) }
   claim rules.is_fullest_first(result.layouts, job)
   claim rules.accounts_for_every_piece(result, job) and rules.stays_within_stock(result, job)
   claim rules.explains_each_entry(result.unplaced, job) and rules.withholds_nothing(result, job)
+  claim rules.starts_no_oversized_sheet(result, job)
   claim never panics
   claim terminates
 
@@ -38,6 +42,7 @@ pub fn of_packing(job: Job, packing: Packing) -> Plan {
   var layouts = List<Layout>()
   for done, draft in drafts {
     invariant every layout in layouts { is_worth_cutting(layout, job) }
+    invariant every layout in layouts { needs_its_sheet(layout, packing.spare, job) }
     invariant layouts.size == done
     invariant every i in 0..done {
       layouts[i].sheet == drafts[i].sheet and rules.area_of_parts(layouts[i]) == drafts[i].part_area
@@ -51,6 +56,7 @@ pub fn of_packing(job: Job, packing: Packing) -> Plan {
       layouts.count(layout => layout.sheet == sheet) == sheets_started(drafts[..done], sheet)
     }
 
+    prove not is_oversized(draft, packing.spare, job)
     layouts.push(layout_of(draft, job))
   }
 
@@ -73,6 +79,13 @@ pub spec fn is_worth_cutting(layout: Layout, job: Job) -> Bool {
   rules.is_sound(layout, job) and layout.parts.size > 0 and rules.is_widest_first(layout.tree)
 }
 
+spec fn needs_its_sheet(layout: Layout, spare: [Size], job: Job) -> Bool {
+  job.sheets.get(layout.sheet) is some(started) and every i, sheet in job.sheets {
+    (spare.get(i) else 0) == 0
+      or not (rules.is_smaller(sheet, started) and rules.are_inside(layout.parts, sheet))
+  }
+}
+
 fn layout_of(draft: Draft, job: Job) -> Layout {
   proved require draft.is_in_use(job)
   claim is_worth_cutting(result, job) and result.sheet == draft.sheet
@@ -84,10 +97,16 @@ fn layout_of(draft: Draft, job: Job) -> Layout {
     result.parts.count(part => part.piece == piece) == draft.parts_for(piece)
   }
 
+  claim every sheet in job.sheets {
+    if rules.are_inside(result.parts, sheet) { draft.extent(job).fits(sheet) }
+  }
+
   claim never panics
   claim terminates
 
-  lay_out(job, draft.sheet, draft.tree(proof_only(job)))
+  layout = lay_out(job, draft.sheet, draft.tree(proof_only(job)))
+  proof parts_are_not_inside_less(layout, job, draft.extent(job).width, draft.extent(job).height)
+  layout
 }
 
 proof fn same_parts_same_area(layout: Layout, draft: Draft, job: Job) {

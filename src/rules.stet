@@ -168,6 +168,8 @@ pub spec fn is_keeping(action: Action, rect: Rect, piece: Int) -> Bool {
 
 // How many times a tree for this panel calls for the action.
 pub spec fn calls_for(tree: Tree, panel: Region, blade_width: Int, action: Action) -> Int {
+  claim result >= 0
+
   match tree {
     :part(piece) => Int(action == :keep(panel, piece))
     :strips(direction, strips) => strips_call_for(strips, 0, direction, panel, blade_width, action)
@@ -184,6 +186,8 @@ pub spec fn strips_call_for(
   blade_width: Int,
   action: Action,
 ) -> Int {
+  claim result >= 0
+
   if not 0 <= first < strips.size { return 0 }
   size = strips[first].size
   beyond = rest.beyond(direction, size + blade_width)

@@ -367,3 +367,82 @@ proof fn Source.adding_a_panel(
   prove @are_homes(at + 1, more_homes, after)
   prove has_room_for(@closed[at + 1..], more_homes, after, @job)
 }
+
+// The node's tree reaches as far as its part or its strips do, along it and across it.
+spec fn Node.reaches_as_far_as(self, tree: Tree, strips: [Strip], blade_width: Int) -> Bool {
+  along = reach(tree, @direction, @length, blade_width)
+  across = reach(tree, @direction.other(), @breadth, blade_width)
+  if @piece is none {
+    along + blade_width >= least_room(strips, @direction, blade_width) and every strip in strips {
+      across >= reach(strip.tree, @direction.other(), @breadth, blade_width)
+    }
+  } else {
+    along == @length and across == @breadth
+  }
+}
+
+spec fn Node.is_reached_by(self, tree: Tree, closed: Node, blade_width: Int) -> Bool {
+  reach(tree, @direction, @length, blade_width) >= closed.length
+    and reach(tree, @direction.other(), @breadth, blade_width) >= closed.breadth
+}
+
+// The strips that have been made of the nodes from `first` on reach as far as those do closed up.
+spec fn strips_reach(
+  strips: [List<Strip>],
+  first: Int,
+  closed: [Node],
+  nodes: [Node],
+  blade_width: Int,
+) -> Bool {
+  opaque
+
+  strips.size == closed.size == nodes.size
+    and 1 <= first <= nodes.size
+    and (every i in 0..first {
+      least_room(strips[i], nodes[i].direction, blade_width)
+        >= taken(closed[first..], i, blade_width)
+    })
+    and every j in first..nodes.size {
+      nodes[j].parent >= first or any strip in strips[nodes[j].parent] {
+        reach(strip.tree, nodes[j].direction, nodes[j].length, blade_width) >= closed[j].length
+      }
+    }
+}
+
+proof fn Source.node_reaches(self, at: Int, strips: [List<Strip>]) {
+  require @is_sound() and 0 <= at < @nodes.size == strips.size
+  require strips_reach(strips, at + 1, @closed, @nodes, @job.blade_width)
+
+  spec node = @nodes[at]
+  claim @closed[at].is_within(node) and @closed[at].length >= 1 and @closed[at].breadth >= 1
+  claim if node.piece is none {
+    least_room(strips[at], node.direction, @job.blade_width)
+        >= @closed[at].length + @job.blade_width
+      and any strip in strips[at] {
+        reach(strip.tree, node.direction.other(), node.breadth, @job.blade_width)
+          >= @closed[at].breadth
+      }
+  }
+
+  if node.piece is none { @strips_are_yet_to_come(at + 1, at) }
+}
+
+proof fn Source.strip_reaches(self, at: Int, before: [List<Strip>], after: [List<Strip>]) {
+  require @is_sound() and 1 <= at < @nodes.size and @nodes.size == before.size == after.size
+  require strips_reach(before, at + 1, @closed, @nodes, @job.blade_width)
+
+  spec parent = @nodes[at].parent
+
+  require every i in 0..at { i == parent or after[i] == before[i] }
+  require after[parent].last() is some(strip)
+    and after[parent] == before[parent] + [strip]
+    and strip.size == @nodes[at].breadth
+    and @nodes[at].is_reached_by(strip.tree, @closed[at], @job.blade_width)
+
+  claim strips_reach(after, at, @closed, @nodes, @job.blade_width)
+
+  prove every i in 0..at {
+    least_room(after[i], @nodes[i].direction, @job.blade_width)
+      >= taken(@closed[at..], i, @job.blade_width)
+  }
+}

@@ -1,0 +1,149 @@
+// How far a tree's parts have to reach, however its strips are ordered or narrowed. So a layout's
+// parts are only inside a sheet that holds its draft's extent.
+import ../geometry { Direction }
+import ../job { Job, Sheet }
+import ../layout { Layout, Strip, Tree }
+import ../rules { Action, Region, calls_for, strips_call_for }
+
+// The least that the parts could take of the side that cuts along `axis` divide up. The tree's
+// panel has that side `span` long.
+pub spec fn reach(tree: Tree, axis: Direction, span: Int, blade_width: Int) -> Int {
+  :strips(direction, strips) = tree else return span
+  if direction == axis {
+    strips.sum(
+      strip => room_for(reach(strip.tree, axis, strip.size, blade_width), strip.size, blade_width)
+    ) - blade_width
+  } else {
+    furthest(strips, 0, axis, span, blade_width)
+  }
+}
+
+// The greatest reach of the strips from `first` on, which lie side by side.
+pub spec fn furthest(
+  strips: [Strip],
+  first: Int,
+  axis: Direction,
+  span: Int,
+  blade_width: Int,
+) -> Int {
+  if not 0 <= first < strips.size { return 0 }
+  max(
+    reach(strips[first].tree, axis, span, blade_width),
+    furthest(strips, first + 1, axis, span, blade_width),
+  )
+}
+
+pub proof fn none_reaches_further(
+  strips: [Strip],
+  first: Int,
+  axis: Direction,
+  span: Int,
+  blade_width: Int,
+) {
+  require 0 <= first <= strips.size
+  claim every i in first..strips.size {
+    reach(strips[i].tree, axis, span, blade_width)
+      <= furthest(strips, first, axis, span, blade_width)
+  }
+
+  decreases strips.size - first
+
+  if first < strips.size {
+    none_reaches_further(strips, first + 1, axis, span, blade_width)
+  }
+}
+
+pub spec fn room_for(reach: Int, size: Int, blade_width: Int) -> Int {
+  if reach > 0 { min(reach, size) + blade_width } else { 0 }
+}
+
+// The least room that these strips could take from their panel.
+pub spec fn least_room(strips: [Strip], axis: Direction, blade_width: Int) -> Int {
+  strips.sum(
+    strip => room_for(reach(strip.tree, axis, strip.size, blade_width), strip.size, blade_width)
+  )
+}
+
+// The tree's parts reach at least this far across and down a sheet.
+pub spec fn reaches(tree: Tree, width: Int, height: Int, sheet: Sheet, blade_width: Int) -> Bool {
+  1 <= width <= reach(tree, :vertical, sheet.width, blade_width)
+    and 1 <= height <= reach(tree, :horizontal, sheet.height, blade_width)
+}
+
+pub proof fn parts_are_not_inside_less(layout: Layout, job: Job, width: Int, height: Int) {
+  require rules.is_sound(layout, job)
+  require reaches(layout.tree, width, height, job.sheets[layout.sheet], job.blade_width)
+  claim every sheet in job.sheets {
+    if rules.are_inside(layout.parts, sheet) { width <= sheet.width and height <= sheet.height }
+  } by {
+    if rules.are_inside(layout.parts, sheet) {
+      spec whole = rules.whole(job.sheets[layout.sheet])
+      prove every action: Action {
+        calls_for(layout.tree, whole, job.blade_width, action) <= 0
+          or (ends_by(action, :vertical, sheet.width)
+            and ends_by(action, :horizontal, sheet.height))
+      }
+
+      reach_is_within(layout.tree, whole, :vertical, sheet.width, job.blade_width)
+      reach_is_within(layout.tree, whole, :horizontal, sheet.height, job.blade_width)
+    }
+  }
+}
+
+spec fn start_of(region: Region, axis: Direction) -> Int {
+  if axis == :vertical { region.x } else { region.y }
+}
+
+// If the action keeps a part, that part doesn't go past the limit.
+spec fn ends_by(action: Action, axis: Direction, limit: Int) -> Bool {
+  :keep(region, _) = action else return true
+  start_of(region, axis) + region.span(axis) <= limit
+}
+
+proof fn reach_is_within(tree: Tree, panel: Region, axis: Direction, limit: Int, blade_width: Int) {
+  require blade_width >= 0 and every action: Action {
+    calls_for(tree, panel, blade_width, action) <= 0 or ends_by(action, axis, limit)
+  }
+
+  spec least = reach(tree, axis, panel.span(axis), blade_width)
+  claim least <= 0 or start_of(panel, axis) + least <= limit
+
+  match tree {
+    :part(piece) => {
+      prove calls_for(tree, panel, blade_width, :keep(panel, piece)) == 1
+    }
+    :strips(direction, strips) => {
+      strips_are_within(strips, 0, direction, panel, axis, limit, blade_width)
+    }
+  }
+}
+
+proof fn strips_are_within(
+  strips: [Strip],
+  first: Int,
+  direction: Direction,
+  rest: Region,
+  axis: Direction,
+  limit: Int,
+  blade_width: Int,
+) {
+  require 0 <= first <= strips.size and blade_width >= 0 and every action: Action {
+    strips_call_for(strips, first, direction, rest, blade_width, action) <= 0
+      or ends_by(action, axis, limit)
+  }
+
+  claim if direction == axis {
+    room = least_room(strips[first..], axis, blade_width)
+    room == 0 or start_of(rest, axis) + room - blade_width <= limit
+  } else {
+    least = furthest(strips, first, axis, rest.span(axis), blade_width)
+    least <= 0 or start_of(rest, axis) + least <= limit
+  }
+
+  if first < strips.size {
+    spec size = strips[first].size
+    spec beyond = rest.beyond(direction, size + blade_width)
+    reach_is_within(strips[first].tree, rest.up_to(direction, size), axis, limit, blade_width)
+    strips_are_within(strips, first + 1, direction, beyond, axis, limit, blade_width)
+  }
+}
