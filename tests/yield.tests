@@ -61,6 +61,23 @@ test "the search finds room for pieces that the greedy passes leave out" {
   expect plan(puzzle(2)).unplaced.is_empty()
 }
 
+// Without `place_more`, it's 4,926,400.
+test "the search places more from two boards that can't give every piece" {
+  result = plan(Job {
+    pieces: [
+      Piece { width: 1150, height: 500, quantity: 4 },
+      Piece { width: 1090, height: 790, quantity: 3 },
+      Piece { width: 490, height: 670, quantity: 8 },
+      Piece { width: 990, height: 450, quantity: 11, may_turn: true },
+    ],
+    sheets: [Sheet { width: 2440, height: 1220, quantity: 2 }],
+    blade_width: 3,
+  })
+
+  expect result.layouts.sum(layout => layout.part_area()) >= 5_299_400
+  expect result.unplaced.all(entry => entry.reason == :out_of_stock)
+}
+
 test "the search saves a sheet that the greedy passes start" {
   expect plan(puzzle(9), effort: 0).layouts.size == 3
   expect plan(puzzle(9)).layouts.size == 2
