@@ -1,5 +1,6 @@
 import random
 import ./job { Piece, Sheet }
+import ./layout { Tree }
 
 fn filled(job: Job, style: Style = Style {}) -> Packing {
   var packing = Packing.new(job)
@@ -110,4 +111,43 @@ test "a sheet that downsizing frees goes to a draft on a larger one" {
   expect packing.downsize(job)
   expect packing.spare == [1, 0, 1, 0] and packing.sheet_area == 60 * 60 + 42 * 42
   expect not packing.downsize(job)
+}
+
+// Whether any strip is the whole of its panel, whose cuts divide up this length.
+fn wastes_a_change(tree: Tree, length: Int, breadth: Int) -> Bool {
+  :strips(_, strips) = tree else return false
+  strips.any(strip => strip.size == length or wastes_a_change(strip.tree, breadth, strip.size))
+}
+
+// Whole plans seldom move a draft to a sheet that's so exact a fit, or one with such loose strips.
+test "a draft that's moved to a sheet that it just fits wastes no change of direction" {
+  var rng = random.new(each(0..1000))
+  var job = Job {
+    pieces: List.filled_by(rng.between(1, 5), _ => Piece {
+      width: rng.between(1, 8),
+      height: rng.between(1, 8),
+      quantity: rng.between(1, 4),
+      may_turn: rng.chance(0.5),
+    }),
+    sheets: [Sheet { width: 20, height: 20 }],
+    blade_width: rng.below(3),
+    max_direction_changes: rng.between(1, 6),
+  }
+
+  var draft = filled(job, Style { disorder: 0.6, oversight: 0.5, seed: rng.next() }).drafts[0]
+  var thinned = copy draft
+  _ = thinned.remove(rng.below(draft.node_count()), job)
+  if thinned.node_count() > 0 { draft = thinned }
+
+  Extent { width, height } = draft.extent(job)
+  offcut = Sheet { width: min(width + rng.below(2), 20), height: min(height + rng.below(2), 20) }
+  if offcut == job.sheets[0] { return }
+  job.sheets.push(offcut)
+  moved = draft.moved_to(1, job)
+  expect moved.pieces() == draft.pieces() and moved.extent(job) == draft.extent(job)
+
+  tree = moved.tree(proof_only(job))
+  if tree is :strips(way, _) {
+    expect not wastes_a_change(tree, offcut.rect().span(way), offcut.rect().span(way.other()))
+  }
 }

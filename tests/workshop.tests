@@ -311,3 +311,26 @@ test "a sheet that the search has cleared is still offered to the pieces that ar
 
   expect_good_plan(job, 1)
 }
+
+// Few drawn jobs free a sheet while a piece that fits it is waiting.
+test "a sheet that's been swapped for a smaller one is still offered to the pieces that are left" {
+  job = Job {
+    pieces: [
+      Piece { width: 8, height: 10, quantity: 3 },
+      Piece { width: 8, height: 11, quantity: 5, may_turn: true },
+      Piece { width: 7, height: 11, quantity: 25 },
+      Piece { width: 10, height: 10, quantity: 3, may_turn: true },
+      Piece { width: 3, height: 6, quantity: 8, may_turn: true },
+    ],
+    sheets: [
+      Sheet { width: 8, height: 15 },
+      Sheet { width: 13, height: 10 },
+      Sheet { width: 8, height: 16 },
+      Sheet { width: 13, height: 16, quantity: 10 },
+    ],
+    blade_width: 0,
+    useful_size: UsefulSize { width: 4, height: 5 },
+  }
+
+  expect_good_plan(job, 0)
+}

@@ -100,6 +100,16 @@ test "the search finds the mix of sheets with the least area" {
 
 test "the same job always gets the same plan" { expect plan(puzzle(9)) == plan(puzzle(9)) }
 
+test "a long run with offcuts always gets the same plan too" {
+  job = Job {
+    pieces: puzzle(1).pieces.map(piece => Piece { ..piece, quantity: 43 }),
+    sheets: List.filled_by(20, i => Sheet { width: 100 - i, height: 60 + i }) + puzzle(99).sheets,
+    blade_width: 2,
+  }
+
+  expect plan(job, effort: 1) == plan(job, effort: 1)
+}
+
 // The width and height of each remnant of the last sheet, largest first.
 fn remnant_sizes(result: Plan) -> List<(Int, Int)> {
   layout = result.layouts.last() else return []
