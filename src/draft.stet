@@ -189,10 +189,8 @@ fn Draft.make_part(edit self, last: Size, piece: Size, job: ProofOnly<Job>) {
   claim @nodes == (old @nodes).with_item_at(last, Node { ..(old @nodes)[last], piece, room: 0 })
   claim never panics
 
-  spec before = @nodes
   @nodes[last].piece = piece
   @nodes[last].room = 0
-  proof last_becomes_part(before, @nodes, job, @sheet)
   proof parts_fit_sheet(@nodes, job, @sheet)
   @part_area += @nodes[last].length * @nodes[last].breadth
 }

@@ -360,7 +360,6 @@ inline fn Packing.place_batch(
   var size: Size? = none  // The best size of sheet to start stays the best for as long as it lasts.
   for placed in 0..batch.count {
     invariant @is_ready_for(openings, job) and work >= old work
-    invariant @is_no_worse_than(old self)
     invariant @has_gained(batch.piece, placed, old self)  // Each pass places exactly one.
 
     (opening, fit) = openings.take_best(job, style, batch.piece, edit work) else {
@@ -545,7 +544,6 @@ pub fn Packing.downsize(edit self, job: Job) -> Bool {
   var choices = Map<(Size, Extent), Size?>(), has_moved = false
   for done, index in order {
     invariant @is_valid(job) and @holds_the_same_as(old self) and @part_area == old @part_area
-    invariant @drafts.size == old @drafts.size
     invariant if has_moved { @sheet_area < old @sheet_area } else { self == old self }
     invariant every key, found in choices {
       if found is some(sheet) {
@@ -606,9 +604,7 @@ fn Packing.move(edit self, job: Job, index: Size, sheet: Size) {
   claim never panics
   claim terminates
 
-  proof totals_are_bounded(@drafts, job)
   own = @drafts[index].sheet
-  prove sheets_started(@drafts, own) >= 1
   @drafts[index] = @drafts[index].moved_to(sheet, job)
   @spare[own] += 1
   @spare[sheet] -= 1

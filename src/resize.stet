@@ -42,7 +42,6 @@ fn Draft.closed_up(self, job: Job) -> List<Node> {
     proof closing_a_strip(before, nodes, @nodes, index, job, @sheet)
   }
 
-  proof all_are_closed_up(nodes, @nodes, job, @sheet)
   nodes
 }
 
@@ -118,8 +117,6 @@ fn lone_strips(nodes: [Node]) -> List<Size?> {
 
   var lone = List.filled<Size?>(nodes.size, none)
   for index in 1..nodes.size {
-    invariant are_lone_strips(lone, nodes)
-
     Node { parent, breadth, piece, .. } = nodes[index]
     if piece is none and breadth == nodes[parent].length { lone[parent] = index }
   }

@@ -91,9 +91,9 @@ fn divisor_for_short_run(job: Job) -> Int {
 
   var divisor = 1
   while job.pieces.sum(piece => i128(piece.quantity / divisor)) > most_funded_pieces {
-    invariant divisor >= 1
     decreases Int.max_value() - divisor
 
+    // Some quantity is at least the divisor, so this can't overflow.
     prove any piece in job.pieces { piece.quantity >= divisor }
     divisor *= scale_step
   }
@@ -129,7 +129,6 @@ fn search_from(shorter_run: [Draft], job: Job, effort: Size) -> Packing {
   _ = best.fill(job, Style {})
   while best.downsize(job) {
     invariant best.is_complete(job)
-    invariant every batch in best.waiting { is_out_of_stock(batch.piece, best.spare, job) }
     decreases (no_limit - best.part_area, best.sheet_area)
 
     _ = best.fill(job, Style {})

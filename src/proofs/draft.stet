@@ -80,18 +80,6 @@ spec fn Node.is_finished(self, job: Job) -> Bool {
   }
 }
 
-proof fn last_becomes_part(before: [Node], after: [Node], job: Job, sheet: Int) {
-  require is_shaped(before, job, sheet) and before.size > 1 and after.size == before.size
-
-  spec last = before.size - 1
-
-  require before[last].piece is none and after[last].piece is not none
-  require after
-    == before.with_item_at(last, Node { ..before[last], piece: after[last].piece, room: 0 })
-
-  claim is_shaped(after, job, sheet)
-}
-
 // A node's area, if each side were longer by a blade's width. Its strips' add up to no more.
 spec fn Node.padded_area(self, blade_width: Int) -> Int {
   (@length + blade_width) * (@breadth + blade_width)

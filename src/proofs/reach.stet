@@ -78,11 +78,6 @@ pub proof fn parts_are_not_inside_less(layout: Layout, job: Job, width: Int, hei
   } by {
     if rules.are_inside(layout.parts, sheet) {
       spec whole = rules.whole(job.sheets[layout.sheet])
-      prove every action: Action {
-        calls_for(layout.tree, whole, job.blade_width, action) <= 0
-          or (ends_by(action, :vertical, sheet.width)
-            and ends_by(action, :horizontal, sheet.height))
-      }
 
       reach_is_within(layout.tree, whole, :vertical, sheet.width, job.blade_width)
       reach_is_within(layout.tree, whole, :horizontal, sheet.height, job.blade_width)

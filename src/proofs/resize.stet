@@ -56,12 +56,6 @@ proof fn has_a_size(closed: [Node], nodes: [Node], at: Int, job: Job, sheet: Int
   claim closed[at].length >= 1 and closed[at].breadth >= 1
 
   panels_have_strips(nodes, job, sheet)
-  prove every j in at + 1..nodes.size {
-    if nodes[j].parent == at { closed[at].length >= 1 and closed[at].breadth >= 1 }
-  } by {
-    prove taken(closed[at + 1..], at, job.blade_width)
-      >= closed[at + 1..][j - at - 1].share_of(at, job.blade_width)
-  }
 }
 
 proof fn strip_is_closed_up(closed: [Node], nodes: [Node], at: Int, job: Job, sheet: Int) {
@@ -75,7 +69,6 @@ proof fn strip_is_closed_up(closed: [Node], nodes: [Node], at: Int, job: Job, sh
 
   has_a_size(closed, nodes, at, job, sheet)
   takes_no_more(closed[at..], nodes[at..], parent, job.blade_width)
-  prove taken(nodes[at..], parent, job.blade_width) <= taken(nodes, parent, job.blade_width)
 }
 
 proof fn closing_a_strip(
@@ -102,17 +95,6 @@ proof fn closing_a_strip(
 
   strip_is_closed_up(before, nodes, at, job, sheet)
   prove after[at..] == [before[at]] + before[at + 1..]
-  prove every i in 0..nodes.size {
-    taken(after[at..], i, job.blade_width)
-      == before[at].share_of(i, job.blade_width) + taken(before[at + 1..], i, job.blade_width)
-  }
-}
-
-proof fn all_are_closed_up(closed: [Node], nodes: [Node], job: Job, sheet: Int) {
-  require are_in_use(nodes, job, sheet) and is_closed_up_from(1, closed, nodes, job.blade_width)
-  claim is_closed_up(closed, nodes, job.blade_width)
-
-  has_a_size(closed, nodes, 0, job, sheet)
 }
 
 // The nodes that a draft is being moved from, as they are and closed up.
@@ -151,9 +133,6 @@ proof fn two_strips_take_room(nodes: [Node], a: Int, b: Int, blade_width: Int) {
   spec parent = nodes[a].parent
   claim nodes[a].share_of(parent, blade_width) + nodes[b].share_of(parent, blade_width)
     <= taken(nodes, parent, blade_width)
-
-  prove nodes[a].share_of(parent, blade_width) <= taken(nodes[..b], parent, blade_width)
-  prove nodes[b].share_of(parent, blade_width) <= taken(nodes[b..], parent, blade_width)
 }
 
 // The node has all of the parts in it, and could be the whole of this sheet.
@@ -270,10 +249,6 @@ proof fn Source.top_has_room(self, top: Int, homes: [Size?], whole: Node, sheet:
   claim every piece: Int { count_parts(@nodes[..top + 1], piece) == 0 }
 
   @strips_are_yet_to_come(top + 1, top)
-  prove due_from(@closed[top + 1..], homes, 0, @job.blade_width)
-    == taken(@closed[top + 1..], top, @job.blade_width)
-  prove @are_homes(top + 1, homes, [whole])
-  prove has_room_for(@closed[top + 1..], homes, [whole], @job)
 }
 
 // The next node either has room in its parent's home, or is a lone strip that needs nothing done.
@@ -289,11 +264,6 @@ proof fn Source.next_strip(self, at: Int, homes: [Size?], moved: [Node]) {
   }
 
   one_less_is_due(at, homes, @closed, @job.blade_width)
-  prove @are_homes(at, homes, moved) and has_room_for(@closed[at..], homes, moved, @job)
-  if homes[@closed[at].parent] is none {
-    prove @are_homes(at + 1, homes, moved)
-    prove has_room_for(@closed[at + 1..], homes, moved, @job)
-  }
 }
 
 proof fn Source.leaving_out(self, at: Int, strip: Int, home: Size, homes: [Size?], moved: [Node]) {
@@ -311,8 +281,6 @@ proof fn Source.leaving_out(self, at: Int, strip: Int, home: Size, homes: [Size?
   one_less_is_due(at, homes, @closed, @job.blade_width)
   @strips_are_yet_to_come(at + 1, strip)
   giving_a_home(@closed[at + 1..], homes, strip, home, @job.blade_width)
-  prove moved[home].can_stand_for(@closed[strip], @nodes[strip])
-  prove @are_homes(at + 1, after, moved)
   prove has_room_for(@closed[at + 1..], after, moved, @job)
 }
 
@@ -334,13 +302,6 @@ proof fn Source.adding_a_part(self, at: Int, homes: [Size?], before: [Node], aft
   require @is_sound() and @is_moved_up_to(at, homes, before)
   require @is_added(at, homes, before, after) and @closed[at].piece is not none
   claim @is_moved_up_to(at + 1, homes, after)
-
-  prove @are_homes(at, homes, before) and has_room_for(@closed[at..], homes, before, @job)
-
-  one_less_is_due(at, homes, @closed, @job.blade_width)
-  prove after[before.size].is_finished(@job)
-  prove @are_homes(at + 1, homes, after)
-  prove has_room_for(@closed[at + 1..], homes, after, @job)
 }
 
 proof fn Source.adding_a_panel(
@@ -363,9 +324,6 @@ proof fn Source.adding_a_panel(
   @strips_are_yet_to_come(at + 1, at)
   giving_a_home(@closed[at + 1..], homes, at, last, @job.blade_width)
   prove due_from(@closed[at + 1..], homes, last, @job.blade_width) == 0
-  prove after[last].can_stand_for(@closed[at], @nodes[at])
-  prove @are_homes(at + 1, more_homes, after)
-  prove has_room_for(@closed[at + 1..], more_homes, after, @job)
 }
 
 // The node's tree reaches as far as its part or its strips do, along it and across it.
@@ -440,9 +398,4 @@ proof fn Source.strip_reaches(self, at: Int, before: [List<Strip>], after: [List
     and @nodes[at].is_reached_by(strip.tree, @closed[at], @job.blade_width)
 
   claim strips_reach(after, at, @closed, @nodes, @job.blade_width)
-
-  prove every i in 0..at {
-    least_room(after[i], @nodes[i].direction, @job.blade_width)
-      >= taken(@closed[at..], i, @job.blade_width)
-  }
 }
