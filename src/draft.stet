@@ -1,5 +1,5 @@
 // A tree of cuts for one sheet, in a form that's cheap to copy and to change.
-import ./geometry { Direction, max_length }
+import ./geometry { Direction, Length, max_length }
 import ./job { Job, Sheet }
 import ./layout { Strip, Tree }
 import ./proofs/reach { least_room, none_reaches_further, reach, reaches }

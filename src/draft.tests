@@ -1,4 +1,3 @@
-import ./geometry { Length }
 import ./job { Piece, Sheet }
 import ./tree { lay_out }
 

@@ -541,6 +541,7 @@ pub fn Packing.downsize(edit self, job: Job) -> Bool {
   order.sort_by_int(index => job.sheets[@drafts[index].sheet].area())
 
   // A long run has few different drafts, so the stock is only looked through a few times.
+  by_area = stock_by_area(job)
   var choices = Map<(Size, Extent), Size?>(), has_moved = false
   for done, index in order {
     invariant @is_valid(job) and @holds_the_same_as(old self) and @part_area == old @part_area
@@ -558,8 +559,12 @@ pub fn Packing.downsize(edit self, job: Job) -> Bool {
       or every at in 0..done { not is_oversized((old @drafts)[order[at]], old @spare, job) }
 
     (own, extent) = (@drafts[index].sheet, @drafts[index].extent(job))
-    edit choice = choices.get_or_insert_by((own, extent), () => @smallest_spare(job, own, extent))
-    if choice is some(sheet) and @spare[sheet] == 0 { choice = @smallest_spare(job, own, extent) }
+    edit choice =
+      choices.get_or_insert_by((own, extent), () => @smallest_spare(by_area, own, extent, job))
+    if choice is some(sheet) and @spare[sheet] == 0 {
+      choice = @smallest_spare(by_area, own, extent, job)
+    }
+
     @move(job, index, choice else continue)
     has_moved = true
   }
@@ -568,8 +573,9 @@ pub fn Packing.downsize(edit self, job: Job) -> Bool {
 }
 
 // The smallest spare sheet that could take the place of this one, for a draft with this extent.
-fn Packing.smallest_spare(self, job: Job, own: Size, extent: Extent) -> Size? {
+fn Packing.smallest_spare(self, by_area: [Size], own: Size, extent: Extent, job: Job) -> Size? {
   proved require @spare.size == job.sheets.size and own < job.sheets.size
+  proved require is_stock_by_area(by_area, job)
   claim if result is some(sheet) {
     can_take_over(sheet, own, extent, @spare, job)
   } else {
@@ -578,22 +584,27 @@ fn Packing.smallest_spare(self, job: Job, own: Size, extent: Extent) -> Size? {
 
   claim never panics
 
-  var best: Size? = none, best_area = job.sheets[own].area()
-  for index, sheet in job.sheets {
-    invariant if best is some(chosen) {
-      can_take_over(chosen, own, extent, @spare, job) and best_area < job.sheets[own].area()
-    } else {
-      best_area == job.sheets[own].area()
-        and every i in 0..index { not can_take_over(i, own, extent, @spare, job) }
-    }
+  // Only sizes with an area between the extent's and this one's could do.
+  larger = job.sheets[own]
+  first = by_area.partition_point(index => job.sheets[index].area() < extent.width * extent.height)
+  for at in first..by_area.size {
+    invariant every i in 0..at { not can_take_over(by_area[i], own, extent, @spare, job) }
 
-    is_inside = sheet.width <= job.sheets[own].width and sheet.height <= job.sheets[own].height
-    if @spare[index] > 0 and extent.fits(sheet) and is_inside and sheet.area() < best_area {
-      (best, best_area) = (index, sheet.area())
-    }
+    sheet = job.sheets[by_area[at]]
+    if sheet.area() >= larger.area() { break }
+    is_inside = sheet.width <= larger.width and sheet.height <= larger.height
+    if is_inside and extent.fits(sheet) and @spare[by_area[at]] > 0 { return by_area[at] }
   }
 
-  best
+  none
+}
+
+// The indexes of the job's sheets, smallest first.
+fn stock_by_area(job: Job) -> List<Size> {
+  claim is_stock_by_area(result, job)
+  claim never panics
+
+  List.filled_by(job.sheets.size, index => Size(index)).sorted_by(index => job.sheets[index].area())
 }
 
 fn Packing.move(edit self, job: Job, index: Size, sheet: Size) {

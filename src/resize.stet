@@ -2,7 +2,7 @@
 part of draft
 
 // The size of the smallest sheet that a draft could be moved to.
-pub data Extent { width: Int, height: Int }
+pub data Extent { width: Length, height: Length }
 
 pub fn Extent.fits(self, sheet: Sheet) -> Bool { @width <= sheet.width and @height <= sheet.height }
 

@@ -189,6 +189,19 @@ proof fn group_sum(amounts: [Int], group: [Size]) {
   }
 }
 
+// It has the index of each of the job's sheets, smallest first.
+spec fn is_stock_by_area(indexes: [Size], job: Job) -> Bool {
+  (every index in indexes { index < job.sheets.size })
+    and (every index in 0..job.sheets.size {
+      any listed in indexes { listed == index }
+    })
+    and every j in 0..indexes.size {
+      every i in 0..j {
+        job.sheets[indexes[i]].area() <= job.sheets[indexes[j]].area()
+      }
+    }
+}
+
 proof fn fullness_is_an_order(drafts: [Draft], job: Job) {
   require every draft in drafts { draft.sheet < job.sheets.size }
   claim is_strict_weak_order(drafts, (a, b) => fills_more(a, b, job))
