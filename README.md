@@ -71,15 +71,22 @@ remnants. It searches, so a better plan may exist, and a piece that's `out_of_st
 The same job always gets the same plan. `plan(job, effort: 100)` searches ten times as long as the
 default, and an effort of 0 only makes a few greedy passes.
 
-Raise the effort for a job of many thousands of parts, since the search gets no more time than for
-200, and the greedy passes may use it all. And avoid an effort of 0 if only one change of direction
-is allowed, since that can take two or three times the stock.
+A job of over 200 parts is first planned with a tenth of each quantity, and the search starts from ten
+copies of that plan. So a long run of a few kinds needn't be split by hand. test/long_runs.stet
+measures the stock that 18 drawn long runs take for what they place, against the better of a tenth and
+a hundredth of each. It's under 0.3% more on average, with ample stock, short stock or two sizes of
+sheet. Of 144 other drawn jobs, two took over 2% more, and the worst 2.4%. That isn't promised for
+every job.
+
+A piece or a sheet with a quantity under 10 is left out of that tenth, so list equal ones once, with a
+quantity. Raise the effort for a job of many thousands of different pieces, since the search gets no
+more time than for 200, and the greedy passes may use it all. And avoid an effort of 0 if only one
+change of direction is allowed, since that can take two or three times the stock.
 
 In bench/main.stet, a job of 100 pieces takes about 0.3 s, one of 10,000 under a second, and a million
 equal cards 2 s. Time grows in step with the quantities, but with the square of the number of entries
-in `pieces` and `sheets`. So list equal pieces once, with a quantity. 100,000 entries in `pieces` took
-up to 30 s, and about two minutes with as many offcuts in `sheets`. A plan takes about 600 bytes for
-each part while it's being made.
+in `pieces` and `sheets`. 100,000 entries in `pieces` took up to 30 s, and about two minutes with as
+many offcuts in `sheets`. A plan takes about 600 bytes for each part while it's being made.
 
 ## How sure it is
 **Proved** for every job and every effort. The claims are on `plan`, and src/rules.stet has their
@@ -98,6 +105,8 @@ exact words.
 - The placed and unplaced quantities of each piece add up to what was asked for, and no more sheets
   are used than there are.
 - A piece is only left out if no sheet that's still in stock could give it.
+- No layout's parts, lying where they are, would all be inside a sheet that's still in stock, is
+  smaller in area, and is neither wider nor taller.
 - Each entry in `unplaced` is for at least one of a real piece, with a true reason. They're in the
   order of the job's pieces, and none is listed twice.
 - The layouts come fullest first, the remnants largest first, and `is_useful` is right.
@@ -106,9 +115,9 @@ exact words.
 - They say nothing of time or memory. Ten million parts take about 6 GB, and no job is refused for
   its size, so check the quantities if they come from a user.
 - One panic isn't ruled out. The search's count of its work would overflow after centuries.
-- They don't say that a sheet is well used. A plan with one part on each sheet would meet them, and
-  `out_of_stock` only means that the sheets which could give the piece have all been started, or
-  that there are none.
+- They don't say that a sheet is well used. A plan with one part on each sheet could meet them, and so
+  could one whose parts would fit a smaller sheet if they were rearranged. `out_of_stock` only means
+  that the sheets which could give the piece have all been started, or that there are none.
 - They take Stet's standard library and `random` as given.
 
 Sizes, grain, changes of direction and counts are still checked on every call too. Those checks are
@@ -117,6 +126,7 @@ proved never to fail, and only matter in a build of changed code that hasn't bee
 **Only tested:**
 - How much is placed, how little stock is started and how large the remnants are, on small puzzles
   and on kitchens of 80 panels.
+- That a long run of a few kinds is planned about as well as a short one.
 - That no unplaced piece could be cut from a remnant, within the limit on changes of direction.
 - That none of a limited number of direction changes is used up where no cut is made.
 - That the sequence takes the tree one level at a time.
