@@ -18,7 +18,8 @@
     would. Where stock is short, the saving goes to placing more.
 12. The same job always gets the same plan.
 13. I'm never told to start a sheet when the same parts, lying the same way, fit a spare one that's
-    smaller and neither wider nor taller. A sheet is spare if the plan doesn't use all of its quantity.
+    smaller and neither wider nor taller. They fit if they'd all be inside it, lying where they are. A
+    sheet is spare if the plan doesn't use all of its quantity.
 
 ## Other rules
 - When aims conflict, placing the most area of pieces comes first, then starting the least area of
