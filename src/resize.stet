@@ -32,6 +32,7 @@ fn Draft.closed_up(self, job: Job) -> List<Node> {
   })
 
   for index in reverse 1..nodes.size {
+    // Strips come after their panels, so each node is complete by the time that it's reached.
     invariant is_closed_up_from(index, nodes, @nodes, job.blade_width)
 
     spec before = nodes

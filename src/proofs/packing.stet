@@ -231,6 +231,7 @@ proof fn fractions_are_ordered(a: Int, x: Int, b: Int, y: Int, c: Int, z: Int) {
   require x > 0 and y > 0 and z > 0
   claim if a * y <= b * x and b * z <= c * y { a * z <= c * x }
 
+  // Put all three over the common denominator x * y * z.
   scaling_keeps_order(a * y, b * x, z)
   scaling_keeps_order(b * z, c * y, x)
   scaling_keeps_order(a * z, c * x, y)

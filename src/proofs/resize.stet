@@ -281,7 +281,6 @@ proof fn Source.leaving_out(self, at: Int, strip: Int, home: Size, homes: [Size?
   one_less_is_due(at, homes, @closed, @job.blade_width)
   @strips_are_yet_to_come(at + 1, strip)
   giving_a_home(@closed[at + 1..], homes, strip, home, @job.blade_width)
-  prove has_room_for(@closed[at + 1..], after, moved, @job)
 }
 
 // The node has been cut from its parent's home, and nothing else has changed.
