@@ -14,6 +14,7 @@ import ./src/search { search }
 
 pub type Length = geometry.Length
 pub type Distance = geometry.Distance
+pub type Offset = geometry.Offset
 pub type Job = jobs.Job
 pub type Piece = jobs.Piece
 pub type Sheet = jobs.Sheet

@@ -1,6 +1,6 @@
 // A sheet that's being cut up. The only way to make a Layout is to make its cuts here, one at a
 // time, so the rules hold whatever chooses the cuts.
-import ./geometry { Cut, Direction, Distance, Length, Rect }
+import ./geometry { Cut, Direction, Distance, Length, Offset, Rect }
 import ./job { Job, Piece, Sheet }
 import ./layout { Layout, Part, Remnant, Tree }
 import ./rules { Action, Region }
@@ -76,11 +76,27 @@ pub fn Bench.rect(self, panel: Size) -> Rect { @panels[panel].rect }
 // blade leaves one.
 pub fn Bench.cut(edit self, panel: Size, direction: Direction, offset: Length) -> Size? {
   cut = @panels[panel].rect.cut(direction, offset, @blade_width)
-  if @cuts.last() is some(previous) and previous.direction != direction { @direction_changes += 1 }
-  @cuts.push(cut)
-  @panels[panel] = Panel { rect: cut.near }
+  record(cut, edit @cuts, edit @direction_changes)
+  @panels[panel] = Panel { rect: cut.near else panic("the cut leaves no strip") }
   @panels.push(Panel { rect: try cut.far })
   @panels.size - 1
+}
+
+// Takes a band off a panel's top or left edge. Here it's the far side that keeps the number, since
+// the blade may leave nothing on the near one.
+pub fn Bench.trim(edit self, panel: Size, direction: Direction, offset: Offset) {
+  cut = @panels[panel].rect.cut(direction, offset, @blade_width)
+  record(cut, edit @cuts, edit @direction_changes)
+  @panels[panel] = Panel { rect: cut.far else panic("the band is the whole panel") }
+  if cut.near is some(band) { @panels.push(Panel { rect: band }) }
+}
+
+fn record(cut: Cut, edit cuts: List<Cut>, edit direction_changes: Size) {
+  if cuts.last() is some(previous) and previous.direction != cut.direction {
+    direction_changes += 1
+  }
+
+  cuts.push(cut)
 }
 
 pub fn Bench.set_aside(edit self, panel: Size, piece: Size) {

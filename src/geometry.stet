@@ -8,6 +8,10 @@ pub const max_length = 1_000_000_000
 pub type Length = Int where 1 <= it <= max_length
 pub type Distance = Int where 0 <= it <= max_length
 
+// From a panel's top or left edge to the near side of the blade. It's negative if the blade hangs
+// over that edge.
+pub type Offset = Int where -max_length <= it <= max_length
+
 // A horizontal cut runs along the sheet's width, and a vertical one along its height.
 pub type Direction = horizontal | vertical
 
@@ -48,14 +52,14 @@ fn Rect.slice(self, direction: Direction, from: Distance, to: Distance) -> Rect 
 pub data Cut {
   panel: Rect,  // What's being cut: the whole sheet, or something that an earlier cut freed.
   direction: Direction,
-  offset: Length,  // From the panel's top or left edge to the near side of the blade.
-  near: Rect,      // What's left above the blade, or to its left.
-  loss: Rect,      // What the blade removes.
-  far: Rect?,      // What's left beyond the blade, or none if the blade reaches the panel's edge.
+  offset: Offset,  // From the panel's top or left edge to the near side of the blade.
+  near: Rect?,  // What's left above the blade or to its left, or none if the offset is 0 or less.
+  loss: Rect,  // What the blade removes.
+  far: Rect?,  // What's left beyond the blade, or none if the blade reaches the panel's edge.
 }
 
-internal fn Rect.cut(self, direction: Direction, offset: Length, blade_width: Distance) -> Cut {
-  require offset < @span(direction)
+internal fn Rect.cut(self, direction: Direction, offset: Offset, blade_width: Distance) -> Cut {
+  require -blade_width < offset < @span(direction)
 
   span = @span(direction)
   blade_end = min(offset + blade_width, span)
@@ -63,8 +67,8 @@ internal fn Rect.cut(self, direction: Direction, offset: Length, blade_width: Di
     panel: self,
     direction,
     offset,
-    near: @slice(direction, 0, offset),
-    loss: @slice(direction, offset, blade_end),
+    near: if offset > 0 { @slice(direction, 0, offset) } else { none },
+    loss: @slice(direction, max(offset, 0), blade_end),
     far: if blade_end < span { @slice(direction, blade_end, span) } else { none },
   }
 }

@@ -25,3 +25,11 @@ test "a blade with no width removes nothing" {
   expect cut.loss.area() == 0
   expect cut.far == Rect { x: 109, y: 20, width: 1, height: 50 }
 }
+
+test "a blade that hangs over the near edge leaves nothing on that side" {
+  offset = each(0, -1, -2)
+  cut = panel.cut(:vertical, offset, 3)
+  expect cut.near is none
+  expect cut.loss == Rect { x: 10, y: 20, width: 3 + offset, height: 50 }
+  expect cut.far == Rect { x: 13 + offset, y: 20, width: 97 - offset, height: 50 }
+}

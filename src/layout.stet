@@ -1,10 +1,16 @@
 // How one sheet is cut, and what comes of it.
-import ./geometry { Cut, Direction, Length, Rect }
+import ./geometry { Cut, Direction, Length, Offset, Rect }
 
-// What becomes of a panel. Either it's a part, for the piece with this index, or parallel cuts
-// divide it into strips, starting from its top or left edge. Whatever is beyond the last strip is a
-// remnant.
-pub type Tree = part(Size) | strips(Direction, List<Strip>)
+// What becomes of a panel.
+pub type Tree =
+  // It's a part, for the piece with this index.
+  | part(Size)
+  // Parallel cuts divide it into strips, starting from its top or left edge. Whatever is beyond the
+  // last strip is a remnant.
+  | strips(Direction, List<Strip>)
+  // A cut at this offset takes off its top or left band, and the tree is for what's beyond the
+  // blade. Anything on the near side is a remnant.
+  | trim(Direction, Offset, Tree)
 
 pub data Strip { size: Length, tree: Tree }
 

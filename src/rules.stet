@@ -16,34 +16,32 @@ pub spec fn covers(rect: Rect, x: Int, y: Int) -> Bool {
   rect.x <= x < rect.x + rect.width and rect.y <= y < rect.y + rect.height
 }
 
-// The cut goes from edge to edge, and removes the blade's width or all that's left to remove.
+// One side of a cut, which is only there if the blade leaves it some size.
+spec fn is_left_at(side: Rect?, size: Int, x: Int, y: Int, width: Int, height: Int) -> Bool {
+  if side is some(rect) { size > 0 and is_at(rect, x, y, width, height) } else { size <= 0 }
+}
+
+// The cut goes from edge to edge, and removes as much of the blade's width as is over the panel.
 pub spec fn runs_across(cut: Cut, blade_width: Int) -> Bool {
   Rect { x, y, width, height } = cut.panel
+  start = max(cut.offset, 0)
   end = cut.offset + blade_width
-  match cut.direction {
+  end > 0 and match cut.direction {
     :horizontal => cut.offset < height
-      and is_at(cut.near, x, y, width, cut.offset)
-      and is_at(cut.loss, x, y + cut.offset, width, min(end, height) - cut.offset)
-      and if cut.far is some(far) {
-        end < height and is_at(far, x, y + end, width, height - end)
-      } else {
-        end >= height
-      }
+      and is_left_at(cut.near, start, x, y, width, start)
+      and is_at(cut.loss, x, y + start, width, min(end, height) - start)
+      and is_left_at(cut.far, height - end, x, y + end, width, height - end)
     :vertical => cut.offset < width
-      and is_at(cut.near, x, y, cut.offset, height)
-      and is_at(cut.loss, x + cut.offset, y, min(end, width) - cut.offset, height)
-      and if cut.far is some(far) {
-        end < width and is_at(far, x + end, y, width - end, height)
-      } else {
-        end >= width
-      }
+      and is_left_at(cut.near, start, x, y, start, height)
+      and is_at(cut.loss, x + start, y, min(end, width) - start, height)
+      and is_left_at(cut.far, width - end, x + end, y, width - end, height)
   }
 }
 
 // How many loose panels are exactly this rectangle, once these cuts have been made in the sheet.
 pub spec fn on_hand(sheet: Sheet, cuts: [Cut], rect: Rect) -> Int {
   (if is_at(rect, 0, 0, sheet.width, sheet.height) { 1 } else { 0 })
-    + cuts.count(cut => cut.near == rect)
+    + cuts.count(cut => cut.near == some(rect))
     + cuts.count(cut => cut.far == some(rect))
     - cuts.count(cut => cut.panel == rect)
 }
@@ -173,6 +171,8 @@ pub spec fn calls_for(tree: Tree, panel: Region, blade_width: Int, action: Actio
   match tree {
     :part(piece) => Int(action == :keep(panel, piece))
     :strips(direction, strips) => strips_call_for(strips, 0, direction, panel, blade_width, action)
+    :trim(direction, offset, rest) => Int(action == :cut(panel, direction, offset))
+      + calls_for(rest, panel.beyond(direction, offset + blade_width), blade_width, action)
   }
 }
 
@@ -206,9 +206,12 @@ pub spec fn matches_its_tree(sheet: Sheet, layout: Layout, blade_width: Int) -> 
 }
 
 pub spec fn is_widest_first(tree: Tree) -> Bool {
-  :strips(_, strips) = tree else return true
-  (every i in 1..strips.size { strips[i - 1].size >= strips[i].size })
-    and every strip in strips { is_widest_first(strip.tree) }
+  match tree {
+    :part(_) => true
+    :strips(_, strips) => (every i in 1..strips.size { strips[i - 1].size >= strips[i].size })
+      and every strip in strips { is_widest_first(strip.tree) }
+    :trim(_, _, rest) => is_widest_first(rest)
+  }
 }
 
 // Every rule about one sheet.

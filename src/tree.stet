@@ -28,6 +28,10 @@ pub spec fn can_be_cut(
       and every strip in strips {
         can_be_cut(strip.tree, job, direction.other(), breadth, strip.size, level + 1)
       }
+    :trim(way, offset, rest) => way == direction
+      and rules.allows_changes(job, level)
+      and 0 < offset + job.blade_width < length
+      and can_be_cut(rest, job, direction, length - offset - job.blade_width, breadth, level)
   }
 }
 
@@ -59,6 +63,7 @@ pub spec fn parts_for(tree: Tree, piece: Int) -> Int {
   match tree {
     :part(index) => Int(index == piece)
     :strips(_, strips) => strips.sum(strip => parts_for(strip.tree, piece))
+    :trim(_, _, rest) => parts_for(rest, piece)
   }
 }
 
@@ -95,6 +100,13 @@ pub fn lay_out(job: Job, sheet: Size, take tree: Tree) -> Layout {
       :part(piece) => bench.set_aside(task.panel, piece)
       :strips(direction, strips) =>
         cut_strips(edit bench, edit waiting, task, direction, strips, proof_only(job))
+      :trim(direction, offset, rest) => {
+        bench.trim(task.panel, direction, offset)
+
+        // The strips beside a band are at its level, and come straight after it.
+        spec place = task.place.beyond(offset + job.blade_width)
+        waiting.push_front(Task { panel: task.panel, tree: rest, place: proof_only(place) })
+      }
     }
   }
 

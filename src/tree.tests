@@ -27,3 +27,17 @@ test "a part that's the whole sheet needs no cuts" {
   expect layout.cuts.is_empty()
   expect layout.parts.map(part => part.rect) == [Rect { x: 0, y: 0, width: 100, height: 50 }]
 }
+
+test "a band comes off just before the strips beside it" {
+  // The blade takes all of a band of 4 at the left, and leaves 5 of one of 10 at the top.
+  row = Strip { size: 20, tree: :part(0) }
+  column = Strip { size: 30, tree: :trim(:horizontal, 5, :strips(:horizontal, [row])) }
+  layout = lay_out(small_job, 0, :trim(:vertical, -1, :strips(:vertical, [column, column])))
+
+  expect layout.cuts.map(cut => cut.direction.name[..1]).join("") == "vvvhhhh"
+  expect layout.cuts.map(cut => cut.offset) == [-1, 30, 30, 5, 20, 5, 20]
+  expect layout.parts.map(part => (part.rect.x, part.rect.y)) == [(4, 10), (39, 10)]
+  expect layout.remnants.map(remnant => (remnant.rect.width, remnant.rect.height))
+    == [(26, 50), (30, 15), (30, 15), (30, 5), (30, 5)]
+  expect layout.blade_loss() == (4 + 5 + 5) * 50 + 4 * 5 * 30
+}

@@ -70,6 +70,15 @@ fn parts_of(tree: Tree, rect: Rect, blade_width: Int) -> List<(Size, Rect)> {
 
       found
     }
+    :trim(direction, offset, rest) =>
+      parts_of(rest, beyond(rect, direction, offset + blade_width), blade_width)
+  }
+}
+
+fn beyond(rect: Rect, direction: Direction, distance: Int) -> Rect {
+  match direction {
+    :vertical => Rect { ..rect, x: rect.x + distance, width: rect.width - distance }
+    :horizontal => Rect { ..rect, y: rect.y + distance, height: rect.height - distance }
   }
 }
 

@@ -6,9 +6,10 @@ import ../layout { Layout, Strip, Tree }
 import ../rules { Action, Region, calls_for, strips_call_for }
 
 // The least that the parts could take of the side that cuts along `axis` divide up. The tree's
-// panel has that side `span` long.
+// panel has that side `span` long. It's only used for trees that take off no bands.
 pub spec fn reach(tree: Tree, axis: Direction, span: Int, blade_width: Int) -> Int {
-  :strips(direction, strips) = tree else return span
+  if tree is :part(_) { return span }
+  :strips(direction, strips) = tree else return 0
   if direction == axis {
     strips.sum(
       strip => room_for(reach(strip.tree, axis, strip.size, blade_width), strip.size, blade_width)
@@ -110,6 +111,7 @@ proof fn reach_is_within(tree: Tree, panel: Region, axis: Direction, limit: Int,
     :strips(direction, strips) => {
       strips_are_within(strips, 0, direction, panel, axis, limit, blade_width)
     }
+    :trim(_, _, _) => {}
   }
 }
 

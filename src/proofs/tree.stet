@@ -77,6 +77,7 @@ spec fn panel_count(tree: Tree) -> Int {
   match tree {
     :part(_) => 1
     :strips(_, strips) => 1 + strips.sum(strip => panel_count(strip.tree))
+    :trim(_, _, rest) => 1 + panel_count(rest)
   }
 }
 
