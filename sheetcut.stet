@@ -18,6 +18,7 @@ pub type Offset = geometry.Offset
 pub type Job = jobs.Job
 pub type Piece = jobs.Piece
 pub type Sheet = jobs.Sheet
+pub type Trim = jobs.Trim
 pub type UsefulSize = jobs.UsefulSize
 
 pub type Plan = plans.Plan

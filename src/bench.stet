@@ -1,7 +1,7 @@
 // A sheet that's being cut up. The only way to make a Layout is to make its cuts here, one at a
 // time, so the rules hold whatever chooses the cuts.
 import ./geometry { Cut, Direction, Distance, Length, Offset, Rect }
-import ./job { Job, Piece, Sheet }
+import ./job { Job, Piece, Sheet, UsefulSize }
 import ./layout { Layout, Part, Remnant, Tree }
 import ./rules { Action, Region }
 
@@ -137,6 +137,7 @@ pub fn Bench.finish(self, job: Job, sheet: Size, take tree: Tree) -> Layout {
   for at, Panel { rect, piece } in @panels {
     invariant every part in parts { rules.is_as_ordered(part, job.pieces) }
     invariant every remnant in remnants { rules.is_marked_rightly(remnant, job.useful_size) }
+    invariant every remnant in remnants { rules.has_true_trim(remnant, @sheet) }
     invariant every other: Rect {
       @panels[..at].count(panel => panel.rect == other)
         == parts.count(part => part.rect == other)
@@ -160,12 +161,22 @@ pub fn Bench.finish(self, job: Job, sheet: Size, take tree: Tree) -> Layout {
     if piece is some(index) {
       parts.push(Part { piece: index, rect, is_turned: is_turned(job.pieces[index], rect) })
     } else {
-      remnants.push(Remnant { rect, is_useful: job.useful_size.is_met_by(rect.width, rect.height) })
+      remnants.push(remnant_at(rect, @sheet, job.useful_size))
     }
   }
 
   remnants.sort_by(remnant => -remnant.rect.area())
   Layout { sheet, tree, cuts: @cuts, parts, remnants }
+}
+
+fn remnant_at(rect: Rect, sheet: Sheet, useful_size: UsefulSize) -> Remnant {
+  claim result.rect == rect
+  claim rules.has_true_trim(result, sheet) and rules.is_marked_rightly(result, useful_size)
+  claim never panics
+
+  trim = sheet.trim_of(rect)
+  (width, height) = (rect.width - trim.left - trim.right, rect.height - trim.top - trim.bottom)
+  Remnant { rect, trim, is_useful: min(width, height) > 0 and useful_size.is_met_by(width, height) }
 }
 
 fn is_turned(piece: Piece, rect: Rect) -> Bool {

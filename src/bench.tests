@@ -1,6 +1,6 @@
 import sim
 import tasks
-import ./job { UsefulSize }
+import ./job { Trim }
 
 // Cuts a 30 by 20 corner from a 100 by 50 sheet, and sets it aside for the piece.
 fn cut_corner(piece: Piece, max_direction_changes: Size? = none) -> Layout {
@@ -49,4 +49,31 @@ test "a part across its grain or of the wrong size is never returned" {
 
 test "a sequence with too many changes of direction is never returned" {
   expect is_stopped(Piece { width: 30, height: 20 }, 0)
+}
+
+const rough_sheet = Sheet {
+  width: 100,
+  height: 50,
+  trim: Trim { top: 4, bottom: 5, left: 6, right: 7 },
+}
+
+test "a remnant's trims say how far each band reaches into it" {
+  (rect, trim) = each(
+    (rough_sheet.rect(), rough_sheet.trim),
+    (Rect { x: 6, y: 4, width: 87, height: 41 }, Trim {}),
+    (Rect { x: 5, y: 2, width: 91, height: 47 }, Trim { top: 2, bottom: 4, left: 1, right: 3 }),
+    (Rect { x: 0, y: 47, width: 2, height: 3 }, Trim { bottom: 3, left: 2 }),
+    (Rect { x: 99, y: 0, width: 1, height: 3 }, Trim { top: 3, right: 1 }),
+  )
+
+  expect remnant_at(rect, rough_sheet, UsefulSize {}).trim == trim
+}
+
+test "a remnant is only useful if it has a clean area, and that's large enough" {
+  whole = rough_sheet.rect()
+  expect remnant_at(whole, rough_sheet, UsefulSize { width: 41, height: 87 }).is_useful
+  expect not remnant_at(whole, rough_sheet, UsefulSize { width: 42, height: 87 }).is_useful
+  expect not remnant_at(whole, rough_sheet, UsefulSize { width: 41, height: 88 }).is_useful
+  expect remnant_at(Rect { ..whole, width: 7 }, rough_sheet, UsefulSize {}).is_useful
+  expect not remnant_at(Rect { ..whole, width: 6 }, rough_sheet, UsefulSize {}).is_useful
 }

@@ -9,8 +9,18 @@ pub data Piece {
   may_turn: Bool = false,  // If false, its width always lies along the sheet's width.
 }
 
+// The width of the rough band along each edge, which no part may include. The blade runs in the
+// band, so this includes the blade's width.
+pub data Trim { top: Distance = 0, bottom: Distance = 0, left: Distance = 0, right: Distance = 0 }
+
 // One size of stock. The quantity costs nothing, so it can be huge if the supply is unlimited.
-pub data Sheet { name: Text = "", width: Length, height: Length, quantity: Size = 1 }
+pub data Sheet {
+  name: Text = "",
+  width: Length,
+  height: Length,
+  quantity: Size = 1,
+  trim: Trim = Trim {},  // What's inside the bands is the sheet's clean area.
+}
 
 // The smallest leftover that's worth keeping, whichever way around it lies.
 pub data UsefulSize { width: Distance = 0, height: Distance = 0 }
@@ -55,9 +65,24 @@ internal fn Piece.short_side(self) -> Int { min(@width, @height) }
 
 internal fn Piece.long_side(self) -> Int { max(@width, @height) }
 
+pub fn Trim.all_round(width: Distance) -> Trim {
+  Trim { top: width, bottom: width, left: width, right: width }
+}
+
+// The whole area, bands included.
 pub fn Sheet.area(self) -> Int { @width * @height }
 
 internal fn Sheet.rect(self) -> Rect { Rect { x: 0, y: 0, width: @width, height: @height } }
+
+// How far each of the sheet's bands reaches into a rectangle on it.
+internal fn Sheet.trim_of(self, rect: Rect) -> Trim {
+  Trim {
+    top: (@trim.top - rect.y).clamp(0, rect.height),
+    bottom: (rect.y + rect.height - (@height - @trim.bottom)).clamp(0, rect.height),
+    left: (@trim.left - rect.x).clamp(0, rect.width),
+    right: (rect.x + rect.width - (@width - @trim.right)).clamp(0, rect.width),
+  }
+}
 
 internal fn UsefulSize.is_met_by(self, width: Int, height: Int) -> Bool {
   (width >= @width and height >= @height) or (width >= @height and height >= @width)

@@ -1,5 +1,6 @@
 // How one sheet is cut, and what comes of it.
 import ./geometry { Cut, Direction, Length, Offset, Rect }
+import ./job { Trim }
 
 // What becomes of a panel.
 pub type Tree =
@@ -20,7 +21,11 @@ pub data Part {
   is_turned: Bool,
 }
 
-pub data Remnant { rect: Rect, is_useful: Bool }
+pub data Remnant {
+  rect: Rect,
+  is_useful: Bool,       // It has a clean area, and that meets the job's useful size.
+  trim: Trim = Trim {},  // How far each of the sheet's bands reaches into it.
+}
 
 pub data Layout {
   sheet: Size,  // Its index in the job's sheets.

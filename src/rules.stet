@@ -1,7 +1,7 @@
 // The definitions that the package's claims are written in. They're never compiled, and they call
 // none of the code that they judge.
 import ./geometry { Cut, Direction, Rect }
-import ./job { Job, Piece, Sheet, UsefulSize }
+import ./job { Job, Piece, Sheet, Trim, UsefulSize }
 import ./layout { Layout, Part, Remnant, Strip, Tree }
 import ./plan { Plan, Reason, Unplaced }
 
@@ -105,10 +105,36 @@ pub spec fn allows_changes(job: Job, changes: Int) -> Bool {
 }
 
 pub spec fn is_marked_rightly(remnant: Remnant, useful: UsefulSize) -> Bool {
-  Rect { width, height, .. } = remnant.rect
+  Region { width, height, .. } = inside_bands(remnant.trim, remnant.rect.width, remnant.rect.height)
   remnant.is_useful
-    == (min(width, height) >= min(useful.width, useful.height)
+    == (min(width, height) >= max(min(useful.width, useful.height), 1)
       and max(width, height) >= max(useful.width, useful.height))
+}
+
+// Whether the unit square at (x, y) is on stock of this size, and in none of its bands.
+pub spec fn is_clean_spot(width: Int, height: Int, trim: Trim, x: Int, y: Int) -> Bool {
+  trim.left <= x < width - trim.right and trim.top <= y < height - trim.bottom
+}
+
+// How much of a stretch is in a band, if it begins this far from the band's edge of the sheet.
+spec fn length_in_band(band: Int, distance: Int, length: Int) -> Int {
+  if band <= distance { 0 } else { min(band - distance, length) }
+}
+
+// Each trim is how far that band reaches into the remnant. As stock with those, it would be clean
+// just where the sheet was.
+pub spec fn has_true_trim(remnant: Remnant, sheet: Sheet) -> Bool {
+  Remnant { rect, trim, .. } = remnant
+  trim.top == length_in_band(sheet.trim.top, rect.y, rect.height)
+    and trim.left == length_in_band(sheet.trim.left, rect.x, rect.width)
+    and trim.bottom
+      == length_in_band(sheet.trim.bottom, sheet.height - rect.y - rect.height, rect.height)
+    and trim.right
+      == length_in_band(sheet.trim.right, sheet.width - rect.x - rect.width, rect.width)
+    and every x: Int, y: Int {
+      is_clean_spot(rect.width, rect.height, trim, x - rect.x, y - rect.y)
+        == (covers(rect, x, y) and is_clean_spot(sheet.width, sheet.height, sheet.trim, x, y))
+    }
 }
 
 spec fn is_largest_first(remnants: [Remnant]) -> Bool {
@@ -131,6 +157,16 @@ pub spec fn region_of(rect: Rect) -> Region {
 
 pub spec fn whole(sheet: Sheet) -> Region {
   Region { x: 0, y: 0, width: sheet.width, height: sheet.height }
+}
+
+// Its width or its height is 0 or less if opposite bands meet or overlap.
+spec fn inside_bands(trim: Trim, width: Int, height: Int) -> Region {
+  Region {
+    x: trim.left,
+    y: trim.top,
+    width: width - trim.left - trim.right,
+    height: height - trim.top - trim.bottom,
+  }
 }
 
 pub spec fn Region.span(self, direction: Direction) -> Int {
@@ -224,6 +260,7 @@ pub spec fn is_sound(layout: Layout, job: Job) -> Bool {
     and tiles(sheet, layout)
     and (every part in layout.parts { is_as_ordered(part, job.pieces) })
     and (every remnant in layout.remnants { is_marked_rightly(remnant, job.useful_size) })
+    and (every remnant in layout.remnants { has_true_trim(remnant, sheet) })
     and is_largest_first(layout.remnants)
     and if job.max_direction_changes is some(limit) { direction_changes(layout.cuts) <= limit }
 }
