@@ -1,5 +1,5 @@
 // What the caller asks for.
-import ./geometry { Distance, Length, Rect }
+import ./geometry { Direction, Distance, Length, Rect }
 
 pub data Piece {
   name: Text = "",
@@ -69,10 +69,35 @@ pub fn Trim.all_round(width: Distance) -> Trim {
   Trim { top: width, bottom: width, left: width, right: width }
 }
 
+// Of the two bands that run in this direction, the one at the top or the left.
+internal fn Trim.near(self, direction: Direction) -> Distance {
+  match direction {
+    :horizontal => @top
+    :vertical => @left
+  }
+}
+
+internal fn Trim.far(self, direction: Direction) -> Distance {
+  match direction {
+    :horizontal => @bottom
+    :vertical => @right
+  }
+}
+
+// Whether any band runs in this direction.
+internal fn Trim.runs(self, direction: Direction) -> Bool {
+  @near(direction) > 0 or @far(direction) > 0
+}
+
 // The whole area, bands included.
 pub fn Sheet.area(self) -> Int { @width * @height }
 
 internal fn Sheet.rect(self) -> Rect { Rect { x: 0, y: 0, width: @width, height: @height } }
+
+// The side of the clean area that cuts in this direction divide up. It's 0 or less if there's none.
+internal fn Sheet.clean_span(self, direction: Direction) -> Int {
+  @rect().span(direction) - @trim.near(direction) - @trim.far(direction)
+}
 
 // How far each of the sheet's bands reaches into a rectangle on it.
 internal fn Sheet.trim_of(self, rect: Rect) -> Trim {
