@@ -1,6 +1,6 @@
 // Arranges rectangular pieces on stock sheets so that edge-to-edge cuts can free them all, allowing
-// for the blade's width, the grain and useful leftovers. Describe the work as a Job, and call
-// `plan`.
+// for the blade's width, the grain, rough edges and useful leftovers. Describe the work as a Job,
+// and call `plan`.
 
 pub module
 
@@ -38,6 +38,7 @@ pub type Rect = geometry.Rect
 // The search for a better plan takes time in proportion to the effort. With 0, there's no search.
 pub fn plan(job: Job, effort: Size = 10) -> Plan {
   claim every layout in result.layouts { rules.is_sound(layout, job) }
+  claim every layout in result.layouts { rules.keeps_off_the_bands(layout, job) }
   claim every layout in result.layouts {
     layout.parts.size > 0 and rules.is_widest_first(layout.tree)
   }

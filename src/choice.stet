@@ -43,9 +43,10 @@ pub fn can_start(job: Job, piece: Piece, sheet: Sheet) -> Bool {
     or (piece.may_turn and holds(sheet, piece.height, piece.width, must_span))
 }
 
+// A piece can only span the whole sheet between two edges that have no bands.
 fn holds(sheet: Sheet, width: Int, height: Int, must_span: Bool) -> Bool {
   spans = width == sheet.width or height == sheet.height
-  (width <= sheet.width) & (height <= sheet.height) & (spans or not must_span)
+  sheet.holds(width, height) & (spans or not must_span)
 }
 
 // The best way to start a sheet with this piece, and the direction of that sheet's first cuts.
@@ -59,20 +60,30 @@ pub fn best_start(job: Job, style: Style, piece: Size, sheet: Size) -> (Directio
 
   var best: (Direction, Choice)? = none
   for direction in Direction.all {
+    if not may_cut_first(job, sheet, direction) { continue }
+
     // A crosswise fit would only be the other direction's, with a level wasted.
     space = whole_space(job, sheet, direction)
     choice = best_fit(job, style, piece, space, may_cross: false) else continue
-    if choice.beats(best?.1) { best = from_first_cut(space, choice) }
+    if choice.beats(best?.1) { best = from_first_cut(job, sheet, space, choice) }
   }
 
   best
 }
 
-// A strip that's the whole sheet would use up a change of direction without a cut. So if the piece
-// spans the sheet, the first cuts run the way of the one that frees it.
-fn from_first_cut(space: Space, choice: Choice) -> (Direction, Choice) {
+// It takes a change of direction to trim the bands that run across the first cuts.
+fn may_cut_first(job: Job, sheet: Size, direction: Direction) -> Bool {
+  job.max_direction_changes != some(0) or not job.sheets[sheet].trim.runs(direction.other())
+}
+
+// A strip that's the whole clean area would use up a change of direction without a cut. So if the
+// piece spans that area, the first cuts run the way of the one that frees it.
+fn from_first_cut(job: Job, sheet: Size, space: Space, choice: Choice) -> (Direction, Choice) {
   Fit { length, breadth, .. } = choice.fit
-  if length < space.room { return (space.direction, choice) }
+  if length < space.room or not may_cut_first(job, sheet, space.direction.other()) {
+    return (space.direction, choice)
+  }
+
   fit = Fit { ..choice.fit, length: breadth, breadth: length }
   (space.direction.other(), Choice { ..choice, fit })
 }

@@ -1,4 +1,5 @@
-// A tree of cuts for one sheet, in a form that's cheap to copy and to change.
+// A tree of cuts for one sheet's clean area, in a form that's cheap to copy and to change. The cuts
+// that take off the bands are added once it's finished.
 import ./geometry { Direction, Length, max_length }
 import ./job { Job, Sheet }
 import ./layout { Strip, Tree }
@@ -22,7 +23,7 @@ data Node {
   piece: Size? = none,
 }
 
-// The first node is the whole sheet, and each of the others comes after its parent.
+// The first node is the whole clean area, and each of the others comes after its parent.
 pub type Draft { pub readonly sheet: Size, nodes: List<Node>, pub readonly part_area: Int = 0 }
 
 // What's left of a panel beyond its last strip.
@@ -90,13 +91,12 @@ pub spec fn Draft.holds_the_same_as(self, other: Draft) -> Bool {
 
 // The space that an uncut sheet offers, if its first cuts run in this direction.
 pub fn whole_space(job: Job, sheet: Size, direction: Direction) -> Space {
-  rect = job.sheets[sheet].rect()
   Space {
     node: 0,
     level: 0,
     direction,
-    room: rect.span(direction),
-    breadth: rect.span(direction.other()),
+    room: job.sheets[sheet].clean_span(direction),
+    breadth: job.sheets[sheet].clean_span(direction.other()),
   }
 }
 
@@ -361,7 +361,7 @@ fn Draft.has_level_to_spare(self, job: Job) -> Bool {
   @nodes.all(node => node.level <= limit)
 }
 
-// Makes the whole sheet the only strip of a new first node, so that it can be tightened too.
+// Makes the whole clean area the only strip of a new first node, so that it can be tightened too.
 fn Draft.wrap(edit self, job: Job) {
   proved require @is_in_use(job) and every node in @nodes { rules.allows_changes(job, node.level) }
   claim @is_in_use(job) and @holds_the_same_as(old self)

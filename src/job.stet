@@ -99,6 +99,11 @@ internal fn Sheet.clean_span(self, direction: Direction) -> Int {
   @rect().span(direction) - @trim.near(direction) - @trim.far(direction)
 }
 
+// Whether a rectangle of this size fits in the clean area.
+internal fn Sheet.holds(self, width: Int, height: Int) -> Bool {
+  (width <= @clean_span(:vertical)) & (height <= @clean_span(:horizontal))
+}
+
 // How far each of the sheet's bands reaches into a rectangle on it.
 internal fn Sheet.trim_of(self, rect: Rect) -> Trim {
   Trim {

@@ -9,10 +9,11 @@ import ./packing {
 import ./proofs/reach { parts_are_not_inside_less }
 import ./rules
 import ./tree { lay_out }
+import ./trimming { with_trimming }
 
 pub type Reason =
-  | too_large               // It's larger than every sheet, in each way that it may lie.
-  | needs_direction_change  // It fits a sheet, but only if the job allows a change of direction.
+  | too_large               // It fits no sheet's clean area, in any way that it may lie.
+  | needs_direction_change  // It fits one, but can't be freed without a change of direction.
   | out_of_stock            // No room was found for it on the sheets that there are.
 
 pub data Unplaced {
@@ -104,7 +105,8 @@ fn layout_of(draft: Draft, job: Job) -> Layout {
   claim never panics
   claim terminates
 
-  layout = lay_out(job, draft.sheet, draft.tree(proof_only(job)))
+  tree = draft.tree(proof_only(job))
+  layout = lay_out(job, draft.sheet, with_trimming(tree, job, job.sheets[draft.sheet]))
   proof parts_are_not_inside_less(layout, job, draft.extent(job).width, draft.extent(job).height)
   layout
 }
@@ -207,8 +209,7 @@ fn reason(job: Job, piece: Size) -> Reason {
   if can_ever_place(job, piece) { return :out_of_stock }
   Piece { width, height, may_turn, .. } = job.pieces[piece]
   fits = job.sheets.any(sheet => {
-    (width <= sheet.width and height <= sheet.height)
-      or (may_turn and height <= sheet.width and width <= sheet.height)
+    sheet.holds(width, height) or (may_turn and sheet.holds(height, width))
   })
 
   if fits { :needs_direction_change } else { :too_large }

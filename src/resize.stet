@@ -1,10 +1,10 @@
 // Moves a draft to a smaller sheet.
 part of draft
 
-// The size of the smallest sheet that a draft could be moved to.
+// The size of the smallest clean area that a draft could be moved to.
 pub data Extent { width: Length, height: Length }
 
-pub fn Extent.fits(self, sheet: Sheet) -> Bool { @width <= sheet.width and @height <= sheet.height }
+pub fn Extent.fits(self, sheet: Sheet) -> Bool { sheet.holds(@width, @height) }
 
 // A strip may be wider than its parts need, so this can be less than they cover where they lie.
 pub fn Draft.extent(self, job: Job) -> Extent {
@@ -64,10 +64,10 @@ pub fn Draft.moved_to(self, sheet: Size, job: Job) -> Draft {
   spec source = Source { nodes: @nodes, closed: nodes, job, sheet: @sheet }
   proof source.lone_strips_are_alone(lone)
 
-  // The whole sheet has no parent, so a strip that's all of it takes its place.
-  whole = job.sheets[sheet].rect()
+  // The whole clean area has no parent, so a strip that's all of it takes its place.
+  spare = job.sheets[sheet]
   var top = 0
-  while lone[top] is some(strip) and nodes[top].length == whole.span(nodes[top].direction) {
+  while lone[top] is some(strip) and nodes[top].length == spare.clean_span(nodes[top].direction) {
     invariant source.can_be_top(top, job.sheets[sheet])
     decreases nodes.size - top
 

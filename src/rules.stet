@@ -169,6 +169,8 @@ spec fn inside_bands(trim: Trim, width: Int, height: Int) -> Region {
   }
 }
 
+pub spec fn clean(sheet: Sheet) -> Region { inside_bands(sheet.trim, sheet.width, sheet.height) }
+
 pub spec fn Region.span(self, direction: Direction) -> Int {
   if direction == :vertical { @width } else { @height }
 }
@@ -250,7 +252,17 @@ pub spec fn is_widest_first(tree: Tree) -> Bool {
   }
 }
 
-// Every rule about one sheet.
+// No part includes any of a rough band.
+pub spec fn keeps_off_the_bands(layout: Layout, job: Job) -> Bool {
+  sheet = job.sheets.get(layout.sheet) else return false
+  every part in layout.parts {
+    every x: Int, y: Int {
+      if covers(part.rect, x, y) { is_clean_spot(sheet.width, sheet.height, sheet.trim, x, y) }
+    }
+  }
+}
+
+// Every rule about following one sheet's cuts.
 pub spec fn is_sound(layout: Layout, job: Job) -> Bool {
   sheet = job.sheets.get(layout.sheet) else return false
   can_be_followed(sheet, layout.cuts, job.blade_width)
@@ -286,15 +298,15 @@ pub spec fn stays_within_stock(plan: Plan, job: Job) -> Bool {
 }
 
 // Whether the piece could be cut from the sheet, if it were the only one. With no change of
-// direction, it has to span the sheet.
+// direction, it has to span the whole sheet, so only the bands along the cuts can come off.
 pub spec fn can_give(sheet: Sheet, piece: Piece, may_change_direction: Bool) -> Bool {
   can_give_size(sheet, piece.width, piece.height, may_change_direction)
     or (piece.may_turn and can_give_size(sheet, piece.height, piece.width, may_change_direction))
 }
 
 spec fn can_give_size(sheet: Sheet, width: Int, height: Int, may_change_direction: Bool) -> Bool {
-  width <= sheet.width
-    and height <= sheet.height
+  width <= clean(sheet).width
+    and height <= clean(sheet).height
     and (may_change_direction or width == sheet.width or height == sheet.height)
 }
 

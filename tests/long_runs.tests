@@ -1,5 +1,5 @@
 // Large orders of a few kinds of piece. Each limit is 2% above what a simple plan is known to take.
-import sheetcut { Job, Piece, Sheet, plan }
+import sheetcut { Job, Piece, Sheet, Trim, plan }
 
 const ample = 1_000_000
 
@@ -80,4 +80,10 @@ test "a hundred times six kinds of panel that take 338 boards take at most 34,47
   }
 
   expect_all_placed(job, 34_476)
+}
+
+test "a long run on trimmed boards takes about as many as it would on boards of their clean size" {
+  set_time_limit(120s)
+  rough = Sheet { width: 2460, height: 1240, quantity: ample, trim: Trim.all_round(10) }
+  expect_all_placed(Job { ..panels(4000, 45_000, 16_000), sheets: [rough] }, 8160)
 }
