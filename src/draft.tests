@@ -1,4 +1,4 @@
-import ./job { Piece, Sheet }
+import ./job { Piece, Sheet, Trim }
 import ./tree { lay_out }
 
 const small_job = Job {
@@ -122,4 +122,26 @@ test "a moved draft's strips are narrowed to fit the smaller sheet" {
 test "moving a draft never spends a change of direction where no cut is made" {
   expect with_one_row().on_offcut(62, 30) == ([(0, 0), (32, 0)], 2)
   expect with_one_row().on_offcut(each(62, 70), 20) == ([(0, 0), (32, 0)], 1)
+}
+
+// A row of parts that spans a rough sheet's clean area, once it's moved to an offcut with no trim.
+fn moved_from_rough_sheet(count: Int, width: Length, height: Length) -> Draft {
+  rough = Sheet { width: 100, height: 50, trim: Trim { top: 30 } }
+  job = Job { ..small_job, sheets: [rough, Sheet { width, height }], max_direction_changes: 1 }
+  var draft = Draft.new(job, 0, :vertical)
+  for _ in 0..count {
+    draft.place(0, Fit { piece: 0, length: 30, breadth: 20, is_crosswise: false }, job)
+  }
+
+  draft.moved_to(1, job)
+}
+
+test "parts that spanned their clean area are cut to length in a larger one" {
+  expect moved_from_rough_sheet(2, 70, 20).space_sizes() == [(6, 20)]
+  expect moved_from_rough_sheet(2, 70, 40).space_sizes() == [(6, 40), (18, 30), (18, 30)]
+}
+
+test "a part that's moved to a larger clean area spends no change of direction without a cut" {
+  expect moved_from_rough_sheet(1, 30, 40).space(0)
+    == Space { node: 0, level: 0, direction: :horizontal, room: 18, breadth: 30 }
 }

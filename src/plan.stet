@@ -83,7 +83,7 @@ pub spec fn is_worth_cutting(layout: Layout, job: Job) -> Bool {
 spec fn needs_its_sheet(layout: Layout, spare: [Size], job: Job) -> Bool {
   job.sheets.get(layout.sheet) is some(started) and every i, sheet in job.sheets {
     (spare.get(i) else 0) == 0
-      or not (rules.is_smaller(sheet, started) and rules.are_inside(layout.parts, sheet))
+      or not (rules.is_smaller(sheet, started) and rules.are_inside(layout.parts, started, sheet))
   }
 }
 
@@ -99,7 +99,9 @@ fn layout_of(draft: Draft, job: Job) -> Layout {
   }
 
   claim every sheet in job.sheets {
-    if rules.are_inside(result.parts, sheet) { draft.extent(job).fits(sheet) }
+    if rules.are_inside(result.parts, job.sheets[draft.sheet], sheet) {
+      draft.extent(job).fits(sheet)
+    }
   }
 
   claim never panics

@@ -46,7 +46,8 @@ fn Draft.closed_up(self, job: Job) -> List<Node> {
   nodes
 }
 
-// The same parts on a smaller sheet, lying the same way, with their strips closed up.
+// The same parts on a smaller sheet, lying the same way, with their strips closed up. If it has
+// less trim, its clean area may be the larger.
 //
 // A strip may then be the whole of its panel, which would use up changes of direction without a
 // cut. So both are left out, and what's in the strip is cut from the panel's parent.
@@ -64,8 +65,18 @@ pub fn Draft.moved_to(self, sheet: Size, job: Job) -> Draft {
   spec source = Source { nodes: @nodes, closed: nodes, job, sheet: @sheet }
   proof source.lone_strips_are_alone(lone)
 
-  // The whole clean area has no parent, so a strip that's all of it takes its place.
   spare = job.sheets[sheet]
+  Node { direction, length, breadth, .. } = nodes[0]
+  if nodes is [_, Node { piece: some(piece), .. }]
+      and length == spare.clean_span(direction)
+      and breadth < spare.clean_span(direction.other()) {
+    // The only part now spans the clean area the other way, so the cut that frees it comes first.
+    var moved = Draft.new(job, sheet, direction.other())
+    moved.place(0, Fit { piece, length: breadth, breadth: length, is_crosswise: false }, job)
+    return moved
+  }
+
+  // The whole clean area has no parent, so a strip that's all of it takes its place.
   var top = 0
   while lone[top] is some(strip) and nodes[top].length == spare.clean_span(nodes[top].direction) {
     invariant source.can_be_top(top, job.sheets[sheet])
@@ -96,8 +107,10 @@ pub fn Draft.moved_to(self, sheet: Size, job: Job) -> Draft {
       continue
     }
 
-    last = moved.add_strip(home, node.breadth, job)
+    var last = moved.add_strip(home, node.breadth, job)
     if node.piece is some(piece) {
+      // A part that spanned its old clean area has to be cut to length in a larger one.
+      if node.length < moved.nodes[last].length { last = moved.add_strip(last, node.length, job) }
       moved.make_part(last, piece, proof_only(job))
       proof source.adding_a_part(index, homes, before, moved.nodes)
     } else {

@@ -347,17 +347,19 @@ pub spec fn withholds_nothing(plan: Plan, job: Job) -> Bool {
   }
 }
 
-// It's smaller in area, and neither wider nor taller.
+// As a whole, it's smaller in area, and neither wider nor taller.
 pub spec fn is_smaller(sheet: Sheet, other: Sheet) -> Bool {
   sheet.width * sheet.height < other.width * other.height
     and sheet.width <= other.width
     and sheet.height <= other.height
 }
 
-// The parts, lying where they are, would all be inside this sheet.
-pub spec fn are_inside(parts: [Part], sheet: Sheet) -> Bool {
+// The parts of the started sheet would all be in this one's clean area, with their positions
+// measured from each clean area's top left corner.
+pub spec fn are_inside(parts: [Part], started: Sheet, sheet: Sheet) -> Bool {
   every part in parts {
-    part.rect.x + part.rect.width <= sheet.width and part.rect.y + part.rect.height <= sheet.height
+    part.rect.x - clean(started).x + part.rect.width <= clean(sheet).width
+      and part.rect.y - clean(started).y + part.rect.height <= clean(sheet).height
   }
 }
 
@@ -366,7 +368,7 @@ pub spec fn starts_no_oversized_sheet(plan: Plan, job: Job) -> Bool {
   every layout in plan.layouts {
     job.sheets.get(layout.sheet) is some(started) and every i, sheet in job.sheets {
       plan.layouts.count(other => other.sheet == i) == sheet.quantity
-        or not (is_smaller(sheet, started) and are_inside(layout.parts, sheet))
+        or not (is_smaller(sheet, started) and are_inside(layout.parts, started, sheet))
     }
   }
 }

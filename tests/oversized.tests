@@ -1,5 +1,5 @@
 // No sheet is started where a smaller one in stock would do.
-import sheetcut { Job, Piece, Plan, Sheet, plan }
+import sheetcut { Job, Piece, Plan, Sheet, Trim, plan }
 
 const ample = 1_000_000
 
@@ -13,8 +13,10 @@ pub fn smaller_sheets_that_would_do(job: Job, result: Plan) -> List<(Size, Size)
       is_smaller =
         other.area() < sheet.area() and other.width <= sheet.width and other.height <= sheet.height
       holds_all = layout.parts.all(part => {
-        part.rect.x + part.rect.width <= other.width
-          and part.rect.y + part.rect.height <= other.height
+        x = part.rect.x - sheet.trim.left + other.trim.left
+        y = part.rect.y - sheet.trim.top + other.trim.top
+        x + part.rect.width <= other.width - other.trim.right
+          and y + part.rect.height <= other.height - other.trim.bottom
       })
 
       if is_smaller and holds_all { found.push((layout.sheet, index)) }
@@ -62,4 +64,31 @@ test "with no search, a large sheet isn't started for a part that a smaller one 
   result = plan(job, effort: 0)
   expect result.unplaced.is_empty()
   expect smaller_sheets_that_would_do(job, result) == []
+}
+
+// The sheet that a job of one piece has it on, and where.
+fn place_of(width: Int, height: Int, take sheets: List<Sheet>, effort: Size) -> (Int, Int, Int) {
+  layout =
+    plan(Job { pieces: [Piece { width, height }], sheets, blade_width: 3 }, effort).layouts[0]
+  (layout.sheet, layout.parts[0].rect.x, layout.parts[0].rect.y)
+}
+
+test "an offcut is only used if the piece fits its clean area" {
+  sheets: List<Sheet> = [
+    Sheet { width: 2440, height: 1220, quantity: ample, trim: Trim.all_round(10) },
+    Sheet { width: 800, height: 600, trim: Trim { left: 15 } },
+  ]
+
+  effort = each(0, 10)
+  expect place_of(785, 600, sheets, effort) == (1, 15, 0)
+  expect place_of(786, 600, sheets, effort) == (0, 10, 10)
+}
+
+test "sheets are compared by their whole sizes, and not by their clean areas" {
+  sheets: List<Sheet> = [
+    Sheet { width: 1000, height: 1000, trim: Trim.all_round(100) },
+    Sheet { width: 900, height: 900 },
+  ]
+
+  expect place_of(800, 800, sheets, each(0, 10)) == (1, 0, 0)
 }

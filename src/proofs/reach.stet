@@ -75,9 +75,11 @@ pub proof fn parts_are_not_inside_less(layout: Layout, job: Job, width: Int, hei
   require rules.is_sound(layout, job)
   require reaches(layout.tree, width, height, job.sheets[layout.sheet], job.blade_width)
   claim every sheet in job.sheets {
-    if rules.are_inside(layout.parts, sheet) { width <= sheet.width and height <= sheet.height }
+    if rules.are_inside(layout.parts, job.sheets[layout.sheet], sheet) {
+      width <= sheet.width and height <= sheet.height
+    }
   } by {
-    if rules.are_inside(layout.parts, sheet) {
+    if rules.are_inside(layout.parts, job.sheets[layout.sheet], sheet) {
       spec whole = rules.whole(job.sheets[layout.sheet])
 
       reach_is_within(layout.tree, whole, :vertical, sheet.width, job.blade_width)
