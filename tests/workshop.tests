@@ -1,7 +1,10 @@
 // Carries out plans on a grid of unit squares, as someone at a saw would. It's written from the
 // spec's words, and uses none of the package's geometry.
+import arrays
 import random
-import sheetcut { Direction, Job, Layout, Piece, Plan, Rect, Sheet, Tree, UsefulSize, plan }
+import sheetcut {
+  Direction, Job, Layout, Piece, Plan, Rect, Remnant, Sheet, Tree, Trim, UsefulSize, plan,
+}
 import ./oversized { smaller_sheets_that_would_do }
 
 type Square = (Int, Int)
@@ -13,6 +16,50 @@ fn squares(rect: Rect) -> List<Square> {
   }
 
   all
+}
+
+fn is_clean(sheet: Sheet, square: Square) -> Bool {
+  (x, y) = square
+  Trim { top, bottom, left, right } = sheet.trim
+  left <= x < sheet.width - right and top <= y < sheet.height - bottom
+}
+
+fn as_stock(remnant: Remnant) -> Sheet {
+  Sheet { width: remnant.rect.width, height: remnant.rect.height, trim: remnant.trim }
+}
+
+// Parts are clean, and a remnant that's listed as stock is clean just where it was on the sheet.
+fn expect_bands_are_known(sheet: Sheet, layout: Layout) {
+  for part in layout.parts {
+    expect squares(part.rect).all(square => is_clean(sheet, square))
+  }
+
+  for remnant in layout.remnants {
+    Rect { x, y, width, height } = remnant.rect
+    offcut = as_stock(remnant)
+    expect squares(remnant.rect).all(square => {
+      is_clean(offcut, (square.0 - x, square.1 - y)) == is_clean(sheet, square)
+    })
+
+    (columns, rows) = (List.filled_by(width, i => x + i), List.filled_by(height, i => y + i))
+    expect remnant.trim == Trim {
+      top: rows.count(row => row < sheet.trim.top),
+      bottom: rows.count(row => row >= sheet.height - sheet.trim.bottom),
+      left: columns.count(column => column < sheet.trim.left),
+      right: columns.count(column => column >= sheet.width - sheet.trim.right),
+    }
+  }
+}
+
+// Whether this is the cut for the sheet's top or left band.
+fn takes_off_band(job: Job, sheet: Sheet, panel: Rect, direction: Direction, offset: Int) -> Bool {
+  (start, band) = if direction == :vertical {
+    (panel.x, sheet.trim.left)
+  } else {
+    (panel.y, sheet.trim.top)
+  }
+
+  start == 0 and band > 0 and offset == band - job.blade_width
 }
 
 // Follows the sequence, and compares what's left on the table with what the layout lists.
@@ -38,8 +85,10 @@ fn expect_cuts_work(job: Job, layout: Layout) {
       }
     }
 
-    expect 0 < near.size < panel.size
-    loose.push(near)
+    expect layout.parts.any(part => panel.has((part.rect.x, part.rect.y)))
+    expect near.size < panel.size
+    expect near.size > 0 or takes_off_band(job, sheet, cut.panel, cut.direction, cut.offset)
+    if not near.is_empty() { loose.push(near) }
     if not far.is_empty() { loose.push(far) }
     if i > 0 and layout.cuts[i - 1].direction != cut.direction { changes += 1 }
   }
@@ -83,13 +132,21 @@ fn beyond(rect: Rect, direction: Direction, distance: Int) -> Rect {
 }
 
 // The panel, direction and offset of each cut that a tree describes, one level after another.
-fn cuts_of(tree: Tree, whole: Rect, job: Job) -> List<(Rect, Direction, Int)> {
+fn cuts_of(tree: Tree, sheet: Sheet, job: Job) -> List<(Rect, Direction, Int)> {
+  whole = Rect { x: 0, y: 0, width: sheet.width, height: sheet.height }
   var found = List<(Rect, Direction, Int)>(), level: List<(Tree, Rect)> = [(tree, whole)]
   while not level.is_empty() {
     for (branch, rect) in replace(edit level, []) {
-      :strips(direction, strips) = branch else continue
+      var beside_band = copy branch, at = 0
+      if branch is :trim(direction, offset, rest) {
+        expect takes_off_band(job, sheet, rect, direction, offset)
+        expect rest is :part(_) or (rest is :strips(way, _) and way == direction)
+        found.push((rect, direction, offset))
+        (beside_band, at) = (rest, offset + job.blade_width)
+      }
+
+      :strips(direction, strips) = beside_band else continue
       expect strips.map(strip => -strip.size).is_sorted()
-      var at = 0
       for strip in strips {
         (rest, inner) = match direction {
           :vertical => (
@@ -128,7 +185,7 @@ fn expect_lists_agree(job: Job, layout: Layout) {
   described = parts_of(layout.tree, whole, job.blade_width)
   expect described.size == layout.parts.size
   expect layout.parts.all(part => described.has((part.piece, part.rect)))
-  expect cuts_of(layout.tree, whole, job)
+  expect cuts_of(layout.tree, sheet, job)
     == layout.cuts.map(cut => (cut.panel, cut.direction, Int(cut.offset)))
 
   expect layout.remnants.map(remnant => -remnant.rect.area()).is_sorted()
@@ -139,7 +196,7 @@ fn expect_lists_agree(job: Job, layout: Layout) {
   }
 
   for remnant in layout.remnants {
-    expect remnant.is_useful == fits(wanted, remnant.rect.width, remnant.rect.height, true)
+    expect remnant.is_useful == fits(wanted, as_stock(remnant), true)
   }
 }
 
@@ -150,10 +207,25 @@ fn ways_to_lie(piece: Piece) -> List<(Int, Int)> {
   sizes
 }
 
-// With no change of direction, a piece has to span the rectangle one way or the other.
-fn fits(piece: Piece, width: Int, height: Int, may_change: Bool) -> Bool {
-  ways_to_lie(piece)
-    .any(((w, h)) => w <= width and h <= height and (may_change or w == width or h == height))
+// Whether cuts that only run this way could free the piece. They can't trim a band that crosses
+// them, so it has to reach both of those edges.
+fn fits_between_cuts(piece: Piece, sheet: Sheet, direction: Direction) -> Bool {
+  ways_to_lie(piece).any(((w, h)) => {
+    is_clean_in_corner(w, h, sheet)
+      and if direction == :vertical { h == sheet.height } else { w == sheet.width }
+  })
+}
+
+fn is_clean_in_corner(width: Int, height: Int, sheet: Sheet) -> Bool {
+  is_clean(sheet, (sheet.trim.left + width - 1, sheet.trim.top + height - 1))
+}
+
+fn fits(piece: Piece, sheet: Sheet, may_change: Bool) -> Bool {
+  if may_change {
+    return ways_to_lie(piece).any(((w, h)) => is_clean_in_corner(w, h, sheet))
+  }
+
+  Direction.all.any(direction => fits_between_cuts(piece, sheet, direction))
 }
 
 // The directions of the cuts that lead from the whole sheet to this panel, last first.
@@ -163,14 +235,11 @@ fn cuts_that_free(layout: Layout, panel: Rect) -> List<Direction> {
 }
 
 // Once a remnant has used up the changes of direction, it can only be cut the way that it was last.
-fn remnant_could_give(job: Job, layout: Layout, remnant: Rect, piece: Piece) -> Bool {
-  directions = cuts_that_free(layout, remnant)
+fn remnant_could_give(job: Job, layout: Layout, remnant: Remnant, piece: Piece) -> Bool {
+  directions = cuts_that_free(layout, remnant.rect)
   changes = directions.chunks_by(direction => direction).size - 1
-  may_change = job.max_direction_changes != some(changes)
-  ways_to_lie(piece).any(((w, h)) => {
-    spans = if directions[0] == :vertical { h == remnant.height } else { w == remnant.width }
-    w <= remnant.width and h <= remnant.height and (may_change or spans)
-  })
+  if job.max_direction_changes != some(changes) { return fits(piece, as_stock(remnant), true) }
+  fits_between_cuts(piece, as_stock(remnant), directions[0])
 }
 
 // Nothing is left out that a spare sheet or a remnant could have given.
@@ -179,20 +248,17 @@ fn expect_nothing_withheld(job: Job, result: Plan) {
   for entry in result.unplaced {
     piece = job.pieces[entry.piece]
     expect entry.quantity > 0
-    expect (entry.reason == :too_large)
-      == not job.sheets.any(sheet => fits(piece, sheet.width, sheet.height, true))
+    expect (entry.reason == :too_large) == not job.sheets.any(sheet => fits(piece, sheet, true))
     expect (entry.reason == :out_of_stock)
-      == job.sheets.any(sheet => fits(piece, sheet.width, sheet.height, may_change))
+      == job.sheets.any(sheet => fits(piece, sheet, may_change))
 
     for i, sheet in job.sheets {
       is_spare = result.layouts.count(layout => layout.sheet == i) < sheet.quantity
-      expect not (is_spare and fits(piece, sheet.width, sheet.height, may_change))
+      expect not (is_spare and fits(piece, sheet, may_change))
     }
 
     for layout in result.layouts {
-      expect not layout.remnants.any(
-        remnant => remnant_could_give(job, layout, remnant.rect, piece)
-      )
+      expect not layout.remnants.any(remnant => remnant_could_give(job, layout, remnant, piece))
     }
   }
 }
@@ -202,6 +268,7 @@ fn expect_good_plan(job: Job, effort: Size) {
   for layout in result.layouts {
     expect_cuts_work(job, layout)
     expect_lists_agree(job, layout)
+    expect_bands_are_known(job.sheets[layout.sheet], layout)
   }
 
   for i in 1..result.layouts.size {
@@ -297,6 +364,73 @@ test "two thousand greedy plans with a rack of offcuts can be carried out" {
 
 test "long runs' plans with a rack of offcuts can be carried out" {
   var job = job_with_offcuts(each(0..12))
+  for edit piece in job.pieces { piece.quantity *= 13 }
+  for edit sheet in job.sheets { sheet.quantity *= 7 }
+  expect_good_plan(job, 1)
+}
+
+// Gives about half of the edges a band, which may be narrower or wider than the blade.
+fn with_rough_edges(take job: Job, seed: Int) -> Job {
+  var rng = random.new(seed + 1)
+  for edit sheet in job.sheets {
+    [top, bottom, left, right] = arrays.map([0; 4], _ => max(rng.between(-4, 5), 0))
+    sheet.trim = Trim { top, bottom, left, right }
+  }
+
+  job
+}
+
+test "any small job's plan on rough sheets can be carried out" (seed: u32, is_searched: Bool) {
+  expect_good_plan(with_rough_edges(random_job(seed), seed), Int(is_searched))
+}
+
+test "three hundred small jobs' plans on rough sheets can be carried out" {
+  seed = each(0..300)
+  expect_good_plan(with_rough_edges(each(random_job(seed), job_with_offcuts(seed)), seed), 1)
+}
+
+test "four thousand greedy plans on rough sheets can be carried out" {
+  set_time_limit(120s)
+  for seed in 0..2000 {
+    expect_good_plan(with_rough_edges(random_job(seed), seed), 0)
+    expect_good_plan(with_rough_edges(job_with_offcuts(seed), seed), 0)
+  }
+}
+
+// Sheets that are much alike, and pieces that span their whole or their clean sizes. So the bands
+// decide which cuts are needed, and a smaller sheet often has the larger clean area.
+fn tight_job(seed: Int) -> Job {
+  var rng = random.new(seed)
+  sheets = List.filled_by(rng.between(1, 5), _ => Sheet {
+    width: rng.between(9, 11),
+    height: rng.between(9, 11),
+    quantity: rng.between(1, 2),
+  })
+
+  var job = with_rough_edges(Job { pieces: [], sheets, blade_width: rng.below(3) }, seed)
+  job.max_direction_changes = rng.below(3)
+  for _ in 0..rng.between(1, 5) {
+    Sheet { width, height, trim, .. } = job.sheets[rng.below(job.sheets.size)]
+    clean = (max(width - trim.left - trim.right, 1), max(height - trim.top - trim.bottom, 1))
+    job.pieces.push(Piece {
+      width: if rng.chance(0.6) { clean.0 } else { rng.between(1, width) },
+      height: if rng.chance(0.6) { clean.1 } else { rng.between(1, height) },
+      quantity: rng.between(1, 2),
+      may_turn: rng.chance(0.3),
+    })
+  }
+
+  job
+}
+
+test "plans for pieces that span rough sheets can be carried out" {
+  set_time_limit(120s)
+  for seed in 0..4000 { expect_good_plan(tight_job(seed), Int(seed % 20 == 0)) }
+}
+
+test "long runs' plans on rough sheets can be carried out" {
+  seed = each(0..12)
+  var job = with_rough_edges(job_with_offcuts(seed), seed)
   for edit piece in job.pieces { piece.quantity *= 13 }
   for edit sheet in job.sheets { sheet.quantity *= 7 }
   expect_good_plan(job, 1)
