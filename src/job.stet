@@ -101,7 +101,8 @@ internal fn Sheet.clean_span(self, direction: Direction) -> Int {
 
 // Whether a rectangle of this size fits in the clean area.
 internal fn Sheet.holds(self, width: Int, height: Int) -> Bool {
-  (width <= @clean_span(:vertical)) & (height <= @clean_span(:horizontal))
+  if width > @width or height > @height { return false }  // This saves a look at the trim.
+  width <= @clean_span(:vertical) and height <= @clean_span(:horizontal)
 }
 
 // How far each of the sheet's bands reaches into a rectangle on it.
