@@ -99,6 +99,10 @@ internal fn Sheet.clean_span(self, direction: Direction) -> Int {
   @rect().span(direction) - @trim.near(direction) - @trim.far(direction)
 }
 
+internal fn Sheet.clean_area(self) -> Int {
+  max(@clean_span(:vertical), 0) * max(@clean_span(:horizontal), 0)
+}
+
 // Whether a rectangle of this size fits in the clean area.
 internal fn Sheet.holds(self, width: Int, height: Int) -> Bool {
   if width > @width or height > @height { return false }  // This saves a look at the trim.

@@ -36,7 +36,7 @@ data Phase {
   start: Int,
   end: Budget,
   heat: F64,
-  sheet_area: F64,  // The largest that's in use, which scales a remnant's worth to an area.
+  sheet_area: F64,  // The largest clean area in use, which scales a remnant's worth to an area.
 }
 
 // A few sheets of a packing, as they are and as they could be.
@@ -304,7 +304,7 @@ fn Search.begin(self, percent: Int) -> Phase {
   claim never panics
 
   part_count = @best.drafts.sum(draft => F64(draft.pieces().size))
-  largest = @best.drafts.map(draft => @job.sheets[draft.sheet].area()).max()
+  largest = @best.drafts.map(draft => @job.sheets[draft.sheet].clean_area()).max()
   Phase {
     start: @work,
     end: @work + (@budget - @work) * percent / 100,

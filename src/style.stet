@@ -8,7 +8,8 @@ pub type Order = area | long_side | height | width
 // How a piece that may turn should lie, wherever there's room for it to.
 pub type Lie = either | wide | tall
 
-// Which sheet to start, of those that a piece fits.
+// Which sheet to start, of those that a piece fits. The largest has the most clean area, and the
+// smallest costs the least.
 pub type Stock = largest | smallest | random
 
 pub data Style {
@@ -36,7 +37,7 @@ pub fn Style.priority(self, job: Job, index: Size) -> F64 {
 
 pub fn Style.sheet_priority(self, job: Job, sheet: Size, piece: Size) -> F64 {
   match @stock {
-    :largest => F64(job.sheets[sheet].area())
+    :largest => F64(job.sheets[sheet].clean_area())
     :smallest => -F64(job.sheets[sheet].area())
     :random => @noise([sheet, piece])
   }

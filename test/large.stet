@@ -1,6 +1,6 @@
 // Plans jobs that are too large for the tests' grid. The proofs don't cover time or memory.
 import random
-import sheetcut { Job, Piece, Sheet, plan }
+import sheetcut { Job, Piece, Sheet, Trim, plan }
 
 fn expect_all_placed(title: Str, job: Job) {
   result = plan(job, effort: 1)
@@ -16,9 +16,16 @@ fn main() {
     blade_width: 1,
   })
 
+  expect_all_placed("labels on rough sheets", Job {
+    pieces: [Piece { width: 9, height: 7, quantity: 1_000_000 }],
+    sheets: [Sheet { width: 110, height: 90, quantity: 10_000, trim: Trim.all_round(5) }],
+    blade_width: 1,
+    max_direction_changes: 1,
+  })
+
   // Each of these spans what's left of the sheet, so the tree is as deep as there are pieces.
   side = 50_000
-  expect_all_placed("nested strips", Job {
+  nested = Job {
     pieces: List.filled_by(2 * side - 1, index => {
       left = side - (index + 1) / 2
       if index % 2 == 0 {
@@ -29,7 +36,11 @@ fn main() {
     }),
     sheets: [Sheet { width: side, height: side }],
     blade_width: 0,
-  })
+  }
+
+  expect_all_placed("nested strips", nested)
+  rough = Sheet { width: side + 20, height: side + 20, trim: Trim.all_round(10) }
+  expect_all_placed("nested strips on a rough sheet", Job { ..nested, sheets: [rough] })
 
   var rng = random.new(1)
   expect_all_placed("panels", Job {

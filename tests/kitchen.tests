@@ -2,7 +2,7 @@
 // They're totals over ten jobs, since any change to the search makes some jobs a little better and
 // some a little worse.
 import random
-import sheetcut { Job, Piece, Plan, Sheet, plan }
+import sheetcut { Job, Piece, Plan, Sheet, Trim, plan }
 
 // The 80 panels, of 50 kinds, for six floor cabinets and four wall cabinets, in millimeters.
 fn kitchen(seed: Int, take sheets: List<Sheet>) -> Job {
@@ -66,4 +66,26 @@ test "with two changes of direction, ten kitchens take 83 boards and leave large
   })
 
   expect 100 * remnants.sum(areas => areas.max() else 0) / remnants.sum(areas => areas.sum()) >= 42
+}
+
+test "ten kitchens take at most one more trimmed board than they would boards of the clean size" {
+  set_time_limit(120s)
+  (band, limit) = each((10, 1), (500, 2))
+  rough = Sheet {
+    width: 2440 + 2 * band,
+    height: 1220 + 2 * band,
+    quantity: 20,
+    trim: Trim.all_round(band),
+  }
+
+  counts = [boards(20), rough].map(sheet => {
+    plans = List.filled_by(10, seed => {
+      plan(Job { ..kitchen(seed, [sheet]), max_direction_changes: limit }, effort: 2)
+    })
+
+    expect plans.all(result => result.unplaced.is_empty())
+    plans.sum(result => result.layouts.size)
+  })
+
+  expect counts[1] <= counts[0] + 1
 }

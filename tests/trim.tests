@@ -104,3 +104,14 @@ test "cards keep off a press sheet's gripper margin" {
 
   expect result.unplaced.is_empty() and result.layouts.size == sheet_count
 }
+
+test "of two sheets with the same cost, even a greedy plan takes the one with less trim" {
+  rough = Sheet { ..board, quantity: 100, trim: Trim.all_round(200) }
+  job = Job {
+    pieces: [Piece { width: 600, height: 590, quantity: 80 }],
+    sheets: [rough, Sheet { ..board, quantity: 100 }],
+    blade_width: 3,
+  }
+
+  expect plan(job, effort: 0).layouts.map(layout => layout.sheet) == List.filled(10, 1)
+}
