@@ -85,10 +85,23 @@ pub fn Bench.cut(edit self, panel: Size, direction: Direction, offset: Length) -
 // Takes a band off a panel's top or left edge. Here it's the far side that keeps the number, since
 // the blade may leave nothing on the near one.
 pub fn Bench.trim(edit self, panel: Size, direction: Direction, offset: Offset) {
+  proved require panel < @panels.size
+  proved require 0 < offset + @blade_width < @panels[panel].rect.span(direction)
+  claim never panics
+
   cut = @panels[panel].rect.cut(direction, offset, @blade_width)
+  proof sides_add_up(cut, @blade_width)
   record(cut, edit @cuts, edit @direction_changes)
   @panels[panel] = Panel { rect: cut.far else panic("the band is the whole panel") }
   if cut.near is some(band) { @panels.push(Panel { rect: band }) }
+}
+
+proof fn sides_add_up(cut: Cut, blade_width: Int) {
+  require rules.runs_across(cut, blade_width)
+  claim rules.area(cut.panel)
+    == rules.area(cut.loss)
+      + (if cut.near is some(near) { rules.area(near) } else { 0 })
+      + if cut.far is some(far) { rules.area(far) } else { 0 }
 }
 
 fn record(cut: Cut, edit cuts: List<Cut>, edit direction_changes: Size) {

@@ -4,6 +4,7 @@ import ./geometry { Direction }
 import ./job { Job, Piece, Sheet }
 import ./rules
 import ./style { Style }
+import ./tree { can_cut_first }
 
 pub data Choice {
   fit: Fit,
@@ -57,7 +58,9 @@ pub fn best_start(job: Job, style: Style, piece: Size, sheet: Size) -> (Directio
   claim (result is not none)
     == rules.can_give(job.sheets[sheet], job.pieces[piece], rules.may_change_direction(job))
   claim if result is some((direction, choice)) {
-    choice.fit.piece == piece and choice.fit.suits(whole_space(job, sheet, direction), job)
+    choice.fit.piece == piece
+      and choice.fit.suits(whole_space(job, sheet, direction), job)
+      and can_cut_first(job, job.sheets[sheet], direction)
   }
 
   var best: (Direction, Choice)? = none

@@ -5,7 +5,10 @@ import ./job { Job, Sheet }
 import ./layout { Strip, Tree }
 import ./proofs/reach { least_room, none_reaches_further, reach, reaches }
 import ./rules
-import ./tree { can_be_cut, fits_sheet, is_part_size, parts_for, room_taken }
+import ./tree {
+  can_be_cut, can_cut_first, fits_clean_area, is_part_size, parts_for, room_taken,
+  takes_off_no_band,
+}
 
 part resize, proofs/draft, proofs/resize
 
@@ -101,7 +104,7 @@ pub fn whole_space(job: Job, sheet: Size, direction: Direction) -> Space {
 }
 
 pub fn Draft.new(job: Job, sheet: Size, direction: Direction) -> Draft {
-  proved require sheet < job.sheets.size
+  proved require sheet < job.sheets.size and can_cut_first(job, job.sheets[sheet], direction)
   claim result.is_valid(job) and result.sheet == sheet and result.part_area == 0
   claim result.node_count() == 1 and result.space(0) == whole_space(job, sheet, direction)
   claim every piece: Int { result.parts_for(piece) == 0 }
@@ -387,7 +390,7 @@ fn Draft.wrap(edit self, job: Job) {
 
 pub fn Draft.tree(self, job: ProofOnly<Job>) -> Tree {
   proved require @is_in_use(job)
-  claim fits_sheet(result, job, @sheet) and rules.is_widest_first(result)
+  claim fits_clean_area(result, job, job.sheets[@sheet]) and rules.is_widest_first(result)
   claim every piece: Int { parts_for(result, piece) == @parts_for(piece) }
   claim reaches(
     result,
@@ -435,6 +438,7 @@ fn Node.tree(self, take strips: List<Strip>, job: ProofOnly<Job>) -> Tree {
   proved require room_taken(strips, job.blade_width) <= @length + job.blade_width
   claim can_be_cut(result, job, @direction, @length, @breadth, @level)
     and rules.is_widest_first(result)
+    and takes_off_no_band(result)
   claim every piece: Int {
     parts_for(result, piece) == Int(@is_part_for(piece)) + parts_among(old strips, piece)
   }

@@ -6,6 +6,7 @@ import ./layout { Layout }
 import ./packing {
   Packing, count_of_piece, is_out_of_stock, is_oversized, parts_placed, sheets_started,
 }
+import ./proofs/inside { parts_are_clean }
 import ./proofs/reach { parts_are_not_inside_less }
 import ./rules
 import ./tree { lay_out }
@@ -77,7 +78,10 @@ pub fn of_packing(job: Job, packing: Packing) -> Plan {
 }
 
 pub spec fn is_worth_cutting(layout: Layout, job: Job) -> Bool {
-  rules.is_sound(layout, job) and layout.parts.size > 0 and rules.is_widest_first(layout.tree)
+  rules.is_sound(layout, job)
+    and rules.keeps_off_the_bands(layout, job)
+    and layout.parts.size > 0
+    and rules.is_widest_first(layout.tree)
 }
 
 spec fn needs_its_sheet(layout: Layout, spare: [Size], job: Job) -> Bool {
@@ -108,8 +112,16 @@ fn layout_of(draft: Draft, job: Job) -> Layout {
   claim terminates
 
   tree = draft.tree(proof_only(job))
+  spec clean_tree = tree
   layout = lay_out(job, draft.sheet, with_trimming(tree, job, job.sheets[draft.sheet]))
-  proof parts_are_not_inside_less(layout, job, draft.extent(job).width, draft.extent(job).height)
+  proof parts_are_clean(layout, clean_tree, job)
+  proof parts_are_not_inside_less(
+    layout,
+    clean_tree,
+    job,
+    draft.extent(job).width,
+    draft.extent(job).height,
+  )
   layout
 }
 

@@ -1,6 +1,6 @@
 // A tree of cuts, and the sequence that carries it out.
 import ./bench { Bench, whole_sheet }
-import ./geometry { Direction, Length }
+import ./geometry { Direction, Length, Offset }
 import ./job { Job, Sheet }
 import ./layout { Layout, Strip, Tree }
 import ./rules { Action, Region, calls_for, strips_call_for }
@@ -54,9 +54,38 @@ pub spec fn room_taken(strips: [Strip], blade_width: Int) -> Int {
 }
 
 pub spec fn fits_sheet(tree: Tree, job: Job, sheet: Int) -> Bool {
-  Sheet { width, height, .. } = job.sheets.get(sheet) else return false
-  can_be_cut(tree, job, :vertical, width, height, 0)
-    or can_be_cut(tree, job, :horizontal, height, width, 0)
+  job.sheets.get(sheet) is some(stock) and fits_whole_sheet(tree, job, stock)
+}
+
+pub spec fn fits_whole_sheet(tree: Tree, job: Job, sheet: Sheet) -> Bool {
+  can_be_cut(tree, job, :vertical, sheet.width, sheet.height, 0)
+    or can_be_cut(tree, job, :horizontal, sheet.height, sheet.width, 0)
+}
+
+// The sheet has a clean area, and the job lets it be trimmed if its first cuts run this way.
+pub spec fn can_cut_first(job: Job, sheet: Sheet, direction: Direction) -> Bool {
+  Region { width, height, .. } = rules.clean(sheet)
+  min(width, height) >= 1
+    and (rules.allows_changes(job, 1) or not sheet.trim.runs(direction.other()))
+}
+
+pub spec fn takes_off_no_band(tree: Tree) -> Bool {
+  match tree {
+    :part(_) => true
+    :strips(_, strips) => every strip in strips { takes_off_no_band(strip.tree) }
+    :trim(_, _, _) => false
+  }
+}
+
+pub spec fn suits_clean_area(tree: Tree, job: Job, sheet: Sheet, direction: Direction) -> Bool {
+  clean = rules.clean(sheet)
+  takes_off_no_band(tree)
+    and can_cut_first(job, sheet, direction)
+    and can_be_cut(tree, job, direction, clean.span(direction), clean.span(direction.other()), 0)
+}
+
+pub spec fn fits_clean_area(tree: Tree, job: Job, sheet: Sheet) -> Bool {
+  suits_clean_area(tree, job, sheet, :vertical) or suits_clean_area(tree, job, sheet, :horizontal)
 }
 
 pub spec fn parts_for(tree: Tree, piece: Int) -> Int {
@@ -100,17 +129,49 @@ pub fn lay_out(job: Job, sheet: Size, take tree: Tree) -> Layout {
       :part(piece) => bench.set_aside(task.panel, piece)
       :strips(direction, strips) =>
         cut_strips(edit bench, edit waiting, task, direction, strips, proof_only(job))
-      :trim(direction, offset, rest) => {
-        bench.trim(task.panel, direction, offset)
-
-        // The strips beside a band are at its level, and come straight after it.
-        spec place = task.place.beyond(offset + job.blade_width)
-        waiting.push_front(Task { panel: task.panel, tree: rest, place: proof_only(place) })
-      }
+      :trim(direction, offset, rest) =>
+        cut_band(edit bench, edit waiting, task, direction, offset, rest, proof_only(job))
     }
   }
 
   bench.finish(job, sheet, tree)
+}
+
+// Takes a band off the task's panel. The strips beside it are at its level, so they're cut next.
+fn cut_band(
+  edit bench: Bench,
+  edit waiting: Deque<Task>,
+  task: Task,
+  direction: Direction,
+  offset: Offset,
+  rest: Tree,
+  job: ProofOnly<Job>,
+) {
+  from rest
+  proved require are_ready(waiting.items(), bench, job)
+  proved require is_next(task.panel, task.place, waiting.items(), bench)
+  proved require task.tree == :trim(direction, offset, rest) and suits(task.tree, task.place, job)
+  claim bench.sheet == old bench.sheet and are_ready(waiting.items(), bench, job)
+  claim every action: Action {
+    times_in_all(waiting.items(), bench, action)
+      == times_in_all(old waiting.items(), old bench, action)
+        + calls_for(task.tree, task.place.region, job.blade_width, action)
+  }
+
+  claim every piece: Int {
+    parts_in_all(waiting.items(), bench, piece)
+      == parts_in_all(old waiting.items(), old bench, piece) + parts_for(rest, piece)
+  }
+
+  claim panels_to_go(waiting.items()) == panels_to_go(old waiting.items()) + panel_count(rest)
+  claim never panics
+
+  bench.trim(task.panel, direction, offset)
+  spec place = task.place.beyond(offset + job.blade_width)
+  prove are_ready(waiting.items(), bench, job)
+    and is_next(task.panel, place, waiting.items(), bench)
+  prove suits(rest, place, job)
+  waiting.push_front(Task { panel: task.panel, tree: rest, place: proof_only(place) })
 }
 
 // Divides the task's panel, and adds a task for each strip.

@@ -27,8 +27,9 @@ spec fn Node.is_whole(self, job: Job, sheet: Int) -> Bool {
   @level == 0
     and @parent == 0
     and @piece is none
-    and @length == rules.whole(stock).span(@direction)
-    and @breadth == rules.whole(stock).span(@direction.other())
+    and can_cut_first(job, stock, @direction)
+    and @length == rules.clean(stock).span(@direction)
+    and @breadth == rules.clean(stock).span(@direction.other())
 }
 
 spec fn Node.is_strip_of(self, parent: Node) -> Bool {
@@ -334,6 +335,7 @@ spec fn Node.can_have(self, strips: [Strip], job: Job) -> Bool {
   (@piece is none or strips.size == 0) and every strip in strips {
     can_be_cut(strip.tree, job, @direction.other(), @breadth, strip.size, @level + 1)
       and rules.is_widest_first(strip.tree)
+      and takes_off_no_band(strip.tree)
   }
 }
 

@@ -4,6 +4,7 @@ import ../geometry { Direction }
 import ../job { Job, Sheet }
 import ../layout { Layout, Strip, Tree }
 import ../rules { Action, Region, calls_for, strips_call_for }
+import ../trimming { keep_the_same }
 
 // The least that the parts could take of the side that cuts along `axis` divide up. The tree's
 // panel has that side `span` long. It's only used for trees that take off no bands.
@@ -65,25 +66,55 @@ pub spec fn least_room(strips: [Strip], axis: Direction, blade_width: Int) -> In
   )
 }
 
-// The tree's parts reach at least this far across and down a sheet.
+// The tree's parts reach at least this far across and down a sheet's clean area.
 pub spec fn reaches(tree: Tree, width: Int, height: Int, sheet: Sheet, blade_width: Int) -> Bool {
-  1 <= width <= reach(tree, :vertical, sheet.width, blade_width)
-    and 1 <= height <= reach(tree, :horizontal, sheet.height, blade_width)
+  1 <= width <= reach(tree, :vertical, rules.clean(sheet).width, blade_width)
+    and 1 <= height <= reach(tree, :horizontal, rules.clean(sheet).height, blade_width)
 }
 
-pub proof fn parts_are_not_inside_less(layout: Layout, job: Job, width: Int, height: Int) {
-  require rules.is_sound(layout, job)
-  require reaches(layout.tree, width, height, job.sheets[layout.sheet], job.blade_width)
+// The layout's parts are those that the tree has in the clean area.
+pub spec fn has_the_parts_of(layout: Layout, tree: Tree, job: Job) -> Bool {
+  sheet = job.sheets.get(layout.sheet) else return false
+  rules.is_sound(layout, job)
+    and keep_the_same(layout.tree, rules.whole(sheet), tree, rules.clean(sheet), job.blade_width)
+}
+
+pub proof fn parts_are_not_inside_less(
+  layout: Layout,
+  tree: Tree,
+  job: Job,
+  width: Int,
+  height: Int,
+) {
+  require has_the_parts_of(layout, tree, job)
+
+  spec started = job.sheets[layout.sheet]
+
+  require reaches(tree, width, height, started, job.blade_width)
+
   claim every sheet in job.sheets {
-    if rules.are_inside(layout.parts, job.sheets[layout.sheet], sheet) {
-      width <= sheet.width and height <= sheet.height
+    if rules.are_inside(layout.parts, started, sheet) {
+      width <= rules.clean(sheet).width and height <= rules.clean(sheet).height
     }
   } by {
-    if rules.are_inside(layout.parts, job.sheets[layout.sheet], sheet) {
-      spec whole = rules.whole(job.sheets[layout.sheet])
+    if rules.are_inside(layout.parts, started, sheet) {
+      spec clean = rules.clean(started)
+      spec room = rules.clean(sheet)
 
-      reach_is_within(layout.tree, whole, :vertical, sheet.width, job.blade_width)
-      reach_is_within(layout.tree, whole, :horizontal, sheet.height, job.blade_width)
+      prove every action: Action {
+        calls_for(tree, clean, job.blade_width, action) <= 0
+          or (ends_by(action, :vertical, clean.x + room.width)
+            and ends_by(action, :horizontal, clean.y + room.height))
+      } by {
+        prove if action is :keep(_, _) {
+          calls_for(tree, clean, job.blade_width, action)
+            == calls_for(layout.tree, rules.whole(started), job.blade_width, action)
+            == layout.parts.count(part => rules.is_keeping(action, part.rect, part.piece))
+        }
+      }
+
+      reach_is_within(tree, clean, :vertical, clean.x + room.width, job.blade_width)
+      reach_is_within(tree, clean, :horizontal, clean.y + room.height, job.blade_width)
     }
   }
 }

@@ -138,20 +138,25 @@ proof fn two_strips_take_room(nodes: [Node], a: Int, b: Int, blade_width: Int) {
 // The node has all of the parts in it, and could be the whole of this sheet.
 spec fn Source.can_be_top(self, top: Int, sheet: Sheet) -> Bool {
   node = @nodes.get(top) else return false
+  breadth = rules.clean(sheet).span(node.direction.other())
   @closed.size == @nodes.size
     and (every i in 0..top + 1 { @nodes[i].piece is none })
     and (every i in top + 1..@nodes.size { @nodes[i].parent >= top })
-    and @closed[top].length <= rules.whole(sheet).span(node.direction)
-    and @closed[top].breadth <= rules.whole(sheet).span(node.direction.other()) <= node.breadth
+    and can_cut_first(@job, sheet, node.direction)
+    and @closed[top].length <= rules.clean(sheet).span(node.direction)
+    and @closed[top].breadth <= breadth
+    and (breadth <= node.breadth or (top == 0 and rules.allows_changes(@job, 1)))
 }
 
-// The old panel's strips could be cut from this one, and its parts would keep their sizes.
-spec fn Node.can_stand_for(self, closed: Node, original: Node) -> Bool {
+// The old panel's strips could be cut from this one, and its parts would keep their sizes. Only the
+// first can be broader than it was, and then its parts can be cut to length.
+spec fn Node.can_stand_for(self, closed: Node, original: Node, job: Job) -> Bool {
   @piece is none
     and original.piece is none
     and @direction == original.direction
     and @level <= original.level
-    and closed.breadth <= @breadth <= original.breadth
+    and closed.breadth <= @breadth
+    and (@breadth <= original.breadth or (@level == 0 and rules.allows_changes(job, 1)))
 }
 
 // A node that's next in line either goes to its parent's home, or is a lone strip that's being left
@@ -161,7 +166,7 @@ spec fn Source.are_homes(self, next: Int, homes: [Size?], moved: [Node]) -> Bool
     and 1 <= next <= @nodes.size
     and (every i in 0..@nodes.size {
       if homes[i] is some(home) {
-        home < moved.size and moved[home].can_stand_for(@closed[i], @nodes[i])
+        home < moved.size and moved[home].can_stand_for(@closed[i], @nodes[i], @job)
       }
     })
     and every i in next..@nodes.size {
@@ -258,7 +263,7 @@ proof fn Source.next_strip(self, at: Int, homes: [Size?], moved: [Node]) {
   claim if homes[@closed[at].parent] is some(home) {
     home < moved.size
       and 1 <= @closed[at].breadth <= moved[home].room
-      and (@closed[at].piece is none or moved[home].breadth == @nodes[at].length)
+      and (@closed[at].piece is none or moved[home].breadth >= @nodes[at].length)
   } else {
     @nodes[at].piece is none and @is_moved_up_to(at + 1, homes, moved)
   }
@@ -283,23 +288,39 @@ proof fn Source.leaving_out(self, at: Int, strip: Int, home: Size, homes: [Size?
   giving_a_home(@closed[at + 1..], homes, strip, home, @job.blade_width)
 }
 
-// The node has been cut from its parent's home, and nothing else has changed.
+// The node has been cut from its parent's home, and no other old node has changed.
 spec fn Source.is_added(self, at: Int, homes: [Size?], before: [Node], after: [Node]) -> Bool {
   strip = @closed.get(at) else return false
   strip.parent < homes.size
     and homes[strip.parent] is some(home)
-    and home < before.size == after.size - 1
+    and home < before.size < after.size
     and (every i in 0..before.size { i == home or after[i] == before[i] })
     and after[home] == Node { ..before[home], room: after[home].room }
     and after[home].room == before[home].room - strip.breadth - @job.blade_width
     and after[before.size].is_strip_of(before[home])
     and after[before.size].breadth == strip.breadth
-    and after[before.size].piece == strip.piece
+}
+
+// The last new node is the part. It's either the strip itself, or has been cut to length from it.
+spec fn Source.is_freed(self, at: Int, strip: Int, after: [Node]) -> Bool {
+  part = after.last() else return false
+  0 <= at < @closed.size
+    and part.piece == @closed[at].piece
+    and if strip == after.size - 1 {
+      part.length == @closed[at].length
+    } else {
+      strip == after.size - 2
+        and strip >= 0
+        and part.is_strip_of(after[strip])
+        and part.breadth == @closed[at].length < after[strip].length
+        and after[strip].room == after[strip].length - part.breadth - @job.blade_width
+    }
 }
 
 proof fn Source.adding_a_part(self, at: Int, homes: [Size?], before: [Node], after: [Node]) {
   require @is_sound() and @is_moved_up_to(at, homes, before)
   require @is_added(at, homes, before, after) and @closed[at].piece is not none
+  require @is_freed(at, before.size, after)
   claim @is_moved_up_to(at + 1, homes, after)
 }
 
@@ -313,7 +334,8 @@ proof fn Source.adding_a_panel(
 ) {
   require @is_sound() and @is_moved_up_to(at, homes, before)
   require @is_added(at, homes, before, after) and @closed[at].piece is none
-  require last == before.size and after[last].room == after[last].length
+  require last == before.size == after.size - 1
+  require after[last].piece is none and after[last].room == after[last].length
 
   spec more_homes = homes.with_item_at(at, some(last))
   claim @is_moved_up_to(at + 1, more_homes, after)
