@@ -91,6 +91,8 @@ pub fn Draft.moved_to(self, sheet: Size, job: Job) -> Draft {
   proof source.top_has_room(top, homes, moved.nodes[0], sheet)
   for index in top + 1..nodes.size {
     invariant is_shaped(moved.nodes, job, sheet) and moved.sheet == sheet
+
+    // Each new panel has room for the strips that are still to come.
     invariant source.is_moved_up_to(index, homes, moved.nodes)
     invariant moved.part_area == area_of_parts(moved.nodes) == area_of_parts(@nodes[..index])
     invariant every piece: Int {

@@ -168,9 +168,6 @@ fn cut_band(
 
   bench.trim(task.panel, direction, offset)
   spec place = task.place.beyond(offset + job.blade_width)
-  prove are_ready(waiting.items(), bench, job)
-    and is_next(task.panel, place, waiting.items(), bench)
-  prove suits(rest, place, job)
   waiting.push_front(Task { panel: task.panel, tree: rest, place: proof_only(place) })
 }
 

@@ -232,7 +232,7 @@ proof fn fractions_are_ordered(a: Int, x: Int, b: Int, y: Int, c: Int, z: Int) {
   claim if a * y <= b * x and b * z <= c * y { a * z <= c * x }
 
   // Put all three over the common denominator x * y * z.
-  scaling_keeps_order(a * y, b * x, z)
-  scaling_keeps_order(b * z, c * y, x)
-  scaling_keeps_order(a * z, c * x, y)
+  scaling_keeps_order(a * y, b * x, z)  // a/x <= b/y
+  scaling_keeps_order(b * z, c * y, x)  // b/y <= c/z
+  scaling_keeps_order(a * z, c * x, y)  // a/x <= c/z
 }

@@ -105,12 +105,6 @@ pub proof fn parts_are_not_inside_less(
         calls_for(tree, clean, job.blade_width, action) <= 0
           or (ends_by(action, :vertical, clean.x + room.width)
             and ends_by(action, :horizontal, clean.y + room.height))
-      } by {
-        prove if action is :keep(_, _) {
-          calls_for(tree, clean, job.blade_width, action)
-            == calls_for(layout.tree, rules.whole(started), job.blade_width, action)
-            == layout.parts.count(part => rules.is_keeping(action, part.rect, part.piece))
-        }
       }
 
       reach_is_within(tree, clean, :vertical, clean.x + room.width, job.blade_width)

@@ -132,16 +132,7 @@ proof fn strips_keep_their_parts(
   decreases after.size - first
 
   if first < after.size {
-    spec size = after[first].size
-    prove keep_the_same(
-      after[first].tree,
-      rest.up_to(direction, size),
-      before[first].tree,
-      clean.up_to(direction, size),
-      job.blade_width,
-    )
-
-    spec beyond = rest.beyond(direction, size + job.blade_width)
+    spec beyond = rest.beyond(direction, after[first].size + job.blade_width)
     strips_keep_their_parts(after, before, first + 1, direction, beyond, job, sheet)
   }
 }
