@@ -1,7 +1,8 @@
 # sheetcut
 A Stet package that arranges rectangular pieces on stock sheets so that edge-to-edge cuts can free
 them all, as a saw, a glass cutter or a paper trimmer has to. It allows for the blade's width, the
-grain and a limit on changes of cutting direction, and it favors a few large remnants over many scraps.
+grain, rough edges and a limit on changes of cutting direction, and it favors a few large remnants over
+many scraps.
 
 Add it to your project with `stet add PATH/TO/THIS/FOLDER shop/sheetcut`.
 
@@ -46,10 +47,10 @@ Lengths are whole numbers up to 1,000,000,000, in any one unit, such as tenths o
 | Field | Meaning |
 |-|-|
 | `pieces` | Each has a `width`, a `height` and a `quantity` (1 by default). Unless it says `may_turn: true`, its grain is fixed, and its width lies along the sheet's width. |
-| `sheets` | The stock, in any mix of sizes. Each has a `quantity` (1 by default), which can be huge if the supply is unlimited. |
+| `sheets` | The stock, in any mix of sizes. Each has a `quantity` (1 by default), which can be huge if the supply is unlimited, and a `trim` (none by default). |
 | `blade_width` | What each cut removes. It's 0 for a knife or a glass cutter. |
 | `max_direction_changes` | How often the direction may change in each sheet's sequence. 0 only cuts strips, 1 also cuts those to length, and 2 also trims the results. By default there's no limit. |
-| `useful_size` | The smallest leftover that's worth keeping, either way around. By default, any is. |
+| `useful_size` | The smallest clean area of a leftover that's worth keeping, either way around. By default, any is. |
 
 ## The plan
 `plan(job)` returns one layout for each sheet to be cut, fullest first by the share of it that
@@ -61,9 +62,9 @@ and positions are measured from the sheet's top left corner.
 |-|-|
 | `sheet` | Which stock it's cut from. |
 | `parts` | Each part's piece and rectangle, and whether it's turned. |
-| `cuts` | The sequence. Each names the `panel` to cut, the `direction`, and the `offset` from that panel's top or left edge to the near side of the blade. It also has the rectangles that result. |
-| `tree` | The same cuts, as strips within strips. |
-| `remnants` | Every leftover, largest first, and whether it `is_useful`. |
+| `cuts` | The sequence. Each names the `panel` to cut, the `direction`, and the `offset` from that panel's top or left edge to the near side of the blade. It also has the rectangles that result: the blade's `loss`, and the `near` and `far` sides, each of which is none if the blade leaves nothing there. |
+| `tree` | The same cuts, as `strips` within strips, down to each `part`. A `trim` is the cut for a top or left band, and holds the tree for what's beyond it. |
+| `remnants` | Every leftover, largest first, with its own `trim` and whether it `is_useful`. |
 | `part_area()`, `remnant_area()`, `blade_loss()` | Three areas that add up to the sheet's. |
 
 It aims to place the most area, then to start the least area of stock, and then to leave large useful
@@ -88,12 +89,53 @@ equal cards 2 s. Time grows in step with the quantities, but with the square of 
 in `pieces` and `sheets`. 100,000 entries in `pieces` took up to 30 s, and about two minutes with as
 many offcuts in `sheets`. A plan takes about 600 bytes for each part while it's being made.
 
+## Trimming rough edges
+A sheet's `trim` gives the width of the rough band along each edge, as in `Trim { top: 12, left: 5 }`
+or `Trim.all_round(10)`. Parts lie wholly in the clean area inside the bands, and may reach its very
+edge. The blade runs in the band, so a trim includes the blade's width.
+
+```stet
+import shop/sheetcut { Job, Piece, Sheet, Trim, plan }
+
+fn main() {
+  job = Job {
+    pieces: [Piece { name: "top", width: 2420, height: 400 }],
+    sheets: [Sheet { width: 2440, height: 1220, trim: Trim.all_round(10) }],
+    blade_width: 3,
+    max_direction_changes: 1,
+  }
+
+  // The part is at (10, 10). Horizontal cuts at 7 and 400 rip its strip, and vertical ones at 7 and
+  // 2420 trim that strip's ends.
+  layout = plan(job).layouts[0]
+  for cut in layout.cuts { Console.print("{cut.direction} cut at {cut.offset}") }
+
+  // The largest remnant is 2440 x 807, and is still rough on every edge but its top.
+  remnant = layout.remnants[0]
+  offcut = Sheet { width: remnant.rect.width, height: remnant.rect.height, trim: remnant.trim }
+  next = Job { ..job, pieces: [Piece { width: 2420, height: 797 }], sheets: [offcut] }
+  Console.print("the offcut gives {plan(next).layouts[0].parts.size} more")
+}
+```
+
+- Trimming takes ordinary cuts, which count toward `max_direction_changes`. One change is enough for
+  any piece that fits the clean area. With none, only bands that run along the cuts can come off.
+- A top or left band comes off before the strips beside it, at an offset of the trim less the blade's
+  width. If that's 0 or negative, the blade hangs over the edge and only the band is lost. Otherwise
+  what's left of the band is a remnant.
+- No cut is made in a panel that holds no part, so a remnant may keep rough edges. Its `trim` says how
+  far each band reaches into it.
+- Positions are still from the whole sheet's corner, and a sheet costs its whole area. "Fullest first"
+  and "largest first" go by whole areas too.
+- A piece that fits no sheet's clean area is `too_large`. If a sheet's opposite bands meet or overlap,
+  it gives nothing.
+
 ## How sure it is
 **Proved** for every job and every effort. The claims are on `plan`, and src/rules.stet has their
 exact words.
 - `plan` comes to an end and doesn't panic, within the limits below.
 - Each cut runs from edge to edge of a panel that's loose at that point in the sequence. It removes
-  the blade's width, or as much as there is before the edge.
+  the blade's width, or as much of that as is over the panel.
 - Following the sequence leaves exactly the listed parts and remnants, and at least one part.
 - The tree has exactly the sequence's cuts and the listed parts, each in the same place. Within a
   panel, its widest strips come first.
@@ -101,12 +143,16 @@ exact words.
   and never stick out.
 - Each part has its piece's exact size. One with a fixed grain is never turned, and a square one is
   never marked as turned.
-- No sheet's sequence changes direction more often than allowed.
+- No part includes any of a rough band.
+- Each remnant's trims are how far the sheet's bands reach into it. Listed as stock with them, it has
+  exactly the clean area that was left in it.
+- No sheet's sequence changes direction more often than allowed, trimming included.
 - The placed and unplaced quantities of each piece add up to what was asked for, and no more sheets
   are used than there are.
-- A piece is only left out if no sheet that's still in stock could give it.
-- No layout's parts, lying where they are, would all be inside a sheet that's still in stock, is
-  smaller in area, and is neither wider nor taller.
+- A piece is only left out if no sheet that's still in stock could give it, going by its clean area
+  and the trimming that it needs.
+- No layout's parts would all be in the clean area of a sheet that's still in stock, is smaller in
+  whole area, and is neither wider nor taller. Here positions are from each clean area's corner.
 - Each entry in `unplaced` is for at least one of a real piece, with a true reason. They're in the
   order of the job's pieces, and none is listed twice.
 - The layouts come fullest first, the remnants largest first, and `is_useful` is right.
@@ -130,6 +176,9 @@ proved never to fail, and only matter in a build of changed code that hasn't bee
 - That no unplaced piece could be cut from a remnant, within the limit on changes of direction.
 - That none of a limited number of direction changes is used up where no cut is made.
 - That the sequence takes the tree one level at a time.
+- That a top or left band comes off just before the strips beside it, at the offset given above, and
+  that no cut is made in a panel that holds no part.
+- That with a change of direction allowed, trimmed sheets go about as far as ones of their clean size.
 - That the same job gets the same plan.
 - That time grows in step with the quantities, even with a rack of offcuts in stock.
 - That a million parts, 10,000 different pieces and a tree 100,000 levels deep can be planned.
