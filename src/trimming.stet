@@ -3,7 +3,7 @@
 // The bands that run along the first cuts come off with those, and the others come off each strip's
 // ends. So trimming only takes a change of direction if the tree had none.
 import ./geometry { Direction }
-import ./job { Job, Sheet }
+import ./job { Job, Sheet, Trim }
 import ./layout { Strip, Tree }
 import ./rules { Action, Region, calls_for, strips_call_for }
 import ./tree {
@@ -17,6 +17,7 @@ pub fn with_trimming(take tree: Tree, job: Job, sheet: Sheet) -> Tree {
   claim is_for_whole_sheet(result, old tree, job, sheet)
   claim never panics
 
+  if sheet.trim == Trim {} { return tree }
   (direction, strips) = match take tree {
     :strips(direction, strips) => (direction, strips)
     whole => return trim_single_part(whole, job, sheet)

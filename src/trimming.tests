@@ -1,4 +1,4 @@
-import ./job { Piece, Trim }
+import ./job { Piece }
 import ./tree { lay_out }
 
 // The cuts for a part of 30 by 20 on a sheet with just that clean area, such as "v7 v30".
