@@ -7,7 +7,7 @@ import ./job { Job, Sheet, Trim }
 import ./layout { Strip, Tree }
 import ./rules { Action, Region, calls_for, strips_call_for }
 import ./tree {
-  can_be_cut, suits_clean_area, fits_clean_area, fits_whole_sheet, parts_for, room_taken,
+  can_be_cut, fits_clean_area, fits_whole_sheet, parts_for, room_taken, suits_clean_area,
 }
 
 part proofs/trimming

@@ -1,6 +1,5 @@
 // Carries out plans on a grid of unit squares, as someone at a saw would. It's written from the
 // spec's words, and uses none of the package's geometry.
-import arrays
 import random
 import sheetcut {
   Direction, Job, Layout, Piece, Plan, Rect, Remnant, Sheet, Tree, Trim, UsefulSize, plan,
@@ -373,8 +372,8 @@ test "long runs' plans with a rack of offcuts can be carried out" {
 fn with_rough_edges(take job: Job, seed: Int) -> Job {
   var rng = random.new(seed + 1)
   for edit sheet in job.sheets {
-    [top, bottom, left, right] = arrays.map([0; 4], _ => max(rng.between(-4, 5), 0))
-    sheet.trim = Trim { top, bottom, left, right }
+    bands = List.filled_by(4, _ => max(rng.between(-4, 5), 0))
+    sheet.trim = Trim { top: bands[0], bottom: bands[1], left: bands[2], right: bands[3] }
   }
 
   job
