@@ -1,5 +1,12 @@
 # Notes
 
+## Open question
+Should a part that runs right across its sheet outrank my choice of first cut? A piece of 300 × 600 on
+a sheet of 1000 × 600 leaves no horizontal cut to make. The ticket for that choice doesn't cover this,
+and doesn't lift rule 9 or rule 13. So for now those two win, and such a sheet begins the other way
+(rule 16). If the choice should win, rule 9 needs a new reason for leaving a piece out, and rule 13 an
+exception.
+
 ## Rules that must always hold
 1. Every cut runs right across a panel that I have in front of me at that point in the sequence.
 2. When I've followed the sequence, I have each placed part at its exact size, and the remnants
@@ -25,6 +32,11 @@
 14. No part ever includes any of a rough band.
 15. A remnant's trims are true: listed as stock with them, it has exactly the clean area that was left
     in it.
+16. If I choose which way the first cut runs, each sheet's sequence begins with a cut that way, which
+    may be one that takes off a band. The only exception is a sheet with a part that runs from edge to
+    edge across my direction, so that there's no such cut to make.
+17. My choice never turns a sheet: its width, height, grain and trims, and all positions on it, mean
+    the same. A job that makes no choice is planned just as if there were none to make.
 
 ## Other rules
 - When aims conflict, placing the most area of pieces comes first, then starting the least area of
@@ -42,7 +54,12 @@
 - No job is refused for its size.
 - The search grows with the job only as far as rule 11 needs. An effort of 0 makes no search.
 - A sheet's sequence makes all of its first cuts, then all of the cuts in the resulting strips, and so
-  on. The first cuts may run either way.
+  on. The first cuts may run either way, unless the job chooses one. Later cuts always may.
+- A choice of first cut comes before the aims, and the sheets are planned for it. A piece is turned, or
+  put on a larger sheet, if that keeps to it.
+- A sheet only begins against the choice for a piece that would otherwise be left out while that sheet
+  is spare (rule 9), or for parts that would otherwise be on a larger one (rule 13). If the pieces that
+  keep to the choice use up the stock, the others are `out_of_stock`.
 - Within a panel, a top or left band comes off first, and then the widest strips.
 - A trim is the width of the rough band along one edge of a sheet, and what's inside the bands is its
   clean area. If opposite bands meet or overlap, the sheet gives nothing. A part may reach the very
