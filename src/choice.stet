@@ -52,7 +52,22 @@ fn holds(sheet: Sheet, width: Int, height: Int, must_span: Bool) -> Bool {
   sheet.holds(width, height) & (spans or not must_span)
 }
 
+// Whether the piece could be cut from this sheet without going against the job's first cut.
+pub fn can_start_as_chosen(job: Job, piece: Piece, sheet: Sheet) -> Bool {
+  direction = job.first_cut else return can_start(job, piece, sheet)
+  holds_as_chosen(job, sheet, piece.width, piece.height, direction)
+    or (piece.may_turn and holds_as_chosen(job, sheet, piece.height, piece.width, direction))
+}
+
+// The part either leaves a cut to make in this direction, or is the whole sheet and needs none.
+fn holds_as_chosen(job: Job, sheet: Sheet, width: Int, height: Int, direction: Direction) -> Bool {
+  leaves_a_cut = if direction == :vertical { width < sheet.width } else { height < sheet.height }
+  holds(sheet, width, height, job.max_direction_changes == some(0))
+    and (leaves_a_cut or (width == sheet.width and height == sheet.height))
+}
+
 // The best way to start a sheet with this piece, and the direction of that sheet's first cuts.
+// That's the one that the job chose, unless the piece has to run right across it.
 pub fn best_start(job: Job, style: Style, piece: Size, sheet: Size) -> (Direction, Choice)? {
   require piece < job.pieces.size and sheet < job.sheets.size
   claim (result is not none)
@@ -61,6 +76,11 @@ pub fn best_start(job: Job, style: Style, piece: Size, sheet: Size) -> (Directio
     choice.fit.piece == piece
       and choice.fit.suits(whole_space(job, sheet, direction), job)
       and can_cut_first(job, job.sheets[sheet], direction)
+  }
+
+  if job.first_cut is some(chosen)
+      and start_with_cut(job, style, piece, sheet, chosen) is some(choice) {
+    return (chosen, choice)
   }
 
   var best: (Direction, Choice)? = none
@@ -74,6 +94,22 @@ pub fn best_start(job: Job, style: Style, piece: Size, sheet: Size) -> (Directio
   }
 
   best
+}
+
+// The best way to start the sheet that makes a cut in this direction first.
+fn start_with_cut(
+  job: Job,
+  style: Style,
+  piece: Size,
+  sheet: Size,
+  direction: Direction,
+) -> Choice? {
+  if not may_cut_first(job, sheet, direction) { return none }
+
+  // If there's no band to take off, the first strip has to stop short of the far edge.
+  var space = whole_space(job, sheet, direction)
+  if not job.sheets[sheet].trim.runs(direction) { space.room -= 1 }
+  best_fit(job, style, piece, space, may_cross: false)
 }
 
 // It takes a change of direction to trim the bands that run across the first cuts.

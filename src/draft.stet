@@ -10,7 +10,7 @@ import ./tree {
   takes_off_no_band,
 }
 
-part resize, proofs/draft, proofs/resize
+part first_cut, resize, proofs/draft, proofs/resize
 
 // A panel. It's either a part, or is divided into strips, which are its children. Their cuts run
 // the other way from its own.
@@ -298,7 +298,8 @@ pub fn Draft.tighten(edit self, job: Job, is_wanted: fn() -> Bool) {
   claim never panics
 
   has_ends_to_join = @nodes.count(node => node.level == 1) > 1 and @slacks(job)[0] > 0
-  is_wrapped = has_ends_to_join and @has_level_to_spare(job) and is_wanted()
+  may_wrap = job.first_cut is none  // Wrapping adds a first cut that runs the other way.
+  is_wrapped = may_wrap and has_ends_to_join and @has_level_to_spare(job) and is_wanted()
   if is_wrapped { @wrap(job) }
 
   spec start = @nodes

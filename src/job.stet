@@ -31,6 +31,7 @@ pub data Job {
   blade_width: Distance,
   max_direction_changes: Size? = none,  // For each sheet. There's no limit if it's none.
   useful_size: UsefulSize = UsefulSize {},
+  first_cut: Direction? = none,  // The way that each sheet's first cut runs. It's either if none.
 }
 
 // The same job with fewer of each piece and sheet, rounded down.
@@ -49,6 +50,7 @@ internal fn Job.divided_by(self, divisor: Int) -> Job {
 internal spec fn Job.has_the_sizes_of(self, other: Job) -> Bool {
   @blade_width == other.blade_width
     and @max_direction_changes == other.max_direction_changes
+    and @first_cut == other.first_cut
     and @pieces.size == other.pieces.size
     and @sheets.size == other.sheets.size
     and (every i, piece in @pieces {

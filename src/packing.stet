@@ -1,5 +1,7 @@
 // Drafts for some sheets, and the greedy rule that adds pieces to them.
-import ./choice { Choice, best_fit, best_start, can_ever_place, can_start, worth }
+import ./choice {
+  Choice, best_fit, best_start, can_ever_place, can_start, can_start_as_chosen, worth,
+}
 import ./draft { Draft, Extent, Fit, Space, most_part_area, whole_space }
 import ./geometry { Direction, max_length }
 import ./job { Job }
@@ -132,6 +134,11 @@ pub spec fn is_out_of_stock(piece: Int, spare: [Size], job: Job) -> Bool {
     spare[sheet] == 0
       or not rules.can_give(job.sheets[sheet], order, rules.may_change_direction(job))
   }
+}
+
+// Nothing stops a fill from starting any spare sheet that could give a piece.
+spec fn may_start_any(job: Job, style: Style, area_limit: i128) -> Bool {
+  area_limit == no_limit and (style.may_swing or job.first_cut is none)
 }
 
 // The sheet is smaller than a draft's own, but large enough for its extent.
@@ -301,7 +308,7 @@ pub fn Packing.fill(edit self, job: Job, style: Style, area_limit: i128 = no_lim
   proved require @is_valid(job)
   claim @is_valid(job) and @holds_the_same_as(old self) and result >= 0
   claim @is_no_worse_than(old self)
-  claim if area_limit == no_limit {
+  claim if may_start_any(job, style, area_limit) {
     every batch in @waiting { is_out_of_stock(batch.piece, @spare, job) }
   }
 
@@ -336,6 +343,18 @@ pub fn Packing.fill(edit self, job: Job, style: Style, area_limit: i128 = no_lim
   work
 }
 
+// Leaves no piece waiting that a spare sheet could give. A sheet is only swung once every piece has
+// had the chance to start it as the job chose.
+pub fn Packing.fill_up(edit self, job: Job) {
+  proved require @is_valid(job)
+  claim @is_valid(job) and @holds_the_same_as(old self) and @is_no_worse_than(old self)
+  claim every batch in @waiting { is_out_of_stock(batch.piece, @spare, job) }
+  claim never panics except [add_work]
+
+  _ = @fill(job, Style {})
+  if job.first_cut is not none { _ = @fill(job, Style { may_swing: true }) }
+}
+
 // Returns how many of the batch it found room for.
 inline fn Packing.place_batch(
   edit self,
@@ -350,7 +369,7 @@ inline fn Packing.place_batch(
   claim @is_ready_for(openings, job) and work >= old work
   claim @is_no_worse_than(old self)
   claim result <= batch.count and @has_gained(batch.piece, result, old self)
-  claim if area_limit == no_limit and result < batch.count {
+  claim if may_start_any(job, style, area_limit) and result < batch.count {
     is_out_of_stock(batch.piece, @spare, job)
   }
 
@@ -364,7 +383,7 @@ inline fn Packing.place_batch(
 
     (opening, fit) = openings.take_best(job, style, batch.piece, edit work) else {
       proof totals_are_bounded(@drafts, job)
-      if not (size is some(sheet) and @may_start(job, batch.piece, sheet, area_limit)) {
+      if not (size is some(sheet) and @may_start(job, style, batch.piece, sheet, area_limit)) {
         size = @choose_sheet(job, style, batch.piece, area_limit)
         add_work(edit work, @spare.size * fit_work)
       }
@@ -437,9 +456,17 @@ fn in_order(batches: [Batch], job: Job, style: Style) -> List<Batch> {
 }
 
 // One of this size is spare, could give the piece, and wouldn't take the stock over the limit.
-inline fn Packing.may_start(self, job: Job, piece: Size, sheet: Size, area_limit: i128) -> Bool {
+inline fn Packing.may_start(
+  self,
+  job: Job,
+  style: Style,
+  piece: Size,
+  sheet: Size,
+  area_limit: i128,
+) -> Bool {
   @spare[sheet] > 0
     and can_start(job, job.pieces[piece], job.sheets[sheet])
+    and (style.may_swing or can_start_as_chosen(job, job.pieces[piece], job.sheets[sheet]))
     and @sheet_area + job.sheets[sheet].area() <= area_limit
 }
 
@@ -447,9 +474,9 @@ inline fn Packing.may_start(self, job: Job, piece: Size, sheet: Size, area_limit
 fn Packing.choose_sheet(self, job: Job, style: Style, piece: Size, area_limit: i128) -> Size? {
   proved require @is_consistent(job) and piece < job.pieces.size
   claim if result is some(sheet) {
-    sheet < job.sheets.size and @may_start(job, piece, sheet, area_limit)
+    sheet < job.sheets.size and @may_start(job, style, piece, sheet, area_limit)
   } else {
-    area_limit != no_limit or is_out_of_stock(piece, @spare, job)
+    not may_start_any(job, style, area_limit) or is_out_of_stock(piece, @spare, job)
   }
 
   claim never panics
@@ -458,12 +485,12 @@ fn Packing.choose_sheet(self, job: Job, style: Style, piece: Size, area_limit: i
   var best: Size? = none, best_priority = 0.0
   for sheet in 0..job.sheets.size {
     invariant if best is some(chosen) {
-      chosen < sheet and @may_start(job, piece, chosen, area_limit)
+      chosen < sheet and @may_start(job, style, piece, chosen, area_limit)
     } else {
-      every i in 0..sheet { not @may_start(job, piece, i, area_limit) }
+      every i in 0..sheet { not @may_start(job, style, piece, i, area_limit) }
     }
 
-    if not @may_start(job, piece, sheet, area_limit) { continue }
+    if not @may_start(job, style, piece, sheet, area_limit) { continue }
     priority = style.sheet_priority(job, sheet, piece)
     if best is none or priority > best_priority { (best, best_priority) = (sheet, priority) }
   }

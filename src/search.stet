@@ -114,7 +114,11 @@ fn search_from(shorter_run: [Draft], job: Job, effort: Size) -> Packing {
   budget = i128(effort) * pieces * work_per_piece
   var run = Search { job, rng: random.new(0), budget, best: empty }
   run.try_plain_styles(empty)
-  if not shorter_run.is_empty() { run.try_repeating(shorter_run, most_copies: scale_step) }
+  if not shorter_run.is_empty() {
+    // This run may have the stock to do without the sheets that the shorter one had to swing.
+    run.try_repeating(shorter_run.filter(draft => not draft.is_swung(job)), most_copies: scale_step)
+  }
+
   if run.best.part_area > 0 {
     run.place_more()
     run.save_stock()
@@ -126,12 +130,12 @@ fn search_from(shorter_run: [Draft], job: Job, effort: Size) -> Packing {
   // A step only looks at a few sheets, so others may still have room, or be larger than they need
   // to be. Moving a draft frees a sheet that a waiting piece may fit.
   var best = take run.best
-  _ = best.fill(job, Style {})
+  best.fill_up(job)
   while best.downsize(job) {
     invariant best.is_complete(job)
     decreases (no_limit - best.part_area, best.sheet_area)
 
-    _ = best.fill(job, Style {})
+    best.fill_up(job)
   }
 
   best

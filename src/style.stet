@@ -20,6 +20,8 @@ pub data Style {
   disorder: F64 = 0.0,     // How much larger than it is a piece may be taken for, as a share.
   oversight: F64 = 0.0,    // The chance that a way to place a piece is passed over.
   seed: u64 = 0,
+  // Whether a sheet may be started against the job's choice of first cut, and so be swung round.
+  may_swing: Bool = false,
 }
 
 // A higher priority goes first.

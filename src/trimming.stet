@@ -26,7 +26,7 @@ pub fn with_trimming(take tree: Tree, job: Job, sheet: Sheet) -> Tree {
   trim_strips(strips, direction, job, sheet)
 }
 
-// The part is all of the clean area, so only the bands decide which way the cuts run.
+// The part is all of the clean area, so only the bands that it has can be the first cuts.
 fn trim_single_part(take tree: Tree, job: Job, sheet: Sheet) -> Tree {
   proved require fits_clean_area(tree, job, sheet) and tree is :part(_)
   claim is_for_whole_sheet(result, old tree, job, sheet)
@@ -34,7 +34,8 @@ fn trim_single_part(take tree: Tree, job: Job, sheet: Sheet) -> Tree {
 
   if not sheet.trim.runs(:vertical) { return trim_ends(tree, :horizontal, job, sheet) }
   if not sheet.trim.runs(:horizontal) { return trim_ends(tree, :vertical, job, sheet) }
-  trim_strips([Strip { size: sheet.clean_span(:horizontal), tree }], :horizontal, job, sheet)
+  direction = job.first_cut else :horizontal
+  trim_strips([Strip { size: sheet.clean_span(direction), tree }], direction, job, sheet)
 }
 
 // These are the strips that the first cuts make.

@@ -1,0 +1,17 @@
+// How a draft stands to the job's choice of first cut.
+part of draft
+
+// Whether its sheet has to be swung round, because its first cut runs against the job's choice.
+pub fn Draft.is_swung(self, job: Job) -> Bool {
+  direction = job.first_cut else return false
+  is_one_part = @nodes.size == 2 and @part_area == job.sheets[@sheet].area()
+  not is_one_part and not @begins_with_cut(direction, job)
+}
+
+// A strip that's the whole clean area needs no cut, unless there's a band beside it.
+fn Draft.begins_with_cut(self, direction: Direction, job: Job) -> Bool {
+  whole = @nodes[0]
+  whole.direction == direction
+    and (job.sheets[@sheet].trim.runs(direction)
+      or @nodes.all(node => node.level != 1 or node.breadth < whole.length))
+}

@@ -1,0 +1,158 @@
+// Jobs that choose which way each sheet's first cut runs.
+import sheetcut { Direction, Job, Layout, Piece, Plan, Sheet, Trim, Unplaced, plan }
+
+const ample = 1_000_000
+const board = Sheet { width: 1000, height: 600 }
+const boards = Sheet { ..board, quantity: ample }
+
+fn job_for(take pieces: List<Piece>, take sheets: List<Sheet>, first_cut: Direction?) -> Job {
+  Job { pieces, sheets, blade_width: 3, max_direction_changes: 1, first_cut }
+}
+
+fn only_layout(job: Job, effort: Size = 10) -> Layout {
+  result = plan(job, effort)
+  expect result.unplaced.is_empty() and result.layouts.size == 1
+  result.layouts[0]
+}
+
+// The whole sequence, such as "h200 v300".
+fn cuts_of(layout: Layout) -> Text {
+  layout.cuts.map(cut => "{cut.direction.name[..1]}{cut.offset}").join(" ")
+}
+
+fn corners(layout: Layout) -> List<(Int, Int)> {
+  layout.parts.map(part => (Int(part.rect.x), Int(part.rect.y))).sorted()
+}
+
+// How many sheets begin with a cut in this direction.
+fn count_beginning(result: Plan, direction: Direction) -> Int {
+  result.layouts.count(layout => layout.cuts.first()?.direction == direction)
+}
+
+test "the choice decides the order of the cuts, and so the remnants" {
+  (direction, cuts, remnants) = each(
+    (Direction.horizontal, "h200 v300", [(1000, 397), (697, 200)]),
+    (Direction.vertical, "v300 h200", [(697, 600), (300, 397)]),
+  )
+
+  layout = only_layout(job_for([Piece { width: 300, height: 200 }], [board], direction))
+  expect corners(layout) == [(0, 0)] and cuts_of(layout) == cuts
+  expect layout.remnants.map(remnant => (Int(remnant.rect.width), Int(remnant.rect.height)))
+    == remnants
+}
+
+// Each five of these fill a board, but only if its first cut is vertical.
+fn two_columns(sets: Int, first_cut: Direction?) -> Job {
+  pieces: List<Piece> = [
+    Piece { width: 400, height: 300, quantity: 2 * sets },
+    Piece { width: 600, height: 200, quantity: 3 * sets },
+  ]
+
+  Job { ..job_for(pieces, [boards], first_cut), blade_width: 0 }
+}
+
+test "the choice is kept even if it costs a sheet" {
+  limit = each(some(Size(1)), none)
+  expect only_layout(Job { ..two_columns(1, none), max_direction_changes: limit }).parts.size == 5
+  in_columns = only_layout(Job { ..two_columns(1, :vertical), max_direction_changes: limit })
+  expect in_columns.cuts[0].direction == :vertical
+
+  result = plan(Job { ..two_columns(1, :horizontal), max_direction_changes: limit })
+  expect result.unplaced.is_empty()
+  expect result.layouts.size == 2 and count_beginning(result, :horizontal) == 2
+}
+
+test "a piece that fills the clean area has the chosen way's bands taken off first" {
+  (direction, cuts) =
+    each((Direction.horizontal, "h7 h580 v7 v980"), (Direction.vertical, "v7 v980 h7 h580"))
+
+  rough = Sheet { ..board, trim: Trim.all_round(10) }
+  layout = only_layout(job_for([Piece { width: 980, height: 580 }], [rough], direction))
+  expect corners(layout) == [(10, 10)] and cuts_of(layout) == cuts
+}
+
+test "a band comes off first only if it runs the chosen way" {
+  (direction, cuts) =
+    each((Direction.horizontal, "h7 h200 v300"), (Direction.vertical, "v300 h7 h200"))
+  rough = Sheet { ..board, trim: Trim { top: 10 } }
+  layout = only_layout(job_for([Piece { width: 300, height: 200 }], [rough], direction))
+  expect corners(layout) == [(0, 10)] and cuts_of(layout) == cuts
+}
+
+test "with no change of direction, only strips are cut, and the reasons are as ever" {
+  pieces: List<Piece> = [
+    Piece { width: 1000, height: 200, quantity: 2 },
+    Piece { width: 300, height: 200 },
+    Piece { width: 1001, height: 200 },
+  ]
+
+  result = plan(Job { ..job_for(pieces, [board], :horizontal), max_direction_changes: 0 })
+  expect result.layouts.map(layout => cuts_of(layout)) == ["h200 h200"]
+  expect corners(result.layouts[0]) == [(0, 0), (0, 203)]
+  expect result.unplaced == [
+    Unplaced { piece: 1, quantity: 1, reason: :needs_direction_change },
+    Unplaced { piece: 2, quantity: 1, reason: :too_large },
+  ]
+}
+
+test "a part that's the whole sheet takes no cut, whatever the choice" {
+  first_cut = each(some(Direction.horizontal), some(Direction.vertical), none)
+  job = job_for([Piece { width: 1000, height: 600 }], [board], first_cut)
+  expect cuts_of(only_layout(Job { ..job, max_direction_changes: each(0, 1) })) == ""
+}
+
+test "the choice goes for an offcut too, with or without a search" {
+  (direction, cuts) = each((Direction.vertical, "v700 h500"), (Direction.horizontal, "h500 v700"))
+  sheets: List<Sheet> = [
+    Sheet { width: 2440, height: 1220, quantity: ample },
+    Sheet { width: 800, height: 600 },
+  ]
+
+  layout = only_layout(job_for([Piece { width: 700, height: 500 }], sheets, direction), each(0, 10))
+  expect layout.sheet == 1 and cuts_of(layout) == cuts
+}
+
+test "cards fill their sheets in either direction" {
+  direction = each(Direction.all)
+  job = job_for(
+    [Piece { width: 90, height: 50, quantity: 1200 }],
+    [Sheet { width: 450, height: 320, quantity: ample }],
+    direction,
+  )
+
+  result = plan(Job { ..job, blade_width: 0 })
+  expect result.unplaced.is_empty()
+  expect result.layouts.size == 40 and count_beginning(result, direction) == 40
+}
+
+test "a long run is planned for the chosen direction" {
+  set_time_limit(120s)
+  (direction, most_sheets) = each((Direction.vertical, 1020), (Direction.horizontal, 1530))
+  result = plan(two_columns(1000, direction))
+  expect result.unplaced.is_empty() and result.layouts.size <= most_sheets
+  expect count_beginning(result, direction) == result.layouts.size
+}
+
+// It's as high as a board, so no horizontal cut could miss it.
+const upright = Piece { width: 300, height: 600 }
+
+test "a piece that runs right across the only sheet isn't left out for the sake of the choice" {
+  job = Job { ..job_for([upright], [board], :horizontal), max_direction_changes: each(0, 1) }
+  expect cuts_of(only_layout(job, each(0, 10))) == "v300"
+}
+
+test "such a piece is turned, or put on a higher sheet, if that keeps to the choice" {
+  effort = each(0, 10)
+  turned = job_for([Piece { ..upright, may_turn: true }], [board], :horizontal)
+  expect cuts_of(only_layout(turned, effort)) == "h300 v600"
+
+  higher = job_for([upright], [board, Sheet { width: 900, height: 900 }], :horizontal)
+  expect cuts_of(only_layout(higher, effort)) == "h600 v300"
+}
+
+test "the last sheet goes to a piece that keeps to the choice, even if it's the smaller" {
+  job = job_for([upright, Piece { width: 100, height: 100 }], [board], :horizontal)
+  result = plan(job, effort: each(0, 10))
+  expect result.layouts.map(layout => cuts_of(layout)) == ["h100 v100"]
+  expect result.unplaced == [Unplaced { piece: 0, quantity: 1, reason: :out_of_stock }]
+}
