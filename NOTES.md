@@ -50,7 +50,9 @@ exception.
   so that the areas add up, but are marked as scrap. It's a remnant's clean area that has to meet
   that size, and one with no clean area is always scrap.
 - Parts are also moved to a smaller spare sheet if they only fit it once their strips are closed up. They
-  go to the smallest that will do, and the sheet that's freed is offered to any unplaced pieces.
+  go to the smallest that will do, and the sheet that's freed is offered to any unplaced pieces. If only
+  the way that they're stacked would leave no room for the chosen first cut, that sheet is planned
+  afresh, and what no longer fits it goes elsewhere.
 - No job is refused for its size.
 - The search grows with the job only as far as rule 11 needs. An effort of 0 makes no search.
 - A sheet's sequence makes all of its first cuts, then all of the cuts in the resulting strips, and so

@@ -8,6 +8,21 @@ pub fn Draft.is_swung(self, job: Job) -> Bool {
   not is_one_part and not @begins_with_cut(direction, job)
 }
 
+// It begins as the job chose, unless one of its first strips is a part that leaves no such cut.
+pub fn Draft.keeps_to_choice(self, job: Job) -> Bool {
+  direction = job.first_cut else return true
+  span = job.sheets[@sheet].rect().span(direction)
+  @begins_with_cut(direction, job)
+    or @nodes.any(
+      node => node.level == 1 and node.piece is not none and node.span(direction) == span
+    )
+}
+
+// The side that cuts in this direction divide up.
+fn Node.span(self, direction: Direction) -> Int {
+  if direction == @direction { @length } else { @breadth }
+}
+
 // A strip that's the whole clean area needs no cut, unless there's a band beside it.
 fn Draft.begins_with_cut(self, direction: Direction, job: Job) -> Bool {
   whole = @nodes[0]

@@ -520,7 +520,8 @@ fn Packing.start_sheet(
 }
 
 // Takes a node off one of the drafts, and has its pieces wait. If that empties the draft, its sheet
-// goes back to the stock, and the last draft takes its index.
+// goes back to the stock, and the last draft takes its index. A swung sheet is emptied once it has
+// lost the parts that it was swung for.
 pub fn Packing.remove(edit self, job: Job, index: Size, node: Size) {
   proved require @is_valid(job) and index < @drafts.size and node < @drafts[index].node_count()
   claim @is_valid(job) and @holds_the_same_as(old self)
@@ -530,18 +531,13 @@ pub fn Packing.remove(edit self, job: Job, index: Size, node: Size) {
 
   proof totals_are_bounded(@drafts, job)
   @part_area -= @drafts[index].part_area
-  pieces = @drafts[index].remove(node, job)
-  @part_area += @drafts[index].part_area
-  for done, piece in pieces {
-    invariant are_for_real_pieces(@waiting, job)
-    invariant every other: Size {
-      count_of_piece(@waiting, other)
-        == count_of_piece(old @waiting, other) + pieces[..done].count(each => each == other)
-    }
-
-    @waiting.push(Batch { piece, count: 1 })
+  var pieces = @drafts[index].remove(node, job)
+  if @drafts[index].node_count() > 0 and not @drafts[index].keeps_to_choice(job) {
+    pieces.append(@drafts[index].remove(0, job))
   }
 
+  @part_area += @drafts[index].part_area
+  put_back(pieces, edit @waiting, proof_only(job))
   if @drafts[index].node_count() == 0 {
     sheet = @drafts.swap_remove(index).sheet
     @spare[sheet] += 1
@@ -549,11 +545,32 @@ pub fn Packing.remove(edit self, job: Job, index: Size, node: Size) {
   }
 }
 
+fn put_back(pieces: [Size], edit waiting: List<Batch>, job: ProofOnly<Job>) {
+  proved require are_for_real_pieces(waiting, job)
+    and every piece in pieces { piece < job.pieces.size }
+  claim are_for_real_pieces(waiting, job)
+  claim every other: Size {
+    count_of_piece(waiting, other)
+      == count_of_piece(old waiting, other) + pieces.count(each => each == other)
+  }
+
+  for done, piece in pieces {
+    invariant are_for_real_pieces(waiting, job)
+    invariant every other: Size {
+      count_of_piece(waiting, other)
+        == count_of_piece(old waiting, other) + pieces[..done].count(each => each == other)
+    }
+
+    waiting.push(Batch { piece, count: 1 })
+  }
+}
+
 // Moves each draft that a smaller spare sheet could hold to the smallest one that can. Returns
-// whether any was moved.
+// whether any was moved. If the job chose a first cut, that may leave some of its parts waiting.
 pub fn Packing.downsize(edit self, job: Job) -> Bool {
   proved require @is_valid(job)
-  claim @is_valid(job) and @holds_the_same_as(old self) and @part_area == old @part_area
+  claim @is_valid(job) and @holds_the_same_as(old self) and @drafts.size == old @drafts.size
+  claim job.first_cut is not none or @part_area == old @part_area
   claim if result {
     @sheet_area < old @sheet_area
   } else {
@@ -571,7 +588,8 @@ pub fn Packing.downsize(edit self, job: Job) -> Bool {
   by_area = stock_by_area(job)
   var choices = Map<(Size, Extent), Size?>(), has_moved = false
   for done, index in order {
-    invariant @is_valid(job) and @holds_the_same_as(old self) and @part_area == old @part_area
+    invariant @is_valid(job) and @holds_the_same_as(old self) and @drafts.size == old @drafts.size
+    invariant job.first_cut is not none or @part_area == old @part_area
     invariant if has_moved { @sheet_area < old @sheet_area } else { self == old self }
     invariant every key, found in choices {
       if found is some(sheet) {
@@ -638,12 +656,25 @@ fn Packing.move(edit self, job: Job, index: Size, sheet: Size) {
   proved require @is_valid(job) and index < @drafts.size
   proved require can_take_over(sheet, @drafts[index].sheet, @drafts[index].extent(job), @spare, job)
   claim @is_valid(job) and @holds_the_same_as(old self) and @drafts.size == old @drafts.size
-  claim @part_area == old @part_area and @sheet_area < old @sheet_area
+  claim @sheet_area < old @sheet_area
+  claim job.first_cut is not none or @part_area == old @part_area
   claim never panics
   claim terminates
 
   own = @drafts[index].sheet
-  @drafts[index] = @drafts[index].moved_to(sheet, job)
+  var moved = @drafts[index].moved_to(sheet, job)
+  if not moved.keeps_to_choice(job) {
+    // Only the way that the parts are stacked leaves no room for the chosen cut.
+    pieces = moved.pieces()
+    (direction, choice) =
+      best_start(job, Style {}, pieces[0], sheet) else panic("the piece doesn't fit")
+    moved = Draft.new(job, sheet, direction)
+    moved.place(0, choice.fit, job)
+    put_back(pieces[1..], edit @waiting, proof_only(job))
+  }
+
+  @part_area += moved.part_area - @drafts[index].part_area
+  @drafts[index] = moved
   @spare[own] += 1
   @spare[sheet] -= 1
   @sheet_area -= job.sheets[own].area() - job.sheets[sheet].area()

@@ -1,5 +1,5 @@
 import random
-import ./job { Piece, Sheet }
+import ./job { Piece, Sheet, Trim }
 import ./layout { Tree }
 
 fn filled(job: Job, style: Style = Style {}) -> Packing {
@@ -150,4 +150,45 @@ test "a draft that's moved to a sheet that it just fits wastes no change of dire
   if tree is :strips(way, _) {
     expect not wastes_a_change(tree, offcut.rect().span(way), offcut.rect().span(way.other()))
   }
+}
+
+const rip_first = Job {
+  pieces: [Piece { width: 30, height: 60 }, Piece { width: 20, height: 20, quantity: 2 }],
+  sheets: [Sheet { width: 100, height: 60 }],
+  blade_width: 0,
+  first_cut: :horizontal,
+}
+
+test "a swung sheet is cleared along with the part that it was swung for" {
+  var packing = filled(rip_first, Style { may_swing: true })
+  expect packing.waiting.is_empty() and packing.drafts[0].is_swung(rip_first)
+  packing.remove(rip_first, 0, packing.drafts[0].node_count() - 1)
+  expect packing.drafts.size == 1
+  packing.remove(rip_first, 0, 1)
+  expect packing.drafts.is_empty() and packing.waiting.sum(batch => batch.count) == 3
+}
+
+// The two squares are one above the other, in a column of the board's only strip.
+fn with_stacked_squares(job: Job) -> Packing {
+  var draft = Draft.new(job, 0, :horizontal)
+  draft.place(0, Fit { piece: 1, length: 20, breadth: 20, is_crosswise: true }, job)
+  draft.place(2, Fit { piece: 1, length: 20, breadth: 20, is_crosswise: false }, job)
+  Packing.by_repeating(job, [draft], most_copies: 1)
+}
+
+test "stacked parts that just fill an offcut's height are planned again, so that it isn't swung" {
+  job = Job { ..rip_first, sheets: rip_first.sheets + [Sheet { width: 25, height: 40 }] }
+  var packing = with_stacked_squares(job)
+  expect packing.downsize(job) and packing.part_area == 20 * 20
+  _ = packing.fill(job, Style {})
+  expect packing.spare == [1, 0] and packing.part_area == 2 * 20 * 20
+  expect not packing.drafts[0].is_swung(job)
+}
+
+test "they're moved as they are if the offcut has a band to take off first" {
+  offcut = Sheet { width: 25, height: 41, trim: each(Trim { top: 1 }, Trim { bottom: 1 }) }
+  job = Job { ..rip_first, sheets: rip_first.sheets + [offcut] }
+  var packing = with_stacked_squares(job)
+  expect packing.downsize(job) and packing.part_area == 2 * 20 * 20
+  expect not packing.drafts[0].is_swung(job)
 }

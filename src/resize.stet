@@ -50,7 +50,8 @@ fn Draft.closed_up(self, job: Job) -> List<Node> {
 // less trim, its clean area may be the larger.
 //
 // A strip may then be the whole of its panel, which would use up changes of direction without a
-// cut. So both are left out, and what's in the strip is cut from the panel's parent.
+// cut. So both are left out, and what's in the strip is cut from the panel's parent. That can turn
+// the first cut against the job's choice, unless there's a band to begin with.
 pub fn Draft.moved_to(self, sheet: Size, job: Job) -> Draft {
   proved require @is_in_use(job) and sheet < job.sheets.size
   proved require rules.is_smaller(job.sheets[sheet], job.sheets[@sheet])
@@ -67,7 +68,9 @@ pub fn Draft.moved_to(self, sheet: Size, job: Job) -> Draft {
 
   spare = job.sheets[sheet]
   Node { direction, length, breadth, .. } = nodes[0]
-  if nodes is [_, Node { piece: some(piece), .. }]
+  may_turn_first_cut = job.first_cut != direction or not spare.trim.runs(direction)
+  if may_turn_first_cut
+      and nodes is [_, Node { piece: some(piece), .. }]
       and length == spare.clean_span(direction)
       and breadth < spare.clean_span(direction.other()) {
     // The only part now spans the clean area the other way, so the cut that frees it comes first.
@@ -78,7 +81,9 @@ pub fn Draft.moved_to(self, sheet: Size, job: Job) -> Draft {
 
   // The whole clean area has no parent, so a strip that's all of it takes its place.
   var top = 0
-  while lone[top] is some(strip) and nodes[top].length == spare.clean_span(nodes[top].direction) {
+  while may_turn_first_cut
+      and lone[top] is some(strip)
+      and nodes[top].length == spare.clean_span(nodes[top].direction) {
     invariant source.can_be_top(top, job.sheets[sheet])
     decreases nodes.size - top
 

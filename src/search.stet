@@ -133,7 +133,7 @@ fn search_from(shorter_run: [Draft], job: Job, effort: Size) -> Packing {
   best.fill_up(job)
   while best.downsize(job) {
     invariant best.is_complete(job)
-    decreases (no_limit - best.part_area, best.sheet_area)
+    decreases (Size.largest() - best.drafts.size, best.sheet_area)
 
     best.fill_up(job)
   }

@@ -156,3 +156,11 @@ test "the last sheet goes to a piece that keeps to the choice, even if it's the 
   expect result.layouts.map(layout => cuts_of(layout)) == ["h100 v100"]
   expect result.unplaced == [Unplaced { piece: 0, quantity: 1, reason: :out_of_stock }]
 }
+
+const strip = Sheet { width: 800, height: 500 }
+
+test "a board isn't started for the sake of the choice, if the part runs right across an offcut" {
+  job = job_for([Piece { width: 700, height: 500 }], [board, strip], :horizontal)
+  layout = only_layout(job, each(0, 10))
+  expect layout.sheet == 1 and cuts_of(layout) == "v700"
+}

@@ -262,11 +262,27 @@ fn expect_nothing_withheld(job: Job, result: Plan) {
   }
 }
 
+// The first cut runs the chosen way, unless any cut that way would go through one of the parts.
+fn expect_choice_is_kept(job: Job, layout: Layout) {
+  direction = job.first_cut else return
+  sheet = job.sheets[layout.sheet]
+  is_barred = layout.parts.any(part => {
+    if direction == :vertical {
+      part.rect.width == sheet.width
+    } else {
+      part.rect.height == sheet.height
+    }
+  })
+
+  expect is_barred or layout.cuts[0].direction == direction
+}
+
 fn expect_good_plan(job: Job, effort: Size) {
   result = plan(job, effort)
   for layout in result.layouts {
     expect_cuts_work(job, layout)
     expect_lists_agree(job, layout)
+    expect_choice_is_kept(job, layout)
     expect_bands_are_known(job.sheets[layout.sheet], layout)
   }
 
@@ -430,6 +446,42 @@ test "plans for pieces that span rough sheets can be carried out" {
 test "long runs' plans on rough sheets can be carried out" {
   seed = each(0..12)
   var job = with_rough_edges(job_with_offcuts(seed), seed)
+  for edit piece in job.pieces { piece.quantity *= 13 }
+  for edit sheet in job.sheets { sheet.quantity *= 7 }
+  expect_good_plan(job, 1)
+}
+
+// One of the kinds of job above, in turn, with a choice of first cut.
+fn job_with_choice(seed: Int) -> Job {
+  job = match seed % 5 {
+    0 => random_job(seed)
+    1 => job_with_offcuts(seed)
+    2 => with_rough_edges(random_job(seed), seed)
+    3 => with_rough_edges(job_with_offcuts(seed), seed)
+    else => tight_job(seed)
+  }
+
+  Job { ..job, first_cut: Direction.all[seed % 2] }
+}
+
+test "any small job's plan with a chosen first cut can be carried out" (
+  seed: u32,
+  is_searched: Bool,
+) {
+  expect_good_plan(job_with_choice(seed), Int(is_searched))
+}
+
+test "five hundred small jobs' plans with a chosen first cut can be carried out" {
+  expect_good_plan(job_with_choice(each(0..500)), 1)
+}
+
+test "five thousand greedy plans with a chosen first cut can be carried out" {
+  set_time_limit(120s)
+  for seed in 0..5000 { expect_good_plan(job_with_choice(seed), 0) }
+}
+
+test "long runs' plans with a chosen first cut can be carried out" {
+  var job = job_with_choice(each(0..20))
   for edit piece in job.pieces { piece.quantity *= 13 }
   for edit sheet in job.sheets { sheet.quantity *= 7 }
   expect_good_plan(job, 1)
