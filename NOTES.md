@@ -59,6 +59,8 @@ exception.
   on. The first cuts may run either way, unless the job chooses one. Later cuts always may.
 - A choice of first cut comes before the aims, and the sheets are planned for it. A piece is turned, or
   put on a larger sheet, if that keeps to it.
+- The chosen first cut may take off no more than a band or a narrow spare edge, if that serves the aims
+  and the limit allows the change of direction that follows.
 - A sheet only begins against the choice for a piece that would otherwise be left out while that sheet
   is spare (rule 9), or for parts that would otherwise be on a larger one (rule 13). If the pieces that
   keep to the choice use up the stock, the others are `out_of_stock`.

@@ -1,5 +1,5 @@
 // Which way to put a piece in a space, judged by the leftovers that it would leave.
-import ./draft { Fit, Space, whole_space }
+import ./draft { Fit, Space, whole_space, widest_first_strip }
 import ./geometry { Direction }
 import ./job { Job, Piece, Sheet }
 import ./rules
@@ -106,10 +106,12 @@ fn start_with_cut(
 ) -> Choice? {
   if not may_cut_first(job, sheet, direction) { return none }
 
-  // If there's no band to take off, the first strip has to stop short of the far edge.
-  var space = whole_space(job, sheet, direction)
-  if not job.sheets[sheet].trim.runs(direction) { space.room -= 1 }
-  best_fit(job, style, piece, space, may_cross: false)
+  space = Space {
+    ..whole_space(job, sheet, direction),
+    room: widest_first_strip(job, sheet, direction),
+  }
+
+  best_fit(job, style, piece, space, style.may_start_crosswise)
 }
 
 // It takes a change of direction to trim the bands that run across the first cuts.

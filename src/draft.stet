@@ -173,7 +173,14 @@ pub fn Draft.place(edit self, node: Size, fit: Fit, job: Job) {
 
   var last = node
   if fit.is_crosswise {
-    last = @add_strip(last, @nodes[node].room, job)
+    is_first_cut = @nodes.size == 1 and job.first_cut is not none
+    size = if is_first_cut {
+      widest_first_strip(job, @sheet, @nodes[0].direction)
+    } else {
+      @nodes[node].room
+    }
+
+    last = @add_strip(last, size, job)
     last = @add_strip(last, fit.breadth, job)
     last = @add_strip(last, fit.length, job)
   } else {

@@ -46,15 +46,15 @@ fn Draft.closed_up(self, job: Job) -> List<Node> {
   nodes
 }
 
-// The same parts on a smaller sheet, lying the same way, with their strips closed up. If it has
-// less trim, its clean area may be the larger.
+// The same parts on a smaller sheet or their own, lying the same way, with their strips closed up.
+// If it has less trim, its clean area may be the larger.
 //
 // A strip may then be the whole of its panel, which would use up changes of direction without a
 // cut. So both are left out, and what's in the strip is cut from the panel's parent. That can turn
 // the first cut against the job's choice, unless there's a band to begin with.
 pub fn Draft.moved_to(self, sheet: Size, job: Job) -> Draft {
   proved require @is_in_use(job) and sheet < job.sheets.size
-  proved require rules.is_smaller(job.sheets[sheet], job.sheets[@sheet])
+  proved require sheet == @sheet or rules.is_smaller(job.sheets[sheet], job.sheets[@sheet])
   proved require @extent(job).fits(job.sheets[sheet])
   claim result.is_in_use(job) and result.sheet == sheet and result.part_area == @part_area
   claim every piece: Int { result.parts_for(piece) == @parts_for(piece) }

@@ -354,6 +354,7 @@ fn Search.propose(edit self, packing: Packing, area_limit: i128) -> Step {
   other_sheets = packing.sheet_area - before.sheet_area
   style = @random_style()
   add_work(edit @work, after.fill(@job, style, area_limit - other_sheets))
+  if style.may_start_crosswise { close_up_shaved_sheets(edit after, @job) }
   add_work(edit @work, step_work + 10 * i128(before.bulk()))
   Step { group, before, after }
 }
@@ -366,6 +367,15 @@ fn Search.tighten(edit self, edit packing: Packing) {
   for index in 0..packing.drafts.size {
     packing.drafts[index].tighten(@job, () => @rng.chance(0.6))
   }
+}
+
+fn close_up_shaved_sheets(edit packing: Packing, job: Job) {
+  proved require packing.is_valid(job)
+  claim packing.is_valid(job) and packing.holds_the_same_as(old packing)
+  claim never panics
+  claim terminates
+
+  for index in 0..packing.drafts.size { packing.drafts[index].close_up_if_shaved(job) }
 }
 
 // The first is likely to be one of the emptier sheets, where there's most to gain.
@@ -391,5 +401,6 @@ fn Search.random_style(edit self) -> Style {
     disorder: 0.6 * @rng.float(),
     oversight: 0.2 * @rng.float(),
     seed: @rng.next(),
+    may_start_crosswise: @job.first_cut is not none and @rng.chance(0.5),
   }
 }

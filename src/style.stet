@@ -20,6 +20,9 @@ pub data Style {
   disorder: F64 = 0.0,     // How much larger than it is a piece may be taken for, as a share.
   oversight: F64 = 0.0,    // The chance that a way to place a piece is passed over.
   seed: u64 = 0,
+  // Whether a sheet's chosen first cut may just take off its edge, so that the rest is cut
+  // crosswise.
+  may_start_crosswise: Bool = false,
   // Whether a sheet may be started against the job's choice of first cut, and so be swung round.
   may_swing: Bool = false,
 }

@@ -62,6 +62,24 @@ test "the choice is kept even if it costs a sheet" {
   expect result.layouts.size == 2 and count_beginning(result, :horizontal) == 2
 }
 
+test "if the limit allows, a first cut just takes off a band or a spare edge, to save a sheet" {
+  (sheet, first_offset) = each(
+    (Sheet { ..boards, height: 650 }, 600),
+    (Sheet { ..boards, height: 610, trim: Trim { top: 10 } }, 10),
+  )
+
+  job = Job { ..two_columns(1, :horizontal), sheets: [sheet] }
+  expect plan(job).layouts.size == 2
+  layout = only_layout(Job { ..job, max_direction_changes: each(some(Size(2)), none) })
+  expect layout.cuts[0].direction == :horizontal and layout.cuts[0].offset == first_offset
+}
+
+test "the first cut never shaves an edge just so that the next can run the other way" {
+  job = job_for([Piece { width: 300, height: 200 }], [board], :horizontal)
+  expect cuts_of(only_layout(Job { ..job, max_direction_changes: none }, each(0, 10)))
+    == "h200 v300"
+}
+
 test "a piece that fills the clean area has the chosen way's bands taken off first" {
   (direction, cuts) =
     each((Direction.horizontal, "h7 h580 v7 v980"), (Direction.vertical, "v7 v980 h7 h580"))

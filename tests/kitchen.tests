@@ -2,7 +2,7 @@
 // They're totals over ten jobs, since any change to the search makes some jobs a little better and
 // some a little worse.
 import random
-import sheetcut { Job, Piece, Plan, Sheet, Trim, plan }
+import sheetcut { Direction, Job, Piece, Plan, Sheet, Trim, plan }
 
 // The 80 panels, of 50 kinds, for six floor cabinets and four wall cabinets, in millimeters.
 fn kitchen(seed: Int, take sheets: List<Sheet>) -> Job {
@@ -88,4 +88,16 @@ test "ten kitchens take at most one more trimmed board than they would boards of
   })
 
   expect counts[1] <= counts[0] + 1
+}
+
+test "with two changes of direction and a chosen first cut, ten kitchens take 84 boards" {
+  set_time_limit(120s)
+  first_cut = each(Direction.all)
+  plans = List.filled_by(10, seed => {
+    plan(Job { ..kitchen(seed, [boards(20)]), max_direction_changes: 2, first_cut })
+  })
+
+  layouts = plans.flat_map(result => result.layouts)
+  expect plans.all(result => result.unplaced.is_empty())
+  expect layouts.size <= 84 and layouts.all(layout => layout.cuts[0].direction == first_cut)
 }
