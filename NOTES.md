@@ -63,7 +63,8 @@ exception.
   and the limit allows the change of direction that follows.
 - A sheet only begins against the choice for a piece that would otherwise be left out while that sheet
   is spare (rule 9), or for parts that would otherwise be on a larger one (rule 13). If the pieces that
-  keep to the choice use up the stock, the others are `out_of_stock`.
+  keep to the choice use up the stock, the others are `out_of_stock`. Other pieces may fill such a sheet,
+  but one is never added to save stock.
 - Within a panel, a top or left band comes off first, and then the widest strips.
 - A trim is the width of the rough band along one edge of a sheet, and what's inside the bands is its
   clean area. If opposite bands meet or overlap, the sheet gives nothing. A part may reach the very

@@ -301,6 +301,9 @@ pub spec fn fills_more(a: Draft, b: Draft, job: Job) -> Bool {
 // Higher is better: the most placed, and then the least stock started.
 pub fn Packing.rank(self) -> (i128, i128) { (@part_area, -@sheet_area) }
 
+// How many of its sheets begin against the job's choice of first cut.
+pub fn Packing.swung_count(self, job: Job) -> Int { @drafts.count(draft => draft.is_swung(job)) }
+
 // Places all of the waiting pieces that it can, largest first, each where it does the least harm.
 // It starts a sheet only for a piece that fits nowhere else, and only while the total area of the
 // sheets stays within the limit. Returns the work that this took.

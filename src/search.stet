@@ -119,8 +119,9 @@ fn search_from(shorter_run: [Draft], job: Job, effort: Size) -> Packing {
     run.try_repeating(shorter_run.filter(draft => not draft.is_swung(job)), most_copies: scale_step)
   }
 
+  if run.best.part_area > 0 { run.place_more() }
+  if job.first_cut is not none { run.share_swung_sheets(shorter_run) }
   if run.best.part_area > 0 {
-    run.place_more()
     run.save_stock()
     run.repeat_fullest_sheets()
     run.gather_leftovers()
@@ -190,6 +191,23 @@ fn Search.place_more(edit self) {
   }
 }
 
+// So far, every sheet begins as the job chose. If that leaves pieces that spare sheets could give,
+// those have to be swung, and then other pieces may as well fill them.
+fn Search.share_swung_sheets(edit self, shorter_run: [Draft]) {
+  proved require every draft in shorter_run { draft.is_in_use(@job) }
+  claim never panics except [add_work]
+
+  if @best.waiting.is_empty() { return }
+  var packing = copy @best
+  packing.fill_up(@job)
+  swung = packing.drafts.filter(draft => draft.is_swung(@job))
+  if swung.is_empty() { return }
+
+  @best = packing
+  @try_plain_styles(Packing.by_repeating(@job, swung, most_copies: 1))
+  @try_repeating(shorter_run, most_copies: scale_step)
+}
+
 // Clears the emptiest sheet, and tries to place as much as before with less stock. Each time that
 // works, it clears another.
 fn Search.save_stock(edit self) {
@@ -212,7 +230,8 @@ fn Search.save_stock(edit self) {
     while packing.sheet_area > area_limit {
       decreases packing.drafts.size
 
-      emptiest = packing.drafts.find_min_by(draft => draft.part_area)
+      // No step could start a swung sheet again.
+      emptiest = packing.drafts.find_min_by(draft => (draft.is_swung(@job), draft.part_area))
       packing.remove(@job, emptiest else panic("no sheet is in use"), 0)
     }
 
@@ -250,7 +269,7 @@ fn Search.repeat_fullest_sheets(edit self) {
   @try_repeating(@best.fullest_first(@job), most_copies: Size.largest())
 }
 
-// Whatever the copies leave out is placed greedily.
+// Whatever the copies leave out is placed greedily. No saving is worth swinging more sheets.
 fn Search.try_repeating(edit self, drafts: [Draft], most_copies: Size) {
   proved require every draft in drafts { draft.is_in_use(@job) }
   claim @best.part_area >= old @best.part_area
@@ -258,7 +277,7 @@ fn Search.try_repeating(edit self, drafts: [Draft], most_copies: Size) {
 
   var packing = Packing.by_repeating(@job, drafts, most_copies)
   _ = packing.fill(@job, Style {})
-  @offer(packing)
+  if packing.swung_count(@job) <= @best.swung_count(@job) { @offer(packing) }
 }
 
 // Rearranges the parts so that the leftovers are fewer and larger. It never places less for that,

@@ -175,6 +175,20 @@ test "the last sheet goes to a piece that keeps to the choice, even if it's the 
   expect result.unplaced == [Unplaced { piece: 0, quantity: 1, reason: :out_of_stock }]
 }
 
+test "only as many sheets are swung as such pieces need, and other pieces fill them" {
+  set_time_limit(120s)
+  (sets, effort) = each((1, 0), (1, 10), (500, 0), (500, 1))
+  pieces: List<Piece> = [
+    Piece { ..upright, width: 400, quantity: 2 * sets },
+    Piece { width: 190, height: 290, quantity: 12 * sets },
+  ]
+
+  // A board gives two uprights and two small pieces, or ten small ones.
+  result = plan(job_for(pieces, [boards], :horizontal), effort)
+  expect result.unplaced.is_empty() and result.layouts.size == 2 * sets
+  expect count_beginning(result, :vertical) == sets
+}
+
 const strip = Sheet { width: 800, height: 500 }
 
 test "a board isn't started for the sake of the choice, if the part runs right across an offcut" {
