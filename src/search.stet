@@ -128,18 +128,57 @@ fn search_from(shorter_run: [Draft], job: Job, effort: Size) -> Packing {
     run.repeat_fullest_sheets()  // Gathering may have found a fuller one.
   }
 
-  // A step only looks at a few sheets, so others may still have room, or be larger than they need
-  // to be. Moving a draft frees a sheet that a waiting piece may fit.
   var best = take run.best
-  best.fill_up(job)
-  while best.downsize(job) {
-    invariant best.is_complete(job)
-    decreases (Size.largest() - best.drafts.size, best.sheet_area)
-
-    best.fill_up(job)
-  }
-
+  settle(edit best, job)
+  if best.swung_count(job) > 0 { swing_fewer(edit best, job) }
   best
+}
+
+// No waiting piece or started sheet has any use for a spare one.
+spec fn is_settled(packing: Packing, job: Job) -> Bool {
+  packing.is_complete(job)
+    and packing.has_no_oversized_sheet(job)
+    and every batch in packing.waiting { is_out_of_stock(batch.piece, packing.spare, job) }
+}
+
+// A step only looks at a few sheets, so others may still have room, or be larger than they need to
+// be. Moving a draft frees a sheet that a waiting piece may fit.
+fn settle(edit packing: Packing, job: Job) {
+  proved require packing.is_complete(job)
+  claim is_settled(packing, job)
+  claim never panics except [add_work]
+  claim terminates
+
+  packing.fill_up(job)
+  while packing.downsize(job) {
+    invariant packing.is_complete(job)
+    decreases (Size.largest() - packing.drafts.size, packing.sheet_area)
+
+    packing.fill_up(job)
+  }
+}
+
+// The steps can't see that a sheet will be swung once it's downsized. So this plans the swung
+// sheets' pieces again, in case they keep to the choice on another sheet, or lying another way.
+fn swing_fewer(edit best: Packing, job: Job) {
+  proved require is_settled(best, job)
+  claim is_settled(best, job)
+  claim never panics except [add_work]
+  claim terminates
+
+  others =
+    Packing.by_repeating(job, best.drafts.filter(draft => not draft.is_swung(job)), most_copies: 1)
+  for style in plain_styles(job) {
+    invariant is_settled(best, job)
+
+    if style.order != :area or style.may_cross { continue }
+    var packing = copy others
+    _ = packing.fill(job, style)
+    settle(edit packing, job)
+    if packing.part_area >= best.part_area and packing.swung_count(job) < best.swung_count(job) {
+      best = packing
+    }
+  }
 }
 
 // If there's only one kind of piece, a pass that lays them all the same way makes a plain grid. The

@@ -196,3 +196,16 @@ test "a board isn't started for the sake of the choice, if the part runs right a
   layout = only_layout(job, each(0, 10))
   expect layout.sheet == 1 and cuts_of(layout) == "v700"
 }
+
+test "a part that may turn stays on the board, lying the way that the offcut couldn't hold it" {
+  piece = Piece { width: 550, height: 500, may_turn: true }
+  layout = only_layout(job_for([piece], [board, strip], :horizontal), each(0, 10))
+  expect layout.sheet == 0 and cuts_of(layout) == "h550 v500"
+}
+
+test "of two offcuts that hold a part, the one that keeps to the choice is used" {
+  sheets: List<Sheet> = [board, strip, Sheet { width: 750, height: 600 }]
+  layout =
+    only_layout(job_for([Piece { width: 700, height: 500 }], sheets, :horizontal), each(0, 10))
+  expect layout.sheet == 2 and cuts_of(layout) == "h500 v700"
+}
