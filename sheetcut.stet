@@ -39,6 +39,7 @@ pub type Rect = geometry.Rect
 pub fn plan(job: Job, effort: Size = 10) -> Plan {
   claim every layout in result.layouts { rules.is_sound(layout, job) }
   claim every layout in result.layouts { rules.keeps_off_the_bands(layout, job) }
+  claim every layout in result.layouts { rules.begins_as_chosen(layout, job) }
   claim every layout in result.layouts {
     layout.parts.size > 0 and rules.is_widest_first(layout.tree)
   }

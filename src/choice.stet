@@ -76,6 +76,7 @@ pub fn best_start(job: Job, style: Style, piece: Size, sheet: Size) -> (Directio
     choice.fit.piece == piece
       and choice.fit.suits(whole_space(job, sheet, direction), job)
       and can_cut_first(job, job.sheets[sheet], direction)
+      and choice.fit.can_open(job, job.sheets[sheet], direction)
   }
 
   if job.first_cut is some(chosen)

@@ -3,6 +3,7 @@
 import ./geometry { Direction, Length, max_length }
 import ./job { Job, Sheet }
 import ./layout { Strip, Tree }
+import ./proofs/first_cut { suits_choice }
 import ./proofs/reach { least_room, none_reaches_further, reach, reaches }
 import ./rules
 import ./tree {
@@ -136,16 +137,32 @@ pub proof fn Draft.has_real_pieces(self, job: Job) {
   claim every piece: Size { piece < job.pieces.size or @parts_for(piece) == 0 }
 }
 
+// It has a piece, and its sheet could give any of its pieces by itself.
+pub proof fn Draft.sheet_can_give(self, pieces: [Size], job: Job) {
+  require @is_in_use(job)
+  require every piece: Size { pieces.count(each => each == piece) == @parts_for(piece) }
+  claim pieces.size > 0 and every piece in pieces {
+    piece < job.pieces.size
+      and rules.can_give(job.sheets[@sheet], job.pieces[piece], rules.may_change_direction(job))
+  }
+
+  @area_is_that_of(pieces, job)
+  nodes_fit_sheet(@nodes, job, @sheet, @nodes.size)
+  prove every piece in pieces {
+    any node in @nodes { node.is_part_for(piece) }
+  }
+}
+
 pub proof fn quantities_are_ignored(drafts: [Draft], job: Job, other: Job) {
-  require job.has_the_sizes_of(other) and every draft in drafts { draft.is_in_use(job) }
-  claim every draft in drafts { draft.is_in_use(other) }
+  require job.has_the_sizes_of(other) and every draft in drafts { draft.is_fit_to_cut(job) }
+  claim every draft in drafts { draft.is_fit_to_cut(other) }
 }
 
 // Hands the draft to a job that only differs in its stock, where the same sheet has this index.
 pub fn Draft.renumber_sheet(edit self, sheet: Size, job: ProofOnly<Job>, other: ProofOnly<Job>) {
-  proved require @is_in_use(job) and other == Job { ..job, sheets: other.sheets }
+  proved require @is_fit_to_cut(job) and other == Job { ..job, sheets: other.sheets }
   proved require sheet < other.sheets.size and other.sheets[sheet] == job.sheets[@sheet]
-  claim @is_in_use(other)
+  claim @is_fit_to_cut(other)
 
   @sheet = sheet
 }
@@ -159,7 +176,9 @@ pub fn Draft.space(self, node: Size) -> Space? {
 pub fn Draft.place(edit self, node: Size, fit: Fit, job: Job) {
   proved require @is_valid(job) and node < @node_count()
   proved require @space(node) is some(space) and fit.suits(space, job)
+  proved require not fit.is_crosswise or @may_take(fit, job)
   claim @is_valid(job) and @sheet == old @sheet and @node_count() > old @node_count()
+  claim if (old self).follows_choice(job) and (old self).may_take(fit, job) { @follows_choice(job) }
   claim @part_area == old @part_area + job.pieces[fit.piece].area()
   claim every piece: Int {
     @parts_for(piece) == (old self).parts_for(piece) + Int(piece == fit.piece)
@@ -302,6 +321,7 @@ fn Draft.is_only_strip(self, index: Size, blade_width: Int) -> Bool {
 pub fn Draft.tighten(edit self, job: Job, is_wanted: fn() -> Bool) {
   proved require @is_in_use(job)
   claim @is_in_use(job) and @holds_the_same_as(old self)
+  claim if (old self).follows_choice(job) { @follows_choice(job) }
   claim never panics
 
   has_ends_to_join = @nodes.count(node => node.level == 1) > 1 and @slacks(job)[0] > 0
@@ -400,6 +420,7 @@ pub fn Draft.tree(self, job: ProofOnly<Job>) -> Tree {
   proved require @is_in_use(job)
   claim fits_clean_area(result, job, job.sheets[@sheet]) and rules.is_widest_first(result)
   claim every piece: Int { parts_for(result, piece) == @parts_for(piece) }
+  claim if @follows_choice(job) { suits_choice(result, job, job.sheets[@sheet]) }
   claim reaches(
     result,
     @extent(job).width,
@@ -425,6 +446,7 @@ pub fn Draft.tree(self, job: ProofOnly<Job>) -> Tree {
     }
 
     invariant strips_reach(strips, index, closed, @nodes, job.blade_width)
+    invariant are_first_strips(strips[0], @nodes, index)
 
     node = @nodes[index]
     spec before = strips
@@ -438,7 +460,14 @@ pub fn Draft.tree(self, job: ProofOnly<Job>) -> Tree {
 
   proof strips_come_later(@nodes, job, @sheet, 0)
   proof source.node_reaches(0, strips)
-  @nodes[0].tree(replace(edit strips[0], []), job)
+  spec first_strips = strips[0]
+  prove every piece: Int {
+    parts_among(first_strips, piece) == count_parts(@nodes, piece)
+  }
+
+  whole = @nodes[0].tree(replace(edit strips[0], []), job)
+  proof @first_strips_suit_choice(first_strips, whole, job)
+  whole
 }
 
 fn Node.tree(self, take strips: List<Strip>, job: ProofOnly<Job>) -> Tree {
@@ -452,6 +481,7 @@ fn Node.tree(self, take strips: List<Strip>, job: ProofOnly<Job>) -> Tree {
   }
 
   claim @reaches_as_far_as(result, old strips, job.blade_width)
+  claim if result is :strips(_, sorted) { is_permutation(sorted, old strips) }
   claim never panics
 
   if @piece is some(piece) { return :part(piece) }

@@ -1,6 +1,41 @@
 // How a draft stands to the job's choice of first cut.
 part of draft
 
+// It begins as the job chose, unless one of its first strips is a part that leaves no such cut. A
+// draft with no parts has yet to begin.
+pub spec fn Draft.follows_choice(self, job: Job) -> Bool {
+  opaque
+
+  claim if job.first_cut is none or @node_count() <= 1 { result }
+
+  direction = job.first_cut else return true
+  if @nodes.size <= 1 { return true }
+  sheet = job.sheets.get(@sheet) else return false
+  span = rules.whole(sheet).span(direction)
+  (@nodes[0].direction == direction
+      and every node in @nodes { node.level != 1 or node.breadth < span })
+    or any node in @nodes { node.is_part_across(direction, span) }
+}
+
+pub spec fn Draft.is_fit_to_cut(self, job: Job) -> Bool { @is_in_use(job) and @follows_choice(job) }
+
+// A new draft whose first cuts run this way will follow the job's choice once it has this fit.
+pub spec fn Fit.can_open(self, job: Job, sheet: Sheet, direction: Direction) -> Bool {
+  chosen = job.first_cut else return true
+  span = rules.whole(sheet).span(chosen)
+  (direction == chosen and @length < span)
+    or (not @is_crosswise
+      and @breadth == rules.clean(sheet).span(direction.other())
+      and span == if direction == chosen { @length } else { @breadth })
+}
+
+pub spec fn Draft.may_take(self, fit: Fit, job: Job) -> Bool {
+  @node_count() > 1
+    or (job.sheets.get(@sheet) is some(sheet)
+      and @nodes.first() is some(whole)
+      and fit.can_open(job, sheet, whole.direction))
+}
+
 // If there's no band to take off, it has to stop short of the far edge, or there would be no cut.
 pub fn widest_first_strip(job: Job, sheet: Size, direction: Direction) -> Int {
   job.sheets[sheet].clean_span(direction) - Int(not job.sheets[sheet].trim.runs(direction))
@@ -8,8 +43,8 @@ pub fn widest_first_strip(job: Job, sheet: Size, direction: Direction) -> Int {
 
 // If the first cut only shaves the sheet's edge, this moves it in as far as the parts let it go.
 pub fn Draft.close_up_if_shaved(edit self, job: Job) {
-  proved require @is_in_use(job) and @keeps_to_choice(job)
-  claim @is_in_use(job) and @keeps_to_choice(job) and @holds_the_same_as(old self)
+  proved require @is_fit_to_cut(job)
+  claim @is_fit_to_cut(job) and @holds_the_same_as(old self)
   claim never panics
   claim terminates
 
@@ -20,30 +55,32 @@ pub fn Draft.close_up_if_shaved(edit self, job: Job) {
 
 // Whether its sheet has to be swung round, because its first cut runs against the job's choice.
 pub fn Draft.is_swung(self, job: Job) -> Bool {
+  proved require @is_valid(job)
+  claim never panics
+
   direction = job.first_cut else return false
   is_one_part = @nodes.size == 2 and @part_area == job.sheets[@sheet].area()
   not is_one_part and not @begins_with_cut(direction, job)
 }
 
-// It begins as the job chose, unless one of its first strips is a part that leaves no such cut.
 pub fn Draft.keeps_to_choice(self, job: Job) -> Bool {
+  proved require @is_in_use(job)
+  claim result == @follows_choice(job)
+  claim never panics
+
   direction = job.first_cut else return true
   span = job.sheets[@sheet].rect().span(direction)
-  @begins_with_cut(direction, job)
-    or @nodes.any(
-      node => node.level == 1 and node.piece is not none and node.span(direction) == span
-    )
+  @begins_with_cut(direction, job) or @nodes.any(node => node.is_part_across(direction, span))
 }
 
-// The side that cuts in this direction divide up.
-fn Node.span(self, direction: Direction) -> Int {
-  if direction == @direction { @length } else { @breadth }
-}
-
-// A strip that's the whole clean area needs no cut, unless there's a band beside it.
+// A strip that's the whole sheet needs no cut. One that's only the whole clean area does.
 fn Draft.begins_with_cut(self, direction: Direction, job: Job) -> Bool {
-  whole = @nodes[0]
-  whole.direction == direction
-    and (job.sheets[@sheet].trim.runs(direction)
-      or @nodes.all(node => node.level != 1 or node.breadth < whole.length))
+  span = job.sheets[@sheet].rect().span(direction)
+  @nodes[0].direction == direction and @nodes.all(node => node.level != 1 or node.breadth < span)
+}
+
+// It's one of the first strips, and a part that has this span for cuts in this direction.
+fn Node.is_part_across(self, direction: Direction, span: Int) -> Bool {
+  own_span = if direction == @direction { @length } else { @breadth }
+  @level == 1 and @piece is not none and own_span == span
 }

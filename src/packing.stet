@@ -101,6 +101,12 @@ pub spec fn Packing.is_no_worse_than(self, other: Packing) -> Bool {
     or (@part_area == other.part_area and @sheet_area <= other.sheet_area)
 }
 
+// It has started more sheets, or else no more area of them.
+pub spec fn Packing.has_only_added_to(self, other: Packing) -> Bool {
+  @drafts.size > other.drafts.size
+    or (@drafts.size == other.drafts.size and @sheet_area == other.sheet_area)
+}
+
 // They're different indexes into a list of this size.
 pub spec fn is_group(group: [Size], size: Int) -> Bool {
   every j in 0..group.size {
@@ -174,7 +180,7 @@ pub fn Packing.new(job: Job) -> Packing {
 // Uses each of the drafts in turn, as many times as the limit and the remaining pieces and stock
 // allow.
 pub fn Packing.by_repeating(job: Job, drafts: [Draft], most_copies: Size) -> Packing {
-  proved require every draft in drafts { draft.is_in_use(job) }
+  proved require every draft in drafts { draft.is_fit_to_cut(job) }
   claim result.is_complete(job)
   claim never panics
 
@@ -187,7 +193,7 @@ pub fn Packing.by_repeating(job: Job, drafts: [Draft], most_copies: Size) -> Pac
 }
 
 fn Packing.repeat(edit self, draft: Draft, most_copies: Size, edit left: List<Size>, job: Job) {
-  proved require @lacks_only(left, job) and draft.is_in_use(job)
+  proved require @lacks_only(left, job) and draft.is_fit_to_cut(job)
   claim @lacks_only(left, job)
   claim never panics
 
@@ -264,7 +270,7 @@ fn batches_of(counts: [Size], job: Job) -> List<Batch> {
 }
 
 fn Packing.add(edit self, take draft: Draft, job: Job) {
-  proved require @is_consistent(job) and draft.is_valid(job)
+  proved require @is_consistent(job) and draft.is_valid(job) and draft.follows_choice(job)
   claim @is_consistent(job) and @drafts == old @drafts + [old draft]
   claim never panics
 
@@ -302,7 +308,12 @@ pub spec fn fills_more(a: Draft, b: Draft, job: Job) -> Bool {
 pub fn Packing.rank(self) -> (i128, i128) { (@part_area, -@sheet_area) }
 
 // How many of its sheets begin against the job's choice of first cut.
-pub fn Packing.swung_count(self, job: Job) -> Int { @drafts.count(draft => draft.is_swung(job)) }
+pub fn Packing.swung_count(self, job: Job) -> Int {
+  proved require @is_valid(job)
+  claim never panics
+
+  @drafts.count(draft => draft.is_swung(job))
+}
 
 // Places all of the waiting pieces that it can, largest first, each where it does the least harm.
 // It starts a sheet only for a piece that fits nowhere else, and only while the total area of the
@@ -310,7 +321,7 @@ pub fn Packing.swung_count(self, job: Job) -> Int { @drafts.count(draft => draft
 pub fn Packing.fill(edit self, job: Job, style: Style, area_limit: i128 = no_limit) -> Int {
   proved require @is_valid(job)
   claim @is_valid(job) and @holds_the_same_as(old self) and result >= 0
-  claim @is_no_worse_than(old self)
+  claim @is_no_worse_than(old self) and @has_only_added_to(old self)
   claim if may_start_any(job, style, area_limit) {
     every batch in @waiting { is_out_of_stock(batch.piece, @spare, job) }
   }
@@ -330,7 +341,7 @@ pub fn Packing.fill(edit self, job: Job, style: Style, area_limit: i128 = no_lim
   var work = batches.size * fit_work
   for done, batch in batches {
     invariant @is_ready_for(openings, job) and work >= 0
-    invariant @is_no_worse_than(old self)
+    invariant @is_no_worse_than(old self) and @has_only_added_to(old self)
     invariant every piece: Size {
       @pieces_held(piece) + count_of_piece(batches[done..], piece) == (old self).pieces_held(piece)
     }
@@ -350,7 +361,10 @@ pub fn Packing.fill(edit self, job: Job, style: Style, area_limit: i128 = no_lim
 // had the chance to start it as the job chose.
 pub fn Packing.fill_up(edit self, job: Job) {
   proved require @is_valid(job)
-  claim @is_valid(job) and @holds_the_same_as(old self) and @is_no_worse_than(old self)
+  claim @is_valid(job)
+    and @holds_the_same_as(old self)
+    and @is_no_worse_than(old self)
+    and @has_only_added_to(old self)
   claim every batch in @waiting { is_out_of_stock(batch.piece, @spare, job) }
   claim never panics except [add_work]
 
@@ -370,7 +384,7 @@ inline fn Packing.place_batch(
 ) -> Size {
   proved require @is_ready_for(openings, job) and batch.piece < job.pieces.size
   claim @is_ready_for(openings, job) and work >= old work
-  claim @is_no_worse_than(old self)
+  claim @is_no_worse_than(old self) and @has_only_added_to(old self)
   claim result <= batch.count and @has_gained(batch.piece, result, old self)
   claim if may_start_any(job, style, area_limit) and result < batch.count {
     is_out_of_stock(batch.piece, @spare, job)
@@ -405,6 +419,7 @@ inline fn Packing.place(edit self, opening: Opening, fit: Fit, edit openings: Op
   proved require @is_consistent(job) and fit.suits(opening.space, job)
   proved require every i, draft in @drafts { i == opening.draft or draft.node_count() > 1 }
   proved require are_open(openings.list, @drafts) and opening.is_in(@drafts)
+  proved require @drafts[opening.draft].may_take(fit, job)
   proved require times_listed(openings.list, opening.draft, opening.space.node) == 0
   claim @is_ready_for(openings, job) and @has_gained(fit.piece, 1, old self)
   claim @part_area > old @part_area
@@ -514,6 +529,7 @@ fn Packing.start_sheet(
   claim result.0.draft == old @drafts.size and result.0.is_in(@drafts)
   claim @drafts == old @drafts + [@drafts[result.0.draft]]
   claim result.1.piece == piece and result.1.suits(result.0.space, job)
+  claim @drafts[result.0.draft].may_take(result.1, job)
   claim never panics
 
   (direction, choice) = best_start(job, style, piece, sheet) else panic("the piece doesn't fit")
@@ -669,6 +685,7 @@ fn Packing.move(edit self, job: Job, index: Size, sheet: Size) {
   if not moved.keeps_to_choice(job) {
     // Only the way that the parts are stacked leaves no room for the chosen cut.
     pieces = moved.pieces()
+    proof moved.sheet_can_give(pieces, job)
     (direction, choice) =
       best_start(job, Style {}, pieces[0], sheet) else panic("the piece doesn't fit")
     moved = Draft.new(job, sheet, direction)

@@ -6,6 +6,7 @@ import ./layout { Layout }
 import ./packing {
   Packing, count_of_piece, is_out_of_stock, is_oversized, parts_placed, sheets_started,
 }
+import ./proofs/first_cut { layout_begins_as_chosen }
 import ./proofs/inside { parts_are_clean }
 import ./proofs/reach { parts_are_not_inside_less }
 import ./rules
@@ -80,6 +81,7 @@ pub fn of_packing(job: Job, packing: Packing) -> Plan {
 pub spec fn is_worth_cutting(layout: Layout, job: Job) -> Bool {
   rules.is_sound(layout, job)
     and rules.keeps_off_the_bands(layout, job)
+    and rules.begins_as_chosen(layout, job)
     and layout.parts.size > 0
     and rules.is_widest_first(layout.tree)
 }
@@ -92,7 +94,7 @@ spec fn needs_its_sheet(layout: Layout, spare: [Size], job: Job) -> Bool {
 }
 
 fn layout_of(draft: Draft, job: Job) -> Layout {
-  proved require draft.is_in_use(job)
+  proved require draft.is_fit_to_cut(job)
   claim is_worth_cutting(result, job) and result.sheet == draft.sheet
   claim rules.area_of_parts(result) == draft.part_area by {
     same_parts_same_area(result, draft, job)
@@ -115,6 +117,7 @@ fn layout_of(draft: Draft, job: Job) -> Layout {
   spec clean_tree = tree
   layout = lay_out(job, draft.sheet, with_trimming(tree, job, job.sheets[draft.sheet]))
   proof parts_are_clean(layout, clean_tree, job)
+  proof layout_begins_as_chosen(layout, clean_tree, job)
   proof parts_are_not_inside_less(
     layout,
     clean_tree,

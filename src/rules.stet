@@ -262,6 +262,16 @@ pub spec fn keeps_off_the_bands(layout: Layout, job: Job) -> Bool {
   }
 }
 
+// If the job chose a direction, the first cut runs that way, unless a part runs from edge to edge
+// across it. Any cut of the whole sheet in that direction would go through such a part.
+pub spec fn begins_as_chosen(layout: Layout, job: Job) -> Bool {
+  direction = job.first_cut else return true
+  sheet = job.sheets.get(layout.sheet) else return false
+  (layout.cuts.size > 0 and layout.cuts[0].direction == direction) or any part in layout.parts {
+    region_of(part.rect).span(direction) == whole(sheet).span(direction)
+  }
+}
+
 // Every rule about following one sheet's cuts.
 pub spec fn is_sound(layout: Layout, job: Job) -> Bool {
   sheet = job.sheets.get(layout.sheet) else return false

@@ -54,20 +54,22 @@ pub fn search(job: Job, effort: Size) -> Packing {
 
 // Returns the drafts for the job at one step smaller, or none if it's small enough already.
 fn search_shorter_run(job: Job, effort: Size) -> List<Draft> {
-  claim every draft in result { draft.is_in_use(job) }
+  claim every draft in result { draft.is_fit_to_cut(job) }
   claim never panics except [add_work]
   claim terminates
 
   // Offcuts would round down to none, but each entry in the stock would still slow every step.
   var sizes = List<Size>()
   for index, sheet in job.sheets {
+    invariant every size in sizes { size < job.sheets.size }
+
     if sheet.quantity >= scale_step { sizes.push(index) }
   }
 
   in_bulk = Job { ..job, sheets: sizes.map(index => job.sheets[index]) }
   var drafts = List<Draft>(), divisor = divisor_for_short_run(job)
   while divisor > 1 {
-    invariant every draft in drafts { draft.is_in_use(in_bulk) }
+    invariant every draft in drafts { draft.is_fit_to_cut(in_bulk) }
     decreases divisor
 
     share = in_bulk.divided_by(divisor)
@@ -103,7 +105,7 @@ fn divisor_for_short_run(job: Job) -> Int {
 
 // `shorter_run` has the drafts for the job at one step smaller, or none if it wasn't planned.
 fn search_from(shorter_run: [Draft], job: Job, effort: Size) -> Packing {
-  proved require every draft in shorter_run { draft.is_in_use(job) }
+  proved require every draft in shorter_run { draft.is_fit_to_cut(job) }
   claim result.is_complete(job) and result.has_no_oversized_sheet(job)
   claim every batch in result.waiting { is_out_of_stock(batch.piece, result.spare, job) }
   claim never panics except [add_work]
@@ -116,7 +118,7 @@ fn search_from(shorter_run: [Draft], job: Job, effort: Size) -> Packing {
   run.try_plain_styles(empty)
   if not shorter_run.is_empty() {
     // This run may have the stock to do without the sheets that the shorter one had to swing.
-    run.try_repeating(shorter_run.filter(draft => not draft.is_swung(job)), most_copies: scale_step)
+    run.try_repeating(without_swung(shorter_run, job), most_copies: scale_step)
   }
 
   if run.best.part_area > 0 { run.place_more() }
@@ -132,6 +134,15 @@ fn search_from(shorter_run: [Draft], job: Job, effort: Size) -> Packing {
   settle(edit best, job)
   if best.swung_count(job) > 0 { swing_fewer(edit best, job) }
   best
+}
+
+fn without_swung(drafts: [Draft], job: Job) -> List<Draft> {
+  proved require every draft in drafts { draft.is_fit_to_cut(job) }
+  claim every draft in result { draft.is_fit_to_cut(job) }
+  claim never panics
+  claim terminates
+
+  drafts.filter(draft => not draft.is_swung(job))
 }
 
 // No waiting piece or started sheet has any use for a spare one.
@@ -166,8 +177,7 @@ fn swing_fewer(edit best: Packing, job: Job) {
   claim never panics except [add_work]
   claim terminates
 
-  others =
-    Packing.by_repeating(job, best.drafts.filter(draft => not draft.is_swung(job)), most_copies: 1)
+  others = Packing.by_repeating(job, without_swung(best.drafts, job), most_copies: 1)
   for style in plain_styles(job) {
     invariant is_settled(best, job)
 
@@ -233,8 +243,9 @@ fn Search.place_more(edit self) {
 // So far, every sheet begins as the job chose. If that leaves pieces that spare sheets could give,
 // those have to be swung, and then other pieces may as well fill them.
 fn Search.share_swung_sheets(edit self, shorter_run: [Draft]) {
-  proved require every draft in shorter_run { draft.is_in_use(@job) }
+  proved require every draft in shorter_run { draft.is_fit_to_cut(@job) }
   claim never panics except [add_work]
+  claim terminates
 
   if @best.waiting.is_empty() { return }
   var packing = copy @best
@@ -310,7 +321,7 @@ fn Search.repeat_fullest_sheets(edit self) {
 
 // Whatever the copies leave out is placed greedily. No saving is worth swinging more sheets.
 fn Search.try_repeating(edit self, drafts: [Draft], most_copies: Size) {
-  proved require every draft in drafts { draft.is_in_use(@job) }
+  proved require every draft in drafts { draft.is_fit_to_cut(@job) }
   claim @best.part_area >= old @best.part_area
   claim never panics except [add_work]
 

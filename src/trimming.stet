@@ -5,6 +5,7 @@
 import ./geometry { Direction }
 import ./job { Job, Sheet, Trim }
 import ./layout { Strip, Tree }
+import ./proofs/first_cut { keeps_first_cut }
 import ./rules { Action, Region, calls_for, strips_call_for }
 import ./tree {
   can_be_cut, fits_clean_area, fits_whole_sheet, parts_for, room_taken, suits_clean_area,
@@ -15,6 +16,7 @@ part proofs/trimming
 pub fn with_trimming(take tree: Tree, job: Job, sheet: Sheet) -> Tree {
   proved require fits_clean_area(tree, job, sheet) and rules.is_widest_first(tree)
   claim is_for_whole_sheet(result, old tree, job, sheet)
+  claim keeps_first_cut(result, old tree, job, sheet)
   claim never panics
 
   if sheet.trim == Trim {} { return tree }
@@ -30,6 +32,7 @@ pub fn with_trimming(take tree: Tree, job: Job, sheet: Sheet) -> Tree {
 fn trim_single_part(take tree: Tree, job: Job, sheet: Sheet) -> Tree {
   proved require fits_clean_area(tree, job, sheet) and tree is :part(_)
   claim is_for_whole_sheet(result, old tree, job, sheet)
+  claim keeps_first_cut(result, old tree, job, sheet)
   claim never panics
 
   if not sheet.trim.runs(:vertical) { return trim_ends(tree, :horizontal, job, sheet) }
@@ -43,6 +46,7 @@ fn trim_strips(take strips: List<Strip>, direction: Direction, job: Job, sheet: 
   proved require suits_clean_area(:strips(direction, strips), job, sheet, direction)
   proved require rules.is_widest_first(:strips(direction, strips))
   claim is_for_whole_sheet(result, :strips(direction, old strips), job, sheet)
+  claim keeps_first_cut(result, :strips(direction, old strips), job, sheet)
   claim never panics
 
   var trimmed = List<Strip>()

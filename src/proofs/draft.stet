@@ -374,3 +374,49 @@ proof fn same_counts(a: [Size], b: [Size]) {
 
   prove every piece in a + b { a.count_of(piece) == b.count_of(piece) }
 }
+
+// These strips have been made of the first node's, among the nodes from `first` on.
+spec fn are_first_strips(strips: [Strip], nodes: [Node], first: Int) -> Bool {
+  0 <= first
+    and (every strip in strips {
+      any node in nodes { node.level == 1 and node.breadth == strip.size }
+    })
+    and every i in first..nodes.size {
+      if nodes[i].level == 1 and nodes[i].piece is not none {
+        any strip in strips { strip.tree is :part(_) and strip.size == nodes[i].breadth }
+      }
+    }
+}
+
+proof fn Draft.first_strips_suit_choice(self, strips: [Strip], tree: Tree, job: Job) {
+  require @is_in_use(job) and strips.size > 0 and are_first_strips(strips, @nodes, 1)
+  require if tree is :strips(way, sorted) {
+    way == @nodes[0].direction and is_permutation(sorted, strips)
+  } else {
+    tree is :part(_) and strips.size == 1 and strips[0].size == @nodes[0].length
+  }
+
+  claim if @follows_choice(job) { suits_choice(tree, job, job.sheets[@sheet]) }
+
+  prove every node in @nodes { node.level != 1 or node.is_strip_of(@nodes[0]) }
+
+  if tree is :strips(_, sorted) { prove are_first_strips(sorted, @nodes, 1) }
+}
+
+// No node is larger than the clean area.
+proof fn nodes_fit_sheet(nodes: [Node], job: Job, sheet: Int, end: Int) {
+  require is_shaped(nodes, job, sheet) and 1 <= end <= nodes.size
+
+  spec clean = rules.clean(job.sheets[sheet])
+  claim every i in 0..end {
+    nodes[i].length <= clean.span(nodes[i].direction)
+      and nodes[i].breadth <= clean.span(nodes[i].direction.other())
+  }
+
+  decreases end
+
+  if end > 1 {
+    nodes_fit_sheet(nodes, job, sheet, end - 1)
+    strip_takes_room(nodes, end - 1, job.blade_width)
+  }
+}
