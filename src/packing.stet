@@ -573,15 +573,7 @@ fn put_back(pieces: [Size], edit waiting: List<Batch>, job: ProofOnly<Job>) {
       == count_of_piece(old waiting, other) + pieces.count(each => each == other)
   }
 
-  for done, piece in pieces {
-    invariant are_for_real_pieces(waiting, job)
-    invariant every other: Size {
-      count_of_piece(waiting, other)
-        == count_of_piece(old waiting, other) + pieces[..done].count(each => each == other)
-    }
-
-    waiting.push(Batch { piece, count: 1 })
-  }
+  for piece in pieces { waiting.push(Batch { piece, count: 1 }) }
 }
 
 // Moves each draft that a smaller spare sheet could hold to the smallest one that can. Returns

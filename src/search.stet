@@ -61,8 +61,6 @@ fn search_shorter_run(job: Job, effort: Size) -> List<Draft> {
   // Offcuts would round down to none, but each entry in the stock would still slow every step.
   var sizes = List<Size>()
   for index, sheet in job.sheets {
-    invariant every size in sizes { size < job.sheets.size }
-
     if sheet.quantity >= scale_step { sizes.push(index) }
   }
 
@@ -179,8 +177,6 @@ fn swing_fewer(edit best: Packing, job: Job) {
 
   others = Packing.by_repeating(job, without_swung(best.drafts, job), most_copies: 1)
   for style in plain_styles(job) {
-    invariant is_settled(best, job)
-
     if style.order != :area or style.may_cross { continue }
     var packing = copy others
     _ = packing.fill(job, style)

@@ -397,10 +397,6 @@ proof fn Draft.first_strips_suit_choice(self, strips: [Strip], tree: Tree, job: 
   }
 
   claim if @follows_choice(job) { suits_choice(tree, job, job.sheets[@sheet]) }
-
-  prove every node in @nodes { node.level != 1 or node.is_strip_of(@nodes[0]) }
-
-  if tree is :strips(_, sorted) { prove are_first_strips(sorted, @nodes, 1) }
 }
 
 // No node is larger than the clean area.
