@@ -52,9 +52,9 @@ fn holds(sheet: Sheet, width: Int, height: Int, must_span: Bool) -> Bool {
   sheet.holds(width, height) & (spans or not must_span)
 }
 
-// Whether the piece could be cut from this sheet without going against the job's first cut.
-pub fn can_start_as_chosen(job: Job, piece: Piece, sheet: Sheet) -> Bool {
-  direction = job.first_cut else return can_start(job, piece, sheet)
+// Whether the piece could be cut from this sheet with no first cut that runs against this
+// direction.
+pub fn can_start_as_chosen(job: Job, piece: Piece, sheet: Sheet, direction: Direction) -> Bool {
   holds_as_chosen(job, sheet, piece.width, piece.height, direction)
     or (piece.may_turn and holds_as_chosen(job, sheet, piece.height, piece.width, direction))
 }
@@ -68,7 +68,7 @@ fn holds_as_chosen(job: Job, sheet: Sheet, width: Int, height: Int, direction: D
 
 // The best way to start a sheet with this piece, and the direction of that sheet's first cuts.
 // That's the one that the job chose, unless the piece has to run right across it.
-pub fn best_start(job: Job, style: Style, piece: Size, sheet: Size) -> (Direction, Choice)? {
+pub inline fn best_start(job: Job, style: Style, piece: Size, sheet: Size) -> (Direction, Choice)? {
   require piece < job.pieces.size and sheet < job.sheets.size
   claim (result is not none)
     == rules.can_give(job.sheets[sheet], job.pieces[piece], rules.may_change_direction(job))

@@ -473,7 +473,8 @@ fn in_order(batches: [Batch], job: Job, style: Style) -> List<Batch> {
   merged
 }
 
-// One of this size is spare, could give the piece, and wouldn't take the stock over the limit.
+// One of this size is spare, could give the piece, and wouldn't take the stock over the limit. It
+// wouldn't have to be swung either, unless the style allows that.
 inline fn Packing.may_start(
   self,
   job: Job,
@@ -482,10 +483,12 @@ inline fn Packing.may_start(
   sheet: Size,
   area_limit: i128,
 ) -> Bool {
-  @spare[sheet] > 0
+  could_start = @spare[sheet] > 0
     and can_start(job, job.pieces[piece], job.sheets[sheet])
-    and (style.may_swing or can_start_as_chosen(job, job.pieces[piece], job.sheets[sheet]))
     and @sheet_area + job.sheets[sheet].area() <= area_limit
+  if not could_start { return false }
+  chosen = job.first_cut else return true
+  style.may_swing or can_start_as_chosen(job, job.pieces[piece], job.sheets[sheet], chosen)
 }
 
 // The size that the style likes best, of those that may be started for the piece.
@@ -551,7 +554,9 @@ pub fn Packing.remove(edit self, job: Job, index: Size, node: Size) {
   proof totals_are_bounded(@drafts, job)
   @part_area -= @drafts[index].part_area
   var pieces = @drafts[index].remove(node, job)
-  if @drafts[index].node_count() > 0 and not @drafts[index].keeps_to_choice(job) {
+  if job.first_cut is not none
+      and @drafts[index].node_count() > 0
+      and not @drafts[index].keeps_to_choice(job) {
     pieces.append(@drafts[index].remove(0, job))
   }
 
