@@ -1,8 +1,8 @@
 # sheetcut
 A Stet package that arranges rectangular pieces on stock sheets so that edge-to-edge cuts can free
 them all, as a saw, a glass cutter or a paper trimmer has to. It allows for the blade's width, the
-grain, rough edges and a limit on changes of cutting direction, and it favors a few large remnants over
-many scraps.
+grain, rough edges, the way that the first cut runs and a limit on changes of cutting direction, and it
+favors a few large remnants over many scraps.
 
 Add it to your project with `stet add PATH/TO/THIS/FOLDER shop/sheetcut`.
 
@@ -51,6 +51,7 @@ Lengths are whole numbers up to 1,000,000,000, in any one unit, such as tenths o
 | `blade_width` | What each cut removes. It's 0 for a knife or a glass cutter. |
 | `max_direction_changes` | How often the direction may change in each sheet's sequence. 0 only cuts strips, 1 also cuts those to length, and 2 also trims the results. By default there's no limit. |
 | `useful_size` | The smallest clean area of a leftover that's worth keeping, either way around. By default, any is. |
+| `first_cut` | The way that each sheet's first cut runs: `:horizontal`, `:vertical`, or `none` for either, which is the default. |
 
 ## The plan
 `plan(job)` returns one layout for each sheet to be cut, fullest first by the share of it that
@@ -130,6 +131,40 @@ fn main() {
 - A piece that fits no sheet's clean area is `too_large`. If a sheet's opposite bands meet or overlap,
   it gives nothing.
 
+## Choosing the first cut
+A beam saw is loaded one way. Set `first_cut`, and each sheet's sequence begins with a cut that runs
+that way, on offcuts as well as boards and at every effort. A horizontal cut runs along the sheet's
+width.
+
+```stet
+import shop/sheetcut { Job, Piece, Sheet, plan }
+
+fn main() {
+  job = Job {
+    pieces: [Piece { width: 300, height: 200 }],
+    sheets: [Sheet { width: 1000, height: 600 }],
+    blade_width: 3,
+    max_direction_changes: 1,
+    first_cut: :horizontal,
+  }
+
+  // A horizontal cut at 200, and then a vertical one at 300. With :vertical, that one comes first.
+  for cut in plan(job).layouts[0].cuts { Console.print("{cut.direction} cut at {cut.offset}") }
+}
+```
+
+- The choice never turns a sheet. Its sizes, grain and trims, and all positions, mean the same.
+- A cut that takes off a band may be the first, and a part that's the whole sheet still takes none.
+- Later cuts may run either way. If two changes of direction are allowed, the first cut may take off
+  only a band or a narrow spare edge.
+- The sheets are planned for the choice, but it can cost stock. On drawn kitchens and long runs, it
+  took about 10% more boards with one change of direction, and up to about 2% more with two or more.
+
+**A part that runs right across its sheet leaves no cut to make,** as one of 300 × 600 would on the
+sheet above. Its piece is turned or put on another sheet where the search finds a way. But it isn't
+left out while a spare sheet could give it, or kept on a board when it fits a smaller spare offcut. Then
+that sheet begins the other way, which its `cuts[0].direction` shows.
+
 ## How sure it is
 **Proved** for every job and every effort. The claims are on `plan`, and src/rules.stet has their
 exact words.
@@ -147,6 +182,8 @@ exact words.
 - Each remnant's trims are how far the sheet's bands reach into it. Listed as stock with them, it has
   exactly the clean area that was left in it.
 - No sheet's sequence changes direction more often than allowed, trimming included.
+- If the job chose a first cut, each sheet's sequence begins with a cut that way, unless one of its
+  parts runs from edge to edge across that direction.
 - The placed and unplaced quantities of each piece add up to what was asked for, and no more sheets
   are used than there are.
 - A piece is only left out if no sheet that's still in stock could give it, going by its clean area
@@ -179,6 +216,8 @@ proved never to fail, and only matter in a build of changed code that hasn't bee
 - That a top or left band comes off just before the strips beside it, at the offset given above, and
   that no cut is made in a panel that holds no part.
 - That with a change of direction allowed, trimmed sheets go about as far as ones of their clean size.
+- That sheets are well filled for a chosen first cut, and that a part only runs right across one, so
+  that it begins the other way, to place its piece or to use a smaller sheet.
 - That the same job gets the same plan.
 - That time grows in step with the quantities, even with a rack of offcuts in stock.
 - That a million parts, 10,000 different pieces and a tree 100,000 levels deep can be planned.

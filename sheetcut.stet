@@ -1,6 +1,6 @@
 // Arranges rectangular pieces on stock sheets so that edge-to-edge cuts can free them all, allowing
-// for the blade's width, the grain, rough edges and useful leftovers. Describe the work as a Job,
-// and call `plan`.
+// for the blade's width, the grain, rough edges, the way that the first cut runs and useful
+// leftovers. Describe the work as a Job, and call `plan`.
 
 pub module
 

@@ -23,6 +23,17 @@ fn main() {
     max_direction_changes: 1,
   })
 
+  // The tops run right across their boards, so those have to be swung, and the doors fill them.
+  expect_all_placed("tops and doors with a chosen first cut", Job {
+    pieces: [
+      Piece { width: 1300, height: 1220, quantity: 20_000 },
+      Piece { width: 500, height: 600, quantity: 980_000 },
+    ],
+    sheets: [Sheet { width: 2440, height: 1220, quantity: 1_000_000 }],
+    blade_width: 3,
+    first_cut: :horizontal,
+  })
+
   // Each of these spans what's left of the sheet, so the tree is as deep as there are pieces.
   side = 50_000
   nested = Job {
@@ -39,6 +50,11 @@ fn main() {
   }
 
   expect_all_placed("nested strips", nested)
+  expect_all_placed("nested strips with a chosen first cut", Job {
+    ..nested,
+    first_cut: :horizontal,
+  })
+
   rough = Sheet { width: side + 20, height: side + 20, trim: Trim.all_round(10) }
   expect_all_placed("nested strips on a rough sheet", Job { ..nested, sheets: [rough] })
 
