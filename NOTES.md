@@ -58,7 +58,7 @@ exception.
 - A sheet's sequence makes all of its first cuts, then all of the cuts in the resulting strips, and so
   on. The first cuts may run either way, unless the job chooses one. Later cuts always may.
 - A choice of first cut comes before the aims, and the sheets are planned for it. A piece is turned, or
-  put on a larger sheet, if that keeps to it.
+  put on a larger sheet, if that keeps to it. As with the aims, the search may miss such a plan.
 - The chosen first cut may take off no more than a band or a narrow spare edge, if that serves the aims
   and the limit allows the change of direction that follows.
 - A sheet only begins against the choice for a piece that would otherwise be left out while that sheet

@@ -52,8 +52,7 @@ fn holds(sheet: Sheet, width: Int, height: Int, must_span: Bool) -> Bool {
   sheet.holds(width, height) & (spans or not must_span)
 }
 
-// Whether the piece could be cut from this sheet with no first cut that runs against this
-// direction.
+// Whether the piece could be cut from this sheet if any first cut has to run in this direction.
 pub fn can_start_as_chosen(job: Job, piece: Piece, sheet: Sheet, direction: Direction) -> Bool {
   holds_as_chosen(job, sheet, piece.width, piece.height, direction)
     or (piece.may_turn and holds_as_chosen(job, sheet, piece.height, piece.width, direction))
