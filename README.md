@@ -169,8 +169,8 @@ that sheet begins the other way, which its `cuts[0].direction` shows.
 **Proved** for every job and every effort. The claims are on `plan`, and src/rules.stet has their
 exact words.
 - `plan` comes to an end and doesn't panic, within the limits below.
-- Each cut runs from edge to edge of a panel that's loose at that point in the sequence. It removes
-  the blade's width, or as much of that as is over the panel.
+- Each cut runs from edge to edge of the sheet, or of a panel that earlier cuts have freed. It removes
+  the blade's width, or less if the blade hangs over an edge.
 - Following the sequence leaves exactly the listed parts and remnants, and at least one part.
 - The tree has exactly the sequence's cuts and the listed parts, each in the same place. Within a
   panel, its widest strips come first.
@@ -182,17 +182,18 @@ exact words.
 - Each remnant's trims are how far the sheet's bands reach into it. Listed as stock with them, it has
   exactly the clean area that was left in it.
 - No sheet's sequence changes direction more often than allowed, trimming included.
-- If the job chose a first cut, each sheet's sequence begins with a cut that way, unless one of its
-  parts runs from edge to edge across that direction.
+- If the job chose a horizontal first cut, each sheet begins with one, unless it holds a part that's as
+  high as the sheet. The same goes for a vertical cut, and a part that's as wide as the sheet.
 - The placed and unplaced quantities of each piece add up to what was asked for, and no more sheets
   are used than there are.
-- A piece is only left out if no sheet that's still in stock could give it, going by its clean area
-  and the trimming that it needs.
-- No layout's parts would all be in the clean area of a sheet that's still in stock, is smaller in
-  whole area, and is neither wider nor taller. Here positions are from each clean area's corner.
-- Each entry in `unplaced` is for at least one of a real piece, with a true reason. They're in the
-  order of the job's pieces, and none is listed twice.
-- The layouts come fullest first, the remnants largest first, and `is_useful` is right.
+- A piece is only left out if no unused sheet could give it, allowing for that sheet's trims and the
+  limit on changes of direction.
+- No sheet is started if its parts, arranged just as they are, would fit the clean area of a smaller
+  unused one. Smaller means that the whole sheet has less area, and is neither wider nor taller.
+- `unplaced` has one entry for each piece that isn't fully placed, in the job's order, with a true
+  reason.
+- The layouts come fullest first, and the remnants largest first. A remnant `is_useful` just when it
+  has a clean area that meets `useful_size`.
 
 **Where the proofs stop:**
 - They say nothing of time or memory. Ten million parts take about 6 GB, and no job is refused for
@@ -201,6 +202,8 @@ exact words.
 - They don't say that a sheet is well used. A plan with one part on each sheet could meet them, and so
   could one whose parts would fit a smaller sheet if they were rearranged. `out_of_stock` only means
   that the sheets which could give the piece have all been started, or that there are none.
+- They don't say how many sheets begin against the chosen first cut. One may do so when another plan
+  would avoid it, so look at each layout's first cut. Nor do they say how much that cut takes off.
 - They take Stet's standard library and `random` as given.
 
 Sizes, grain, changes of direction and counts are still checked on every call too. Those checks are
@@ -209,15 +212,16 @@ proved never to fail, and only matter in a build of changed code that hasn't bee
 **Only tested:**
 - How much is placed, how little stock is started and how large the remnants are, on small puzzles
   and on kitchens of 80 panels.
-- That a long run of a few kinds is planned about as well as a short one.
+- That a long run of a few kinds is planned about as well as a short one. With a chosen first cut and
+  two sizes of sheet, one took 29% more stock (see REVIEWS.md).
 - That no unplaced piece could be cut from a remnant, within the limit on changes of direction.
 - That none of a limited number of direction changes is used up where no cut is made.
 - That the sequence takes the tree one level at a time.
 - That a top or left band comes off just before the strips beside it, at the offset given above, and
   that no cut is made in a panel that holds no part.
 - That with a change of direction allowed, trimmed sheets go about as far as ones of their clean size.
-- That sheets are well filled for a chosen first cut, and that a part only runs right across one, so
-  that it begins the other way, to place its piece or to use a smaller sheet.
+- That sheets are well filled for a chosen first cut, and only begin the other way to place a piece or
+  to use a smaller sheet. REVIEWS.md has jobs that waste stock, or begin the other way needlessly.
 - That the same job gets the same plan.
 - That time grows in step with the quantities, even with a rack of offcuts in stock.
 - That a million parts, 10,000 different pieces and a tree 100,000 levels deep can be planned.
