@@ -1,5 +1,6 @@
 // Jobs with too little stock for all of their pieces. The first aim is to place the most area.
-import sheetcut { Direction, Job, Piece, Plan, Sheet, Unplaced, plan }
+import random
+import sheetcut { Direction, Job, Piece, Plan, Sheet, Trim, Unplaced, plan }
 
 fn area_placed(result: Plan) -> Int { result.layouts.sum(layout => layout.part_area()) }
 
@@ -44,4 +45,77 @@ test "ten sheets of card give at least what the small cards would alone" {
   })
 
   expect area_placed(result) >= 1_344_000
+}
+
+// How many parts of this size the sheet gives in plain rows and columns. With no change of
+// direction, those can only be strips.
+fn grid_count(job: Job, sheet: Sheet, width: Int, height: Int) -> Int {
+  if job.max_direction_changes == some(0) and width != sheet.width and height != sheet.height {
+    return 0
+  }
+
+  Trim { top, bottom, left, right } = sheet.trim
+  columns = (sheet.width - left - right + job.blade_width) / (width + job.blade_width)
+  rows = (sheet.height - top - bottom + job.blade_width) / (height + job.blade_width)
+  max(columns, 0) * max(rows, 0)
+}
+
+// The area that all of the stock gives of this piece alone, lying the better way on each sheet.
+fn grid_area(job: Job, piece: Piece) -> Int {
+  count = job.sheets.sum(sheet => {
+    turned = if piece.may_turn { grid_count(job, sheet, piece.height, piece.width) } else { 0 }
+    sheet.quantity * max(grid_count(job, sheet, piece.width, piece.height), turned)
+  })
+
+  min(count, piece.quantity) * piece.area()
+}
+
+// A few sizes of sheet, some of them rough, and pieces of all sizes, some of which span a sheet.
+fn short_job(seed: Int) -> Job {
+  var rng = random.new(seed)
+  sheets = List.filled_by(rng.between(1, 3), _ => {
+    bands = List.filled_by(4, _ => max(rng.between(-9, 3), 0))
+    Sheet {
+      width: rng.between(12, 40),
+      height: rng.between(12, 40),
+      quantity: rng.between(1, 3),
+      trim: Trim { top: bands[0], bottom: bands[1], left: bands[2], right: bands[3] },
+    }
+  })
+
+  pieces = List.filled_by(rng.between(2, 4), _ => {
+    sheet = sheets[rng.below(sheets.size)]
+    longest = rng.between(6, 30)
+    Piece {
+      width: if rng.chance(0.15) { sheet.width } else { rng.between(3, longest) },
+      height: if rng.chance(0.15) { sheet.height } else { rng.between(3, longest) },
+      quantity: rng.between(1, 60),
+      may_turn: rng.chance(0.5),
+    }
+  })
+
+  Job {
+    pieces,
+    sheets,
+    blade_width: rng.below(3),
+    max_direction_changes: if rng.chance(0.2) { none } else { rng.below(3) },
+  }
+}
+
+fn expect_no_less_than_a_grid(job: Job, effort: Size) {
+  placed = area_placed(plan(job, effort))
+  for piece in job.pieces { expect placed >= grid_area(job, piece) }
+}
+
+test "any plan places as much as plain rows and columns of any one piece would" (seed: u32) {
+  expect_no_less_than_a_grid(short_job(seed), effort: 0)
+}
+
+test "three thousand greedy plans place as much as a plain grid would" {
+  set_time_limit(120s)
+  for seed in 0..3000 { expect_no_less_than_a_grid(short_job(seed), effort: 0) }
+}
+
+test "so do plans at the default effort" {
+  expect_no_less_than_a_grid(short_job(each(0..12)), effort: 10)
 }
