@@ -37,6 +37,8 @@ exception.
     edge across my direction, so that there's no such cut to make.
 17. My choice never turns a sheet: its width, height, grain and trims, and all positions on it, mean
     the same. A job that makes no choice is planned just as if there were none to make.
+18. A plan on short stock places at least as much area as plain rows and columns of any one of its
+    pieces would, within that piece's quantity and my limit on changes.
 
 ## Other rules
 - When aims conflict, placing the most area of pieces comes first, then starting the least area of

@@ -45,7 +45,7 @@ pub fn can_start(job: Job, piece: Piece, sheet: Sheet) -> Bool {
 }
 
 // A piece can only span the whole sheet between two edges that have no bands.
-fn holds(sheet: Sheet, width: Int, height: Int, must_span: Bool) -> Bool {
+pub fn holds(sheet: Sheet, width: Int, height: Int, must_span: Bool) -> Bool {
   // In a rack of offcuts of all sizes, this one branch is much easier to predict than two.
   if (width > sheet.width) | (height > sheet.height) { return false }
   spans = width == sheet.width or height == sheet.height

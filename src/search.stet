@@ -5,6 +5,7 @@
 // The claims here only say that the packing stays valid and complete. Its yield is only tested.
 import random
 import ./draft { Draft, quantities_are_ignored }
+import ./grid { best_grid }
 import ./job { Job }
 import ./packing { Packing, add_work, is_group, is_out_of_stock, no_limit }
 import ./style { Lie, Order, Stock, Style }
@@ -120,6 +121,10 @@ fn search_from(shorter_run: [Draft], job: Job, effort: Size) -> Packing {
   }
 
   if run.best.part_area > 0 { run.place_more() }
+  if not run.best.waiting.is_empty() {
+    run.try_repeating(best_grid(job, run.best.part_area), most_copies: 1)
+  }
+
   if job.first_cut is not none { run.share_swung_sheets(shorter_run) }
   if run.best.part_area > 0 {
     run.save_stock()
