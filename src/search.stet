@@ -29,7 +29,14 @@ const starting_heat = 0.02  // The usual setback that a step may cause, as a sha
 // An amount of work. No effort buys this much, and the bound keeps its arithmetic from overflowing.
 type Budget = i128 where 0 <= it <= 1 << 100
 
-type Search { job: read Job, rng: random.Rng, budget: Budget, work: Int = 0, best: Packing }
+type Search {
+  job: read Job,
+  rng: random.Rng,
+  budget: Budget,
+  work: Int = 0,
+  best: Packing,
+  is_short: Bool = false,  // It has tried to place every piece, and failed.
+}
   claim @best.is_complete(@job) and @work >= 0
 
 // A stretch of the search. It tolerates smaller setbacks as it nears its end.
@@ -121,10 +128,7 @@ fn search_from(shorter_run: [Draft], job: Job, effort: Size) -> Packing {
   }
 
   if run.best.part_area > 0 { run.place_more() }
-  if not run.best.waiting.is_empty() {
-    run.try_repeating(best_grid(job, run.best.part_area), most_copies: 1)
-  }
-
+  if not run.best.waiting.is_empty() { run.fill_short_stock() }
   if job.first_cut is not none { run.share_swung_sheets(shorter_run) }
   if run.best.part_area > 0 {
     run.save_stock()
@@ -239,6 +243,16 @@ fn Search.place_more(edit self) {
 
     @squeeze(edit packing, no_limit, phase)
   }
+}
+
+// Some pieces have to be left out, so the largest no longer always go first.
+fn Search.fill_short_stock(edit self) {
+  claim never panics except [add_work]
+  claim terminates
+
+  @is_short = true
+  @try_repeating(best_grid(@job, @best.part_area), most_copies: 1)
+  if @best.part_area > 0 { @place_more() }
 }
 
 // So far, every sheet begins as the job chose. If that leaves pieces that spare sheets could give,
@@ -470,6 +484,11 @@ fn Search.random_style(edit self) -> Style {
     may_cross: @rng.chance(0.8),
     disorder: 0.6 * @rng.float(),
     oversight: 0.2 * @rng.float(),
+    put_off_from: if @is_short and @rng.chance(0.5) {
+      @rng.choice(@job.pieces)?.area()
+    } else {
+      none
+    },
     seed: @rng.next(),
     may_start_crosswise: @job.first_cut is not none and @rng.chance(0.5),
   }

@@ -19,6 +19,9 @@ pub data Style {
   may_cross: Bool = true,  // If false, there are no crosswise fits, so pieces line up in rows.
   disorder: F64 = 0.0,     // How much larger than it is a piece may be taken for, as a share.
   oversight: F64 = 0.0,    // The chance that a way to place a piece is passed over.
+  // Pieces with at least this area go after the others, and smallest first. On short stock, a large
+  // piece may spoil a sheet that smaller ones would fill.
+  put_off_from: Int? = none,
   seed: u64 = 0,
   // Whether a sheet's chosen first cut may just take off its edge, so that the rest is cut
   // crosswise.
@@ -37,7 +40,8 @@ pub fn Style.priority(self, job: Job, index: Size) -> F64 {
     :width => F64(if piece.may_turn { piece.short_side() } else { piece.width })
   }
 
-  size * (1.0 + @disorder * @noise([index]))
+  priority = size * (1.0 + @disorder * @noise([index]))
+  if @put_off_from is some(area) and piece.area() >= area { -priority } else { priority }
 }
 
 pub fn Style.sheet_priority(self, job: Job, sheet: Size, piece: Size) -> F64 {

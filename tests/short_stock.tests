@@ -119,3 +119,26 @@ test "three thousand greedy plans place as much as a plain grid would" {
 test "so do plans at the default effort" {
   expect_no_less_than_a_grid(short_job(each(0..12)), effort: 10)
 }
+
+// Large kinds, and enough of some small kinds to fill the boards between them.
+fn mixed_job(seed: Int) -> Job {
+  var rng = random.new(seed)
+  large = List.filled_by(rng.between(1, 8), _ => Piece {
+    width: rng.between(1300, 2000),
+    height: rng.between(620, 1000),
+  })
+
+  small = List.filled_by(rng.between(2, 4), _ => Piece {
+    width: rng.between(250, 400),
+    height: rng.between(250, 400),
+    quantity: 16,
+  })
+
+  top_and(large + small, boards: rng.between(1, 2))
+}
+
+test "listing large pieces costs short stock no more than 2% of what the small ones give alone" {
+  job = mixed_job(each(0..10))
+  small_only = Job { ..job, pieces: job.pieces.filter(piece => piece.width <= 400) }
+  expect 100 * area_placed(plan(job)) >= 98 * area_placed(plan(small_only))
+}
