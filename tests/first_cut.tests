@@ -16,7 +16,7 @@ fn only_layout(job: Job, effort: Size = 10) -> Layout {
 }
 
 // The whole sequence, such as "h200 v300".
-fn cuts_of(layout: Layout) -> Text {
+pub fn cuts_of(layout: Layout) -> Text {
   layout.cuts.map(cut => "{cut.direction.name[..1]}{cut.offset}").join(" ")
 }
 

@@ -1,6 +1,7 @@
 // With a choice of first cut, the aims are to place the most area, to swing the fewest sheets and
 // then to start the least stock. A sheet is swung if it begins against the choice.
 import sheetcut { Job, Piece, Plan, Sheet, plan }
+import ./first_cut { cuts_of }
 
 const ample = 1_000_000
 const boards = Sheet { width: 2440, height: 1220, quantity: ample }
@@ -43,4 +44,46 @@ test "pieces as high as the smaller size go three to a board, whether or not the
   piece = Piece { width: 700, height: 1200, quantity: 300, may_turn: each(true, false) }
   layouts = unswung_plan(ripping([piece], [boards, metric])).layouts
   expect layouts.size == 100 and layouts.all(layout => layout.sheet == 0 and layout.parts.size == 3)
+}
+
+test "a long run isn't swung to use up a smaller size" {
+  set_time_limit(120s)
+  pieces: List<Piece> = [
+    Piece { width: 450, height: 1200, quantity: 500 },
+    Piece { width: 800, height: 1200, quantity: 200, may_turn: true },
+  ]
+
+  job = Job { ..ripping(pieces, [boards, Sheet { ..metric, quantity: 100 }]), blade_width: 0 }
+  expect unswung_plan(job).layouts.size <= 200
+}
+
+// The index of each sheet that's cut, and its whole sequence. Every piece has to be placed.
+fn sequences(job: Job, effort: Size = 10) -> List<Text> {
+  result = plan(job, effort)
+  expect result.unplaced.is_empty()
+  result.layouts.map(layout => "{layout.sheet}: {cuts_of(layout)}")
+}
+
+test "a piece goes on the smallest offcut that gives it the chosen way" {
+  offcuts = [(800, 400), (700, 600), (800, 500)].map(((width, height)) => Sheet { width, height })
+  job = ripping([Piece { width: 400, height: 400 }], [boards] + offcuts)
+  expect sequences(job, each(0, 10)) == ["3: h400 v400"]
+}
+
+const offcut = Sheet { width: 800, height: 600 }
+
+test "a board is started so as not to swing an offcut" {
+  effort = each(0, 10)
+  job = ripping([Piece { width: 700, height: 600 }], [offcut, boards])
+  expect sequences(job, effort) == ["1: h600 v700"]
+  expect sequences(Job { ..job, first_cut: none }, effort) == ["0: v700"]
+  expect sequences(Job { ..job, sheets: [offcut] }, effort) == ["0: v700"]
+}
+
+test "parts that just fill an offcut still go on it, if it needn't be swung for them" {
+  effort = each(0, 10)
+  job = ripping([Piece { width: 800, height: 600 }], [offcut, boards])
+  expect sequences(job, effort) == ["0: "]
+  halves = Job { ..job, pieces: [Piece { width: 800, height: 300, quantity: 2 }], blade_width: 0 }
+  expect sequences(halves, effort) == ["0: h300"]
 }
