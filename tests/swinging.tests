@@ -87,3 +87,18 @@ test "parts that just fill an offcut still go on it, if it needn't be swung for 
   halves = Job { ..job, pieces: [Piece { width: 800, height: 300, quantity: 2 }], blade_width: 0 }
   expect sequences(halves, effort) == ["0: h300"]
 }
+
+test "an offcut that would have to be swung doesn't split one sheet's parts over two" {
+  pieces: List<Piece> = [
+    Piece { width: 200, height: 400 },
+    Piece { width: 600, height: 200, quantity: 4, may_turn: true },
+  ]
+
+  sheets: List<Sheet> = [
+    Sheet { width: 1200, height: 800, quantity: 2 },
+    Sheet { width: 1200, height: 600 },
+  ]
+
+  result = unswung_plan(Job { ..ripping(pieces, sheets), max_direction_changes: 2 })
+  expect result.layouts.map(layout => layout.sheet) == [0]
+}
