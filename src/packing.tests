@@ -192,3 +192,56 @@ test "they're moved as they are if the offcut has a band to take off first" {
   expect packing.downsize(job) and packing.part_area == 2 * 20 * 20
   expect not packing.drafts[0].is_swung(job)
 }
+
+// Drafts that begin as chosen, often with a cut that only takes off the sheet's edge. For each, the
+// stock has an offcut that's just as large as its parts, or a little larger.
+fn with_exact_offcuts(seed: Int) -> (Job, Packing) {
+  var rng = random.new(seed)
+  var job = Job {
+    pieces: List.filled_by(rng.between(1, 4), _ => Piece {
+      width: rng.between(1, 8),
+      height: rng.between(1, 8),
+      quantity: rng.between(1, 6),
+      may_turn: rng.chance(0.5),
+    }),
+    sheets: [Sheet { width: rng.between(9, 20), height: rng.between(9, 20), quantity: 99 }],
+    blade_width: rng.below(3),
+    max_direction_changes: rng.between(1, 6),
+    first_cut: Direction.all[seed % 2],
+  }
+
+  var packing = filled(job, Style {
+    disorder: 0.6,
+    oversight: 0.5,
+    seed: rng.next(),
+    may_start_crosswise: true,
+  })
+
+  packing.remove(job, 0, rng.below(packing.drafts[0].node_count()))
+  for draft in packing.drafts {
+    Extent { width, height } = draft.extent(job)
+    job.sheets.push(Sheet {
+      width: width + Int(rng.chance(0.3)),
+      height: height + Int(rng.chance(0.3)),
+    })
+  }
+
+  (job, Packing.by_repeating(job, packing.drafts, most_copies: 1))
+}
+
+fn expect_downsizing_does_no_harm(seed: Int) {
+  (job, before) = with_exact_offcuts(seed)
+  var after = copy before
+  _ = after.downsize(job)
+  expect after.part_area == before.part_area
+  expect after.swung_count(job) == 0
+}
+
+test "moving drafts to smaller sheets takes no part off them, and swings none" (seed: u32) {
+  expect_downsizing_does_no_harm(seed)
+}
+
+test "that's so for ten thousand drawn packings" {
+  set_time_limit(120s)
+  for seed in 0..10_000 { expect_downsizing_does_no_harm(seed) }
+}

@@ -1,6 +1,7 @@
 // With a choice of first cut, the aims are to place the most area, to swing the fewest sheets and
 // then to start the least stock. A sheet is swung if it begins against the choice.
-import sheetcut { Job, Piece, Plan, Sheet, plan }
+import random
+import sheetcut { Direction, Job, Piece, Plan, Sheet, Trim, plan }
 import ./first_cut { cuts_of }
 
 const ample = 1_000_000
@@ -101,4 +102,59 @@ test "an offcut that would have to be swung doesn't split one sheet's parts over
 
   result = unswung_plan(Job { ..ripping(pieces, sheets), max_direction_changes: 2 })
   expect result.layouts.map(layout => layout.sheet) == [0]
+}
+
+// Small sheets and offcuts, which many of the pieces just span.
+fn job_with_exact_fits(seed: Int) -> Job {
+  var rng = random.new(seed)
+  sheets = List.filled_by(rng.between(1, 5), _ => Sheet {
+    width: rng.between(6, 12),
+    height: rng.between(6, 12),
+    quantity: rng.between(1, 3),
+    trim: if rng.chance(0.8) { Trim {} } else { Trim { top: rng.below(2), right: rng.below(2) } },
+  })
+
+  pieces = List.filled_by(rng.between(1, 4), _ => {
+    sheet = sheets[rng.below(sheets.size)]
+    Piece {
+      width: if rng.chance(0.3) { sheet.width } else { rng.between(2, 8) },
+      height: if rng.chance(0.3) { sheet.height } else { rng.between(2, 8) },
+      quantity: rng.between(1, 6),
+      may_turn: rng.chance(0.4),
+    }
+  })
+
+  Job {
+    pieces,
+    sheets,
+    blade_width: rng.below(2),
+    max_direction_changes: if rng.chance(0.3) { none } else { rng.between(1, 3) },
+    first_cut: Direction.all[seed % 2],
+  }
+}
+
+// Adds ample sheets of a size that no piece spans.
+fn with_ample_stock(job: Job) -> Job {
+  Job { ..job, sheets: job.sheets + [Sheet { width: 13, height: 13, quantity: ample }] }
+}
+
+test "no sheet is swung if an ample size gives every piece the chosen way" (
+  seed: u32,
+  is_searched: Bool,
+) {
+  _ = unswung_plan(with_ample_stock(job_with_exact_fits(seed)), Int(is_searched))
+}
+
+test "that's so for three thousand such jobs, with and without a search" {
+  set_time_limit(120s)
+  for seed in 0..3000 {
+    _ = unswung_plan(with_ample_stock(job_with_exact_fits(seed)), Int(seed % 15 == 0))
+  }
+}
+
+test "that's so for long runs too" {
+  var job = job_with_exact_fits(each(0..12))
+  for edit piece in job.pieces { piece.quantity *= 130 }
+  for edit sheet in job.sheets { sheet.quantity *= 37 }
+  _ = unswung_plan(with_ample_stock(job), effort: 1)
 }
