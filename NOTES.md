@@ -28,7 +28,8 @@ exception.
 13. I'm never told to start a sheet when the same parts, lying the same way, fit a spare one that's
     smaller and neither wider nor taller, by their whole sizes. They fit if they'd all be in its clean
     area, with their positions measured from each clean area's top left corner. A sheet is spare if
-    the plan doesn't use all of its quantity.
+    the plan doesn't use all of its quantity. The one exception is parts that begin with my chosen
+    first cut where they are, but couldn't on the smaller sheet. They stay where they are.
 14. No part ever includes any of a rough band.
 15. A remnant's trims are true: listed as stock with them, it has exactly the clean area that was left
     in it.
@@ -39,6 +40,8 @@ exception.
     the same. A job that makes no choice is planned just as if there were none to make.
 18. A plan on short stock places at least as much area as plain rows and columns of any one of its
     pieces would, within that piece's quantity and my limit on changes.
+19. If every piece can be cut my way from a size that's in ample supply, no sheet is swung, at any
+    effort. A sheet is swung if it begins against my choice.
 
 ## Other rules
 - When aims conflict, placing the most area of pieces comes first, then starting the least area of
@@ -52,9 +55,10 @@ exception.
   so that the areas add up, but are marked as scrap. It's a remnant's clean area that has to meet
   that size, and one with no clean area is always scrap.
 - Parts are also moved to a smaller spare sheet if they only fit it once their strips are closed up. They
-  go to the smallest that will do, and the sheet that's freed is offered to any unplaced pieces. If only
-  the way that they're stacked would leave no room for the chosen first cut, that sheet is planned
-  afresh, and what no longer fits it goes elsewhere.
+  go to the smallest that will do, and the sheet that's freed is offered to any unplaced pieces.
+- Parts couldn't begin my way on a smaller sheet (rule 13) if it has no band that runs my way, and every
+  cut my way would touch one of them. If a cut could run between them, they move, and that cut comes
+  first. A part that's the whole of the smaller sheet needs no cut, so it moves too.
 - No job is refused for its size.
 - The search grows with the job only as far as rule 11 needs. An effort of 0 makes no search.
 - A sheet's sequence makes all of its first cuts, then all of the cuts in the resulting strips, and so

@@ -1,8 +1,8 @@
 // A tree of cuts for one sheet's clean area, in a form that's cheap to copy and to change. The cuts
 // that take off the bands are added once it's finished.
-import ./geometry { Direction, Length, max_length }
+import ./geometry { Direction, Distance, Length, max_length }
 import ./job { Job, Sheet }
-import ./layout { Strip, Tree }
+import ./layout { Part, Strip, Tree }
 import ./proofs/first_cut { suits_choice }
 import ./proofs/reach { least_room, none_reaches_further, reach, reaches }
 import ./rules
@@ -11,7 +11,7 @@ import ./tree {
   takes_off_no_band,
 }
 
-part first_cut, resize, proofs/draft, proofs/resize
+part first_cut, recut, resize, proofs/draft, proofs/resize
 
 // A panel. It's either a part, or is divided into strips, which are its children. Their cuts run
 // the other way from its own.

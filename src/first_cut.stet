@@ -73,6 +73,9 @@ pub fn Draft.keeps_to_choice(self, job: Job) -> Bool {
   @begins_with_cut(direction, job) or @nodes.any(node => node.is_part_across(direction, span))
 }
 
+// Its first cuts only take off the sheet's edges, so all of its parts are in one strip.
+pub fn Draft.has_one_strip(self) -> Bool { @nodes.count(node => node.level == 1) == 1 }
+
 // A strip that's the whole sheet needs no cut. One that's only the whole clean area does.
 fn Draft.begins_with_cut(self, direction: Direction, job: Job) -> Bool {
   span = job.sheets[@sheet].rect().span(direction)

@@ -38,6 +38,16 @@ internal fn Rect.span(self, direction: Direction) -> Distance {
   }
 }
 
+// Where that side starts and ends, measured from the sheet's top or left edge.
+internal fn Rect.start(self, direction: Direction) -> Distance {
+  match direction {
+    :horizontal => @y
+    :vertical => @x
+  }
+}
+
+internal fn Rect.end(self, direction: Direction) -> Int { @start(direction) + @span(direction) }
+
 // The slice between two lines that run in this direction, measured from the top or left edge.
 fn Rect.slice(self, direction: Direction, from: Distance, to: Distance) -> Rect {
   require from <= to <= @span(direction)

@@ -2,9 +2,11 @@
 import ./choice {
   Choice, best_fit, best_start, can_ever_place, can_start, can_start_as_chosen, worth,
 }
-import ./draft { Draft, Extent, Fit, Space, most_part_area, whole_space }
+import ./draft { Draft, Fit, Space, most_part_area, whole_space }
+import ./footprint { Footprint }
 import ./geometry { Direction, max_length }
 import ./job { Job }
+import ./plan { layout_of }
 import ./rules
 import ./style { Style }
 
@@ -147,22 +149,21 @@ spec fn may_start_any(job: Job, style: Style, area_limit: i128) -> Bool {
   area_limit == no_limit and (style.may_swing or job.first_cut is none)
 }
 
-// The sheet is smaller than a draft's own, but large enough for its extent.
-pub spec fn could_hold(sheet: Int, own: Int, extent: Extent, job: Job) -> Bool {
+// The sheet is smaller than a draft's own, but suits its footprint.
+pub spec fn could_hold(sheet: Int, footprint: Footprint, job: Job) -> Bool {
   job.sheets.get(sheet) is some(smaller)
-    and job.sheets.get(own) is some(larger)
+    and job.sheets.get(footprint.sheet) is some(larger)
     and rules.is_smaller(smaller, larger)
-    and extent.fits(smaller)
+    and footprint.suits(smaller, job)
 }
 
-pub spec fn can_take_over(sheet: Int, own: Int, extent: Extent, spare: [Size], job: Job) -> Bool {
-  (spare.get(sheet) else 0) > 0 and could_hold(sheet, own, extent, job)
+pub spec fn can_take_over(sheet: Int, footprint: Footprint, spare: [Size], job: Job) -> Bool {
+  (spare.get(sheet) else 0) > 0 and could_hold(sheet, footprint, job)
 }
 
 pub spec fn is_oversized(draft: Draft, spare: [Size], job: Job) -> Bool {
-  draft.is_in_use(job) and any sheet in 0..spare.size {
-    can_take_over(sheet, draft.sheet, draft.extent(job), spare, job)
-  }
+  draft.is_fit_to_cut(job)
+    and any sheet in 0..spare.size { can_take_over(sheet, Footprint.of(draft, job), spare, job) }
 }
 
 pub spec fn Packing.has_no_oversized_sheet(self, job: Job) -> Bool {
@@ -581,8 +582,8 @@ fn put_back(pieces: [Size], edit waiting: List<Batch>, job: ProofOnly<Job>) {
   for piece in pieces { waiting.push(Batch { piece, count: 1 }) }
 }
 
-// Moves each draft that a smaller spare sheet could hold to the smallest one that can. Returns
-// whether any was moved. If the job chose a first cut, that may leave some of its parts waiting.
+// Moves each draft that a smaller spare sheet suits to the smallest one that does. Returns whether
+// any was moved.
 pub fn Packing.downsize(edit self, job: Job) -> Bool {
   proved require @is_valid(job)
   claim @is_valid(job) and @holds_the_same_as(old self) and @drafts.size == old @drafts.size
@@ -602,28 +603,27 @@ pub fn Packing.downsize(edit self, job: Job) -> Bool {
 
   // A long run has few different drafts, so the stock is only looked through a few times.
   by_area = stock_by_area(job)
-  var choices = Map<(Size, Extent), Size?>(), has_moved = false
+  var choices = Map<Footprint, Size?>(), has_moved = false
   for done, index in order {
     invariant @is_valid(job) and @holds_the_same_as(old self) and @drafts.size == old @drafts.size
     invariant job.first_cut is not none or @part_area == old @part_area
     invariant if has_moved { @sheet_area < old @sheet_area } else { self == old self }
     invariant every key, found in choices {
       if found is some(sheet) {
-        could_hold(sheet, key.0, key.1, job)
+        could_hold(sheet, key, job)
       } else {
-        has_moved
-          or every sheet in 0..@spare.size { not can_take_over(sheet, key.0, key.1, @spare, job) }
+        has_moved or every sheet in 0..@spare.size { not can_take_over(sheet, key, @spare, job) }
       }
     }
 
     invariant has_moved
       or every at in 0..done { not is_oversized((old @drafts)[order[at]], old @spare, job) }
 
-    (own, extent) = (@drafts[index].sheet, @drafts[index].extent(job))
+    footprint = Footprint.of(@drafts[index], job)
     edit choice =
-      choices.get_or_insert_by((own, extent), () => @smallest_spare(by_area, own, extent, job))
+      choices.get_or_insert_by(footprint, () => @smallest_spare(by_area, footprint, job))
     if choice is some(sheet) and @spare[sheet] == 0 {
-      choice = @smallest_spare(by_area, own, extent, job)
+      choice = @smallest_spare(by_area, footprint, job)
     }
 
     @move(job, index, choice else continue)
@@ -633,28 +633,28 @@ pub fn Packing.downsize(edit self, job: Job) -> Bool {
   has_moved
 }
 
-// The smallest spare sheet that could take the place of this one, for a draft with this extent.
-fn Packing.smallest_spare(self, by_area: [Size], own: Size, extent: Extent, job: Job) -> Size? {
-  proved require @spare.size == job.sheets.size and own < job.sheets.size
+// The smallest spare sheet that could take the place of this one, for a draft with this footprint.
+fn Packing.smallest_spare(self, by_area: [Size], footprint: Footprint, job: Job) -> Size? {
+  proved require @spare.size == job.sheets.size and footprint.sheet < job.sheets.size
   proved require is_stock_by_area(by_area, job)
   claim if result is some(sheet) {
-    can_take_over(sheet, own, extent, @spare, job)
+    can_take_over(sheet, footprint, @spare, job)
   } else {
-    every sheet in 0..@spare.size { not can_take_over(sheet, own, extent, @spare, job) }
+    every sheet in 0..@spare.size { not can_take_over(sheet, footprint, @spare, job) }
   }
 
   claim never panics
 
   // Only sizes with an area between the extent's and this one's could do.
-  larger = job.sheets[own]
+  (larger, extent) = (job.sheets[footprint.sheet], footprint.extent)
   first = by_area.partition_point(index => job.sheets[index].area() < extent.width * extent.height)
   for at in first..by_area.size {
-    invariant every i in 0..at { not can_take_over(by_area[i], own, extent, @spare, job) }
+    invariant every i in 0..at { not can_take_over(by_area[i], footprint, @spare, job) }
 
     sheet = job.sheets[by_area[at]]
     if sheet.area() >= larger.area() { break }
     is_inside = sheet.width <= larger.width and sheet.height <= larger.height
-    if is_inside and extent.fits(sheet) and @spare[by_area[at]] > 0 { return by_area[at] }
+    if is_inside and footprint.suits(sheet, job) and @spare[by_area[at]] > 0 { return by_area[at] }
   }
 
   none
@@ -670,7 +670,7 @@ fn stock_by_area(job: Job) -> List<Size> {
 
 fn Packing.move(edit self, job: Job, index: Size, sheet: Size) {
   proved require @is_valid(job) and index < @drafts.size
-  proved require can_take_over(sheet, @drafts[index].sheet, @drafts[index].extent(job), @spare, job)
+  proved require can_take_over(sheet, Footprint.of(@drafts[index], job), @spare, job)
   claim @is_valid(job) and @holds_the_same_as(old self) and @drafts.size == old @drafts.size
   claim @sheet_area < old @sheet_area
   claim job.first_cut is not none or @part_area == old @part_area
@@ -679,8 +679,13 @@ fn Packing.move(edit self, job: Job, index: Size, sheet: Size) {
 
   own = @drafts[index].sheet
   var moved = @drafts[index].moved_to(sheet, job)
+  if not moved.keeps_to_choice(job) and recut_as_chosen(@drafts[index], sheet, job) is some(recut) {
+    moved = recut
+  }
+
   if not moved.keeps_to_choice(job) {
-    // Only the way that the parts are stacked leaves no room for the chosen cut.
+    // A sheet that suits the footprint should never lead here, but that's only tested. Starting it
+    // afresh would keep every rule.
     pieces = moved.pieces()
     proof moved.sheet_can_give(pieces, job)
     (direction, choice) =
@@ -695,6 +700,24 @@ fn Packing.move(edit self, job: Job, index: Size, sheet: Size) {
   @spare[own] += 1
   @spare[sheet] -= 1
   @sheet_area -= job.sheets[own].area() - job.sheets[sheet].area()
+}
+
+// The draft's parts on this sheet, with the chosen first cut running between them.
+fn recut_as_chosen(draft: Draft, sheet: Size, job: Job) -> Draft? {
+  proved require draft.is_fit_to_cut(job)
+  proved require sheet < job.sheets.size and draft.extent(job).fits(job.sheets[sheet])
+  claim if result is some(recut) {
+    recut.is_in_use(job)
+      and recut.sheet == sheet
+      and every piece: Size { recut.parts_for(piece) == draft.parts_for(piece) }
+  }
+
+  claim never panics
+  claim terminates
+
+  if job.max_direction_changes == some(0) { return none }
+  recut = try Draft.recut(layout_of(draft, job).parts, job, sheet, try job.first_cut)
+  if recut.pieces().sorted() == draft.pieces().sorted() { recut } else { none }
 }
 
 // A copy that has only some of the drafts, so that a change to those is cheap to try.

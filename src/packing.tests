@@ -1,4 +1,5 @@
 import random
+import ./draft { Extent }
 import ./job { Piece, Sheet, Trim }
 import ./layout { Tree }
 
@@ -176,16 +177,39 @@ fn with_stacked_squares(job: Job) -> Packing {
   Packing.by_repeating(job, [draft], most_copies: 1)
 }
 
-test "stacked parts that just fill an offcut's height are planned again, so that it isn't swung" {
+test "stacked parts that just fill an offcut's height move there, if a cut can run between them" {
   job = Job { ..rip_first, sheets: rip_first.sheets + [Sheet { width: 25, height: 40 }] }
   var packing = with_stacked_squares(job)
-  expect packing.downsize(job) and packing.part_area == 20 * 20
-  _ = packing.fill(job, Style {})
+  expect packing.downsize(job) and packing.waiting == [Batch { piece: 0, count: 1 }]
   expect packing.spare == [1, 0] and packing.part_area == 2 * 20 * 20
   expect not packing.drafts[0].is_swung(job)
 }
 
-test "they're moved as they are if the offcut has a band to take off first" {
+test "stacked parts stay where they are if any such cut would go through one" {
+  job = Job {
+    ..rip_first,
+    pieces: [
+      Piece { width: 10, height: 20, quantity: 2 },
+      Piece { width: 10, height: 8, quantity: 5 },
+    ],
+    sheets: rip_first.sheets + [Sheet { width: 25, height: 40 }],
+  }
+
+  // The board's only strip has a column of each piece.
+  var draft = Draft.new(job, 0, :horizontal)
+  draft.place(0, Fit { piece: 0, length: 20, breadth: 10, is_crosswise: true }, job)
+  draft.place(2, Fit { piece: 0, length: 20, breadth: 10, is_crosswise: false }, job)
+  column = draft.node_count()
+  draft.place(1, Fit { piece: 1, length: 10, breadth: 8, is_crosswise: false }, job)
+  for _ in 0..4 {
+    draft.place(column, Fit { piece: 1, length: 8, breadth: 10, is_crosswise: false }, job)
+  }
+
+  var packing = Packing.by_repeating(job, [draft], most_copies: 1)
+  expect draft.extent(job) == Extent { width: 20, height: 40 } and not packing.downsize(job)
+}
+
+test "stacked parts are moved as they are if the offcut has a band to take off first" {
   offcut = Sheet { width: 25, height: 41, trim: each(Trim { top: 1 }, Trim { bottom: 1 }) }
   job = Job { ..rip_first, sheets: rip_first.sheets + [offcut] }
   var packing = with_stacked_squares(job)

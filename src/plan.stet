@@ -88,12 +88,11 @@ pub spec fn is_worth_cutting(layout: Layout, job: Job) -> Bool {
 
 spec fn needs_its_sheet(layout: Layout, spare: [Size], job: Job) -> Bool {
   job.sheets.get(layout.sheet) is some(started) and every i, sheet in job.sheets {
-    (spare.get(i) else 0) == 0
-      or not (rules.is_smaller(sheet, started) and rules.are_inside(layout.parts, started, sheet))
+    (spare.get(i) else 0) == 0 or not rules.would_do(sheet, layout, started, job)
   }
 }
 
-fn layout_of(draft: Draft, job: Job) -> Layout {
+pub fn layout_of(draft: Draft, job: Job) -> Layout {
   proved require draft.is_fit_to_cut(job)
   claim is_worth_cutting(result, job) and result.sheet == draft.sheet
   claim rules.area_of_parts(result) == draft.part_area by {

@@ -6,6 +6,11 @@ pub data Extent { width: Length, height: Length }
 
 pub fn Extent.fits(self, sheet: Sheet) -> Bool { sheet.holds(@width, @height) }
 
+// The side that cuts in this direction divide up.
+pub fn Extent.span(self, direction: Direction) -> Length {
+  if direction == :vertical { @width } else { @height }
+}
+
 // A strip may be wider than its parts need, so this can be less than they cover where they lie.
 pub fn Draft.extent(self, job: Job) -> Extent {
   proved require @is_in_use(job)

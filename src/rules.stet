@@ -373,12 +373,54 @@ pub spec fn are_inside(parts: [Part], started: Sheet, sheet: Sheet) -> Bool {
   }
 }
 
-// No layout's parts would all be inside a smaller sheet that's still in stock.
+// The blade would touch the part, at this offset from the edge of the started sheet's clean area.
+pub spec fn is_in_the_way(
+  part: Part,
+  started: Sheet,
+  direction: Direction,
+  offset: Int,
+  blade_width: Int,
+) -> Bool {
+  start = if direction == :vertical {
+    part.rect.x - clean(started).x
+  } else {
+    part.rect.y - clean(started).y
+  }
+
+  start < offset + blade_width and offset < start + region_of(part.rect).span(direction)
+}
+
+// The layout begins with the chosen cut, but its parts couldn't on this sheet. There's no band to
+// take off that way, they aren't one part that needs no cut, and every such cut would touch one.
+pub spec fn would_lose_chosen_cut(layout: Layout, started: Sheet, sheet: Sheet, job: Job) -> Bool {
+  direction = job.first_cut else return false
+  span = whole(sheet).span(direction)
+  layout.cuts.size > 0
+    and layout.cuts[0].direction == direction
+    and clean(sheet).span(direction) == span
+    and not (layout.parts is [part]
+      and part.rect.width == sheet.width
+      and part.rect.height == sheet.height)
+    and every offset in 1 - job.blade_width..span {
+      any part in layout.parts {
+        is_in_the_way(part, started, direction, offset, job.blade_width)
+      }
+    }
+}
+
+// The sheet is smaller than the started one, and could take over its parts just as they lie.
+pub spec fn would_do(sheet: Sheet, layout: Layout, started: Sheet, job: Job) -> Bool {
+  is_smaller(sheet, started)
+    and are_inside(layout.parts, started, sheet)
+    and not would_lose_chosen_cut(layout, started, sheet, job)
+}
+
+// No smaller sheet that's still in stock would do for any layout.
 pub spec fn starts_no_oversized_sheet(plan: Plan, job: Job) -> Bool {
   every layout in plan.layouts {
     job.sheets.get(layout.sheet) is some(started) and every i, sheet in job.sheets {
       plan.layouts.count(other => other.sheet == i) == sheet.quantity
-        or not (is_smaller(sheet, started) and are_inside(layout.parts, started, sheet))
+        or not would_do(sheet, layout, started, job)
     }
   }
 }

@@ -191,10 +191,10 @@ test "only as many sheets are swung as such pieces need, and other pieces fill t
 
 const strip = Sheet { width: 800, height: 500 }
 
-test "a board isn't started for the sake of the choice, if the part runs right across an offcut" {
+test "a board is started for the sake of the choice, if the part runs right across an offcut" {
   job = job_for([Piece { width: 700, height: 500 }], [board, strip], :horizontal)
   layout = only_layout(job, each(0, 10))
-  expect layout.sheet == 1 and cuts_of(layout) == "v700"
+  expect layout.sheet == 0 and cuts_of(layout) == "h500 v700"
 }
 
 test "a part that may turn stays on the board, lying the way that the offcut couldn't hold it" {

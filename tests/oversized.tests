@@ -1,9 +1,37 @@
 // No sheet is started where a smaller one in stock would do.
-import sheetcut { Job, Piece, Plan, Sheet, Trim, plan }
+import sheetcut { Job, Layout, Piece, Plan, Sheet, Trim, plan }
 
 const ample = 1_000_000
 
-// The index of each layout's sheet, paired with each smaller spare one that its parts are inside.
+// Whether the parts begin the chosen way where they are, but couldn't on the other sheet.
+fn would_lose_the_choice(job: Job, layout: Layout, other: Sheet) -> Bool {
+  direction = job.first_cut else return false
+  if layout.cuts.first()?.direction != direction { return false }
+
+  // It takes no cut.
+  if layout.parts.any(part => part.rect.area() == other.area()) { return false }
+
+  (side, bands) = match direction {
+    :horizontal => (other.height, other.trim.top + other.trim.bottom)
+    :vertical => (other.width, other.trim.left + other.trim.right)
+  }
+
+  own = job.sheets[layout.sheet].trim
+  stretches = layout.parts.map(part => match direction {
+    :horizontal => (part.rect.y - own.top, part.rect.height)
+    :vertical => (part.rect.x - own.left, part.rect.width)
+  })
+
+  for line in 1..side {
+    if stretches.all(((start, size)) => start + size <= line or start >= line + job.blade_width) {
+      return false
+    }
+  }
+
+  bands == 0
+}
+
+// The index of each layout's sheet, paired with each smaller spare one that could take its parts.
 pub fn smaller_sheets_that_would_do(job: Job, result: Plan) -> List<(Size, Size)> {
   var found = List<(Size, Size)>()
   for index, other in job.sheets {
@@ -19,7 +47,9 @@ pub fn smaller_sheets_that_would_do(job: Job, result: Plan) -> List<(Size, Size)
           and y + part.rect.height <= other.height - other.trim.bottom
       })
 
-      if is_smaller and holds_all { found.push((layout.sheet, index)) }
+      if is_smaller and holds_all and not would_lose_the_choice(job, layout, other) {
+        found.push((layout.sheet, index))
+      }
     }
   }
 
