@@ -161,9 +161,13 @@ pub spec fn can_take_over(sheet: Int, footprint: Footprint, spare: [Size], job: 
   (spare.get(sheet) else 0) > 0 and could_hold(sheet, footprint, job)
 }
 
+// A spare sheet would do for the draft's layout. Only one that holds its extent could.
 pub spec fn is_oversized(draft: Draft, spare: [Size], job: Job) -> Bool {
-  draft.is_fit_to_cut(job)
-    and any sheet in 0..spare.size { can_take_over(sheet, Footprint.of(draft, job), spare, job) }
+  draft.is_fit_to_cut(job) and any index, sheet in job.sheets {
+    (spare.get(index) else 0) > 0
+      and draft.extent(job).fits(sheet)
+      and rules.would_do(sheet, layout_of(draft, job), job.sheets[draft.sheet], job)
+  }
 }
 
 pub spec fn Packing.has_no_oversized_sheet(self, job: Job) -> Bool {
@@ -670,7 +674,9 @@ fn stock_by_area(job: Job) -> List<Size> {
 
 fn Packing.move(edit self, job: Job, index: Size, sheet: Size) {
   proved require @is_valid(job) and index < @drafts.size
-  proved require can_take_over(sheet, Footprint.of(@drafts[index], job), @spare, job)
+  proved require sheet < job.sheets.size and @spare[sheet] > 0
+  proved require rules.is_smaller(job.sheets[sheet], job.sheets[@drafts[index].sheet])
+  proved require @drafts[index].extent(job).fits(job.sheets[sheet])
   claim @is_valid(job) and @holds_the_same_as(old self) and @drafts.size == old @drafts.size
   claim @sheet_area < old @sheet_area
   claim job.first_cut is not none or @part_area == old @part_area
@@ -717,7 +723,13 @@ fn recut_as_chosen(draft: Draft, sheet: Size, job: Job) -> Draft? {
 
   if job.max_direction_changes == some(0) { return none }
   recut = try Draft.recut(layout_of(draft, job).parts, job, sheet, try job.first_cut)
-  if recut.pieces().sorted() == draft.pieces().sorted() { recut } else { none }
+  (before, after) = (draft.pieces().sorted(), recut.pieces().sorted())
+  prove every piece: Size {
+    before.count(each => each == piece) == draft.parts_for(piece)
+  }
+
+  prove every piece: Size { after.count(each => each == piece) == recut.parts_for(piece) }
+  if after == before { recut } else { none }
 }
 
 // A copy that has only some of the drafts, so that a change to those is cheap to try.

@@ -12,9 +12,15 @@ pub fn Draft.recut(parts: [Part], job: Job, sheet: Size, direction: Direction) -
   var draft = Draft.new(job, sheet, direction)
   var panels: List<(Size, List<Part>)> = [(0, copy parts)]
   for _ in 0..parts.size {  // Each of the panels is divided, so there are fewer of them than parts.
+    invariant draft.is_being_recut(job, sheet)
+    invariant every entry in panels { entry.0 < draft.nodes.size }
+
     (panel, inside) = panels.pop() else break
     way = draft.nodes[panel].direction
     for (size, group) in take strips_of(inside, way, job.blade_width) {
+      invariant draft.is_being_recut(job, sheet) and panel < draft.nodes.size
+      invariant every entry in panels { entry.0 < draft.nodes.size }
+
       if not 1 <= size <= draft.nodes[panel].room { return none }
       var last = draft.add_strip(panel, size, job)
       [part] = group else {
@@ -29,6 +35,10 @@ pub fn Draft.recut(parts: [Part], job: Job, sheet: Size, direction: Direction) -
   }
 
   if draft.nodes.all(node => node.is_done(job)) { draft } else { none }
+}
+
+spec fn Draft.is_being_recut(self, job: Job, sheet: Int) -> Bool {
+  @sheet == sheet and is_shaped(@nodes, job, sheet) and @part_area == area_of_parts(@nodes)
 }
 
 // Divides the parts wherever the blade could run between them. Returns each strip's size and parts.
@@ -56,7 +66,7 @@ fn Node.is_done(self, job: Job) -> Bool {
   claim if result { @is_finished(job) }
 
   index = @piece
-    else return @room < @length - job.blade_width
+    else return i128(@room) + job.blade_width < @length
       and @level <= (job.max_direction_changes else @level)
 
   piece = job.pieces.get(index) else return false

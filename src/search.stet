@@ -69,6 +69,8 @@ fn search_shorter_run(job: Job, effort: Size) -> List<Draft> {
   // Offcuts would round down to none, but each entry in the stock would still slow every step.
   var sizes = List<Size>()
   for index, sheet in job.sheets {
+    invariant every size in sizes { size < index }
+
     if sheet.quantity >= scale_step { sizes.push(index) }
   }
 
