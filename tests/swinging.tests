@@ -1,7 +1,7 @@
 // With a choice of first cut, the aims are to place the most area, to swing the fewest sheets and
 // then to start the least stock. A sheet is swung if it begins against the choice.
 import random
-import sheetcut { Direction, Job, Piece, Plan, Sheet, Trim, plan }
+import sheetcut { Direction, Job, Piece, Plan, Sheet, Trim, Unplaced, plan }
 import ./first_cut { cuts_of }
 
 const ample = 1_000_000
@@ -102,6 +102,40 @@ test "an offcut that would have to be swung doesn't split one sheet's parts over
 
   result = unswung_plan(Job { ..ripping(pieces, sheets), max_direction_changes: 2 })
   expect result.layouts.map(layout => layout.sheet) == [0]
+}
+
+// Four of these fill a board, but only if it's swung.
+const uprights = Piece { width: 600, height: 1220, quantity: 4 }
+const tiny = Piece { width: 100, height: 100 }
+const board = Sheet { ..boards, quantity: 1 }
+
+test "the last board is swung for large pieces, and doesn't go to a tiny one" {
+  job = Job { ..ripping([uprights, tiny], [board]), max_direction_changes: 2 }
+  result = plan(job, effort: each(0, 10))
+  expect result.layouts.map(layout => cuts_of(layout)) == ["v600 v600 v600 v600"]
+  expect result.unplaced == [Unplaced { piece: 1, quantity: 1, reason: :out_of_stock }]
+}
+
+test "with a second board, all are placed, and just one board is swung" {
+  job = Job {
+    ..ripping([uprights, tiny], [Sheet { ..board, quantity: 2 }]),
+    max_direction_changes: 2,
+  }
+
+  result = plan(job, effort: each(0, 10))
+  expect result.unplaced.is_empty() and swung_count(job, result) == 1
+}
+
+test "a tiny piece shares the last sheet with one that it's swung for" {
+  job = ripping([Piece { width: 300, height: 600 }, tiny], [Sheet { width: 1000, height: 600 }])
+  expect sequences(job, each(0, 10)) == ["0: v300 v100 h100"]
+}
+
+test "a piece that may turn lies right across a board only if that places more" {
+  effort = each(0, 10)
+  job = ripping([Piece { ..uprights, may_turn: true }], [board])
+  expect sequences(job, effort) == ["0: v600 v600 v600 v600"]
+  expect unswung_plan(Job { ..job, sheets: [boards] }, effort).layouts.size == 2
 }
 
 // Small sheets and offcuts, which many of the pieces just span.
