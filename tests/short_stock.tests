@@ -120,6 +120,22 @@ test "so do plans at the default effort" {
   expect_no_less_than_a_grid(short_job(each(0..12)), effort: 10)
 }
 
+// A grid can always be cut, as its sheet may be swung if the piece runs right across it.
+test "a choice of first cut doesn't make any plan place less than a plain grid" (
+  seed: u32,
+  first_cut: Direction,
+) {
+  expect_no_less_than_a_grid(Job { ..short_job(seed), first_cut }, effort: 0)
+}
+
+test "nor does it for three thousand greedy plans, or for some at the default effort" {
+  set_time_limit(120s)
+  for seed in 0..3000 {
+    job = Job { ..short_job(seed), first_cut: Direction.all[seed % 2] }
+    expect_no_less_than_a_grid(job, effort: if seed % 299 == 0 { 10 } else { 0 })
+  }
+}
+
 // Large kinds, and enough of some small kinds to fill the boards between them.
 fn mixed_job(seed: Int) -> Job {
   var rng = random.new(seed)

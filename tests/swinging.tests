@@ -192,3 +192,37 @@ test "that's so for long runs too" {
   for edit sheet in job.sheets { sheet.quantity *= 37 }
   _ = unswung_plan(with_ample_stock(job), effort: 1)
 }
+
+// A board gives four of them if it's swung, and two if it isn't.
+test "just as many boards are swung as it takes to place the most" {
+  set_time_limit(120s)
+  (stock, quantity) = each((2, 6), (5, 14), (5, 17), (5, 25), (12, 30), (150, 400), (1500, 4000))
+  job = ripping(
+    [Piece { ..uprights, quantity, may_turn: true }],
+    [Sheet { ..board, quantity: stock }],
+  )
+  result = plan(job)
+  placed = min(quantity, 4 * stock)
+  expect result.layouts.sum(layout => layout.parts.size) == placed
+  expect swung_count(job, result) == (placed - 2 * stock).ceil_div(2)
+}
+
+// Each strip is as high as a board, and each board is filled exactly by the strips drawn for it.
+test "boards are swung for the pieces that fill them, whatever small ones there are" {
+  var rng = random.new(each(0..20)), pieces = List<Piece>()
+  stock = rng.between(1, 4)
+  for _ in 0..stock {
+    width = rng.between(500, 1900)
+    pieces.push(Piece { width, height: 1220, may_turn: rng.chance(0.5) })
+    pieces.push(Piece { width: 2437 - width, height: 1220, may_turn: rng.chance(0.5) })
+  }
+
+  small = Piece {
+    width: rng.between(50, 400),
+    height: rng.between(50, 400),
+    quantity: rng.between(1, 9),
+  }
+
+  result = plan(ripping(pieces + [small], [Sheet { ..board, quantity: stock }]), effort: 2)
+  expect result.layouts.sum(layout => layout.part_area()) >= stock * 2437 * 1220
+}
