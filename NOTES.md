@@ -1,11 +1,7 @@
 # Notes
 
-## Open question
-Should a part that runs right across its sheet outrank my choice of first cut? A piece of 300 × 600 on
-a sheet of 1000 × 600 leaves no horizontal cut to make. The ticket for that choice doesn't cover this,
-and doesn't lift rule 9 or rule 13. So for now those two win, and such a sheet begins the other way
-(rule 16). If the choice should win, rule 9 needs a new reason for leaving a piece out, and rule 13 an
-exception.
+## Open questions
+None.
 
 ## Rules that must always hold
 1. Every cut runs right across a panel that I have in front of me at that point in the sequence.
@@ -44,8 +40,8 @@ exception.
     effort. A sheet is swung if it begins against my choice.
 
 ## Other rules
-- When aims conflict, placing the most area of pieces comes first, then starting the least area of
-  sheets, then keeping large remnants.
+- When aims conflict, placing the most area of pieces comes first, then swinging the fewest sheets, then
+  starting the least area of sheets, then keeping large remnants. The search may miss a better plan.
 - The limit on changes of direction is for each sheet by itself. It's kept both along the sheet's whole
   sequence and along the cuts that free one part. Directions are the sheet's own, and a cut that only
   trims a part or takes off a band counts like any other.
@@ -63,14 +59,13 @@ exception.
 - The search grows with the job only as far as rule 11 needs. An effort of 0 makes no search.
 - A sheet's sequence makes all of its first cuts, then all of the cuts in the resulting strips, and so
   on. The first cuts may run either way, unless the job chooses one. Later cuts always may.
-- A choice of first cut comes before the aims, and the sheets are planned for it. A piece is turned, or
-  put on a larger sheet, if that keeps to it. As with the aims, the search may miss such a plan.
+- The sheets are planned for a choice of first cut. A piece is turned, or put on a larger sheet, if that
+  keeps to the choice and places as much.
 - The chosen first cut may take off no more than a band or a narrow spare edge, if that serves the aims
   and the limit allows the change of direction that follows.
-- A sheet only begins against the choice for a piece that would otherwise be left out while that sheet
-  is spare (rule 9), or for parts that would otherwise be on a larger one (rule 13). If the pieces that
-  keep to the choice use up the stock, the others are `out_of_stock`. Other pieces may fill such a sheet,
-  but one is never added to save stock.
+- Where stock is short, a piece that needs a swung sheet competes by area like any other, and one that
+  may turn lies right across a sheet if that places more. Other pieces may fill a swung sheet, but none
+  is swung to save stock.
 - Within a panel, a top or left band comes off first, and then the widest strips.
 - A trim is the width of the rough band along one edge of a sheet, and what's inside the bands is its
   clean area. If opposite bands meet or overlap, the sheet gives nothing. A part may reach the very

@@ -65,8 +65,19 @@ fn holds_as_chosen(job: Job, sheet: Sheet, width: Int, height: Int, direction: D
     and (leaves_a_cut or (width == sheet.width and height == sheet.height))
 }
 
+// Whether some piece could run right across some sheet, which is the only reason to swing one.
+pub fn could_swing(job: Job) -> Bool {
+  direction = job.first_cut else return false
+  spans = Set.of(job.sheets.map(sheet => sheet.rect().span(direction)))
+  job.pieces.any(piece => {
+    ((direction == :vertical or piece.may_turn) and spans.has(piece.width))
+      or ((direction == :horizontal or piece.may_turn) and spans.has(piece.height))
+  })
+}
+
 // The best way to start a sheet with this piece, and the direction of that sheet's first cuts.
-// That's the one that the job chose, unless the piece has to run right across it.
+// That's the one that the job chose, unless the piece has to run right across it. A style that may
+// swing the sheet also does so if that's how it likes the piece to lie.
 pub inline fn best_start(job: Job, style: Style, piece: Size, sheet: Size) -> (Direction, Choice)? {
   require piece < job.pieces.size and sheet < job.sheets.size
   claim (result is not none)
@@ -80,6 +91,12 @@ pub inline fn best_start(job: Job, style: Style, piece: Size, sheet: Size) -> (D
 
   if job.first_cut is some(chosen)
       and start_with_cut(job, style, piece, sheet, chosen) is some(choice) {
+    if style.may_swing
+        and choice.is_last_resort
+        and start_across(job, style, piece, sheet, chosen) is some(across) {
+      return (chosen.other(), across)
+    }
+
     return (chosen, choice)
   }
 
@@ -112,6 +129,17 @@ fn start_with_cut(
   }
 
   best_fit(job, style, piece, space, style.may_start_crosswise)
+}
+
+// The best way to start the sheet with the other cut, if the piece then leaves none to make this
+// way.
+fn start_across(job: Job, style: Style, piece: Size, sheet: Size, direction: Direction) -> Choice? {
+  if not may_cut_first(job, sheet, direction.other()) { return none }
+
+  space = whole_space(job, sheet, direction.other())
+  choice = try best_fit(job, style, piece, space, may_cross: false)
+  is_across = choice.fit.breadth == job.sheets[sheet].rect().span(direction)
+  if is_across and choice.fit.length < space.room { choice } else { none }
 }
 
 // It takes a change of direction to trim the bands that run across the first cuts.

@@ -70,7 +70,7 @@ fn in_rows(job: Job, piece: Size, sheet: Size, most: Size) -> (Draft, Size)? {
   order = job.pieces[piece]
   (_, is_turned) = count_on(job, order, job.sheets[sheet])
   is_wide = (order.width > order.height) != is_turned
-  style = Style { lie: if is_wide { :wide } else { :tall }, may_cross: false }
+  style = Style { lie: if is_wide { :wide } else { :tall }, may_cross: false, may_swing: true }
   (direction, first) = try best_start(job, style, piece, sheet)
   var draft = Draft.new(job, sheet, direction), row = 1
   draft.place(0, first.fit, job)

@@ -309,15 +309,22 @@ pub spec fn fills_more(a: Draft, b: Draft, job: Job) -> Bool {
   a.part_area * sheet_area_of(b, job) > b.part_area * sheet_area_of(a, job)
 }
 
-// Higher is better: the most placed, and then the least stock started.
-pub fn Packing.rank(self) -> (i128, i128) { (@part_area, -@sheet_area) }
+// Higher is better: the most placed, then the fewest sheets swung, and then the least stock
+// started.
+pub fn Packing.rank(self, job: Job) -> (i128, Int, i128) {
+  proved require @is_valid(job)
+  claim result.0 == @part_area
+  claim never panics
+
+  (@part_area, -@swung_count(job), -@sheet_area)
+}
 
 // How many of its sheets begin against the job's choice of first cut.
 pub fn Packing.swung_count(self, job: Job) -> Int {
   proved require @is_valid(job)
   claim never panics
 
-  @drafts.count(draft => draft.is_swung(job))
+  if job.first_cut is none { 0 } else { @drafts.count(draft => draft.is_swung(job)) }
 }
 
 // Places all of the waiting pieces that it can, largest first, each where it does the least harm.

@@ -72,7 +72,7 @@ test "an excerpt that's refilled within a limit and adopted changes only its own
   excerpt.remove(job, 1, 0)
   _ = excerpt.fill(job, Style {}, area_limit: 19_999)
   packing.adopt([2, 0], excerpt, job)
-  expect packing.drafts.size == 2 and packing.rank() == (8 * 49 * 49, -20_000)
+  expect packing.drafts.size == 2 and packing.rank(job) == (8 * 49 * 49, 0, -20_000)
   expect packing.waiting == [Batch { piece: 0, count: 1 }] and packing.spare == [1]
 }
 

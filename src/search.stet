@@ -4,6 +4,7 @@
 //
 // The claims here only say that the packing stays valid and complete. Its yield is only tested.
 import random
+import ./choice { could_swing }
 import ./draft { Draft, quantities_are_ignored }
 import ./grid { best_grid }
 import ./job { Job }
@@ -35,7 +36,8 @@ type Search {
   budget: Budget,
   work: Int = 0,
   best: Packing,
-  is_short: Bool = false,  // It has tried to place every piece, and failed.
+  may_swing: Bool = false,  // The greedy passes couldn't place every piece as the job chose.
+  is_short: Bool = false,   // It has tried to place every piece, and failed.
 }
   claim @best.is_complete(@job) and @work >= 0
 
@@ -129,10 +131,11 @@ fn search_from(shorter_run: [Draft], job: Job, effort: Size) -> Packing {
     run.try_repeating(without_swung(shorter_run, job), most_copies: scale_step)
   }
 
+  if not run.best.waiting.is_empty() and could_swing(job) { run.try_swinging(empty, shorter_run) }
   if run.best.part_area > 0 { run.place_more() }
   if not run.best.waiting.is_empty() { run.fill_short_stock() }
-  if job.first_cut is not none { run.share_swung_sheets(shorter_run) }
   if run.best.part_area > 0 {
+    if run.may_swing { run.swing_fewer() }
     run.save_stock()
     run.repeat_fullest_sheets()
     run.gather_leftovers()
@@ -141,7 +144,6 @@ fn search_from(shorter_run: [Draft], job: Job, effort: Size) -> Packing {
 
   var best = take run.best
   settle(edit best, job)
-  if best.swung_count(job) > 0 { swing_fewer(edit best, job) }
   best
 }
 
@@ -178,36 +180,16 @@ fn settle(edit packing: Packing, job: Job) {
   }
 }
 
-// The steps can't see that a sheet will be swung once it's downsized. So this plans the swung
-// sheets' pieces again, in case they keep to the choice on another sheet, or lying another way.
-fn swing_fewer(edit best: Packing, job: Job) {
-  proved require is_settled(best, job)
-  claim is_settled(best, job)
-  claim never panics except [add_work]
-  claim terminates
-
-  others = Packing.by_repeating(job, without_swung(best.drafts, job), most_copies: 1)
-  for style in plain_styles(job) {
-    if style.order != :area or style.may_cross { continue }
-    var packing = copy others
-    _ = packing.fill(job, style)
-    settle(edit packing, job)
-    if packing.part_area >= best.part_area and packing.swung_count(job) < best.swung_count(job) {
-      best = packing
-    }
-  }
-}
-
 // If there's only one kind of piece, a pass that lays them all the same way makes a plain grid. The
 // passes in rows by area are made whatever the budget, so the result is never worse than that.
-fn Search.try_plain_styles(edit self, empty: Packing) {
+fn Search.try_plain_styles(edit self, empty: Packing, may_swing: Bool = false) {
   proved require empty.is_complete(@job)
   claim never panics except [add_work]
 
   for style in plain_styles(@job) {
     if (style.order != :area or style.may_cross) and @work >= @budget / 2 { continue }
     var packing = copy empty
-    add_work(edit @work, packing.fill(@job, style))
+    add_work(edit @work, packing.fill(@job, Style { ..style, may_swing }))
     @offer(packing)
   }
 }
@@ -243,7 +225,7 @@ fn Search.place_more(edit self) {
   while @work < phase.end and not @best.waiting.is_empty() {
     decreases phase.end - @work
 
-    @squeeze(edit packing, no_limit, phase)
+    @squeeze(edit packing, no_limit, no_limit, phase)
   }
 }
 
@@ -257,22 +239,51 @@ fn Search.fill_short_stock(edit self) {
   if @best.part_area > 0 { @place_more() }
 }
 
-// So far, every sheet begins as the job chose. If that leaves pieces that spare sheets could give,
-// those have to be swung, and then other pieces may as well fill them.
-fn Search.share_swung_sheets(edit self, shorter_run: [Draft]) {
-  proved require every draft in shorter_run { draft.is_fit_to_cut(@job) }
+// Tries swinging sheets for whichever pieces come first, and then only for those that need it.
+fn Search.try_swinging(edit self, empty: Packing, shorter_run: [Draft]) {
+  proved require empty.is_complete(@job)
+    and every draft in shorter_run { draft.is_fit_to_cut(@job) }
   claim never panics except [add_work]
   claim terminates
 
-  if @best.waiting.is_empty() { return }
+  @may_swing = true
   var packing = copy @best
   packing.fill_up(@job)
   swung = packing.drafts.filter(draft => draft.is_swung(@job))
-  if swung.is_empty() { return }
+  @offer(packing)
 
-  @best = packing
-  @try_plain_styles(Packing.by_repeating(@job, swung, most_copies: 1))
-  @try_repeating(shorter_run, most_copies: scale_step)
+  // Other pieces may as well fill the sheets that have to be swung.
+  if not swung.is_empty() {
+    @try_plain_styles(Packing.by_repeating(@job, swung, most_copies: 1))
+  }
+
+  @try_plain_styles(empty, may_swing: true)
+  if not shorter_run.is_empty() { @try_repeating(shorter_run, most_copies: scale_step) }
+}
+
+// Clears the emptiest swung sheet, and tries to place as much as before without it, on any amount
+// of stock. Each time that works, it clears another.
+fn Search.swing_fewer(edit self) {
+  proved require @best.part_area > 0
+  claim @best.part_area >= old @best.part_area
+  claim never panics except [add_work]
+  claim terminates
+
+  phase = @begin(percent: 40)
+  var packing = copy @best, most_swung = 0
+  while @work < phase.end {
+    invariant packing.is_complete(@job) and @best.part_area >= old @best.part_area
+    decreases phase.end - @work
+
+    if packing.part_area >= @best.part_area {
+      most_swung = packing.swung_count(@job) - 1
+      if most_swung < 0 { return }
+      emptiest = packing.drafts.find_min_by(draft => (not draft.is_swung(@job), draft.part_area))
+      packing.remove(@job, emptiest else panic("no sheet is in use"), 0)
+    }
+
+    @squeeze(edit packing, no_limit, most_swung, phase)
+  }
 }
 
 // Clears the emptiest sheet, and tries to place as much as before with less stock. Each time that
@@ -287,6 +298,7 @@ fn Search.save_stock(edit self) {
   var least_saving = 0
   for sheet in @job.sheets { least_saving = least_saving.gcd(sheet.area()) }
 
+  most_swung = @best.swung_count(@job)
   var packing = copy @best
   while @work < phase.end {
     invariant packing.is_complete(@job) and @best.part_area >= old @best.part_area
@@ -297,18 +309,24 @@ fn Search.save_stock(edit self) {
     while packing.sheet_area > area_limit {
       decreases packing.drafts.size
 
-      // No step could start a swung sheet again.
+      // A swung sheet's pieces are the least likely to find room on the others.
       emptiest = packing.drafts.find_min_by(draft => (draft.is_swung(@job), draft.part_area))
       packing.remove(@job, emptiest else panic("no sheet is in use"), 0)
     }
 
-    @squeeze(edit packing, area_limit, phase)
+    @squeeze(edit packing, area_limit, most_swung, phase)
   }
 }
 
 // Takes one step toward placing more. Large leftovers count too, since they make room for later
 // steps.
-fn Search.squeeze(edit self, edit packing: Packing, area_limit: i128, phase: Phase) {
+fn Search.squeeze(
+  edit self,
+  edit packing: Packing,
+  area_limit: i128,
+  most_swung: i128,
+  phase: Phase,
+) {
   proved require packing.is_complete(@job) and area_limit >= 0
   claim packing.is_complete(@job) and @work > old @work
   claim @best.part_area >= old @best.part_area
@@ -321,11 +339,21 @@ fn Search.squeeze(edit self, edit packing: Packing, area_limit: i128, phase: Pha
     gain > 0.0 or gain + leftover_weight * step.leftover_gain(@job, phase) >= -@tolerance(phase)
   if not is_taken { return }
 
-  packing.adopt(step.group, step.after, @job)
-  if packing.rank() > @best.rank() {
-    @best = copy packing
+  // A sheet is only swung to place more.
+  newly_swung = step.after.swung_count(@job) - step.before.swung_count(@job)
+  if newly_swung > 0 {
+    if gain <= 0.0 { return }
     add_work(edit @work, packing.bulk())
+    if packing.swung_count(@job) + newly_swung > most_swung { return }
   }
+
+  is_gain = step.after.rank(@job) > step.before.rank(@job)
+  packing.adopt(step.group, step.after, @job)
+  if not is_gain or packing.part_area < @best.part_area { return }
+
+  is_best = packing.rank(@job) > @best.rank(@job)
+  if is_best { @best = copy packing }
+  if is_best or @job.first_cut is not none { add_work(edit @work, packing.bulk()) }
 }
 
 // In a long run of equal pieces, the steps only have time to improve some of the sheets.
@@ -336,7 +364,7 @@ fn Search.repeat_fullest_sheets(edit self) {
   @try_repeating(@best.fullest_first(@job), most_copies: Size.largest())
 }
 
-// Whatever the copies leave out is placed greedily. No saving is worth swinging more sheets.
+// Whatever the copies leave out is placed greedily.
 fn Search.try_repeating(edit self, drafts: [Draft], most_copies: Size) {
   proved require every draft in drafts { draft.is_fit_to_cut(@job) }
   claim @best.part_area >= old @best.part_area
@@ -344,7 +372,8 @@ fn Search.try_repeating(edit self, drafts: [Draft], most_copies: Size) {
 
   var packing = Packing.by_repeating(@job, drafts, most_copies)
   _ = packing.fill(@job, Style {})
-  if packing.swung_count(@job) <= @best.swung_count(@job) { @offer(packing) }
+  if @may_swing { _ = packing.fill(@job, Style { may_swing: true }) }
+  @offer(packing)
 }
 
 // Rearranges the parts so that the leftovers are fewer and larger. It never places less for that,
@@ -362,10 +391,10 @@ fn Search.gather_leftovers(edit self) {
 
     var step = @propose(packing, packing.sheet_area)
     if @rng.chance(0.3) { @tighten(edit step.after) }
-    is_taken = if step.after.rank() == step.before.rank() {
+    is_taken = if step.after.rank(@job) == step.before.rank(@job) {
       step.leftover_gain(@job, phase) >= -@tolerance(phase)
     } else {
-      step.after.rank() > step.before.rank()
+      step.after.rank(@job) > step.before.rank(@job)
     }
 
     if is_taken { packing.adopt(step.group, step.after, @job) }
@@ -379,10 +408,10 @@ fn Search.offer(edit self, take packing: Packing) {
   claim @best.part_area >= old @best.part_area
   claim never panics
 
-  is_better = if packing.rank() == @best.rank() {
+  is_better = if packing.rank(@job) == @best.rank(@job) {
     packing.leftover_worth(@job) > @best.leftover_worth(@job)
   } else {
-    packing.rank() > @best.rank()
+    packing.rank(@job) > @best.rank(@job)
   }
 
   if is_better { @best = packing }
@@ -493,5 +522,6 @@ fn Search.random_style(edit self) -> Style {
     },
     seed: @rng.next(),
     may_start_crosswise: @job.first_cut is not none and @rng.chance(0.5),
+    may_swing: @may_swing and @rng.chance(0.5),
   }
 }

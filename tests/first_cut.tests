@@ -168,13 +168,6 @@ test "such a piece is turned, or put on a higher sheet, if that keeps to the cho
   expect cuts_of(only_layout(higher, effort)) == "h600 v300"
 }
 
-test "the last sheet goes to a piece that keeps to the choice, even if it's the smaller" {
-  job = job_for([upright, Piece { width: 100, height: 100 }], [board], :horizontal)
-  result = plan(job, effort: each(0, 10))
-  expect result.layouts.map(layout => cuts_of(layout)) == ["h100 v100"]
-  expect result.unplaced == [Unplaced { piece: 0, quantity: 1, reason: :out_of_stock }]
-}
-
 test "only as many sheets are swung as such pieces need, and other pieces fill them" {
   set_time_limit(120s)
   (sets, effort) = each((1, 0), (1, 10), (500, 0), (500, 1))
