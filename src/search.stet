@@ -4,7 +4,7 @@
 //
 // The claims here only say that the packing stays valid and complete. Its yield is only tested.
 import random
-import ./choice { could_swing }
+import ./choice { can_start_as_chosen, could_swing }
 import ./draft { Draft, quantities_are_ignored }
 import ./grid { best_grid }
 import ./job { Job }
@@ -259,6 +259,37 @@ fn Search.try_swinging(edit self, empty: Packing, shorter_run: [Draft]) {
 
   @try_plain_styles(empty, may_swing: true)
   if not shorter_run.is_empty() { @try_repeating(shorter_run, most_copies: scale_step) }
+  @swing_fewer_in_bulk()
+}
+
+// A greedy pass may swing far more sheets than it has to, and the steps only have time for a few.
+// So this plans all of their pieces again, and then those of half as many, and so on down to one.
+fn Search.swing_fewer_in_bulk(edit self) {
+  claim never panics except [add_work]
+  claim terminates
+
+  direction = @job.first_cut else return
+  can_keep_to_choice = @job.pieces.map(piece => {
+    @job.sheets.any(
+      sheet => sheet.quantity > 0 and can_start_as_chosen(@job, piece, sheet, direction)
+    )
+  })
+
+  var count = @best.drafts.size
+  while count > 0 {
+    decreases count
+
+    var kept = List<Draft>(), doubtful = List<Draft>()
+    for draft in take @best.fullest_first(@job) {
+      is_doubtful = draft.is_swung(@job) and draft.pieces().all(piece => can_keep_to_choice[piece])
+      if is_doubtful { doubtful.push(draft) } else { kept.push(draft) }
+    }
+
+    count = min(count, doubtful.size)
+    if count == 0 { return }
+    @try_repeating(kept + doubtful[..doubtful.size - count], most_copies: 1)
+    count = if count == 1 { 0 } else { count.ceil_div(2) }
+  }
 }
 
 // Clears the emptiest swung sheet, and tries to place as much as before without it, on any amount

@@ -196,12 +196,13 @@ test "that's so for long runs too" {
 // A board gives four of them if it's swung, and two if it isn't.
 test "just as many boards are swung as it takes to place the most" {
   set_time_limit(120s)
-  (stock, quantity) = each((2, 6), (5, 14), (5, 17), (5, 25), (12, 30), (150, 400), (1500, 4000))
+  (stock, quantity) =
+    each((2, 6), (5, 14), (5, 17), (5, 25), (12, 30), (150, 400), (1500, 4000), (15_000, 40_003))
   job = ripping(
     [Piece { ..uprights, quantity, may_turn: true }],
     [Sheet { ..board, quantity: stock }],
   )
-  result = plan(job)
+  result = plan(job, effort: each(0, 10))
   placed = min(quantity, 4 * stock)
   expect result.layouts.sum(layout => layout.parts.size) == placed
   expect swung_count(job, result) == (placed - 2 * stock).ceil_div(2)
