@@ -134,6 +134,7 @@ fn search_from(shorter_run: [Draft], job: Job, effort: Size) -> Packing {
   if not run.best.waiting.is_empty() and could_swing(job) { run.try_swinging(empty, shorter_run) }
   if run.best.part_area > 0 { run.place_more() }
   if not run.best.waiting.is_empty() { run.fill_short_stock() }
+  if run.may_swing { run.swing_fewer_in_bulk() }
   if run.best.part_area > 0 {
     if run.may_swing { run.swing_fewer() }
     run.save_stock()
@@ -259,7 +260,6 @@ fn Search.try_swinging(edit self, empty: Packing, shorter_run: [Draft]) {
 
   @try_plain_styles(empty, may_swing: true)
   if not shorter_run.is_empty() { @try_repeating(shorter_run, most_copies: scale_step) }
-  @swing_fewer_in_bulk()
 }
 
 // A greedy pass may swing far more sheets than it has to, and the steps only have time for a few.
@@ -281,6 +281,10 @@ fn Search.swing_fewer_in_bulk(edit self) {
 
     var kept = List<Draft>(), doubtful = List<Draft>()
     for draft in take @best.fullest_first(@job) {
+      invariant every each in kept { each.is_fit_to_cut(@job) }
+      invariant every each in doubtful { each.is_fit_to_cut(@job) }
+
+      proof draft.has_real_pieces(@job)
       is_doubtful = draft.is_swung(@job) and draft.pieces().all(piece => can_keep_to_choice[piece])
       if is_doubtful { doubtful.push(draft) } else { kept.push(draft) }
     }
