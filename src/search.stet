@@ -1,6 +1,7 @@
 // Looks for a good packing. It starts from the best of some greedy passes, and then takes a few
 // parts off a few sheets and puts them back another way, many times over. A long run has
-// too many sheets for that, so it also starts from the packing for a tenth of it, repeated.
+// too many sheets for that, so it also starts from the packing for a tenth of it, repeated. If that
+// leaves pieces out, it searches once more, and no longer always places the largest first.
 //
 // The claims here only say that the packing stays valid and complete. Its yield is only tested.
 import random
@@ -30,14 +31,17 @@ const starting_heat = 0.02  // The usual setback that a step may cause, as a sha
 // An amount of work. No effort buys this much, and the bound keeps its arithmetic from overflowing.
 type Budget = i128 where 0 <= it <= 1 << 100
 
+// What a search takes the stock to be, for the whole job. A tenth of it may be short by rounding.
+type Supply = enough | short
+
 type Search {
   job: read Job,
   rng: random.Rng,
   budget: Budget,
   work: Int = 0,
   best: Packing,
-  may_swing: Bool = false,  // The greedy passes couldn't place every piece as the job chose.
-  is_short: Bool = false,   // It has tried to place every piece, and failed.
+  may_swing: Bool = false,    // The greedy passes couldn't place every piece as the job chose.
+  may_put_off: Bool = false,  // Some pieces have to be left out, and they may be the largest.
 }
   claim @best.is_complete(@job) and @work >= 0
 
@@ -58,12 +62,24 @@ pub fn search(job: Job, effort: Size) -> Packing {
   claim never panics except [add_work]
   claim terminates
 
-  shorter_run = if effort == 0 { List<Draft>() } else { search_shorter_run(job, effort) }
-  search_from(shorter_run, job, effort)
+  // Leaving out large pieces would only get in the way if there's the stock for them all.
+  first = search_with(job, effort, :enough)
+  if first.waiting.is_empty() { return first }
+  second = search_with(job, effort, :short)
+  if second.rank(job) > first.rank(job) { second } else { first }
+}
+
+fn search_with(job: Job, effort: Size, supply: Supply) -> Packing {
+  claim is_settled(result, job)
+  claim never panics except [add_work]
+  claim terminates
+
+  shorter_run = if effort == 0 { List<Draft>() } else { search_shorter_run(job, effort, supply) }
+  search_from(shorter_run, job, effort, supply)
 }
 
 // Returns the drafts for the job at one step smaller, or none if it's small enough already.
-fn search_shorter_run(job: Job, effort: Size) -> List<Draft> {
+fn search_shorter_run(job: Job, effort: Size, supply: Supply) -> List<Draft> {
   claim every draft in result { draft.is_fit_to_cut(job) }
   claim never panics except [add_work]
   claim terminates
@@ -84,7 +100,7 @@ fn search_shorter_run(job: Job, effort: Size) -> List<Draft> {
 
     share = in_bulk.divided_by(divisor)
     proof quantities_are_ignored(drafts, in_bulk, share)
-    drafts = search_from(drafts, share, effort).drafts
+    drafts = search_from(drafts, share, effort, supply).drafts
     proof quantities_are_ignored(drafts, share, in_bulk)
     divisor /= scale_step
   }
@@ -114,7 +130,7 @@ fn divisor_for_short_run(job: Job) -> Int {
 }
 
 // `shorter_run` has the drafts for the job at one step smaller, or none if it wasn't planned.
-fn search_from(shorter_run: [Draft], job: Job, effort: Size) -> Packing {
+fn search_from(shorter_run: [Draft], job: Job, effort: Size, supply: Supply) -> Packing {
   proved require every draft in shorter_run { draft.is_fit_to_cut(job) }
   claim result.is_complete(job) and result.has_no_oversized_sheet(job)
   claim every batch in result.waiting { is_out_of_stock(batch.piece, result.spare, job) }
@@ -133,7 +149,7 @@ fn search_from(shorter_run: [Draft], job: Job, effort: Size) -> Packing {
 
   if not run.best.waiting.is_empty() and could_swing(job) { run.try_swinging(empty, shorter_run) }
   if run.best.part_area > 0 { run.place_more() }
-  if not run.best.waiting.is_empty() { run.fill_short_stock() }
+  if supply == :short and not run.best.waiting.is_empty() { run.fill_short_stock() }
   if run.may_swing { run.swing_fewer_in_bulk() }
   if run.best.part_area > 0 {
     if run.may_swing { run.swing_fewer() }
@@ -235,7 +251,7 @@ fn Search.fill_short_stock(edit self) {
   claim never panics except [add_work]
   claim terminates
 
-  @is_short = true
+  @may_put_off = true
   @try_repeating(best_grid(@job, @best.part_area), most_copies: 1)
   if @best.part_area > 0 { @place_more() }
 }
@@ -550,7 +566,7 @@ fn Search.random_style(edit self) -> Style {
     may_cross: @rng.chance(0.8),
     disorder: 0.6 * @rng.float(),
     oversight: 0.2 * @rng.float(),
-    put_off_from: if @is_short and @rng.chance(0.5) {
+    put_off_from: if @may_put_off and @rng.chance(0.5) {
       @rng.choice(@job.pieces)?.area()
     } else {
       none

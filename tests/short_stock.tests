@@ -158,3 +158,34 @@ test "listing large pieces costs short stock no more than 2% of what the small o
   small_only = Job { ..job, pieces: job.pieces.filter(piece => piece.width <= 400) }
   expect 100 * area_placed(plan(job)) >= 98 * area_placed(plan(small_only))
 }
+
+// A tenth of this job is short of stock, and places the most if it leaves out large pieces.
+test "a long run with just enough stock isn't planned as if it were short" {
+  set_time_limit(120s)
+  kinds = [
+    (1251, 614, 38, false),
+    (1181, 158, 30, false),
+    (1030, 594, 94, true),
+    (310, 182, 58, false),
+    (248, 624, 143, false),
+    (225, 403, 70, true),
+    (676, 127, 93, false),
+    (661, 265, 131, false),
+    (1191, 728, 64, true),
+    (1143, 518, 135, true),
+  ]
+
+  result = plan(Job {
+    pieces: kinds.map(((width, height, quantity, may_turn)) => Piece {
+      width,
+      height,
+      quantity,
+      may_turn,
+    }),
+    sheets: [Sheet { width: 2440, height: 1220, quantity: 117 }],
+    blade_width: 3,
+    max_direction_changes: 1,
+  })
+
+  expect result.unplaced.is_empty()
+}
