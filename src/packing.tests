@@ -217,8 +217,8 @@ test "stacked parts are moved as they are if the offcut has a band to take off f
   expect not packing.drafts[0].is_swung(job)
 }
 
-// Drafts that begin as chosen, often with a cut that only takes off the sheet's edge. For each, the
-// stock has an offcut that's just as large as its parts, or a little larger.
+// Drafts whose first cut often only takes off the sheet's edge, and a few that are swung. For each,
+// the stock has an offcut that's just as large as its parts, or a little larger.
 fn with_exact_offcuts(seed: Int) -> (Job, Packing) {
   var rng = random.new(seed)
   var job = Job {
@@ -234,13 +234,16 @@ fn with_exact_offcuts(seed: Int) -> (Job, Packing) {
     first_cut: Direction.all[seed % 2],
   }
 
-  var packing = filled(job, Style {
-    disorder: 0.6,
-    oversight: 0.5,
-    seed: rng.next(),
-    may_start_crosswise: true,
-  })
+  style = Style { disorder: 0.6, oversight: 0.5, seed: rng.next(), may_start_crosswise: true }
+  if seed % 3 == 0 {
+    job.sheets[0].trim = Trim { top: rng.below(2), left: rng.below(2) }
+  }
 
+  if seed % 7 == 0 {
+    job.pieces.push(Piece { width: 3, height: job.sheets[0].height })
+  }
+
+  var packing = filled(job, Style { ..style, may_swing: true })
   packing.remove(job, 0, rng.below(packing.drafts[0].node_count()))
   for draft in packing.drafts {
     Extent { width, height } = draft.extent(job)
@@ -257,8 +260,16 @@ fn expect_downsizing_does_no_harm(seed: Int) {
   (job, before) = with_exact_offcuts(seed)
   var after = copy before
   _ = after.downsize(job)
-  expect after.part_area == before.part_area
-  expect after.swung_count(job) == 0
+  for index, draft in after.drafts {
+    old_draft = before.drafts[index]
+    expect draft.pieces().sorted() == old_draft.pieces().sorted()
+    expect old_draft.is_swung(job) or not draft.is_swung(job)
+
+    (sheet, tree) = (job.sheets[draft.sheet], draft.tree(proof_only(job)))
+    if draft.sheet != old_draft.sheet and tree is :strips(way, _) {
+      expect not wastes_a_change(tree, sheet.clean_span(way), sheet.clean_span(way.other()))
+    }
+  }
 }
 
 test "moving drafts to smaller sheets takes no part off them, and swings none" (seed: u32) {
