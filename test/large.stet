@@ -34,6 +34,21 @@ fn main() {
     first_cut: :horizontal,
   })
 
+  // The boards are short unless some are swung, and the smaller size would have to be swung too.
+  expect_all_placed("uprights on short stock with a chosen first cut", Job {
+    pieces: [
+      Piece { width: 600, height: 1220, quantity: 100_003, may_turn: true },
+      Piece { width: 700, height: 1200, quantity: 90_000 },
+    ],
+    sheets: [
+      Sheet { width: 2440, height: 1220, quantity: 65_000 },
+      Sheet { width: 2400, height: 1200, quantity: 1000 },
+    ],
+    blade_width: 3,
+    max_direction_changes: 1,
+    first_cut: :horizontal,
+  })
+
   // Each of these spans what's left of the sheet, so the tree is as deep as there are pieces.
   side = 50_000
   nested = Job {

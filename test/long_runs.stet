@@ -1,5 +1,6 @@
 // Compares drawn long runs of a few kinds of piece with a tenth and a hundredth of themselves. It's
 // a script because that many searches need an optimized build.
+import parallel
 import random
 import sheetcut { Job, Piece, Sheet, plan }
 
@@ -63,14 +64,9 @@ fn main() -> u8 {
   var status: u8 = 0
   for supply in Supply.all {
     first_seed = Int(supply) * jobs_for_each_supply
-    var total = 0.0, worst = -1.0
-    for seed in first_seed..first_seed + jobs_for_each_supply {
-      share = excess(seed, supply)
-      total += share
-      worst = max(worst, share)
-    }
-
-    average = total / F64(jobs_for_each_supply)
+    shares = parallel.filled_by(jobs_for_each_supply, index => excess(first_seed + index, supply))
+    average = shares.sum() / F64(jobs_for_each_supply)
+    worst = shares.max() else panic("no job was planned")
     Console.print("{supply}: {percent(average)} more on average, and {percent(worst)} at worst")
     if average > most_excess { status = 1 }
   }
