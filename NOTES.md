@@ -17,9 +17,7 @@ None.
    and the reason that I'm given for one is true. What either could give goes by its clean area and
    the trimming that it needs.
 10. Every job gets a plan, if there's the memory for it. None stops my program with a panic.
-11. A long run of a few kinds is planned about as well as a short run of them. At the default effort,
-    it should take no more than 2% above what repeating the plan for a tenth or a hundredth of it
-    would. Where stock is short, the saving goes to placing more.
+11. (This is now a target, under "Other rules". The number is kept so that the others don't change.)
 12. The same job always gets the same plan.
 13. I'm never told to start a sheet when the same parts, lying the same way, fit a spare one that's
     smaller and neither wider nor taller, by their whole sizes. They fit if they'd all be in its clean
@@ -42,6 +40,9 @@ None.
 ## Other rules
 - When aims conflict, placing the most area of pieces comes first, then swinging the fewest sheets, then
   starting the least area of sheets, then keeping large remnants. The search may miss a better plan.
+- A long run of a few kinds is planned about as well as a short run of them (rule 11). At the default
+  effort, the target is no more than 2% above what repeating the plan for a tenth or a hundredth of it
+  would take. Where stock is short, the saving goes to placing more. Some jobs miss the target.
 - The limit on changes of direction is for each sheet by itself. It's kept both along the sheet's whole
   sequence and along the cuts that free one part. Directions are the sheet's own, and a cut that only
   trims a part or takes off a band counts like any other.
@@ -56,7 +57,8 @@ None.
   cut my way would touch one of them. If a cut could run between them, they move, and that cut comes
   first. A part that's the whole of the smaller sheet needs no cut, so it moves too.
 - No job is refused for its size.
-- The search grows with the job only as far as rule 11 needs. An effort of 0 makes no search.
+- The search grows with the job only as far as rule 11 needs. An effort of 0 makes no search, though
+  rules 18 and 19 still hold.
 - A sheet's sequence makes all of its first cuts, then all of the cuts in the resulting strips, and so
   on. The first cuts may run either way, unless the job chooses one. Later cuts always may.
 - The sheets are planned for a choice of first cut. A piece is turned, or put on a larger sheet, if that

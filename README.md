@@ -68,8 +68,16 @@ and positions are measured from the sheet's top left corner.
 | `remnants` | Every leftover, largest first, with its own `trim` and whether it `is_useful`. |
 | `part_area()`, `remnant_area()`, `blade_loss()` | Three areas that add up to the sheet's. |
 
-It aims to place the most area, then to start the least area of stock, and then to leave large useful
-remnants. It searches, so a better plan may exist, and a piece that's `out_of_stock` might fit in one.
+It aims to place the most area, then to keep to any chosen first cut, then to start the least area of
+stock, and then to leave large useful remnants. It searches, so a better plan may exist, and a piece
+that's `out_of_stock` might fit in one. For the same reason, listing more stock can make a plan cost
+more. A second size once cost a long run 8%, and some offcuts cost a job of four parts 38%.
+
+On short stock, a large piece is left out if the search finds that smaller ones place more. A plan
+never places less than plain rows and columns of any one piece would, within that piece's quantity and
+the limit on changes. A job that leaves a piece `out_of_stock` is searched twice, so it takes two or
+three times as long as the figures below.
+
 The same job always gets the same plan. `plan(job, effort: 100)` searches ten times as long as the
 default, and an effort of 0 only makes a few greedy passes.
 
@@ -77,8 +85,8 @@ A job of over 200 parts is first planned with a tenth of each quantity, and the 
 copies of that plan. So a long run of a few kinds needn't be split by hand. test/long_runs.stet
 measures the stock that 18 drawn long runs take for what they place, against the better of a tenth and
 a hundredth of each. It's under 0.3% more on average, with ample stock, short stock or two sizes of
-sheet. Of 144 other drawn jobs, two took over 2% more, and the worst 2.4%. That isn't promised for
-every job.
+sheet. The target is at most 2% more, and it isn't promised for every job. Of 2,200 other drawn jobs,
+4 missed it, and the worst took 3.1% more.
 
 A piece or a sheet with a quantity under 10 is left out of that tenth, so list equal ones once, with a
 quantity. Raise the effort for a job of many thousands of different pieces, since the search gets no
@@ -133,8 +141,8 @@ fn main() {
 
 ## Choosing the first cut
 A beam saw is loaded one way. Set `first_cut`, and each sheet's sequence begins with a cut that runs
-that way, on offcuts as well as boards and at every effort. A horizontal cut runs along the sheet's
-width.
+that way, on offcuts as well as boards and at every effort, unless it has to be swung (see below). A
+horizontal cut runs along the sheet's width.
 
 ```stet
 import shop/sheetcut { Job, Piece, Sheet, plan }
@@ -161,9 +169,14 @@ fn main() {
   took about 10% more boards with one change of direction, and up to about 2% more with two or more.
 
 **A part that runs right across its sheet leaves no cut to make,** as one of 300 × 600 would on the
-sheet above. Its piece is turned or put on another sheet where the search finds a way. But it isn't
-left out while a spare sheet could give it, or kept on a board when it fits a smaller spare offcut. Then
-that sheet begins the other way, which its `cuts[0].direction` shows.
+sheet above. Such a sheet is *swung*: it begins the other way, which its `cuts[0].direction` shows.
+
+- Placing the most area comes first. Where stock is short, a piece that needs a swung sheet competes
+  by area like any other, and one that may turn lies right across a sheet if that places more.
+- Swinging the fewest sheets comes before saving stock. So a piece of 700 × 600 starts a board, rather
+  than swing an offcut of 800 × 600.
+- If every piece can be cut the chosen way from a size that's in ample supply, no sheet is swung, at
+  any effort.
 
 ## How sure it is
 **Proved** for every job and every effort. The claims are on `plan`, and src/rules.stet has their
@@ -189,7 +202,10 @@ exact words.
 - A piece is only left out if no unused sheet could give it, allowing for that sheet's trims and the
   limit on changes of direction.
 - No sheet is started if its parts, arranged just as they are, would fit the clean area of a smaller
-  unused one. Smaller means that the whole sheet has less area, and is neither wider nor taller.
+  unused one. Smaller means that the whole sheet has less area, and is neither wider nor taller. The
+  one exception is parts that begin with the chosen first cut, but couldn't on the smaller sheet: it
+  has no band that runs that way, and every such cut would touch a part. A part that's the whole of the
+  smaller sheet needs no cut, so it's no exception.
 - `unplaced` has one entry for each piece that isn't fully placed, in the job's order, with a true
   reason.
 - The layouts come fullest first, and the remnants largest first. A remnant `is_useful` just when it
@@ -212,16 +228,17 @@ proved never to fail, and only matter in a build of changed code that hasn't bee
 **Only tested:**
 - How much is placed, how little stock is started and how large the remnants are, on small puzzles
   and on kitchens of 80 panels.
-- That a long run of a few kinds is planned about as well as a short one. With a chosen first cut and
-  two sizes of sheet, one took 29% more stock (see REVIEWS.md).
+- That short stock gives at least as much as a plain grid of any one piece.
+- That a long run of a few kinds is planned about as well as a short one.
 - That no unplaced piece could be cut from a remnant, within the limit on changes of direction.
 - That none of a limited number of direction changes is used up where no cut is made.
 - That the sequence takes the tree one level at a time.
 - That a top or left band comes off just before the strips beside it, at the offset given above, and
   that no cut is made in a panel that holds no part.
 - That with a change of direction allowed, trimmed sheets go about as far as ones of their clean size.
-- That sheets are well filled for a chosen first cut, and only begin the other way to place a piece or
-  to use a smaller sheet. REVIEWS.md has jobs that waste stock, or begin the other way needlessly.
+- That sheets are well filled for a chosen first cut, that as few are swung as will place the most, and
+  that none is if an ample size gives every piece the chosen way.
+- That moving parts to a smaller sheet takes none of them off, and never swings a sheet.
 - That the same job gets the same plan.
 - That time grows in step with the quantities, even with a rack of offcuts in stock.
 - That a million parts, 10,000 different pieces and a tree 100,000 levels deep can be planned.

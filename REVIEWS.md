@@ -1,4 +1,6 @@
 # Reviews
+Bugs 1 to 4 below have since been mended, and the owner has settled questions 1 to 6. NOTES.md and
+README.md say what holds now.
 
 ## 2027-01-09, at 2412fc0
 Three bugs, all in jobs that choose a first cut. Below, the choice is `:horizontal`, the effort is the
