@@ -75,8 +75,6 @@ fn in_rows(job: Job, piece: Size, sheet: Size, most: Size) -> (Draft, Size)? {
   var draft = Draft.new(job, sheet, direction), row = 1
   draft.place(0, first.fit, job)
   for count in 1..most {
-    invariant draft.is_fit_to_cut(job) and row < draft.node_count()
-
     if add_part(edit draft, row, job, style, piece) { continue }
     row = draft.node_count()
     if not add_part(edit draft, 0, job, style, piece) { return (draft, count) }

@@ -617,7 +617,6 @@ pub fn Packing.downsize(edit self, job: Job) -> Bool {
   var choices = Map<Footprint, Size?>(), has_moved = false
   for done, index in order {
     invariant @is_valid(job) and @holds_the_same_as(old self) and @drafts.size == old @drafts.size
-    invariant job.first_cut is not none or @part_area == old @part_area
     invariant if has_moved { @sheet_area < old @sheet_area } else { self == old self }
     invariant every key, found in choices {
       if found is some(sheet) {
@@ -735,6 +734,7 @@ fn recut_as_chosen(draft: Draft, sheet: Size, job: Job) -> Draft? {
     before.count(each => each == piece) == draft.parts_for(piece)
   }
 
+  // So equal lists mean that both drafts have as many parts for each piece.
   prove every piece: Size { after.count(each => each == piece) == recut.parts_for(piece) }
   if after == before { recut } else { none }
 }

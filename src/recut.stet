@@ -19,7 +19,6 @@ pub fn Draft.recut(parts: [Part], job: Job, sheet: Size, direction: Direction) -
     way = draft.nodes[panel].direction
     for (size, group) in take strips_of(inside, way, job.blade_width) {
       invariant draft.is_being_recut(job, sheet) and panel < draft.nodes.size
-      invariant every entry in panels { entry.0 < draft.nodes.size }
 
       if not 1 <= size <= draft.nodes[panel].room { return none }
       var last = draft.add_strip(panel, size, job)

@@ -87,7 +87,7 @@ fn search_shorter_run(job: Job, effort: Size, supply: Supply) -> List<Draft> {
   // Offcuts would round down to none, but each entry in the stock would still slow every step.
   var sizes = List<Size>()
   for index, sheet in job.sheets {
-    invariant every size in sizes { size < index }
+    invariant every size in sizes { size < index }  // So each is the index of one of the sheets.
 
     if sheet.quantity >= scale_step { sizes.push(index) }
   }
@@ -256,7 +256,7 @@ fn Search.fill_short_stock(edit self) {
   if @best.part_area > 0 { @place_more() }
 }
 
-// Tries swinging sheets for whichever pieces come first, and then only for those that need it.
+// Tries swinging sheets just for the pieces that are left, and then for whichever come first.
 fn Search.try_swinging(edit self, empty: Packing, shorter_run: [Draft]) {
   proved require empty.is_complete(@job)
     and every draft in shorter_run { draft.is_fit_to_cut(@job) }
@@ -297,6 +297,7 @@ fn Search.swing_fewer_in_bulk(edit self) {
 
     var kept = List<Draft>(), doubtful = List<Draft>()
     for draft in take @best.fullest_first(@job) {
+      // Both lists go back into a packing.
       invariant every each in kept { each.is_fit_to_cut(@job) }
       invariant every each in doubtful { each.is_fit_to_cut(@job) }
 
