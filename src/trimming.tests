@@ -1,3 +1,4 @@
+import /tests/helpers { corners, sequence_of }
 import ./job { Piece }
 import ./tree { lay_out }
 
@@ -6,8 +7,8 @@ fn cuts_for_one_part(trim: Trim) -> Text {
   sheet = Sheet { width: trim.left + 30 + trim.right, height: trim.top + 20 + trim.bottom, trim }
   job = Job { pieces: [Piece { width: 30, height: 20 }], sheets: [sheet], blade_width: 3 }
   layout = lay_out(job, 0, with_trimming(:part(0), job, sheet))
-  expect layout.parts.map(part => (part.rect.x, part.rect.y)) == [(trim.left, trim.top)]
-  layout.cuts.map(cut => "{cut.direction.name[..1]}{cut.offset}").join(" ")
+  expect corners(layout) == [(trim.left, trim.top)]
+  sequence_of(layout)
 }
 
 test "a part that fills the clean area takes one cut for each band" {
@@ -38,8 +39,7 @@ test "the strips are ripped first, and each one's ends are trimmed as it's cut t
   sheet = Sheet { width: 100, height: 70, trim: Trim.all_round(10) }
   layout = lay_out(job_on(sheet), 0, with_trimming(two_rows(), job_on(sheet), sheet))
   expect layout.cuts.map(cut => cut.offset) == [7, 20, 10, 7, 30, 30, 7, 80]
-  expect layout.parts.map(part => (part.rect.x, part.rect.y)).sorted()
-    == [(10, 10), (10, 33), (43, 10)]
+  expect corners(layout) == [(10, 10), (10, 33), (43, 10)]
 }
 
 test "a sheet with no trim keeps its tree" {

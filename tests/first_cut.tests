@@ -1,27 +1,14 @@
 // Jobs that choose which way each sheet's first cut runs.
 import sheetcut { Direction, Job, Layout, Piece, Plan, Sheet, Trim, Unplaced, plan }
+import ./helpers { ample, boards, corners, remnant_sizes, saw_job, sequence_of }
 
-const ample = 1_000_000
-const board = Sheet { width: 1000, height: 600 }
-const boards = Sheet { ..board, quantity: ample }
-
-fn job_for(take pieces: List<Piece>, take sheets: List<Sheet>, first_cut: Direction?) -> Job {
-  Job { pieces, sheets, blade_width: 3, max_direction_changes: 1, first_cut }
-}
+const small = Sheet { width: 1000, height: 600 }
+const ample_small = Sheet { ..small, quantity: ample }
 
 fn only_layout(job: Job, effort: Size = 10) -> Layout {
   result = plan(job, effort)
   expect result.unplaced.is_empty() and result.layouts.size == 1
   result.layouts[0]
-}
-
-// The whole sequence, such as "h200 v300".
-pub fn cuts_of(layout: Layout) -> Text {
-  layout.cuts.map(cut => "{cut.direction.name[..1]}{cut.offset}").join(" ")
-}
-
-fn corners(layout: Layout) -> List<(Int, Int)> {
-  layout.parts.map(part => (Int(part.rect.x), Int(part.rect.y))).sorted()
 }
 
 // How many sheets begin with a cut in this direction.
@@ -35,20 +22,19 @@ test "the choice decides the order of the cuts, and so the remnants" {
     (Direction.vertical, "v300 h200", [(697, 600), (300, 397)]),
   )
 
-  layout = only_layout(job_for([Piece { width: 300, height: 200 }], [board], direction))
-  expect corners(layout) == [(0, 0)] and cuts_of(layout) == cuts
-  expect layout.remnants.map(remnant => (Int(remnant.rect.width), Int(remnant.rect.height)))
-    == remnants
+  layout = only_layout(saw_job([Piece { width: 300, height: 200 }], [small], direction))
+  expect corners(layout) == [(0, 0)] and sequence_of(layout) == cuts
+  expect remnant_sizes(layout) == remnants
 }
 
-// Each five of these fill a board, but only if its first cut is vertical.
+// Each five of these fill a small sheet, but only if its first cut is vertical.
 fn two_columns(sets: Int, first_cut: Direction?) -> Job {
   pieces: List<Piece> = [
     Piece { width: 400, height: 300, quantity: 2 * sets },
     Piece { width: 600, height: 200, quantity: 3 * sets },
   ]
 
-  Job { ..job_for(pieces, [boards], first_cut), blade_width: 0 }
+  Job { ..saw_job(pieces, [ample_small], first_cut), blade_width: 0 }
 }
 
 test "the choice is kept even if it costs a sheet" {
@@ -64,8 +50,8 @@ test "the choice is kept even if it costs a sheet" {
 
 test "if the limit allows, a first cut just takes off a band or a spare edge, to save a sheet" {
   (sheet, first_offset) = each(
-    (Sheet { ..boards, height: 650 }, 600),
-    (Sheet { ..boards, height: 610, trim: Trim { top: 10 } }, 10),
+    (Sheet { ..ample_small, height: 650 }, 600),
+    (Sheet { ..ample_small, height: 610, trim: Trim { top: 10 } }, 10),
   )
 
   job = Job { ..two_columns(1, :horizontal), sheets: [sheet] }
@@ -75,8 +61,8 @@ test "if the limit allows, a first cut just takes off a band or a spare edge, to
 }
 
 test "the first cut never shaves an edge just so that the next can run the other way" {
-  job = job_for([Piece { width: 300, height: 200 }], [board], :horizontal)
-  expect cuts_of(only_layout(Job { ..job, max_direction_changes: none }, each(0, 10)))
+  job = saw_job([Piece { width: 300, height: 200 }], [small], :horizontal)
+  expect sequence_of(only_layout(Job { ..job, max_direction_changes: none }, each(0, 10)))
     == "h200 v300"
 }
 
@@ -84,17 +70,17 @@ test "a piece that fills the clean area has the chosen way's bands taken off fir
   (direction, cuts) =
     each((Direction.horizontal, "h7 h580 v7 v980"), (Direction.vertical, "v7 v980 h7 h580"))
 
-  rough = Sheet { ..board, trim: Trim.all_round(10) }
-  layout = only_layout(job_for([Piece { width: 980, height: 580 }], [rough], direction))
-  expect corners(layout) == [(10, 10)] and cuts_of(layout) == cuts
+  rough = Sheet { ..small, trim: Trim.all_round(10) }
+  layout = only_layout(saw_job([Piece { width: 980, height: 580 }], [rough], direction))
+  expect corners(layout) == [(10, 10)] and sequence_of(layout) == cuts
 }
 
 test "a band comes off first only if it runs the chosen way" {
   (direction, cuts) =
     each((Direction.horizontal, "h7 h200 v300"), (Direction.vertical, "v300 h7 h200"))
-  rough = Sheet { ..board, trim: Trim { top: 10 } }
-  layout = only_layout(job_for([Piece { width: 300, height: 200 }], [rough], direction))
-  expect corners(layout) == [(0, 10)] and cuts_of(layout) == cuts
+  rough = Sheet { ..small, trim: Trim { top: 10 } }
+  layout = only_layout(saw_job([Piece { width: 300, height: 200 }], [rough], direction))
+  expect corners(layout) == [(0, 10)] and sequence_of(layout) == cuts
 }
 
 test "with no change of direction, only strips are cut, and the reasons are as ever" {
@@ -104,8 +90,8 @@ test "with no change of direction, only strips are cut, and the reasons are as e
     Piece { width: 1001, height: 200 },
   ]
 
-  result = plan(Job { ..job_for(pieces, [board], :horizontal), max_direction_changes: 0 })
-  expect result.layouts.map(layout => cuts_of(layout)) == ["h200 h200"]
+  result = plan(Job { ..saw_job(pieces, [small], :horizontal), max_direction_changes: 0 })
+  expect result.layouts.map(layout => sequence_of(layout)) == ["h200 h200"]
   expect corners(result.layouts[0]) == [(0, 0), (0, 203)]
   expect result.unplaced == [
     Unplaced { piece: 1, quantity: 1, reason: :needs_direction_change },
@@ -115,24 +101,20 @@ test "with no change of direction, only strips are cut, and the reasons are as e
 
 test "a part that's the whole sheet takes no cut, whatever the choice" {
   first_cut = each(some(Direction.horizontal), some(Direction.vertical), none)
-  job = job_for([Piece { width: 1000, height: 600 }], [board], first_cut)
-  expect cuts_of(only_layout(Job { ..job, max_direction_changes: each(0, 1) })) == ""
+  job = saw_job([Piece { width: 1000, height: 600 }], [small], first_cut)
+  expect sequence_of(only_layout(Job { ..job, max_direction_changes: each(0, 1) })) == ""
 }
 
 test "the choice goes for an offcut too, with or without a search" {
   (direction, cuts) = each((Direction.vertical, "v700 h500"), (Direction.horizontal, "h500 v700"))
-  sheets: List<Sheet> = [
-    Sheet { width: 2440, height: 1220, quantity: ample },
-    Sheet { width: 800, height: 600 },
-  ]
-
-  layout = only_layout(job_for([Piece { width: 700, height: 500 }], sheets, direction), each(0, 10))
-  expect layout.sheet == 1 and cuts_of(layout) == cuts
+  sheets: List<Sheet> = [boards(ample), Sheet { width: 800, height: 600 }]
+  layout = only_layout(saw_job([Piece { width: 700, height: 500 }], sheets, direction), each(0, 10))
+  expect layout.sheet == 1 and sequence_of(layout) == cuts
 }
 
 test "cards fill their sheets in either direction" {
   direction = each(Direction.all)
-  job = job_for(
+  job = saw_job(
     [Piece { width: 90, height: 50, quantity: 1200 }],
     [Sheet { width: 450, height: 320, quantity: ample }],
     direction,
@@ -151,21 +133,21 @@ test "a long run is planned for the chosen direction" {
   expect count_beginning(result, direction) == result.layouts.size
 }
 
-// It's as high as a board, so no horizontal cut could miss it.
+// It's as high as a small sheet, so no horizontal cut could miss it.
 const upright = Piece { width: 300, height: 600 }
 
 test "a piece that runs right across the only sheet isn't left out for the sake of the choice" {
-  job = Job { ..job_for([upright], [board], :horizontal), max_direction_changes: each(0, 1) }
-  expect cuts_of(only_layout(job, each(0, 10))) == "v300"
+  job = Job { ..saw_job([upright], [small], :horizontal), max_direction_changes: each(0, 1) }
+  expect sequence_of(only_layout(job, each(0, 10))) == "v300"
 }
 
 test "such a piece is turned, or put on a higher sheet, if that keeps to the choice" {
   effort = each(0, 10)
-  turned = job_for([Piece { ..upright, may_turn: true }], [board], :horizontal)
-  expect cuts_of(only_layout(turned, effort)) == "h300 v600"
+  turned = saw_job([Piece { ..upright, may_turn: true }], [small], :horizontal)
+  expect sequence_of(only_layout(turned, effort)) == "h300 v600"
 
-  higher = job_for([upright], [board, Sheet { width: 900, height: 900 }], :horizontal)
-  expect cuts_of(only_layout(higher, effort)) == "h600 v300"
+  higher = saw_job([upright], [small, Sheet { width: 900, height: 900 }], :horizontal)
+  expect sequence_of(only_layout(higher, effort)) == "h600 v300"
 }
 
 test "only as many sheets are swung as such pieces need, and other pieces fill them" {
@@ -176,8 +158,8 @@ test "only as many sheets are swung as such pieces need, and other pieces fill t
     Piece { width: 190, height: 290, quantity: 12 * sets },
   ]
 
-  // A board gives two uprights and two small pieces, or ten small ones.
-  result = plan(job_for(pieces, [boards], :horizontal), effort)
+  // A sheet gives two uprights and two small pieces, or ten small ones.
+  result = plan(saw_job(pieces, [ample_small], :horizontal), effort)
   expect result.unplaced.is_empty() and result.layouts.size == 2 * sets
   expect count_beginning(result, :vertical) == sets
 }
@@ -185,20 +167,20 @@ test "only as many sheets are swung as such pieces need, and other pieces fill t
 const strip = Sheet { width: 800, height: 500 }
 
 test "a board is started for the sake of the choice, if the part runs right across an offcut" {
-  job = job_for([Piece { width: 700, height: 500 }], [board, strip], :horizontal)
+  job = saw_job([Piece { width: 700, height: 500 }], [small, strip], :horizontal)
   layout = only_layout(job, each(0, 10))
-  expect layout.sheet == 0 and cuts_of(layout) == "h500 v700"
+  expect layout.sheet == 0 and sequence_of(layout) == "h500 v700"
 }
 
 test "a part that may turn stays on the board, lying the way that the offcut couldn't hold it" {
   piece = Piece { width: 550, height: 500, may_turn: true }
-  layout = only_layout(job_for([piece], [board, strip], :horizontal), each(0, 10))
-  expect layout.sheet == 0 and cuts_of(layout) == "h550 v500"
+  layout = only_layout(saw_job([piece], [small, strip], :horizontal), each(0, 10))
+  expect layout.sheet == 0 and sequence_of(layout) == "h550 v500"
 }
 
 test "of two offcuts that hold a part, the one that keeps to the choice is used" {
-  sheets: List<Sheet> = [board, strip, Sheet { width: 750, height: 600 }]
+  sheets: List<Sheet> = [small, strip, Sheet { width: 750, height: 600 }]
   layout =
-    only_layout(job_for([Piece { width: 700, height: 500 }], sheets, :horizontal), each(0, 10))
-  expect layout.sheet == 2 and cuts_of(layout) == "h500 v700"
+    only_layout(saw_job([Piece { width: 700, height: 500 }], sheets, :horizontal), each(0, 10))
+  expect layout.sheet == 2 and sequence_of(layout) == "h500 v700"
 }

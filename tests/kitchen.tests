@@ -3,6 +3,7 @@
 // some a little worse.
 import random
 import sheetcut { Direction, Job, Piece, Plan, Sheet, Trim, plan }
+import ./helpers { boards }
 
 // The 80 panels, of 50 kinds, for six floor cabinets and four wall cabinets, in millimeters.
 fn kitchen(seed: Int, take sheets: List<Sheet>) -> Job {
@@ -21,8 +22,6 @@ fn kitchen(seed: Int, take sheets: List<Sheet>) -> Job {
 
   Job { pieces, sheets, blade_width: 3 }
 }
-
-fn boards(quantity: Size) -> Sheet { Sheet { width: 2440, height: 1220, quantity } }
 
 // How many thousandths of the sheets' area become parts.
 fn yield_of(plans: [Plan], sheets: [Sheet]) -> Int {

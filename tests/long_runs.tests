@@ -1,9 +1,6 @@
 // Large orders of a few kinds of piece. Each limit is 2% above what a simple plan is known to take.
 import sheetcut { Job, Piece, Sheet, Trim, plan }
-
-const ample = 1_000_000
-
-fn boards(quantity: Size) -> List<Sheet> { [Sheet { width: 2440, height: 1220, quantity }] }
+import ./helpers { ample, boards }
 
 fn panels(squares: Size, rails: Size, doors: Size, stock: Size = ample) -> Job {
   Job {
@@ -12,7 +9,7 @@ fn panels(squares: Size, rails: Size, doors: Size, stock: Size = ample) -> Job {
       Piece { width: 692, height: 180, quantity: rails },
       Piece { width: 1226, height: 568, quantity: doors, may_turn: true },
     ],
-    sheets: boards(stock),
+    sheets: [boards(stock)],
     blade_width: 3,
     max_direction_changes: 1,
   }
@@ -75,7 +72,7 @@ test "a hundred times six kinds of panel that take 338 boards take at most 34,47
       Piece { width: 1331, height: 333, quantity: 50_000, may_turn: true },
       Piece { width: 1378, height: 248, quantity: 40_000, may_turn: true },
     ],
-    sheets: boards(ample),
+    sheets: [boards(ample)],
     blade_width: 3,
   }
 

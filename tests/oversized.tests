@@ -1,7 +1,6 @@
 // No sheet is started where a smaller one in stock would do.
 import sheetcut { Job, Layout, Piece, Plan, Sheet, Trim, plan }
-
-const ample = 1_000_000
+import ./helpers { ample, boards }
 
 // Whether the parts begin the chosen way where they are, but couldn't on the other sheet.
 fn would_lose_the_choice(job: Job, layout: Layout, other: Sheet) -> Bool {
@@ -65,7 +64,7 @@ test "a board isn't started for a long run's last part while an offcut would do"
     ],
     sheets: [
       Sheet { width: 2800, height: 2070, quantity: ample },
-      Sheet { width: 2440, height: 1220, quantity: ample },
+      boards(ample),
       Sheet { width: 1180, height: 730, quantity: 5 },
       Sheet { width: 1780, height: 1030 },
     ],
@@ -84,10 +83,7 @@ test "with no search, a large sheet isn't started for a part that a smaller one 
       Piece { width: 1180, height: 820, quantity: 9, may_turn: true },
       Piece { width: 1250, height: 420, quantity: 3 },
     ],
-    sheets: [
-      Sheet { width: 2800, height: 2070, quantity: ample },
-      Sheet { width: 2440, height: 1220, quantity: ample },
-    ],
+    sheets: [Sheet { width: 2800, height: 2070, quantity: ample }, boards(ample)],
     blade_width: 3,
   }
 
@@ -105,7 +101,7 @@ fn place_of(width: Int, height: Int, take sheets: List<Sheet>, effort: Size) -> 
 
 test "an offcut is only used if the piece fits its clean area" {
   sheets: List<Sheet> = [
-    Sheet { width: 2440, height: 1220, quantity: ample, trim: Trim.all_round(10) },
+    Sheet { ..boards(ample), trim: Trim.all_round(10) },
     Sheet { width: 800, height: 600, trim: Trim { left: 15 } },
   ]
 

@@ -1,34 +1,28 @@
 // Jobs with too little stock for all of their pieces. The first aim is to place the most area.
 import random
 import sheetcut { Direction, Job, Piece, Plan, Sheet, Trim, Unplaced, plan }
-
-fn area_placed(result: Plan) -> Int { result.layouts.sum(layout => layout.part_area()) }
+import ./helpers { area_placed, board, boards, saw_job, scaled_up }
 
 // On each board, a piece that would leave room for few others, and these small ones.
-fn top_and(small: List<Piece>, boards: Size) -> Job {
-  pieces = [Piece { width: 1650, height: 650 }] + small
-  Job {
-    pieces: pieces.map(piece => Piece { ..piece, quantity: piece.quantity * boards }),
-    sheets: [Sheet { width: 2440, height: 1220, quantity: boards }],
-    blade_width: 3,
-    max_direction_changes: 1,
-  }
+fn top_and(small: List<Piece>, board_count: Size) -> Job {
+  job = saw_job([Piece { width: 1650, height: 650 }] + small, [board], none)
+  scaled_up(job, pieces: board_count, sheets: board_count)
 }
 
 const tiles = Piece { width: 300, height: 300, quantity: 32 }
 
 test "a large piece is left out if small ones would fill its board better" {
   set_time_limit(120s)
-  boards = each(1, 100)
+  board_count = each(1, 100)
   first_cut = each(none, some(Direction.horizontal), some(Direction.vertical))
-  result = plan(Job { ..top_and([tiles], boards), first_cut })
-  expect area_placed(result) == 2_880_000 * boards
-  expect result.unplaced == [Unplaced { piece: 0, quantity: boards, reason: :out_of_stock }]
+  result = plan(Job { ..top_and([tiles], board_count), first_cut })
+  expect area_placed(result) == 2_880_000 * board_count
+  expect result.unplaced == [Unplaced { piece: 0, quantity: board_count, reason: :out_of_stock }]
 }
 
 test "that's so even if it takes two kinds of small piece to fill the board" {
   half = Piece { ..tiles, quantity: 16 }
-  result = plan(top_and([half, Piece { ..half, height: 290 }], boards: 1))
+  result = plan(top_and([half, Piece { ..half, height: 290 }], board_count: 1))
   expect area_placed(result) == 2_832_000
   expect result.unplaced == [Unplaced { piece: 0, quantity: 1, reason: :out_of_stock }]
 }
@@ -150,7 +144,7 @@ fn mixed_job(seed: Int) -> Job {
     quantity: 16,
   })
 
-  top_and(large + small, boards: rng.between(1, 2))
+  top_and(large + small, board_count: rng.between(1, 2))
 }
 
 test "listing large pieces costs short stock no more than 2% of what the small ones give alone" {
@@ -182,7 +176,7 @@ test "a long run with just enough stock isn't planned as if it were short" {
       quantity,
       may_turn,
     }),
-    sheets: [Sheet { width: 2440, height: 1220, quantity: 117 }],
+    sheets: [boards(117)],
     blade_width: 3,
     max_direction_changes: 1,
   })

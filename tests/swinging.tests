@@ -2,15 +2,11 @@
 // then to start the least stock. A sheet is swung if it begins against the choice.
 import random
 import sheetcut { Direction, Job, Piece, Plan, Sheet, Trim, Unplaced, plan }
-import ./first_cut { cuts_of }
-
-const ample = 1_000_000
-const boards = Sheet { width: 2440, height: 1220, quantity: ample }
-const metric = Sheet { width: 2400, height: 1200, quantity: ample }
-
-fn ripping(take pieces: List<Piece>, take sheets: List<Sheet>) -> Job {
-  Job { pieces, sheets, blade_width: 3, max_direction_changes: 1, first_cut: :horizontal }
+import ./helpers {
+  ample, area_placed, board, boards, parts_placed, saw_job, scaled_up, sequence_of,
 }
+
+const metric = Sheet { width: 2400, height: 1200, quantity: ample }
 
 fn swung_count(job: Job, result: Plan) -> Int {
   result.layouts.count(layout => layout.cuts is [cut, ..] and job.first_cut != cut.direction)
@@ -32,7 +28,11 @@ test "a second size of sheet doesn't make a long run take more than its short ru
   set_time_limit(120s)
   (quantity, most_sheets) = each((900, 71), (9000, 714))
   job = Job {
-    ..ripping([Piece { width: 500, height: 400, quantity, may_turn: true }], [boards, metric]),
+    ..saw_job(
+      [Piece { width: 500, height: 400, quantity, may_turn: true }],
+      [boards(ample), metric],
+      :horizontal,
+    ),
     blade_width: 0,
     max_direction_changes: 2,
   }
@@ -43,7 +43,7 @@ test "a second size of sheet doesn't make a long run take more than its short ru
 test "pieces as high as the smaller size go three to a board, whether or not they may turn" {
   set_time_limit(120s)
   piece = Piece { width: 700, height: 1200, quantity: 300, may_turn: each(true, false) }
-  layouts = unswung_plan(ripping([piece], [boards, metric])).layouts
+  layouts = unswung_plan(saw_job([piece], [boards(ample), metric], :horizontal)).layouts
   expect layouts.size == 100 and layouts.all(layout => layout.sheet == 0 and layout.parts.size == 3)
 }
 
@@ -54,7 +54,11 @@ test "a long run isn't swung to use up a smaller size" {
     Piece { width: 800, height: 1200, quantity: 200, may_turn: true },
   ]
 
-  job = Job { ..ripping(pieces, [boards, Sheet { ..metric, quantity: 100 }]), blade_width: 0 }
+  job = Job {
+    ..saw_job(pieces, [boards(ample), Sheet { ..metric, quantity: 100 }], :horizontal),
+    blade_width: 0,
+  }
+
   expect unswung_plan(job).layouts.size <= 200
 }
 
@@ -62,12 +66,12 @@ test "a long run isn't swung to use up a smaller size" {
 fn sequences(job: Job, effort: Size = 10) -> List<Text> {
   result = plan(job, effort)
   expect result.unplaced.is_empty()
-  result.layouts.map(layout => "{layout.sheet}: {cuts_of(layout)}")
+  result.layouts.map(layout => "{layout.sheet}: {sequence_of(layout)}")
 }
 
 test "a piece goes on the smallest offcut that gives it the chosen way" {
   offcuts = [(800, 400), (700, 600), (800, 500)].map(((width, height)) => Sheet { width, height })
-  job = ripping([Piece { width: 400, height: 400 }], [boards] + offcuts)
+  job = saw_job([Piece { width: 400, height: 400 }], [boards(ample)] + offcuts, :horizontal)
   expect sequences(job, each(0, 10)) == ["3: h400 v400"]
 }
 
@@ -75,7 +79,7 @@ const offcut = Sheet { width: 800, height: 600 }
 
 test "a board is started so as not to swing an offcut" {
   effort = each(0, 10)
-  job = ripping([Piece { width: 700, height: 600 }], [offcut, boards])
+  job = saw_job([Piece { width: 700, height: 600 }], [offcut, boards(ample)], :horizontal)
   expect sequences(job, effort) == ["1: h600 v700"]
   expect sequences(Job { ..job, first_cut: none }, effort) == ["0: v700"]
   expect sequences(Job { ..job, sheets: [offcut] }, effort) == ["0: v700"]
@@ -83,7 +87,7 @@ test "a board is started so as not to swing an offcut" {
 
 test "parts that just fill an offcut still go on it, if it needn't be swung for them" {
   effort = each(0, 10)
-  job = ripping([Piece { width: 800, height: 600 }], [offcut, boards])
+  job = saw_job([Piece { width: 800, height: 600 }], [offcut, boards(ample)], :horizontal)
   expect sequences(job, effort) == ["0: "]
   halves = Job { ..job, pieces: [Piece { width: 800, height: 300, quantity: 2 }], blade_width: 0 }
   expect sequences(halves, effort) == ["0: h300"]
@@ -100,42 +104,42 @@ test "an offcut that would have to be swung doesn't split one sheet's parts over
     Sheet { width: 1200, height: 600 },
   ]
 
-  result = unswung_plan(Job { ..ripping(pieces, sheets), max_direction_changes: 2 })
+  result = unswung_plan(Job { ..saw_job(pieces, sheets, :horizontal), max_direction_changes: 2 })
   expect result.layouts.map(layout => layout.sheet) == [0]
 }
 
 // Four of these fill a board, but only if it's swung.
 const uprights = Piece { width: 600, height: 1220, quantity: 4 }
 const tiny = Piece { width: 100, height: 100 }
-const board = Sheet { ..boards, quantity: 1 }
 
 test "the last board is swung for large pieces, and doesn't go to a tiny one" {
-  job = Job { ..ripping([uprights, tiny], [board]), max_direction_changes: 2 }
+  job = Job { ..saw_job([uprights, tiny], [board], :horizontal), max_direction_changes: 2 }
   result = plan(job, effort: each(0, 10))
-  expect result.layouts.map(layout => cuts_of(layout)) == ["v600 v600 v600 v600"]
+  expect result.layouts.map(layout => sequence_of(layout)) == ["v600 v600 v600 v600"]
   expect result.unplaced == [Unplaced { piece: 1, quantity: 1, reason: :out_of_stock }]
 }
 
 test "with a second board, all are placed, and just one board is swung" {
-  job = Job {
-    ..ripping([uprights, tiny], [Sheet { ..board, quantity: 2 }]),
-    max_direction_changes: 2,
-  }
+  job = Job { ..saw_job([uprights, tiny], [boards(2)], :horizontal), max_direction_changes: 2 }
 
   result = plan(job, effort: each(0, 10))
   expect result.unplaced.is_empty() and swung_count(job, result) == 1
 }
 
 test "a tiny piece shares the last sheet with one that it's swung for" {
-  job = ripping([Piece { width: 300, height: 600 }, tiny], [Sheet { width: 1000, height: 600 }])
+  job = saw_job(
+    [Piece { width: 300, height: 600 }, tiny],
+    [Sheet { width: 1000, height: 600 }],
+    :horizontal,
+  )
   expect sequences(job, each(0, 10)) == ["0: v300 v100 h100"]
 }
 
 test "a piece that may turn lies right across a board only if that places more" {
   effort = each(0, 10)
-  job = ripping([Piece { ..uprights, may_turn: true }], [board])
+  job = saw_job([Piece { ..uprights, may_turn: true }], [board], :horizontal)
   expect sequences(job, effort) == ["0: v600 v600 v600 v600"]
-  expect unswung_plan(Job { ..job, sheets: [boards] }, effort).layouts.size == 2
+  expect unswung_plan(Job { ..job, sheets: [boards(ample)] }, effort).layouts.size == 2
 }
 
 // Small sheets and offcuts, which many of the pieces just span.
@@ -187,9 +191,7 @@ test "that's so for three thousand such jobs, with and without a search" {
 }
 
 test "that's so for long runs too" {
-  var job = job_with_exact_fits(each(0..12))
-  for edit piece in job.pieces { piece.quantity *= 130 }
-  for edit sheet in job.sheets { sheet.quantity *= 37 }
+  job = scaled_up(job_with_exact_fits(each(0..12)), pieces: 130, sheets: 37)
   _ = unswung_plan(with_ample_stock(job), effort: 1)
 }
 
@@ -198,13 +200,10 @@ test "just as many boards are swung as it takes to place the most" {
   set_time_limit(120s)
   (stock, quantity) =
     each((2, 6), (5, 14), (5, 17), (5, 25), (12, 30), (150, 400), (1500, 4000), (15_000, 40_003))
-  job = ripping(
-    [Piece { ..uprights, quantity, may_turn: true }],
-    [Sheet { ..board, quantity: stock }],
-  )
+  job = saw_job([Piece { ..uprights, quantity, may_turn: true }], [boards(stock)], :horizontal)
   result = plan(job, effort: each(0, 10))
   placed = min(quantity, 4 * stock)
-  expect result.layouts.sum(layout => layout.parts.size) == placed
+  expect parts_placed(result) == placed
   expect swung_count(job, result) == (placed - 2 * stock).ceil_div(2)
 }
 
@@ -224,6 +223,6 @@ test "boards are swung for the pieces that fill them, whatever small ones there 
     quantity: rng.between(1, 9),
   }
 
-  result = plan(ripping(pieces + [small], [Sheet { ..board, quantity: stock }]), effort: 2)
-  expect result.layouts.sum(layout => layout.part_area()) >= stock * 2437 * 1220
+  result = plan(saw_job(pieces + [small], [boards(stock)], :horizontal), effort: 2)
+  expect area_placed(result) >= stock * 2437 * 1220
 }

@@ -1,14 +1,11 @@
 // Sheets with rough bands along their edges.
 import sheetcut { Job, Layout, Piece, Plan, Reason, Rect, Remnant, Sheet, Trim, UsefulSize, plan }
+import ./helpers { ample, board, corners }
 
-const board = Sheet { width: 2440, height: 1220, trim: Trim.all_round(10) }
+const rough_board = Sheet { ..board, trim: Trim.all_round(10) }
 
 fn one_piece(width: Int, height: Int, take sheets: List<Sheet>, changes: Size? = none) -> Job {
   Job { pieces: [Piece { width, height }], sheets, blade_width: 3, max_direction_changes: changes }
-}
-
-fn corners(layout: Layout) -> List<(Int, Int)> {
-  layout.parts.map(part => (Int(part.rect.x), Int(part.rect.y))).sorted()
 }
 
 fn reasons(result: Plan) -> List<Reason> { result.unplaced.map(entry => entry.reason) }
@@ -65,7 +62,7 @@ test "with no change of direction, only the bands along the cuts come off" {
 }
 
 test "a remnant can be the next job's stock, with the trims that it reports" {
-  layout = plan(one_piece(2420, 400, [board], 1)).layouts[0]
+  layout = plan(one_piece(2420, 400, [rough_board], 1)).layouts[0]
   expect corners(layout) == [(10, 10)]
 
   Remnant { rect, trim, .. } = layout.remnants[0]
@@ -97,7 +94,7 @@ test "cards keep off a press sheet's gripper margin" {
   (trim, sheet_count) = each((Trim { ..Trim.all_round(5), top: 12 }, 50), (Trim {}, 40))
   result = plan(Job {
     pieces: [Piece { width: 90, height: 50, quantity: 1200 }],
-    sheets: [Sheet { width: 450, height: 320, quantity: 1_000_000, trim }],
+    sheets: [Sheet { width: 450, height: 320, quantity: ample, trim }],
     blade_width: 0,
     max_direction_changes: 1,
   })
@@ -106,10 +103,10 @@ test "cards keep off a press sheet's gripper margin" {
 }
 
 test "of two sheets with the same cost, even a greedy plan takes the one with less trim" {
-  rough = Sheet { ..board, quantity: 100, trim: Trim.all_round(200) }
+  rough = Sheet { ..rough_board, quantity: 100, trim: Trim.all_round(200) }
   job = Job {
     pieces: [Piece { width: 600, height: 590, quantity: 80 }],
-    sheets: [rough, Sheet { ..board, quantity: 100 }],
+    sheets: [rough, Sheet { ..rough_board, quantity: 100 }],
     blade_width: 3,
   }
 

@@ -4,6 +4,7 @@ import random
 import sheetcut {
   Direction, Job, Layout, Piece, Plan, Rect, Remnant, Sheet, Tree, Trim, UsefulSize, plan,
 }
+import ./helpers { scaled_up }
 import ./oversized { smaller_sheets_that_would_do }
 
 type Square = (Int, Int)
@@ -101,7 +102,7 @@ fn expect_cuts_work(job: Job, layout: Layout) {
 }
 
 // Each part that a tree describes, with its piece.
-fn parts_of(tree: Tree, rect: Rect, blade_width: Int) -> List<(Size, Rect)> {
+fn parts_described_by(tree: Tree, rect: Rect, blade_width: Int) -> List<(Size, Rect)> {
   match tree {
     :part(piece) => [(piece, rect)]
     :strips(direction, strips) => {
@@ -112,14 +113,14 @@ fn parts_of(tree: Tree, rect: Rect, blade_width: Int) -> List<(Size, Rect)> {
           :horizontal => Rect { ..rect, y: rect.y + at, height: strip.size }
         }
 
-        found.append(parts_of(strip.tree, inner, blade_width))
+        found.append(parts_described_by(strip.tree, inner, blade_width))
         at += strip.size + blade_width
       }
 
       found
     }
     :trim(direction, offset, rest) =>
-      parts_of(rest, beyond(rect, direction, offset + blade_width), blade_width)
+      parts_described_by(rest, beyond(rect, direction, offset + blade_width), blade_width)
   }
 }
 
@@ -131,7 +132,7 @@ fn beyond(rect: Rect, direction: Direction, distance: Int) -> Rect {
 }
 
 // The panel, direction and offset of each cut that a tree describes, one level after another.
-fn cuts_of(tree: Tree, sheet: Sheet, job: Job) -> List<(Rect, Direction, Int)> {
+fn cuts_described_by(tree: Tree, sheet: Sheet, job: Job) -> List<(Rect, Direction, Int)> {
   whole = Rect { x: 0, y: 0, width: sheet.width, height: sheet.height }
   var found = List<(Rect, Direction, Int)>(), level: List<(Tree, Rect)> = [(tree, whole)]
   while not level.is_empty() {
@@ -181,10 +182,10 @@ fn expect_lists_agree(job: Job, layout: Layout) {
 
   sheet = job.sheets[layout.sheet]
   whole = Rect { x: 0, y: 0, width: sheet.width, height: sheet.height }
-  described = parts_of(layout.tree, whole, job.blade_width)
+  described = parts_described_by(layout.tree, whole, job.blade_width)
   expect described.size == layout.parts.size
   expect layout.parts.all(part => described.has((part.piece, part.rect)))
-  expect cuts_of(layout.tree, sheet, job)
+  expect cuts_described_by(layout.tree, sheet, job)
     == layout.cuts.map(cut => (cut.panel, cut.direction, Int(cut.offset)))
 
   expect layout.remnants.map(remnant => -remnant.rect.area()).is_sorted()
@@ -377,11 +378,10 @@ test "two thousand greedy plans with a rack of offcuts can be carried out" {
   for seed in 0..2000 { expect_good_plan(job_with_offcuts(seed), 0) }
 }
 
+fn as_long_run(job: Job) -> Job { scaled_up(job, pieces: 13, sheets: 7) }
+
 test "long runs' plans with a rack of offcuts can be carried out" {
-  var job = job_with_offcuts(each(0..12))
-  for edit piece in job.pieces { piece.quantity *= 13 }
-  for edit sheet in job.sheets { sheet.quantity *= 7 }
-  expect_good_plan(job, 1)
+  expect_good_plan(as_long_run(job_with_offcuts(each(0..12))), 1)
 }
 
 // Gives about half of the edges a band, which may be narrower or wider than the blade.
@@ -445,10 +445,7 @@ test "plans for pieces that span rough sheets can be carried out" {
 
 test "long runs' plans on rough sheets can be carried out" {
   seed = each(0..12)
-  var job = with_rough_edges(job_with_offcuts(seed), seed)
-  for edit piece in job.pieces { piece.quantity *= 13 }
-  for edit sheet in job.sheets { sheet.quantity *= 7 }
-  expect_good_plan(job, 1)
+  expect_good_plan(as_long_run(with_rough_edges(job_with_offcuts(seed), seed)), 1)
 }
 
 // One of the kinds of job above, in turn, with a choice of first cut.
@@ -481,10 +478,7 @@ test "five thousand greedy plans with a chosen first cut can be carried out" {
 }
 
 test "long runs' plans with a chosen first cut can be carried out" {
-  var job = job_with_choice(each(0..20))
-  for edit piece in job.pieces { piece.quantity *= 13 }
-  for edit sheet in job.sheets { sheet.quantity *= 7 }
-  expect_good_plan(job, 1)
+  expect_good_plan(as_long_run(job_with_choice(each(0..20))), 1)
 }
 
 // A step of the search only sees a few sheets, so among this many it can leave a sheet spare that a

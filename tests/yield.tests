@@ -1,10 +1,9 @@
 // How good the plans are. A plan that placed nothing would keep every rule.
 import random
 import sheetcut { Job, Piece, Plan, Sheet, UsefulSize, plan }
+import ./helpers { area_placed, board, boards, parts_placed, remnant_sizes }
 
 type Side = Int where 3 <= it <= 40
-
-fn parts_placed(result: Plan) -> Int { result.layouts.sum(layout => layout.parts.size) }
 
 test "equal pieces never do worse than a plain grid" (
   width: Side,
@@ -29,7 +28,7 @@ test "equal pieces never do worse than a plain grid" (
 test "an offcut is used before a full sheet" {
   result = plan(Job {
     pieces: [Piece { width: 300, height: 200, quantity: 2 }],
-    sheets: [Sheet { width: 2440, height: 1220 }, Sheet { width: 650, height: 250 }],
+    sheets: [board, Sheet { width: 650, height: 250 }],
     blade_width: 3,
   })
 
@@ -70,11 +69,11 @@ test "the search places more from two boards that can't give every piece" {
       Piece { width: 490, height: 670, quantity: 8 },
       Piece { width: 990, height: 450, quantity: 11, may_turn: true },
     ],
-    sheets: [Sheet { width: 2440, height: 1220, quantity: 2 }],
+    sheets: [boards(2)],
     blade_width: 3,
   })
 
-  expect result.layouts.sum(layout => layout.part_area()) >= 5_299_400
+  expect area_placed(result) >= 5_299_400
   expect result.unplaced.all(entry => entry.reason == :out_of_stock)
 }
 
@@ -110,12 +109,6 @@ test "a long run with offcuts always gets the same plan too" {
   expect plan(job, effort: 1) == plan(job, effort: 1)
 }
 
-// The width and height of each remnant of the last sheet, largest first.
-fn remnant_sizes(result: Plan) -> List<(Int, Int)> {
-  layout = result.layouts.last() else return []
-  layout.remnants.map(remnant => (Int(remnant.rect.width), Int(remnant.rect.height)))
-}
-
 test "the leftovers are gathered into one remnant when they can be" {
   // These five made one of the puzzle's sheets. The order that they're listed in mustn't matter.
   five = puzzle(1).pieces[..5]
@@ -126,8 +119,8 @@ test "the leftovers are gathered into one remnant when they can be" {
     blade_width: 2,
   }
 
-  expect remnant_sizes(plan(job, effort: 0)).size > 1
-  expect remnant_sizes(plan(job)) == [(100, 198)]
+  expect remnant_sizes(plan(job, effort: 0).layouts[0]).size > 1
+  expect remnant_sizes(plan(job).layouts[0]) == [(100, 198)]
 }
 
 test "the search leaves a larger remnant than the greedy passes" {
@@ -143,9 +136,9 @@ test "a useful remnant is preferred to a larger one that's too narrow to use" {
     blade_width: 0,
   }
 
-  expect remnant_sizes(plan(job)) == [(100, 19), (30, 31)]
+  expect remnant_sizes(plan(job).layouts[0]) == [(100, 19), (30, 31)]
   fussy = plan(Job { ..job, useful_size: UsefulSize { width: 40, height: 25 } })
-  expect remnant_sizes(fussy) == [(30, 50), (70, 19)]
+  expect remnant_sizes(fussy.layouts[0]) == [(30, 50), (70, 19)]
   expect fussy.layouts[0].remnants.map(remnant => remnant.is_useful) == [true, false]
 }
 
@@ -196,7 +189,6 @@ test "a thousand boards each give a full-height top and four doors, with one cha
     ])
   }
 
-  sheets: List<Sheet> = [Sheet { width: 2440, height: 1220, quantity: 1000 }]
-  result = plan(Job { pieces, sheets, blade_width: 3, max_direction_changes: 1 })
+  result = plan(Job { pieces, sheets: [boards(1000)], blade_width: 3, max_direction_changes: 1 })
   expect parts_placed(result) == 5000
 }
