@@ -1,9 +1,9 @@
-// Jobs that choose which way each sheet's first cut runs.
+// Jobs that choose which way each sheet's first cut runs. Those that might have to swing a sheet
+// are in swinging.tests.
 import sheetcut { Direction, Job, Layout, Piece, Plan, Sheet, Trim, Unplaced, plan }
-import ./helpers { ample, boards, corners, remnant_sizes, saw_job, sequence_of }
+import ./helpers { ample, boards, corners, remnant_sizes, saw_job, sequence_of, small_sheet }
 
-const small = Sheet { width: 1000, height: 600 }
-const ample_small = Sheet { ..small, quantity: ample }
+const small_sheets = Sheet { ..small_sheet, quantity: ample }
 
 fn only_layout(job: Job, effort: Size = 10) -> Layout {
   result = plan(job, effort)
@@ -22,7 +22,7 @@ test "the choice decides the order of the cuts, and so the remnants" {
     (Direction.vertical, "v300 h200", [(697, 600), (300, 397)]),
   )
 
-  layout = only_layout(saw_job([Piece { width: 300, height: 200 }], [small], direction))
+  layout = only_layout(saw_job([Piece { width: 300, height: 200 }], [small_sheet], direction))
   expect corners(layout) == [(0, 0)] and sequence_of(layout) == cuts
   expect remnant_sizes(layout) == remnants
 }
@@ -34,7 +34,7 @@ fn two_columns(sets: Int, first_cut: Direction?) -> Job {
     Piece { width: 600, height: 200, quantity: 3 * sets },
   ]
 
-  Job { ..saw_job(pieces, [ample_small], first_cut), blade_width: 0 }
+  Job { ..saw_job(pieces, [small_sheets], first_cut), blade_width: 0 }
 }
 
 test "the choice is kept even if it costs a sheet" {
@@ -50,8 +50,8 @@ test "the choice is kept even if it costs a sheet" {
 
 test "if the limit allows, a first cut just takes off a band or a spare edge, to save a sheet" {
   (sheet, first_offset) = each(
-    (Sheet { ..ample_small, height: 650 }, 600),
-    (Sheet { ..ample_small, height: 610, trim: Trim { top: 10 } }, 10),
+    (Sheet { ..small_sheets, height: 650 }, 600),
+    (Sheet { ..small_sheets, height: 610, trim: Trim { top: 10 } }, 10),
   )
 
   job = Job { ..two_columns(1, :horizontal), sheets: [sheet] }
@@ -61,7 +61,7 @@ test "if the limit allows, a first cut just takes off a band or a spare edge, to
 }
 
 test "the first cut never shaves an edge just so that the next can run the other way" {
-  job = saw_job([Piece { width: 300, height: 200 }], [small], :horizontal)
+  job = saw_job([Piece { width: 300, height: 200 }], [small_sheet], :horizontal)
   expect sequence_of(only_layout(Job { ..job, max_direction_changes: none }, each(0, 10)))
     == "h200 v300"
 }
@@ -70,7 +70,7 @@ test "a piece that fills the clean area has the chosen way's bands taken off fir
   (direction, cuts) =
     each((Direction.horizontal, "h7 h580 v7 v980"), (Direction.vertical, "v7 v980 h7 h580"))
 
-  rough = Sheet { ..small, trim: Trim.all_round(10) }
+  rough = Sheet { ..small_sheet, trim: Trim.all_round(10) }
   layout = only_layout(saw_job([Piece { width: 980, height: 580 }], [rough], direction))
   expect corners(layout) == [(10, 10)] and sequence_of(layout) == cuts
 }
@@ -78,7 +78,7 @@ test "a piece that fills the clean area has the chosen way's bands taken off fir
 test "a band comes off first only if it runs the chosen way" {
   (direction, cuts) =
     each((Direction.horizontal, "h7 h200 v300"), (Direction.vertical, "v300 h7 h200"))
-  rough = Sheet { ..small, trim: Trim { top: 10 } }
+  rough = Sheet { ..small_sheet, trim: Trim { top: 10 } }
   layout = only_layout(saw_job([Piece { width: 300, height: 200 }], [rough], direction))
   expect corners(layout) == [(0, 10)] and sequence_of(layout) == cuts
 }
@@ -90,7 +90,7 @@ test "with no change of direction, only strips are cut, and the reasons are as e
     Piece { width: 1001, height: 200 },
   ]
 
-  result = plan(Job { ..saw_job(pieces, [small], :horizontal), max_direction_changes: 0 })
+  result = plan(Job { ..saw_job(pieces, [small_sheet], :horizontal), max_direction_changes: 0 })
   expect result.layouts.map(layout => sequence_of(layout)) == ["h200 h200"]
   expect corners(result.layouts[0]) == [(0, 0), (0, 203)]
   expect result.unplaced == [
@@ -101,7 +101,7 @@ test "with no change of direction, only strips are cut, and the reasons are as e
 
 test "a part that's the whole sheet takes no cut, whatever the choice" {
   first_cut = each(some(Direction.horizontal), some(Direction.vertical), none)
-  job = saw_job([Piece { width: 1000, height: 600 }], [small], first_cut)
+  job = saw_job([Piece { width: 1000, height: 600 }], [small_sheet], first_cut)
   expect sequence_of(only_layout(Job { ..job, max_direction_changes: each(0, 1) })) == ""
 }
 
@@ -131,56 +131,4 @@ test "a long run is planned for the chosen direction" {
   result = plan(two_columns(1000, direction))
   expect result.unplaced.is_empty() and result.layouts.size <= most_sheets
   expect count_beginning(result, direction) == result.layouts.size
-}
-
-// It's as high as a small sheet, so no horizontal cut could miss it.
-const upright = Piece { width: 300, height: 600 }
-
-test "a piece that runs right across the only sheet isn't left out for the sake of the choice" {
-  job = Job { ..saw_job([upright], [small], :horizontal), max_direction_changes: each(0, 1) }
-  expect sequence_of(only_layout(job, each(0, 10))) == "v300"
-}
-
-test "such a piece is turned, or put on a higher sheet, if that keeps to the choice" {
-  effort = each(0, 10)
-  turned = saw_job([Piece { ..upright, may_turn: true }], [small], :horizontal)
-  expect sequence_of(only_layout(turned, effort)) == "h300 v600"
-
-  higher = saw_job([upright], [small, Sheet { width: 900, height: 900 }], :horizontal)
-  expect sequence_of(only_layout(higher, effort)) == "h600 v300"
-}
-
-test "only as many sheets are swung as such pieces need, and other pieces fill them" {
-  set_time_limit(120s)
-  (sets, effort) = each((1, 0), (1, 10), (500, 0), (500, 1))
-  pieces: List<Piece> = [
-    Piece { ..upright, width: 400, quantity: 2 * sets },
-    Piece { width: 190, height: 290, quantity: 12 * sets },
-  ]
-
-  // A sheet gives two uprights and two small pieces, or ten small ones.
-  result = plan(saw_job(pieces, [ample_small], :horizontal), effort)
-  expect result.unplaced.is_empty() and result.layouts.size == 2 * sets
-  expect count_beginning(result, :vertical) == sets
-}
-
-const strip = Sheet { width: 800, height: 500 }
-
-test "a board is started for the sake of the choice, if the part runs right across an offcut" {
-  job = saw_job([Piece { width: 700, height: 500 }], [small, strip], :horizontal)
-  layout = only_layout(job, each(0, 10))
-  expect layout.sheet == 0 and sequence_of(layout) == "h500 v700"
-}
-
-test "a part that may turn stays on the board, lying the way that the offcut couldn't hold it" {
-  piece = Piece { width: 550, height: 500, may_turn: true }
-  layout = only_layout(saw_job([piece], [small, strip], :horizontal), each(0, 10))
-  expect layout.sheet == 0 and sequence_of(layout) == "h550 v500"
-}
-
-test "of two offcuts that hold a part, the one that keeps to the choice is used" {
-  sheets: List<Sheet> = [small, strip, Sheet { width: 750, height: 600 }]
-  layout =
-    only_layout(saw_job([Piece { width: 700, height: 500 }], sheets, :horizontal), each(0, 10))
-  expect layout.sheet == 2 and sequence_of(layout) == "h500 v700"
 }

@@ -3,6 +3,7 @@ import sheetcut { Direction, Job, Layout, Piece, Plan, Sheet }
 
 pub const ample = 1_000_000
 pub const board = Sheet { width: 2440, height: 1220 }
+pub const small_sheet = Sheet { width: 1000, height: 600 }
 
 pub fn boards(quantity: Size) -> Sheet { Sheet { ..board, quantity } }
 

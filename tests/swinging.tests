@@ -3,7 +3,7 @@
 import random
 import sheetcut { Direction, Job, Piece, Plan, Sheet, Trim, Unplaced, plan }
 import ./helpers {
-  ample, area_placed, board, boards, parts_placed, saw_job, scaled_up, sequence_of,
+  ample, area_placed, board, boards, parts_placed, saw_job, scaled_up, sequence_of, small_sheet,
 }
 
 const metric = Sheet { width: 2400, height: 1200, quantity: ample }
@@ -75,14 +75,63 @@ test "a piece goes on the smallest offcut that gives it the chosen way" {
   expect sequences(job, each(0, 10)) == ["3: h400 v400"]
 }
 
-const offcut = Sheet { width: 800, height: 600 }
+// It's as high as a small sheet, so no horizontal cut could miss it.
+const post = Piece { width: 300, height: 600 }
 
-test "a board is started so as not to swing an offcut" {
+test "a piece that runs right across the only sheet isn't left out for the sake of the choice" {
+  job = Job { ..saw_job([post], [small_sheet], :horizontal), max_direction_changes: each(0, 1) }
+  expect sequences(job, each(0, 10)) == ["0: v300"]
+}
+
+test "a piece is turned, or put on a higher sheet, if that saves swinging a sheet" {
+  effort = each(0, 10)
+  turned = saw_job([Piece { ..post, may_turn: true }], [small_sheet], :horizontal)
+  expect sequences(turned, effort) == ["0: h300 v600"]
+
+  higher = saw_job([post], [small_sheet, Sheet { width: 900, height: 900 }], :horizontal)
+  expect sequences(higher, effort) == ["1: h600 v300"]
+}
+
+test "only as many sheets are swung as the pieces that span them need, and others fill them" {
+  set_time_limit(120s)
+  (sets, effort) = each((1, 0), (1, 10), (500, 0), (500, 1))
+  pieces: List<Piece> = [
+    Piece { ..post, width: 400, quantity: 2 * sets },
+    Piece { width: 190, height: 290, quantity: 12 * sets },
+  ]
+
+  // A sheet gives two posts and two small pieces, or ten small ones.
+  job = saw_job(pieces, [Sheet { ..small_sheet, quantity: ample }], :horizontal)
+  result = plan(job, effort)
+  expect result.unplaced.is_empty() and result.layouts.size == 2 * sets
+  expect swung_count(job, result) == sets
+}
+
+const offcut = Sheet { width: 800, height: 600 }
+const low_offcut = Sheet { width: 800, height: 500 }
+
+test "a larger sheet is started so as not to swing an offcut" {
   effort = each(0, 10)
   job = saw_job([Piece { width: 700, height: 600 }], [offcut, boards(ample)], :horizontal)
   expect sequences(job, effort) == ["1: h600 v700"]
   expect sequences(Job { ..job, first_cut: none }, effort) == ["0: v700"]
   expect sequences(Job { ..job, sheets: [offcut] }, effort) == ["0: v700"]
+
+  // It makes no difference if the larger sheet is listed first, or if there's only one.
+  lower = saw_job([Piece { width: 700, height: 500 }], [small_sheet, low_offcut], :horizontal)
+  expect sequences(lower, effort) == ["0: h500 v700"]
+}
+
+test "a part that may turn stays on the larger sheet, lying the way that the offcut couldn't hold" {
+  piece = Piece { width: 550, height: 500, may_turn: true }
+  job = saw_job([piece], [small_sheet, low_offcut], :horizontal)
+  expect sequences(job, each(0, 10)) == ["0: h550 v500"]
+}
+
+test "of two offcuts that hold a part, the one that needn't be swung is used" {
+  sheets: List<Sheet> = [small_sheet, low_offcut, Sheet { width: 750, height: 600 }]
+  job = saw_job([Piece { width: 700, height: 500 }], sheets, :horizontal)
+  expect sequences(job, each(0, 10)) == ["2: h500 v700"]
 }
 
 test "parts that just fill an offcut still go on it, if it needn't be swung for them" {
@@ -127,11 +176,7 @@ test "with a second board, all are placed, and just one board is swung" {
 }
 
 test "a tiny piece shares the last sheet with one that it's swung for" {
-  job = saw_job(
-    [Piece { width: 300, height: 600 }, tiny],
-    [Sheet { width: 1000, height: 600 }],
-    :horizontal,
-  )
+  job = saw_job([post, tiny], [small_sheet], :horizontal)
   expect sequences(job, each(0, 10)) == ["0: v300 v100 h100"]
 }
 
