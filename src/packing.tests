@@ -276,7 +276,7 @@ test "moving drafts to smaller sheets takes no part off them, and swings none" (
   expect_downsizing_does_no_harm(seed)
 }
 
-test "that's so for ten thousand drawn packings" {
+test "downsizing ten thousand drawn packings takes no part off a sheet, and swings none" {
   set_time_limit(120s)
   for seed in 0..10_000 { expect_downsizing_does_no_harm(seed) }
 }

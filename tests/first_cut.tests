@@ -16,7 +16,7 @@ fn count_beginning(result: Plan, direction: Direction) -> Int {
   result.layouts.count(layout => layout.cuts.first()?.direction == direction)
 }
 
-test "the choice decides the order of the cuts, and so the remnants" {
+test "the choice of first cut decides the order of the cuts, and so the remnants" {
   (direction, cuts, remnants) = each(
     (Direction.horizontal, "h200 v300", [(1000, 397), (697, 200)]),
     (Direction.vertical, "v300 h200", [(697, 600), (300, 397)]),
@@ -37,7 +37,7 @@ fn two_columns(sets: Int, first_cut: Direction?) -> Job {
   Job { ..saw_job(pieces, [small_sheets], first_cut), blade_width: 0 }
 }
 
-test "the choice is kept even if it costs a sheet" {
+test "the chosen first cut is kept even if it costs a sheet" {
   limit = each(some(Size(1)), none)
   expect only_layout(Job { ..two_columns(1, none), max_direction_changes: limit }).parts.size == 5
   in_columns = only_layout(Job { ..two_columns(1, :vertical), max_direction_changes: limit })
@@ -83,7 +83,7 @@ test "a band comes off first only if it runs the chosen way" {
   expect corners(layout) == [(0, 10)] and sequence_of(layout) == cuts
 }
 
-test "with no change of direction, only strips are cut, and the reasons are as ever" {
+test "with no change of direction, a chosen first cut gives only strips, and true reasons" {
   pieces: List<Piece> = [
     Piece { width: 1000, height: 200, quantity: 2 },
     Piece { width: 300, height: 200 },
@@ -99,20 +99,20 @@ test "with no change of direction, only strips are cut, and the reasons are as e
   ]
 }
 
-test "a part that's the whole sheet takes no cut, whatever the choice" {
+test "a part that's the whole sheet takes no cut, whichever first cut is chosen" {
   first_cut = each(some(Direction.horizontal), some(Direction.vertical), none)
   job = saw_job([Piece { width: 1000, height: 600 }], [small_sheet], first_cut)
   expect sequence_of(only_layout(Job { ..job, max_direction_changes: each(0, 1) })) == ""
 }
 
-test "the choice goes for an offcut too, with or without a search" {
+test "the chosen first cut goes for an offcut too, with or without a search" {
   (direction, cuts) = each((Direction.vertical, "v700 h500"), (Direction.horizontal, "h500 v700"))
   sheets: List<Sheet> = [boards(ample), Sheet { width: 800, height: 600 }]
   layout = only_layout(saw_job([Piece { width: 700, height: 500 }], sheets, direction), each(0, 10))
   expect layout.sheet == 1 and sequence_of(layout) == cuts
 }
 
-test "cards fill their sheets in either direction" {
+test "cards fill their sheets with either first cut" {
   direction = each(Direction.all)
   job = saw_job(
     [Piece { width: 90, height: 50, quantity: 1200 }],

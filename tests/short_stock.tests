@@ -20,7 +20,7 @@ test "a large piece is left out if small ones would fill its board better" {
   expect result.unplaced == [Unplaced { piece: 0, quantity: board_count, reason: :out_of_stock }]
 }
 
-test "that's so even if it takes two kinds of small piece to fill the board" {
+test "a large piece is left out even if it takes two kinds of small piece to fill its board" {
   half = Piece { ..tiles, quantity: 16 }
   result = plan(top_and([half, Piece { ..half, height: 290 }], board_count: 1))
   expect area_placed(result) == 2_832_000
@@ -110,7 +110,7 @@ test "three thousand greedy plans place as much as a plain grid would" {
   for seed in 0..3000 { expect_no_less_than_a_grid(short_job(seed), effort: 0) }
 }
 
-test "so do plans at the default effort" {
+test "plans at the default effort place as much as a plain grid would" {
   expect_no_less_than_a_grid(short_job(each(0..12)), effort: 10)
 }
 
@@ -122,7 +122,7 @@ test "a choice of first cut doesn't make any plan place less than a plain grid" 
   expect_no_less_than_a_grid(Job { ..short_job(seed), first_cut }, effort: 0)
 }
 
-test "nor does it for three thousand greedy plans, or for some at the default effort" {
+test "three thousand plans with a chosen first cut place as much as a plain grid would" {
   set_time_limit(120s)
   for seed in 0..3000 {
     job = Job { ..short_job(seed), first_cut: Direction.all[seed % 2] }

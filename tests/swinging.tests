@@ -168,7 +168,7 @@ test "the last board is swung for large pieces, and doesn't go to a tiny one" {
   expect result.unplaced == [Unplaced { piece: 1, quantity: 1, reason: :out_of_stock }]
 }
 
-test "with a second board, all are placed, and just one board is swung" {
+test "two boards give the large pieces and a tiny one, and just one of them is swung" {
   job = Job { ..saw_job([uprights, tiny], [boards(2)], :horizontal), max_direction_changes: 2 }
 
   result = plan(job, effort: each(0, 10))
@@ -228,14 +228,14 @@ test "no sheet is swung if an ample size gives every piece the chosen way" (
   _ = unswung_plan(with_ample_stock(job_with_exact_fits(seed)), Int(is_searched))
 }
 
-test "that's so for three thousand such jobs, with and without a search" {
+test "three thousand jobs with an ample size swing no sheet, with or without a search" {
   set_time_limit(120s)
   for seed in 0..3000 {
     _ = unswung_plan(with_ample_stock(job_with_exact_fits(seed)), Int(seed % 15 == 0))
   }
 }
 
-test "that's so for long runs too" {
+test "long runs with an ample size swing no sheet" {
   job = scaled_up(job_with_exact_fits(each(0..12)), pieces: 130, sheets: 37)
   _ = unswung_plan(with_ample_stock(job), effort: 1)
 }

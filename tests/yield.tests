@@ -99,7 +99,7 @@ test "the search finds the mix of sheets with the least area" {
 
 test "the same job always gets the same plan" { expect plan(puzzle(9)) == plan(puzzle(9)) }
 
-test "a long run with offcuts always gets the same plan too" {
+test "a long run with offcuts always gets the same plan" {
   job = Job {
     pieces: puzzle(1).pieces.map(piece => Piece { ..piece, quantity: 43 }),
     sheets: List.filled_by(20, i => Sheet { width: 100 - i, height: 60 + i }) + puzzle(99).sheets,
