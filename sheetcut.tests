@@ -97,6 +97,26 @@ test "a job may have no pieces or no sheets" {
   expect result.layouts.is_empty() and result.unplaced[0].quantity == 1
 }
 
+test "a size with a quantity of 0 makes a piece out of stock, and not too large" {
+  effort = each(0, 10)
+  job = Job {
+    pieces: [(900, 500), (300, 200), (1100, 500)].map(((width, height)) => Piece { width, height }),
+    sheets: [Sheet { width: 1000, height: 600, quantity: 0 }, Sheet { width: 400, height: 300 }],
+    blade_width: 3,
+    max_direction_changes: 1,
+  }
+
+  result = plan(job, effort)
+  expect result.layouts.flat_map(layout => layout.parts.map(part => part.piece)) == [1]
+  expect result.unplaced == [
+    Unplaced { piece: 0, quantity: 1, reason: :out_of_stock },
+    Unplaced { piece: 2, quantity: 1, reason: :too_large },
+  ]
+
+  expect plan(Job { ..job, pieces: [job.pieces[1]], sheets: [] }, effort).unplaced
+    == [Unplaced { piece: 0, quantity: 1, reason: :too_large }]
+}
+
 test "the largest lengths and quantities don't overflow" {
   most = 1 << 56
   result = plan(Job {

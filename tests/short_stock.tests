@@ -20,6 +20,16 @@ test "a large piece is left out if small ones would fill its board better" {
   expect result.unplaced == [Unplaced { piece: 0, quantity: board_count, reason: :out_of_stock }]
 }
 
+test "small pieces take a rough board from a large one, in as many rows as its clean area has" {
+  effort = each(0, 10)
+  var job = top_and([tiles], board_count: 1)
+  job.sheets[0].trim = Trim.all_round(5)
+  expect plan(job, effort).unplaced == [Unplaced { piece: 0, quantity: 1, reason: :out_of_stock }]
+
+  job.sheets[0].trim = Trim.all_round(6)  // Only three rows fit now.
+  expect area_placed(plan(job, effort)) >= 2_160_000
+}
+
 test "a large piece is left out even if it takes two kinds of small piece to fill its board" {
   half = Piece { ..tiles, quantity: 16 }
   result = plan(top_and([half, Piece { ..half, height: 290 }], board_count: 1))

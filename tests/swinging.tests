@@ -1,7 +1,7 @@
 // With a choice of first cut, the aims are to place the most area, to swing the fewest sheets and
 // then to start the least stock. A sheet is swung if it begins against the choice.
 import random
-import sheetcut { Direction, Job, Piece, Plan, Sheet, Trim, Unplaced, plan }
+import sheetcut { Direction, Job, Piece, Plan, Rect, Remnant, Sheet, Trim, Unplaced, plan }
 import ./helpers {
   ample, area_placed, board, boards, parts_placed, saw_job, scaled_up, sequence_of, small_sheet,
 }
@@ -122,6 +122,31 @@ test "a larger sheet is started so as not to swing an offcut" {
   expect sequences(lower, effort) == ["0: h500 v700"]
 }
 
+test "with a vertical first cut, a piece as wide as an offcut only goes on it if there's no board" {
+  effort = each(0, 10)
+  job = saw_job([Piece { width: 800, height: 500 }], [boards(ample), offcut], :vertical)
+  expect sequences(job, effort) == ["0: v800 h500"]
+  expect sequences(Job { ..job, sheets: [offcut] }, effort) == ["0: h500"]
+}
+
+test "a piece as high as an offcut's clean area only goes on it if a band runs the chosen way" {
+  effort = each(0, 10)
+  rough_bottom = Sheet { width: 800, height: 610, trim: Trim { bottom: 10 } }
+  job = saw_job([Piece { width: 700, height: 600 }], [boards(ample), rough_bottom], :horizontal)
+  expect sequences(job, effort) == ["1: h600 v700"]
+  expect plan(job, effort).layouts[0].remnants == [
+    Remnant { rect: Rect { x: 703, y: 0, width: 97, height: 600 }, is_useful: true },
+    Remnant {
+      rect: Rect { x: 0, y: 603, width: 800, height: 7 },
+      is_useful: false,
+      trim: Trim { bottom: 7 },
+    },
+  ]
+
+  rough_left = Sheet { width: 810, height: 600, trim: Trim { left: 10 } }
+  expect sequences(Job { ..job, sheets: [boards(ample), rough_left] }, effort) == ["0: h600 v700"]
+}
+
 test "a part that may turn stays on the larger sheet, lying the way that the offcut couldn't hold" {
   piece = Piece { width: 550, height: 500, may_turn: true }
   job = saw_job([piece], [small_sheet, low_offcut], :horizontal)
@@ -166,6 +191,15 @@ test "the last board is swung for large pieces, and doesn't go to a tiny one" {
   result = plan(job, effort: each(0, 10))
   expect result.layouts.map(layout => sequence_of(layout)) == ["v600 v600 v600 v600"]
   expect result.unplaced == [Unplaced { piece: 1, quantity: 1, reason: :out_of_stock }]
+}
+
+test "with a vertical first cut, the last board is swung for full-width strips, not a tiny piece" {
+  strips = Piece { width: 2440, height: 302, quantity: 4 }
+  job = Job { ..saw_job([strips, tiny], [board], :vertical), max_direction_changes: 2 }
+  result = plan(job, effort: each(0, 10))
+  expect result.layouts.map(layout => sequence_of(layout)) == ["h302 h302 h302 h302"]
+  expect result.unplaced == [Unplaced { piece: 1, quantity: 1, reason: :out_of_stock }]
+  expect result.layouts[0].remnants.is_empty() and result.layouts[0].blade_loss() == 29_280
 }
 
 test "two boards give the large pieces and a tiny one, and just one of them is swung" {

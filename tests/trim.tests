@@ -1,6 +1,6 @@
 // Sheets with rough bands along their edges.
 import sheetcut { Job, Layout, Piece, Plan, Reason, Rect, Remnant, Sheet, Trim, UsefulSize, plan }
-import ./helpers { ample, board, corners }
+import ./helpers { ample, board, corners, saw_job, sequence_of, small_sheet }
 
 const rough_board = Sheet { ..board, trim: Trim.all_round(10) }
 
@@ -36,6 +36,30 @@ test "a band only leaves a remnant if it's wider than the blade" {
   }
 
   expect layout.remnants == if left == 4 { [sliver] } else { [] }
+}
+
+// A piece of 300 by 200, on a small sheet that has a top band and is cut horizontally first.
+fn below_top_band(top: Int, blade_width: Int, effort: Size) -> Layout {
+  sheet = Sheet { ..small_sheet, trim: Trim { top } }
+  job = saw_job([Piece { width: 300, height: 200 }], [sheet], :horizontal)
+  plan(Job { ..job, blade_width }, effort).layouts[0]
+}
+
+test "a band that's narrower than the blade is cut at a negative offset, and only it is lost" {
+  layout = below_top_band(1, blade_width: 3, effort: each(0, 10))
+  expect sequence_of(layout) == "h-2 h200 v300"
+  expect corners(layout) == [(0, 1)] and layout.blade_loss() == 4600
+}
+
+test "a blade with no width leaves all of a band as scrap" {
+  layout = below_top_band(10, blade_width: 0, effort: each(0, 10))
+  expect sequence_of(layout) == "h10 h200 v300"
+  expect corners(layout) == [(0, 10)] and layout.blade_loss() == 0
+  expect layout.remnants.has(Remnant {
+    rect: Rect { x: 0, y: 0, width: 1000, height: 10 },
+    is_useful: false,
+    trim: Trim { top: 10 },
+  })
 }
 
 test "with no change of direction, only the bands along the cuts come off" {

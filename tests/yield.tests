@@ -1,7 +1,9 @@
 // How good the plans are. A plan that placed nothing would keep every rule.
 import random
 import sheetcut { Job, Piece, Plan, Sheet, UsefulSize, plan }
-import ./helpers { area_placed, board, boards, parts_placed, remnant_sizes }
+import ./helpers {
+  area_placed, board, boards, parts_placed, remnant_sizes, saw_job, sequence_of, small_sheet,
+}
 
 type Side = Int where 3 <= it <= 40
 
@@ -140,6 +142,15 @@ test "a useful remnant is preferred to a larger one that's too narrow to use" {
   fussy = plan(Job { ..job, useful_size: UsefulSize { width: 40, height: 25 } })
   expect remnant_sizes(fussy.layouts[0]) == [(30, 50), (70, 19)]
   expect fussy.layouts[0].remnants.map(remnant => remnant.is_useful) == [true, false]
+}
+
+test "a remnant is useful if it just meets the useful size, either way around" {
+  (width, is_useful) = each((397, true), (398, false))
+  job = saw_job([Piece { width: 300, height: 200 }], [small_sheet], :horizontal)
+  useful_size = UsefulSize { width, height: 1000 }
+  layout = plan(Job { ..job, useful_size }, effort: each(0, 10)).layouts[0]
+  expect sequence_of(layout) == "h200 v300" and remnant_sizes(layout) == [(1000, 397), (697, 200)]
+  expect layout.remnants.map(remnant => remnant.is_useful) == [is_useful, false]
 }
 
 test "a long run of equal pieces repeats its best sheet" {
