@@ -39,17 +39,17 @@ pub fn can_ever_place(job: Job, piece: Size) -> Bool {
 pub fn can_start(job: Job, piece: Piece, sheet: Sheet) -> Bool {
   claim result == rules.can_give(sheet, piece, rules.may_change_direction(job))
 
-  must_span = job.max_direction_changes == some(0)
-  holds(sheet, piece.width, piece.height, must_span)
-    or (piece.may_turn and holds(sheet, piece.height, piece.width, must_span))
+  can_give_size(job, sheet, piece.width, piece.height)
+    or (piece.may_turn and can_give_size(job, sheet, piece.height, piece.width))
 }
 
-// A piece can only span the whole sheet between two edges that have no bands.
-pub fn holds(sheet: Sheet, width: Int, height: Int, must_span: Bool) -> Bool {
+// Whether a part of this size could be cut from the sheet. With no change of direction it has to
+// span the whole sheet, which it only can between two edges that have no bands.
+pub fn can_give_size(job: Job, sheet: Sheet, width: Int, height: Int) -> Bool {
   // In a rack of offcuts of all sizes, this one branch is much easier to predict than two.
   if (width > sheet.width) | (height > sheet.height) { return false }
   spans = width == sheet.width or height == sheet.height
-  sheet.holds(width, height) & (spans or not must_span)
+  sheet.holds(width, height) & (spans or job.may_change_direction())
 }
 
 // Whether the piece could be cut from this sheet if any first cut has to run in this direction.
@@ -61,7 +61,7 @@ pub fn can_start_as_chosen(job: Job, piece: Piece, sheet: Sheet, direction: Dire
 // The part either leaves a cut to make in this direction, or is the whole sheet and needs none.
 fn holds_as_chosen(job: Job, sheet: Sheet, width: Int, height: Int, direction: Direction) -> Bool {
   leaves_a_cut = if direction == :vertical { width < sheet.width } else { height < sheet.height }
-  holds(sheet, width, height, job.max_direction_changes == some(0))
+  can_give_size(job, sheet, width, height)
     and (leaves_a_cut or (width == sheet.width and height == sheet.height))
 }
 
@@ -144,7 +144,7 @@ fn start_across(job: Job, style: Style, piece: Size, sheet: Size, direction: Dir
 
 // It takes a change of direction to trim the bands that run across the first cuts.
 fn may_cut_first(job: Job, sheet: Size, direction: Direction) -> Bool {
-  job.max_direction_changes != some(0) or not job.sheets[sheet].trim.runs(direction.other())
+  job.may_change_direction() or not job.sheets[sheet].trim.runs(direction.other())
 }
 
 // A strip that's the whole clean area would use up a change of direction without a cut. So if the

@@ -1,6 +1,6 @@
 // Plain rows and columns of one piece. On short stock those can place more than a greedy pass,
 // which may spend each sheet on a larger piece.
-import ./choice { best_fit, best_start, holds }
+import ./choice { best_fit, best_start, can_give_size }
 import ./draft { Draft }
 import ./geometry { Length }
 import ./job { Job, Piece, Sheet }
@@ -53,7 +53,7 @@ fn count_on(job: Job, piece: Piece, sheet: Sheet) -> (Int, Bool) {
 }
 
 fn count_of_size(job: Job, sheet: Sheet, width: Length, height: Length) -> Int {
-  if not holds(sheet, width, height, job.max_direction_changes == some(0)) { return 0 }
+  if not can_give_size(job, sheet, width, height) { return 0 }
   columns = (sheet.clean_span(:vertical) + job.blade_width) / (width + job.blade_width)
   rows = (sheet.clean_span(:horizontal) + job.blade_width) / (height + job.blade_width)
   columns * rows

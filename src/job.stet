@@ -34,6 +34,9 @@ pub data Job {
   first_cut: Direction? = none,  // The way that each sheet's first cut runs. It's either if none.
 }
 
+// If not, a sheet can only be cut into strips, and only the bands along those can come off.
+internal fn Job.may_change_direction(self) -> Bool { @max_direction_changes != some(0) }
+
 // The same job with fewer of each piece and sheet, rounded down.
 internal fn Job.divided_by(self, divisor: Int) -> Job {
   require divisor >= 1

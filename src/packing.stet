@@ -727,7 +727,7 @@ fn recut_as_chosen(draft: Draft, sheet: Size, job: Job) -> Draft? {
   claim never panics
   claim terminates
 
-  if job.max_direction_changes == some(0) { return none }
+  if not job.may_change_direction() { return none }
   recut = try Draft.recut(layout_of(draft, job).parts, job, sheet, try job.first_cut)
   (before, after) = (draft.pieces().sorted(), recut.pieces().sorted())
   prove every piece: Size {

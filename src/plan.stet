@@ -223,7 +223,7 @@ fn reason(job: Job, piece: Size) -> Reason {
   claim rules.is_true_reason(result, job.pieces[piece], job)
 
   if can_ever_place(job, piece) { return :out_of_stock }
-  if job.max_direction_changes != some(0) { return :too_large }  // One change frees any that fits.
+  if job.may_change_direction() { return :too_large }  // One change frees any that fits.
   Piece { width, height, may_turn, .. } = job.pieces[piece]
   fits = job.sheets.any(sheet => {
     sheet.holds(width, height) or (may_turn and sheet.holds(height, width))
