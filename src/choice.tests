@@ -1,3 +1,4 @@
+import ./draft { whole_space }
 import ./job { Piece, Sheet, UsefulSize }
 
 test "one large remnant is worth more than two halves, and scrap is worth less" {

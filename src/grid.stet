@@ -1,9 +1,11 @@
 // Plain rows and columns of one piece. On short stock those can place more than a greedy pass,
 // which may spend each sheet on a larger piece.
-import ./choice { best_fit, best_start, can_give_size }
+import ./choice { best_fit }
 import ./draft { Draft }
 import ./geometry { Length }
 import ./job { Job, Piece, Sheet }
+import ./start { best_start }
+import ./stock { can_give_size }
 import ./style { Style }
 
 // Drafts for the grid that places the most, or none if no grid places more than this area.

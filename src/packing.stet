@@ -1,13 +1,13 @@
 // Drafts for some sheets, and the greedy rule that adds pieces to them.
-import ./choice {
-  Choice, best_fit, best_start, can_ever_place, can_start, can_start_as_chosen, worth,
-}
+import ./choice { Choice, best_fit, worth }
 import ./draft { Draft, Fit, Space, most_part_area, whole_space }
 import ./footprint { Footprint }
 import ./geometry { Direction, max_length }
 import ./job { Job }
 import ./plan { layout_of }
 import ./rules
+import ./start { best_start }
+import ./stock { can_ever_place, can_start, can_start_as_chosen }
 import ./style { Style }
 
 part proofs/packing

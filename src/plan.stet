@@ -1,5 +1,4 @@
 // The answer to a job, and the count of what it makes and uses.
-import ./choice { can_ever_place }
 import ./draft { Draft }
 import ./job { Job, Piece }
 import ./layout { Layout }
@@ -10,6 +9,7 @@ import ./proofs/first_cut { layout_begins_as_chosen }
 import ./proofs/inside { parts_are_clean }
 import ./proofs/reach { parts_are_not_inside_less }
 import ./rules
+import ./stock { can_ever_place }
 import ./tree { lay_out }
 import ./trimming { with_trimming }
 

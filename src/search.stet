@@ -5,11 +5,11 @@
 //
 // The claims here only say that the packing stays valid and complete. Its yield is only tested.
 import random
-import ./choice { can_start_as_chosen, could_swing }
 import ./draft { Draft, quantities_are_ignored }
 import ./grid { best_grid }
 import ./job { Job }
 import ./packing { Packing, add_work, is_group, is_out_of_stock, no_limit }
+import ./stock { can_start_as_chosen, could_swing }
 import ./style { Lie, Order, Stock, Style }
 
 // The work that each unit of effort buys for each piece, for up to this many pieces.
