@@ -3,7 +3,7 @@
 import ./geometry { Direction, Distance, Length, max_length }
 import ./job { Job, Sheet }
 import ./layout { Part, Strip, Tree }
-import ./proofs/first_cut { suits_choice }
+import ./proofs/first_cut { will_obey_first_cut_rule }
 import ./proofs/reach { least_room, none_reaches_further, reach, reaches }
 import ./rules
 import ./tree {
@@ -178,7 +178,10 @@ pub fn Draft.place(edit self, node: Size, fit: Fit, job: Job) {
   proved require @space(node) is some(space) and fit.suits(space, job)
   proved require not fit.is_crosswise or @may_take(fit, job)
   claim @is_valid(job) and @sheet == old @sheet and @node_count() > old @node_count()
-  claim if (old self).follows_choice(job) and (old self).may_take(fit, job) { @follows_choice(job) }
+  claim if (old self).obeys_first_cut_rule(job) and (old self).may_take(fit, job) {
+    @obeys_first_cut_rule(job)
+  }
+
   claim @part_area == old @part_area + job.pieces[fit.piece].area()
   claim every piece: Int {
     @parts_for(piece) == (old self).parts_for(piece) + Int(piece == fit.piece)
@@ -321,7 +324,7 @@ fn Draft.is_only_strip(self, index: Size, blade_width: Int) -> Bool {
 pub fn Draft.tighten(edit self, job: Job, is_wanted: fn() -> Bool) {
   proved require @is_in_use(job)
   claim @is_in_use(job) and @holds_the_same_as(old self)
-  claim if (old self).follows_choice(job) { @follows_choice(job) }
+  claim if (old self).obeys_first_cut_rule(job) { @obeys_first_cut_rule(job) }
   claim never panics
 
   has_ends_to_join = @nodes.count(node => node.level == 1) > 1 and @slacks(job)[0] > 0
@@ -420,7 +423,7 @@ pub fn Draft.tree(self, job: ProofOnly<Job>) -> Tree {
   proved require @is_in_use(job)
   claim fits_clean_area(result, job, job.sheets[@sheet]) and rules.is_widest_first(result)
   claim every piece: Int { parts_for(result, piece) == @parts_for(piece) }
-  claim if @follows_choice(job) { suits_choice(result, job, job.sheets[@sheet]) }
+  claim if @obeys_first_cut_rule(job) { will_obey_first_cut_rule(result, job, job.sheets[@sheet]) }
   claim reaches(
     result,
     @extent(job).width,
@@ -466,7 +469,7 @@ pub fn Draft.tree(self, job: ProofOnly<Job>) -> Tree {
   }
 
   whole = @nodes[0].tree(replace(edit strips[0], []), job)
-  proof @first_strips_suit_choice(first_strips, whole, job)
+  proof @first_strips_obey_the_rule(first_strips, whole, job)
   whole
 }
 

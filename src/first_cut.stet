@@ -1,9 +1,12 @@
 // How a draft stands to the job's choice of first cut.
+//
+// A draft is swung if it begins against that choice. The first-cut rule allows that, but only if a
+// part runs right across the sheet. So a draft that obeys the rule may be swung or not.
 part of draft
 
 // It begins as the job chose, unless one of its first strips is a part that leaves no such cut. A
 // draft with no parts has yet to begin.
-pub spec fn Draft.follows_choice(self, job: Job) -> Bool {
+pub spec fn Draft.obeys_first_cut_rule(self, job: Job) -> Bool {
   opaque
 
   claim if job.first_cut is none or @node_count() <= 1 { result }
@@ -17,9 +20,11 @@ pub spec fn Draft.follows_choice(self, job: Job) -> Bool {
     or any node in @nodes { node.is_part_across(direction, span) }
 }
 
-pub spec fn Draft.is_fit_to_cut(self, job: Job) -> Bool { @is_in_use(job) and @follows_choice(job) }
+pub spec fn Draft.is_fit_to_cut(self, job: Job) -> Bool {
+  @is_in_use(job) and @obeys_first_cut_rule(job)
+}
 
-// A new draft whose first cuts run this way will follow the job's choice once it has this fit.
+// A new draft whose first cuts run this way will obey the rule once it has this fit.
 pub spec fn Fit.can_open(self, job: Job, sheet: Sheet, direction: Direction) -> Bool {
   chosen = job.first_cut else return true
   span = rules.whole(sheet).span(chosen)
@@ -50,7 +55,7 @@ pub fn Draft.close_up_if_shaved(edit self, job: Job) {
 
   if @nodes[1].breadth != @nodes[0].length - 1 { return }
   closed = @moved_to(@sheet, job)
-  if closed.keeps_to_choice(job) { self = closed }
+  if closed.has_allowed_first_cut(job) { self = closed }
 }
 
 // Whether its sheet has to be swung round, because its first cut runs against the job's choice.
@@ -63,9 +68,10 @@ pub fn Draft.is_swung(self, job: Job) -> Bool {
   not is_one_part and not @begins_with_cut(direction, job)
 }
 
-pub fn Draft.keeps_to_choice(self, job: Job) -> Bool {
+// Whether it obeys the rule: it isn't swung, or it has to be.
+pub fn Draft.has_allowed_first_cut(self, job: Job) -> Bool {
   proved require @is_in_use(job)
-  claim result == @follows_choice(job)
+  claim result == @obeys_first_cut_rule(job)
   claim never panics
 
   direction = job.first_cut else return true

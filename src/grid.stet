@@ -1,7 +1,7 @@
 // Plain rows and columns of one piece. On short stock those can place more than a greedy pass,
 // which may spend each sheet on a larger piece.
-import ./choice { best_fit }
 import ./draft { Draft }
+import ./fitting { best_fit }
 import ./geometry { Length }
 import ./job { Job, Piece, Sheet }
 import ./start { best_start }
@@ -92,7 +92,7 @@ fn add_part(edit draft: Draft, node: Size, job: Job, style: Style, piece: Size) 
   claim never panics
 
   space = draft.space(node) else return false
-  choice = best_fit(job, style, piece, space) else return false
-  draft.place(node, choice.fit, job)
+  candidate = best_fit(job, style, piece, space) else return false
+  draft.place(node, candidate.fit, job)
   true
 }

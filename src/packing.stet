@@ -1,13 +1,13 @@
 // Drafts for some sheets, and the greedy rule that adds pieces to them.
-import ./choice { Choice, best_fit, worth }
 import ./draft { Draft, Fit, Space, most_part_area, whole_space }
+import ./fitting { Candidate, best_fit, worth }
 import ./footprint { Footprint }
 import ./geometry { Direction, max_length }
 import ./job { Job }
 import ./plan { layout_of }
 import ./rules
 import ./start { best_start }
-import ./stock { can_ever_place, can_start, can_start_as_chosen }
+import ./stock { can_ever_place, can_start, can_start_unswung }
 import ./style { Style }
 
 part proofs/packing
@@ -275,7 +275,7 @@ fn batches_of(counts: [Size], job: Job) -> List<Batch> {
 }
 
 fn Packing.add(edit self, take draft: Draft, job: Job) {
-  proved require @is_consistent(job) and draft.is_valid(job) and draft.follows_choice(job)
+  proved require @is_consistent(job) and draft.is_valid(job) and draft.obeys_first_cut_rule(job)
   claim @is_consistent(job) and @drafts == old @drafts + [old draft]
   claim never panics
 
@@ -413,7 +413,7 @@ inline fn Packing.place_batch(
     (opening, fit) = openings.take_best(job, style, batch.piece, edit work) else {
       proof totals_are_bounded(@drafts, job)
       if not (size is some(sheet) and @may_start(job, style, batch.piece, sheet, area_limit)) {
-        size = @choose_sheet(job, style, batch.piece, area_limit)
+        size = @best_sheet(job, style, batch.piece, area_limit)
         add_work(edit work, @spare.size * fit_work)
       }
 
@@ -500,11 +500,11 @@ inline fn Packing.may_start(
     and @sheet_area + job.sheets[sheet].area() <= area_limit
   if not could_start { return false }
   chosen = job.first_cut else return true
-  style.may_swing or can_start_as_chosen(job, job.pieces[piece], job.sheets[sheet], chosen)
+  style.may_swing or can_start_unswung(job, job.pieces[piece], job.sheets[sheet], chosen)
 }
 
 // The size that the style likes best, of those that may be started for the piece.
-fn Packing.choose_sheet(self, job: Job, style: Style, piece: Size, area_limit: i128) -> Size? {
+fn Packing.best_sheet(self, job: Job, style: Style, piece: Size, area_limit: i128) -> Size? {
   proved require @is_consistent(job) and piece < job.pieces.size
   claim if result is some(sheet) {
     sheet < job.sheets.size and @may_start(job, style, piece, sheet, area_limit)
@@ -517,8 +517,8 @@ fn Packing.choose_sheet(self, job: Job, style: Style, piece: Size, area_limit: i
   proof totals_are_bounded(@drafts, job)
   var best: Size? = none, best_priority = 0.0
   for sheet in 0..job.sheets.size {
-    invariant if best is some(chosen) {
-      chosen < sheet and @may_start(job, style, piece, chosen, area_limit)
+    invariant if best is some(found) {
+      found < sheet and @may_start(job, style, piece, found, area_limit)
     } else {
       every i in 0..sheet { not @may_start(job, style, piece, i, area_limit) }
     }
@@ -547,10 +547,10 @@ fn Packing.start_sheet(
   claim @drafts[result.0.draft].may_take(result.1, job)
   claim never panics
 
-  (direction, choice) = best_start(job, style, piece, sheet) else panic("the piece doesn't fit")
+  (direction, candidate) = best_start(job, style, piece, sheet) else panic("the piece doesn't fit")
   @spare[sheet] -= 1
   @add(Draft.new(job, sheet, direction), job)
-  (Opening { draft: @drafts.size - 1, space: whole_space(job, sheet, direction) }, choice.fit)
+  (Opening { draft: @drafts.size - 1, space: whole_space(job, sheet, direction) }, candidate.fit)
 }
 
 // Takes a node off one of the drafts, and has its pieces wait. If that empties the draft, its sheet
@@ -568,7 +568,7 @@ pub fn Packing.remove(edit self, job: Job, index: Size, node: Size) {
   var pieces = @drafts[index].remove(node, job)
   if job.first_cut is not none
       and @drafts[index].node_count() > 0
-      and not @drafts[index].keeps_to_choice(job) {
+      and not @drafts[index].has_allowed_first_cut(job) {
     pieces.append(@drafts[index].remove(0, job))
   }
 
@@ -614,11 +614,11 @@ pub fn Packing.downsize(edit self, job: Job) -> Bool {
 
   // A long run has few different drafts, so the stock is only looked through a few times.
   by_area = stock_by_area(job)
-  var choices = Map<Footprint, Size?>(), has_moved = false
+  var targets = Map<Footprint, Size?>(), has_moved = false
   for done, index in order {
     invariant @is_valid(job) and @holds_the_same_as(old self) and @drafts.size == old @drafts.size
     invariant if has_moved { @sheet_area < old @sheet_area } else { self == old self }
-    invariant every key, found in choices {
+    invariant every key, found in targets {
       if found is some(sheet) {
         could_hold(sheet, key, job)
       } else {
@@ -630,13 +630,13 @@ pub fn Packing.downsize(edit self, job: Job) -> Bool {
       or every at in 0..done { not is_oversized((old @drafts)[order[at]], old @spare, job) }
 
     footprint = Footprint.of(@drafts[index], job)
-    edit choice =
-      choices.get_or_insert_by(footprint, () => @smallest_spare(by_area, footprint, job))
-    if choice is some(sheet) and @spare[sheet] == 0 {
-      choice = @smallest_spare(by_area, footprint, job)
+    edit target =
+      targets.get_or_insert_by(footprint, () => @smallest_spare(by_area, footprint, job))
+    if target is some(sheet) and @spare[sheet] == 0 {
+      target = @smallest_spare(by_area, footprint, job)
     }
 
-    @move(job, index, choice else continue)
+    @move(job, index, target else continue)
     has_moved = true
   }
 
@@ -691,19 +691,20 @@ fn Packing.move(edit self, job: Job, index: Size, sheet: Size) {
 
   own = @drafts[index].sheet
   var moved = @drafts[index].moved_to(sheet, job)
-  if not moved.keeps_to_choice(job) and recut_as_chosen(@drafts[index], sheet, job) is some(recut) {
+  if not moved.has_allowed_first_cut(job)
+      and recut_as_chosen(@drafts[index], sheet, job) is some(recut) {
     moved = recut
   }
 
-  if not moved.keeps_to_choice(job) {
+  if not moved.has_allowed_first_cut(job) {
     // A sheet that suits the footprint should never lead here, but that's only tested. Starting it
     // afresh would keep every rule.
     pieces = moved.pieces()
     proof moved.sheet_can_give(pieces, job)
-    (direction, choice) =
+    (direction, candidate) =
       best_start(job, Style {}, pieces[0], sheet) else panic("the piece doesn't fit")
     moved = Draft.new(job, sheet, direction)
-    moved.place(0, choice.fit, job)
+    moved.place(0, candidate.fit, job)
     put_back(pieces[1..], edit @waiting, proof_only(job))
   }
 
@@ -855,13 +856,17 @@ fn Openings.take_best(
 
   short_side = job.pieces[piece].short_side()
   long_side = job.pieces[piece].long_side()
-  var best: Choice? = none, best_at = 0, first_fit = @list.size, first_seen = @list.size, spent = 0
+  var best: Candidate? = none
+  var best_at = 0
+  var first_fit = @list.size
+  var first_seen = @list.size
+  var spent = 0
   for at in reverse @ruled_out..@list.size {
     invariant is_permutation(@list, old @list) and 0 <= spent <= (@list.size - at) * (1 + fit_work)
-    invariant if best is some(choice) {
+    invariant if best is some(candidate) {
       first_fit <= best_at < @list.size
-        and choice.fit.piece == piece
-        and choice.fit.suits(@list[best_at].space, job)
+        and candidate.fit.piece == piece
+        and candidate.fit.suits(@list[best_at].space, job)
     }
 
     first_seen = at
@@ -871,12 +876,12 @@ fn Openings.take_best(
     spent += 1
     if not might_fit { continue }
     spent += fit_work
-    choice = best_fit(job, style, piece, space) else continue
+    candidate = best_fit(job, style, piece, space) else continue
 
     // Gather those that fit at the back.
     first_fit -= 1
     @list.swap(at, first_fit)
-    if choice.beats(best) { (best, best_at) = (choice, first_fit) }
+    if candidate.beats(best) { (best, best_at) = (candidate, first_fit) }
     if @list.size - first_fit == most_compared { break }
   }
 

@@ -9,7 +9,7 @@ import ./draft { Draft, quantities_are_ignored }
 import ./grid { best_grid }
 import ./job { Job }
 import ./packing { Packing, add_work, is_group, is_out_of_stock, no_limit }
-import ./stock { can_start_as_chosen, could_swing }
+import ./stock { can_start_unswung, could_swing }
 import ./style { Lie, Order, Stock, Style }
 
 // The work that each unit of effort buys for each piece, for up to this many pieces.
@@ -285,9 +285,9 @@ fn Search.swing_fewer_in_bulk(edit self) {
   claim terminates
 
   direction = @job.first_cut else return
-  can_keep_to_choice = @job.pieces.map(piece => {
+  can_be_unswung = @job.pieces.map(piece => {
     @job.sheets.any(
-      sheet => sheet.quantity > 0 and can_start_as_chosen(@job, piece, sheet, direction)
+      sheet => sheet.quantity > 0 and can_start_unswung(@job, piece, sheet, direction)
     )
   })
 
@@ -302,7 +302,7 @@ fn Search.swing_fewer_in_bulk(edit self) {
       invariant every each in doubtful { each.is_fit_to_cut(@job) }
 
       proof draft.has_real_pieces(@job)
-      is_doubtful = draft.is_swung(@job) and draft.pieces().all(piece => can_keep_to_choice[piece])
+      is_doubtful = draft.is_swung(@job) and draft.pieces().all(piece => can_be_unswung[piece])
       if is_doubtful { doubtful.push(draft) } else { kept.push(draft) }
     }
 

@@ -29,14 +29,21 @@ pub fn can_give_size(job: Job, sheet: Sheet, width: Int, height: Int) -> Bool {
   sheet.holds(width, height) & (spans or job.may_change_direction())
 }
 
-// Whether the piece could be cut from this sheet if any first cut has to run in this direction.
-pub fn can_start_as_chosen(job: Job, piece: Piece, sheet: Sheet, direction: Direction) -> Bool {
-  holds_as_chosen(job, sheet, piece.width, piece.height, direction)
-    or (piece.may_turn and holds_as_chosen(job, sheet, piece.height, piece.width, direction))
+// Whether the piece could be cut from this sheet without swinging it, if the job chose
+// this direction.
+pub fn can_start_unswung(job: Job, piece: Piece, sheet: Sheet, direction: Direction) -> Bool {
+  can_give_size_unswung(job, sheet, piece.width, piece.height, direction)
+    or (piece.may_turn and can_give_size_unswung(job, sheet, piece.height, piece.width, direction))
 }
 
 // The part either leaves a cut to make in this direction, or is the whole sheet and needs none.
-fn holds_as_chosen(job: Job, sheet: Sheet, width: Int, height: Int, direction: Direction) -> Bool {
+fn can_give_size_unswung(
+  job: Job,
+  sheet: Sheet,
+  width: Int,
+  height: Int,
+  direction: Direction,
+) -> Bool {
   leaves_a_cut = if direction == :vertical { width < sheet.width } else { height < sheet.height }
   can_give_size(job, sheet, width, height)
     and (leaves_a_cut or (width == sheet.width and height == sheet.height))

@@ -388,7 +388,7 @@ spec fn are_first_strips(strips: [Strip], nodes: [Node], first: Int) -> Bool {
     }
 }
 
-proof fn Draft.first_strips_suit_choice(self, strips: [Strip], tree: Tree, job: Job) {
+proof fn Draft.first_strips_obey_the_rule(self, strips: [Strip], tree: Tree, job: Job) {
   require @is_in_use(job) and strips.size > 0 and are_first_strips(strips, @nodes, 1)
   require if tree is :strips(way, sorted) {
     way == @nodes[0].direction and is_permutation(sorted, strips)
@@ -396,7 +396,7 @@ proof fn Draft.first_strips_suit_choice(self, strips: [Strip], tree: Tree, job: 
     tree is :part(_) and strips.size == 1 and strips[0].size == @nodes[0].length
   }
 
-  claim if @follows_choice(job) { suits_choice(tree, job, job.sheets[@sheet]) }
+  claim if @obeys_first_cut_rule(job) { will_obey_first_cut_rule(tree, job, job.sheets[@sheet]) }
 }
 
 // No node is larger than the clean area.

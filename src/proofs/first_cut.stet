@@ -1,4 +1,5 @@
-// A tree that suits the job's choice of first cut gives a sequence that begins with that cut.
+// A tree that obeys the first-cut rule gives a sequence that does: it begins with the chosen cut,
+// or has a part that runs right across the sheet.
 import ../geometry { Cut, Direction }
 import ../job { Job, Sheet }
 import ../layout { Layout, Strip, Tree }
@@ -34,7 +35,7 @@ pub spec fn has_part_across(tree: Tree, direction: Direction, sheet: Sheet) -> B
   }
 }
 
-pub spec fn suits_choice(tree: Tree, job: Job, sheet: Sheet) -> Bool {
+pub spec fn will_obey_first_cut_rule(tree: Tree, job: Job, sheet: Sheet) -> Bool {
   direction = job.first_cut else return true
   will_cut_first(tree, direction, sheet) or has_part_across(tree, direction, sheet)
 }
@@ -52,7 +53,8 @@ pub proof fn layout_begins_as_chosen(layout: Layout, tree: Tree, job: Job) {
 
   spec sheet = job.sheets[layout.sheet]
 
-  require suits_choice(tree, job, sheet) and keeps_first_cut(layout.tree, tree, job, sheet)
+  require will_obey_first_cut_rule(tree, job, sheet)
+    and keeps_first_cut(layout.tree, tree, job, sheet)
 
   claim rules.begins_as_chosen(layout, job)
 

@@ -20,7 +20,7 @@ spec fn are_for_real_pieces(batches: [Batch], job: Job) -> Bool {
 
 // This holds even while a sheet has been started, and has no part yet.
 spec fn Packing.is_consistent(self, job: Job) -> Bool {
-  (every draft in @drafts { draft.is_valid(job) and draft.follows_choice(job) })
+  (every draft in @drafts { draft.is_valid(job) and draft.obeys_first_cut_rule(job) })
     and are_for_real_pieces(@waiting, job)
     and @spare.size == job.sheets.size
     and @part_area == area_placed(@drafts)

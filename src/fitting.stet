@@ -3,13 +3,14 @@ import ./draft { Fit, Space }
 import ./job { Job }
 import ./style { Style }
 
-pub data Choice {
+// A fit, and what it's judged by.
+pub data Candidate {
   fit: Fit,
-  is_last_resort: Bool,
-  loss: F64,  // How much less the leftovers are worth once the piece is in.
+  is_last_resort: Bool,  // The style would rather have any other.
+  loss: F64,             // How much less the leftovers are worth once the piece is in.
 }
 
-pub fn Choice.beats(self, rival: Choice?) -> Bool {
+pub fn Candidate.beats(self, rival: Candidate?) -> Bool {
   other = rival else return true
   if @is_last_resort == other.is_last_resort { @loss < other.loss } else { other.is_last_resort }
 }
@@ -31,12 +32,14 @@ pub fn best_fit(
   piece: Size,
   space: Space,
   may_cross: Bool = true,
-) -> Choice? {
+) -> Candidate? {
   require piece < job.pieces.size
-  claim if result is some(choice) { choice.fit.piece == piece and choice.fit.suits(space, job) }
+  claim if result is some(candidate) {
+    candidate.fit.piece == piece and candidate.fit.suits(space, job)
+  }
 
   order = job.pieces[piece]
-  var best: Choice? = none
+  var best: Candidate? = none
   for is_turned in [false, true] {
     if is_turned and not order.may_turn { break }
     is_width_divided = (space.direction == :vertical) != is_turned
@@ -50,8 +53,8 @@ pub fn best_fit(
       fit = Fit { piece, length, breadth, is_crosswise }
       if (is_crosswise and not can_cross) or not is_within_limit(job, space, fit) { continue }
       is_last_resort = style.dislikes(order, is_turned) or style.overlooks(space, fit)
-      choice = Choice { fit, is_last_resort, loss: loss(job, space, fit) }
-      if choice.beats(best) { best = choice }
+      candidate = Candidate { fit, is_last_resort, loss: loss(job, space, fit) }
+      if candidate.beats(best) { best = candidate }
     }
   }
 
