@@ -4,7 +4,7 @@ import ./draft { Draft }
 import ./fitting { best_fit }
 import ./geometry { Length }
 import ./job { Job, Piece, Sheet }
-import ./start { best_start }
+import ./start { Start, best_start }
 import ./stock { can_give_size }
 import ./style { Style }
 
@@ -73,9 +73,9 @@ fn in_rows(job: Job, piece: Size, sheet: Size, most: Size) -> (Draft, Size)? {
   (_, is_turned) = count_on(job, order, job.sheets[sheet])
   is_wide = (order.width > order.height) != is_turned
   style = Style { lie: if is_wide { :wide } else { :tall }, may_cross: false, may_swing: true }
-  (direction, first) = try best_start(job, style, piece, sheet)
+  Start { direction, candidate } = try best_start(job, style, piece, sheet)
   var draft = Draft.new(job, sheet, direction), row = 1
-  draft.place(0, first.fit, job)
+  draft.place(0, candidate.fit, job)
   for count in 1..most {
     if add_part(edit draft, row, job, style, piece) { continue }
     row = draft.node_count()

@@ -6,7 +6,7 @@ import ./geometry { Direction, max_length }
 import ./job { Job }
 import ./plan { layout_of }
 import ./rules
-import ./start { best_start }
+import ./start { Start, best_start }
 import ./stock { can_ever_place, can_start, can_start_unswung }
 import ./style { Style }
 
@@ -547,7 +547,8 @@ fn Packing.start_sheet(
   claim @drafts[result.0.draft].may_take(result.1, job)
   claim never panics
 
-  (direction, candidate) = best_start(job, style, piece, sheet) else panic("the piece doesn't fit")
+  Start { direction, candidate } =
+    best_start(job, style, piece, sheet) else panic("the piece doesn't fit")
   @spare[sheet] -= 1
   @add(Draft.new(job, sheet, direction), job)
   (Opening { draft: @drafts.size - 1, space: whole_space(job, sheet, direction) }, candidate.fit)
@@ -701,7 +702,7 @@ fn Packing.move(edit self, job: Job, index: Size, sheet: Size) {
     // afresh would keep every rule.
     pieces = moved.pieces()
     proof moved.sheet_can_give(pieces, job)
-    (direction, candidate) =
+    Start { direction, candidate } =
       best_start(job, Style {}, pieces[0], sheet) else panic("the piece doesn't fit")
     moved = Draft.new(job, sheet, direction)
     moved.place(0, candidate.fit, job)
