@@ -11,7 +11,7 @@ import ./tree {
   takes_off_no_band,
 }
 
-part first_cut, recut, resize, proofs/draft, proofs/resize
+part draft/first_cut, draft/shave, recut, resize, proofs/draft, proofs/resize
 
 // A panel. It's either a part, or is divided into strips, which are its children. Their cuts run
 // the other way from its own.
@@ -195,14 +195,7 @@ pub fn Draft.place(edit self, node: Size, fit: Fit, job: Job) {
 
   var last = node
   if fit.is_crosswise {
-    is_first_cut = @nodes.size == 1 and job.first_cut is not none
-    size = if is_first_cut {
-      widest_first_strip(job, @sheet, @nodes[0].direction)
-    } else {
-      @nodes[node].room
-    }
-
-    last = @add_strip(last, size, job)
+    last = @add_strip(last, @crosswise_strip(node, job), job)
     last = @add_strip(last, fit.breadth, job)
     last = @add_strip(last, fit.length, job)
   } else {

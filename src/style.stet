@@ -24,7 +24,7 @@ pub data Style {
   put_off_from: Int? = none,
   seed: u64 = 0,
   // Whether a sheet's chosen first cut may just take off its edge, so that the rest is cut
-  // crosswise.
+  // crosswise. draft/shave.stet says how.
   may_start_crosswise: Bool = false,
   // Whether a sheet may be started against the job's choice of first cut, and so be swung round.
   may_swing: Bool = false,

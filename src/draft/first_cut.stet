@@ -41,23 +41,6 @@ pub spec fn Draft.may_take(self, fit: Fit, job: Job) -> Bool {
       and fit.can_open(job, sheet, whole.direction))
 }
 
-// If there's no band to take off, it has to stop short of the far edge, or there would be no cut.
-pub fn widest_first_strip(job: Job, sheet: Size, direction: Direction) -> Int {
-  job.sheets[sheet].clean_span(direction) - Int(not job.sheets[sheet].trim.runs(direction))
-}
-
-// If the first cut only shaves the sheet's edge, this moves it in as far as the parts let it go.
-pub fn Draft.close_up_if_shaved(edit self, job: Job) {
-  proved require @is_fit_to_cut(job)
-  claim @is_fit_to_cut(job) and @holds_the_same_as(old self)
-  claim never panics
-  claim terminates
-
-  if @nodes[1].breadth != @nodes[0].length - 1 { return }
-  closed = @moved_to(@sheet, job)
-  if closed.has_allowed_first_cut(job) { self = closed }
-}
-
 // Whether its sheet has to be swung round, because its first cut runs against the job's choice.
 pub fn Draft.is_swung(self, job: Job) -> Bool {
   proved require @is_valid(job)
