@@ -3,6 +3,7 @@
 import ./geometry { Direction, Distance, Length, max_length }
 import ./job { Job, Sheet }
 import ./layout { Part, Strip, Tree }
+import ./plan { layout_of }
 import ./proofs/first_cut { will_obey_first_cut_rule }
 import ./proofs/reach { least_room, none_reaches_further, reach, reaches }
 import ./rules
@@ -11,7 +12,7 @@ import ./tree {
   takes_off_no_band,
 }
 
-part draft/first_cut, draft/shave, recut, resize, proofs/draft, proofs/resize
+part draft/first_cut, draft/move, draft/shave, proofs/draft, proofs/move
 
 // A panel. It's either a part, or is divided into strips, which are its children. Their cuts run
 // the other way from its own.

@@ -94,7 +94,7 @@ fn with_offcut(width: Length, height: Length) -> Job {
 // Where the draft's parts are once it's moved to an offcut, and how many levels of cuts it has.
 fn Draft.on_offcut(self, width: Length, height: Length) -> (List<(Int, Int)>, Size?) {
   job = with_offcut(width, height)
-  moved = @moved_to(1, job)
+  moved = @closed_up_on(1, job)
   layout = lay_out(job, moved.sheet, moved.tree(proof_only(job)))
   expect moved.sheet == 1 and moved.part_area == @part_area and layout.part_area() == @part_area
   corners = layout.parts.map(part => (Int(part.rect.x), Int(part.rect.y)))
@@ -116,7 +116,7 @@ test "a draft's extent leaves out the room that its strips don't use" {
 
 test "a moved draft's strips are narrowed to fit the smaller sheet" {
   expect with_one_row().on_offcut(70, 30) == ([(0, 0), (32, 0)], 3)
-  expect with_one_row().moved_to(1, with_offcut(70, 30)).space_sizes() == [(6, 30), (8, 62)]
+  expect with_one_row().closed_up_on(1, with_offcut(70, 30)).space_sizes() == [(6, 30), (8, 62)]
 }
 
 test "moving a draft never spends a change of direction where no cut is made" {
@@ -133,7 +133,7 @@ fn moved_from_rough_sheet(count: Int, width: Length, height: Length) -> Draft {
     draft.place(0, Fit { piece: 0, length: 30, breadth: 20, is_crosswise: false }, job)
   }
 
-  draft.moved_to(1, job)
+  draft.closed_up_on(1, job)
 }
 
 test "parts that spanned their clean area are cut to length in a larger one" {

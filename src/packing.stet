@@ -411,23 +411,7 @@ fn Packing.move(edit self, job: Job, index: Size, sheet: Size) {
 
   own = @drafts[index].sheet
   var moved = @drafts[index].moved_to(sheet, job)
-  if not moved.has_allowed_first_cut(job)
-      and recut_as_chosen(@drafts[index], sheet, job) is some(recut) {
-    moved = recut
-  }
-
-  if not moved.has_allowed_first_cut(job) {
-    // A sheet that suits the footprint should never lead here, but that's only tested. Starting it
-    // afresh would keep every rule.
-    pieces = moved.pieces()
-    proof moved.sheet_can_give(pieces, job)
-    Start { direction, candidate } =
-      best_start(job, Style {}, pieces[0], sheet) else panic("the piece doesn't fit")
-    moved = Draft.new(job, sheet, direction)
-    moved.place(0, candidate.fit, job)
-    put_back(pieces[1..], edit @waiting, proof_only(job))
-  }
-
+  if not moved.has_allowed_first_cut(job) { moved = restarted(moved, edit @waiting, job) }
   @part_area += moved.part_area - @drafts[index].part_area
   @drafts[index] = moved
   @spare[own] += 1
@@ -435,29 +419,30 @@ fn Packing.move(edit self, job: Job, index: Size, sheet: Size) {
   @sheet_area -= job.sheets[own].area() - job.sheets[sheet].area()
 }
 
-// The draft's parts on this sheet, with the chosen first cut running between them.
-fn recut_as_chosen(draft: Draft, sheet: Size, job: Job) -> Draft? {
-  proved require draft.is_fit_to_cut(job)
-  proved require sheet < job.sheets.size and draft.extent(job).fits(job.sheets[sheet])
-  claim if result is some(recut) {
-    recut.is_in_use(job)
-      and recut.sheet == sheet
-      and every piece: Size { recut.parts_for(piece) == draft.parts_for(piece) }
+// Starts the draft's sheet afresh with one of its pieces, and has the others wait.
+//
+// No known job gets here, since a sheet that suits a draft's footprint leaves it an allowed first
+// cut. But that's only tested, and this is what lets the rules be proved without it.
+fn restarted(draft: Draft, edit waiting: List<Batch>, job: Job) -> Draft {
+  proved require draft.is_in_use(job) and are_for_real_pieces(waiting, job)
+  claim result.is_fit_to_cut(job) and result.sheet == draft.sheet
+  claim are_for_real_pieces(waiting, job)
+  claim every piece: Size {
+    result.parts_for(piece) + count_of_piece(waiting, piece)
+      == draft.parts_for(piece) + count_of_piece(old waiting, piece)
   }
 
   claim never panics
   claim terminates
 
-  if not job.may_change_direction() { return none }
-  recut = try Draft.recut(layout_of(draft, job).parts, job, sheet, try job.first_cut)
-  (before, after) = (draft.pieces().sorted(), recut.pieces().sorted())
-  prove every piece: Size {
-    before.count(each => each == piece) == draft.parts_for(piece)
-  }
-
-  // So equal lists mean that both drafts have as many parts for each piece.
-  prove every piece: Size { after.count(each => each == piece) == recut.parts_for(piece) }
-  if after == before { recut } else { none }
+  pieces = draft.pieces()
+  proof draft.sheet_can_give(pieces, job)
+  Start { direction, candidate } =
+    best_start(job, Style {}, pieces[0], draft.sheet) else panic("the piece doesn't fit")
+  var fresh = Draft.new(job, draft.sheet, direction)
+  fresh.place(0, candidate.fit, job)
+  put_back(pieces[1..], edit waiting, proof_only(job))
+  fresh
 }
 
 // The work that it takes to copy this, or to look over it once.

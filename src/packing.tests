@@ -144,7 +144,7 @@ test "a draft that's moved to a sheet that it just fits wastes no change of dire
   offcut = Sheet { width: min(width + rng.below(2), 20), height: min(height + rng.below(2), 20) }
   if offcut == job.sheets[0] { return }
   job.sheets.push(offcut)
-  moved = draft.moved_to(1, job)
+  moved = draft.closed_up_on(1, job)
   expect moved.pieces() == draft.pieces() and moved.extent(job) == draft.extent(job)
 
   tree = moved.tree(proof_only(job))
@@ -215,6 +215,13 @@ test "stacked parts are moved as they are if the offcut has a band to take off f
   var packing = with_stacked_squares(job)
   expect packing.downsize(job) and packing.part_area == 2 * 20 * 20
   expect not packing.drafts[0].is_swung(job)
+}
+
+test "a draft that's restarted keeps one part, and its other pieces wait" {
+  var packing = with_stacked_squares(rip_first)
+  fresh = restarted(packing.drafts[0], edit packing.waiting, rip_first)
+  expect fresh.pieces() == [1] and not fresh.is_swung(rip_first)
+  expect packing.waiting == [Batch { piece: 0, count: 1 }, Batch { piece: 1, count: 1 }]
 }
 
 // Drafts whose first cut often only takes off the sheet's edge, and a few that are swung. For each,

@@ -34,6 +34,6 @@ pub fn Draft.close_up_if_shaved(edit self, job: Job) {
 
   is_shaved = @nodes[1].breadth == @nodes[0].length - 1
   if not is_shaved { return }
-  closed = @moved_to(@sheet, job)
+  closed = @closed_up_on(@sheet, job)
   if closed.has_allowed_first_cut(job) { self = closed }
 }
