@@ -1,16 +1,18 @@
-// Drafts for some sheets, and the greedy rule that adds pieces to them.
-import ./draft { Draft, Fit, Space, most_part_area, whole_space }
+// Drafts for some sheets, with the pieces that still wait, the spare stock and the totals. Its
+// parts add pieces (fill), try changes on a few sheets (excerpt) and move drafts to smaller ones
+// (downsize).
+import ./draft { Draft, Extent, Fit, Space, most_part_area, whole_space }
 import ./fitting { Candidate, best_fit, worth }
-import ./footprint { Footprint }
-import ./geometry { Direction, max_length }
-import ./job { Job }
+import ./layout { Layout, Part }
+import ./geometry { Direction, Distance, max_length }
+import ./job { Job, Sheet }
 import ./plan { layout_of }
 import ./rules
 import ./start { Start, best_start }
 import ./stock { can_ever_place, can_start, can_start_unswung }
 import ./style { Style }
 
-part packing/excerpt, packing/fill, packing/openings, proofs/packing
+part packing/downsize, packing/excerpt, packing/fill, packing/openings, proofs/packing
 
 // Some of one piece, by its index in the job.
 pub data Batch { piece: Size, count: Size }
@@ -93,18 +95,6 @@ pub spec fn is_out_of_stock(piece: Int, spare: [Size], job: Job) -> Bool {
     spare[sheet] == 0
       or not rules.can_give(job.sheets[sheet], order, rules.may_change_direction(job))
   }
-}
-
-// The sheet is smaller than a draft's own, but suits its footprint.
-pub spec fn could_hold(sheet: Int, footprint: Footprint, job: Job) -> Bool {
-  job.sheets.get(sheet) is some(smaller)
-    and job.sheets.get(footprint.sheet) is some(larger)
-    and rules.is_smaller(smaller, larger)
-    and footprint.suits(smaller, job)
-}
-
-pub spec fn can_take_over(sheet: Int, footprint: Footprint, spare: [Size], job: Job) -> Bool {
-  (spare.get(sheet) else 0) > 0 and could_hold(sheet, footprint, job)
 }
 
 // A spare sheet would do for the draft's layout. Only one that holds its extent could.
@@ -311,138 +301,6 @@ fn put_back(pieces: [Size], edit waiting: List<Batch>, job: ProofOnly<Job>) {
   }
 
   for piece in pieces { waiting.push(Batch { piece, count: 1 }) }
-}
-
-// Moves each draft that a smaller spare sheet suits to the smallest one that does. Returns whether
-// any was moved.
-pub fn Packing.downsize(edit self, job: Job) -> Bool {
-  proved require @is_valid(job)
-  claim @is_valid(job) and @holds_the_same_as(old self) and @drafts.size == old @drafts.size
-  claim job.first_cut is not none or @part_area == old @part_area
-  claim if result {
-    @sheet_area < old @sheet_area
-  } else {
-    self == old self and @has_no_oversized_sheet(job)
-  }
-
-  claim never panics
-  claim terminates
-
-  // A sheet that's freed only helps drafts on larger ones, so those come later.
-  var order = List.filled_by(@drafts.size, index => Size(index))
-  order.sort_by_int(index => job.sheets[@drafts[index].sheet].area())
-
-  // A long run has few different drafts, so the stock is only looked through a few times.
-  by_area = stock_by_area(job)
-  var targets = Map<Footprint, Size?>(), has_moved = false
-  for done, index in order {
-    invariant @is_valid(job) and @holds_the_same_as(old self) and @drafts.size == old @drafts.size
-    invariant if has_moved { @sheet_area < old @sheet_area } else { self == old self }
-    invariant every key, found in targets {
-      if found is some(sheet) {
-        could_hold(sheet, key, job)
-      } else {
-        has_moved or every sheet in 0..@spare.size { not can_take_over(sheet, key, @spare, job) }
-      }
-    }
-
-    invariant has_moved
-      or every at in 0..done { not is_oversized((old @drafts)[order[at]], old @spare, job) }
-
-    footprint = Footprint.of(@drafts[index], job)
-    edit target =
-      targets.get_or_insert_by(footprint, () => @smallest_spare(by_area, footprint, job))
-    if target is some(sheet) and @spare[sheet] == 0 {
-      target = @smallest_spare(by_area, footprint, job)
-    }
-
-    @move(job, index, target else continue)
-    has_moved = true
-  }
-
-  has_moved
-}
-
-// The smallest spare sheet that could take the place of this one, for a draft with this footprint.
-fn Packing.smallest_spare(self, by_area: [Size], footprint: Footprint, job: Job) -> Size? {
-  proved require @spare.size == job.sheets.size and footprint.sheet < job.sheets.size
-  proved require is_stock_by_area(by_area, job)
-  claim if result is some(sheet) {
-    can_take_over(sheet, footprint, @spare, job)
-  } else {
-    every sheet in 0..@spare.size { not can_take_over(sheet, footprint, @spare, job) }
-  }
-
-  claim never panics
-
-  // Only sizes with an area between the extent's and this one's could do.
-  (larger, extent) = (job.sheets[footprint.sheet], footprint.extent)
-  first = by_area.partition_point(index => job.sheets[index].area() < extent.width * extent.height)
-  for at in first..by_area.size {
-    invariant every i in 0..at { not can_take_over(by_area[i], footprint, @spare, job) }
-
-    sheet = job.sheets[by_area[at]]
-    if sheet.area() >= larger.area() { break }
-    is_inside = sheet.width <= larger.width and sheet.height <= larger.height
-    if is_inside and footprint.suits(sheet, job) and @spare[by_area[at]] > 0 { return by_area[at] }
-  }
-
-  none
-}
-
-// The indexes of the job's sheets, smallest first.
-fn stock_by_area(job: Job) -> List<Size> {
-  claim is_stock_by_area(result, job)
-  claim never panics
-
-  List.filled_by(job.sheets.size, index => Size(index)).sorted_by(index => job.sheets[index].area())
-}
-
-fn Packing.move(edit self, job: Job, index: Size, sheet: Size) {
-  proved require @is_valid(job) and index < @drafts.size
-  proved require sheet < job.sheets.size and @spare[sheet] > 0
-  proved require rules.is_smaller(job.sheets[sheet], job.sheets[@drafts[index].sheet])
-  proved require @drafts[index].extent(job).fits(job.sheets[sheet])
-  claim @is_valid(job) and @holds_the_same_as(old self) and @drafts.size == old @drafts.size
-  claim @sheet_area < old @sheet_area
-  claim job.first_cut is not none or @part_area == old @part_area
-  claim never panics
-  claim terminates
-
-  own = @drafts[index].sheet
-  var moved = @drafts[index].moved_to(sheet, job)
-  if not moved.has_allowed_first_cut(job) { moved = restarted(moved, edit @waiting, job) }
-  @part_area += moved.part_area - @drafts[index].part_area
-  @drafts[index] = moved
-  @spare[own] += 1
-  @spare[sheet] -= 1
-  @sheet_area -= job.sheets[own].area() - job.sheets[sheet].area()
-}
-
-// Starts the draft's sheet afresh with one of its pieces, and has the others wait.
-//
-// No known job gets here, since a sheet that suits a draft's footprint leaves it an allowed first
-// cut. But that's only tested, and this is what lets the rules be proved without it.
-fn restarted(draft: Draft, edit waiting: List<Batch>, job: Job) -> Draft {
-  proved require draft.is_in_use(job) and are_for_real_pieces(waiting, job)
-  claim result.is_fit_to_cut(job) and result.sheet == draft.sheet
-  claim are_for_real_pieces(waiting, job)
-  claim every piece: Size {
-    result.parts_for(piece) + count_of_piece(waiting, piece)
-      == draft.parts_for(piece) + count_of_piece(old waiting, piece)
-  }
-
-  claim never panics
-  claim terminates
-
-  pieces = draft.pieces()
-  proof draft.sheet_can_give(pieces, job)
-  Start { direction, candidate } =
-    best_start(job, Style {}, pieces[0], draft.sheet) else panic("the piece doesn't fit")
-  var fresh = Draft.new(job, draft.sheet, direction)
-  fresh.place(0, candidate.fit, job)
-  put_back(pieces[1..], edit waiting, proof_only(job))
-  fresh
 }
 
 // The work that it takes to copy this, or to look over it once.
