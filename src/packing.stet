@@ -3,9 +3,9 @@
 // (downsize).
 import ./draft { Draft, Extent, Fit, Space, most_part_area, whole_space }
 import ./fitting { Candidate, best_fit, worth }
-import ./layout { Layout, Part }
 import ./geometry { Direction, Distance, max_length }
 import ./job { Job, Sheet }
+import ./layout { Layout, Part }
 import ./plan { layout_of }
 import ./rules
 import ./start { Start, best_start }
