@@ -12,7 +12,7 @@ import ./packing { Packing, add_work, is_group, is_out_of_stock, no_limit }
 import ./stock { can_start_unswung, could_swing }
 import ./style { Lie, Order, Stock, Style }
 
-part search/step
+part search/step, search/swinging
 
 // The work that each unit of effort buys for each piece, for up to this many pieces.
 const work_per_piece = 100_000
@@ -33,8 +33,8 @@ type Search {
   budget: Budget,
   work: Int = 0,
   best: Packing,
-  may_swing: Bool = false,    // The greedy passes couldn't place every piece as the job chose.
-  may_put_off: Bool = false,  // Some pieces have to be left out, and they may be the largest.
+  needs_swinging: Bool = false,  // The greedy passes couldn't place every piece as the job chose.
+  may_put_off: Bool = false,     // Some pieces have to be left out, and they may be the largest.
 }
   claim @best.is_complete(@job) and @work >= 0
 
@@ -129,12 +129,11 @@ fn search_from(shorter_run: [Draft], job: Job, effort: Size, supply: Supply) -> 
     run.try_repeating(without_swung(shorter_run, job), most_copies: scale_step)
   }
 
-  if not run.best.waiting.is_empty() and could_swing(job) { run.try_swinging(empty, shorter_run) }
+  run.try_swinging(empty, shorter_run)
   if run.best.part_area > 0 { run.place_more() }
   if supply == :short and not run.best.waiting.is_empty() { run.fill_short_stock() }
-  if run.may_swing { run.swing_fewer_in_bulk() }
   if run.best.part_area > 0 {
-    if run.may_swing { run.swing_fewer() }
+    run.swing_the_fewest()
     run.save_stock()
     run.repeat_fullest_sheets()
     run.gather_leftovers()
@@ -144,15 +143,6 @@ fn search_from(shorter_run: [Draft], job: Job, effort: Size, supply: Supply) -> 
   var best = take run.best
   settle(edit best, job)
   best
-}
-
-fn without_swung(drafts: [Draft], job: Job) -> List<Draft> {
-  proved require every draft in drafts { draft.is_fit_to_cut(job) }
-  claim every draft in result { draft.is_fit_to_cut(job) }
-  claim never panics
-  claim terminates
-
-  drafts.filter(draft => not draft.is_swung(job))
 }
 
 // No waiting piece or started sheet has any use for a spare one.
@@ -238,88 +228,6 @@ fn Search.fill_short_stock(edit self) {
   if @best.part_area > 0 { @place_more() }
 }
 
-// Tries swinging sheets just for the pieces that are left, and then for whichever come first.
-fn Search.try_swinging(edit self, empty: Packing, shorter_run: [Draft]) {
-  proved require empty.is_complete(@job)
-    and every draft in shorter_run { draft.is_fit_to_cut(@job) }
-  claim never panics except [add_work]
-  claim terminates
-
-  @may_swing = true
-  var packing = copy @best
-  packing.fill_up(@job)
-  swung = packing.drafts.filter(draft => draft.is_swung(@job))
-  @offer(packing)
-
-  // Other pieces may as well fill the sheets that have to be swung.
-  if not swung.is_empty() {
-    @try_plain_styles(Packing.by_repeating(@job, swung, most_copies: 1))
-  }
-
-  @try_plain_styles(empty, may_swing: true)
-  if not shorter_run.is_empty() { @try_repeating(shorter_run, most_copies: scale_step) }
-}
-
-// A greedy pass may swing far more sheets than it has to, and the steps only have time for a few.
-// So this plans all of their pieces again, and then those of half as many, and so on down to one.
-fn Search.swing_fewer_in_bulk(edit self) {
-  claim never panics except [add_work]
-  claim terminates
-
-  direction = @job.first_cut else return
-  can_be_unswung = @job.pieces.map(piece => {
-    @job.sheets.any(
-      sheet => sheet.quantity > 0 and can_start_unswung(@job, piece, sheet, direction)
-    )
-  })
-
-  var count = @best.drafts.size
-  while count > 0 {
-    decreases count
-
-    var kept = List<Draft>(), doubtful = List<Draft>()
-    for draft in take @best.fullest_first(@job) {
-      // Both lists go back into a packing.
-      invariant every each in kept { each.is_fit_to_cut(@job) }
-      invariant every each in doubtful { each.is_fit_to_cut(@job) }
-
-      proof draft.has_real_pieces(@job)
-      is_doubtful = draft.is_swung(@job) and draft.pieces().all(piece => can_be_unswung[piece])
-      if is_doubtful { doubtful.push(draft) } else { kept.push(draft) }
-    }
-
-    count = min(count, doubtful.size)
-    if count == 0 { return }
-    @try_repeating(kept + doubtful[..doubtful.size - count], most_copies: 1)
-    count = if count == 1 { 0 } else { count.ceil_div(2) }
-  }
-}
-
-// Clears the emptiest swung sheet, and tries to place as much as before without it, on any amount
-// of stock. Each time that works, it clears another.
-fn Search.swing_fewer(edit self) {
-  proved require @best.part_area > 0
-  claim @best.part_area >= old @best.part_area
-  claim never panics except [add_work]
-  claim terminates
-
-  phase = @begin(percent: 40)
-  var packing = copy @best, most_swung = 0
-  while @work < phase.end {
-    invariant packing.is_complete(@job) and @best.part_area >= old @best.part_area
-    decreases phase.end - @work
-
-    if packing.part_area >= @best.part_area {
-      most_swung = packing.swung_count(@job) - 1
-      if most_swung < 0 { return }
-      emptiest = packing.drafts.find_min_by(draft => (not draft.is_swung(@job), draft.part_area))
-      packing.remove(@job, emptiest else panic("no sheet is in use"), 0)
-    }
-
-    @squeeze(edit packing, no_limit, most_swung, phase)
-  }
-}
-
 // Clears the emptiest sheet, and tries to place as much as before with less stock. Each time that
 // works, it clears another.
 fn Search.save_stock(edit self) {
@@ -368,7 +276,7 @@ fn Search.try_repeating(edit self, drafts: [Draft], most_copies: Size) {
 
   var packing = Packing.by_repeating(@job, drafts, most_copies)
   _ = packing.fill(@job, Style {})
-  if @may_swing { _ = packing.fill(@job, Style { may_swing: true }) }
+  if @needs_swinging { _ = packing.fill(@job, Style { may_swing: true }) }
   @offer(packing)
 }
 

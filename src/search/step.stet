@@ -167,6 +167,6 @@ fn Search.random_style(edit self) -> Style {
     },
     seed: @rng.next(),
     may_start_crosswise: @job.first_cut is not none and @rng.chance(0.5),
-    may_swing: @may_swing and @rng.chance(0.5),
+    may_swing: @needs_swinging and @rng.chance(0.5),
   }
 }
