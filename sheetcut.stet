@@ -10,7 +10,7 @@ import ./src/layout as layouts
 import ./src/packing
 import ./src/plan as plans
 import ./src/rules
-import ./src/search { search }
+import ./src/search { best_packing }
 
 pub type Length = geometry.Length
 pub type Distance = geometry.Distance
@@ -53,5 +53,5 @@ pub fn plan(job: Job, effort: Size = 10) -> Plan {
   claim never panics except [packing.add_work]
   claim terminates
 
-  plans.of_packing(job, search(job, effort))
+  plans.of_packing(job, best_packing(job, effort))
 }

@@ -110,6 +110,13 @@ pub spec fn Packing.has_no_oversized_sheet(self, job: Job) -> Bool {
   every draft in @drafts { not is_oversized(draft, @spare, job) }
 }
 
+// It's complete, and no waiting piece or started sheet has any use for a spare one.
+pub spec fn Packing.is_settled(self, job: Job) -> Bool {
+  @is_complete(job)
+    and @has_no_oversized_sheet(job)
+    and every batch in @waiting { is_out_of_stock(batch.piece, @spare, job) }
+}
+
 // Nothing is placed yet.
 pub fn Packing.new(job: Job) -> Packing {
   claim result.is_complete(job)

@@ -31,8 +31,7 @@ pub data Plan {
 
 // Lays out the packing's drafts, fullest first, and lists the pieces that they leave out.
 pub fn of_packing(job: Job, packing: Packing) -> Plan {
-  proved require packing.is_complete(job) and packing.has_no_oversized_sheet(job)
-  proved require every batch in packing.waiting { is_out_of_stock(batch.piece, packing.spare, job) }
+  proved require packing.is_settled(job)
   claim every layout in result.layouts { is_worth_cutting(layout, job) }
   claim rules.is_fullest_first(result.layouts, job)
   claim rules.accounts_for_every_piece(result, job) and rules.stays_within_stock(result, job)

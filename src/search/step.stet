@@ -160,7 +160,7 @@ fn Search.random_style(edit self) -> Style {
     may_cross: @rng.chance(0.8),
     disorder: 0.6 * @rng.float(),
     oversight: 0.2 * @rng.float(),
-    put_off_from: if @may_put_off and @rng.chance(0.5) {
+    put_off_from: if @supply == :short and @rng.chance(0.5) {
       @rng.choice(@job.pieces)?.area()
     } else {
       none
