@@ -30,6 +30,8 @@ pub inline fn best_start(job: Job, style: Style, piece: Size, sheet: Size) -> St
 // Begins with the chosen cut, unless the style may swing the sheet and dislikes how the piece would
 // lie. It's none if the job made no choice, or if the piece leaves no such cut to make.
 fn start_for_choice(job: Job, style: Style, piece: Size, sheet: Size) -> Start? {
+  proved require piece < job.pieces.size and sheet < job.sheets.size
+
   chosen = try job.first_cut
   unswung = try start_unswung(job, style, piece, sheet, chosen)
   if not (style.may_swing and unswung.candidate.is_last_resort) { return unswung }
@@ -37,6 +39,8 @@ fn start_for_choice(job: Job, style: Style, piece: Size, sheet: Size) -> Start? 
 }
 
 fn start_unswung(job: Job, style: Style, piece: Size, sheet: Size, chosen: Direction) -> Start? {
+  proved require piece < job.pieces.size and sheet < job.sheets.size
+
   if not may_cut_first(job, sheet, chosen) { return none }
 
   space = Space { ..whole_space(job, sheet, chosen), room: widest_first_strip(job, sheet, chosen) }
@@ -46,6 +50,8 @@ fn start_unswung(job: Job, style: Style, piece: Size, sheet: Size, chosen: Direc
 
 // The rule only allows this if the piece then runs right across the sheet.
 fn start_swung(job: Job, style: Style, piece: Size, sheet: Size, chosen: Direction) -> Start? {
+  proved require piece < job.pieces.size and sheet < job.sheets.size
+
   direction = chosen.other()
   if not may_cut_first(job, sheet, direction) { return none }
 
@@ -60,6 +66,8 @@ fn start_swung(job: Job, style: Style, piece: Size, sheet: Size, chosen: Directi
 }
 
 fn start_either_way(job: Job, style: Style, piece: Size, sheet: Size) -> Start? {
+  proved require piece < job.pieces.size and sheet < job.sheets.size
+
   var best: Start? = none
   for direction in Direction.all {
     if not may_cut_first(job, sheet, direction) { continue }
