@@ -25,12 +25,12 @@ pub fn can_start(job: Job, piece: Piece, sheet: Sheet) -> Bool {
 pub fn can_give_size(job: Job, sheet: Sheet, width: Int, height: Int) -> Bool {
   // In a rack of offcuts of all sizes, this one branch is much easier to predict than two.
   if (width > sheet.width) | (height > sheet.height) { return false }
-  spans = width == sheet.width or height == sheet.height
-  sheet.holds(width, height) & (spans or job.may_change_direction())
+  sheet.holds(width, height)
+    and (job.may_change_direction() or width == sheet.width or height == sheet.height)
 }
 
-// Whether the piece could be cut from this sheet without swinging it, if the job chose
-// this direction.
+// Whether the piece could be cut from this sheet without swinging it, if the job chose this
+// direction.
 pub fn can_start_unswung(job: Job, piece: Piece, sheet: Sheet, direction: Direction) -> Bool {
   can_give_size_unswung(job, sheet, piece.width, piece.height, direction)
     or (piece.may_turn and can_give_size_unswung(job, sheet, piece.height, piece.width, direction))
