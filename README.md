@@ -1,10 +1,15 @@
 # sheetcut
-A Stet package that arranges rectangular pieces on stock sheets so that edge-to-edge cuts can free
-them all, as a saw, a glass cutter or a paper trimmer has to. It allows for the blade's width, the
-grain, rough edges, the way that the first cut runs and a limit on changes of cutting direction, and it
-favors a few large remnants over many scraps.
+sheetcut is a Stet package that works out how to cut rectangular pieces from stock sheets. It's for
+saws, glass cutters and paper trimmers, which can only cut all the way across whatever is in front of
+them. You list the pieces that you want and the sheets that you have. It tells you where each part
+lies, which cuts to make in what order, what's left over, and which pieces it couldn't place.
 
-Add it to your project with `stet add PATH/TO/THIS/FOLDER shop/sheetcut`.
+It allows for the blade's width, the grain, rough edges, the way that the first cut runs and a limit
+on changes of cutting direction. It favors a few large remnants over many scraps.
+
+## Planning a job
+In your project's folder, add the package with `stet add PATH/TO/THIS/FOLDER shop/sheetcut`. Then save
+this program as src/main.stet, and run it with `stet run src/main.stet`.
 
 ```stet
 import shop/sheetcut { Job, Piece, Sheet, plan }
@@ -37,7 +42,20 @@ fn main() {
 }
 ```
 
-demo/main.stet is a longer example, which prints the steps for a bookcase.
+It prints:
+
+```text
+horizontal cut at 400 in 2440 x 1220
+vertical cut at 700 in 2440 x 400
+vertical cut at 700 in 1737 x 400
+vertical cut at 500 in 1034 x 400
+door at (0, 0)
+door at (703, 0)
+back at (1406, 0)
+```
+
+demo/main.stet is a longer example, which prints the steps for a bookcase. Run it from this folder
+with `stet run demo/main.stet`.
 
 ## The job
 Lengths are whole numbers up to 1,000,000,000, in any one unit, such as tenths of a millimeter or
@@ -46,57 +64,40 @@ Lengths are whole numbers up to 1,000,000,000, in any one unit, such as tenths o
 
 | Field | Meaning |
 |-|-|
-| `pieces` | Each has a `width`, a `height` and a `quantity` (1 by default). Unless it says `may_turn: true`, its grain is fixed, and its width lies along the sheet's width. |
-| `sheets` | The stock, in any mix of sizes. Each has a `quantity` (1 by default), which can be huge if the supply is unlimited, and a `trim` (none by default). |
-| `blade_width` | What each cut removes. It's 0 for a knife or a glass cutter. |
-| `max_direction_changes` | How often the direction may change in each sheet's sequence. 0 only cuts strips, 1 also cuts those to length, and 2 also trims the results. By default there's no limit. |
-| `useful_size` | The smallest clean area of a leftover that's worth keeping, either way around. By default, any is. |
-| `first_cut` | The way that each sheet's first cut runs: `:horizontal`, `:vertical`, or `none` for either, which is the default. |
+| `pieces` | Each piece has a `width`, a `height` and a `quantity` (1 by default). Unless it says `may_turn: true`, its grain is fixed, and its width lies along the sheet's width. |
+| `sheets` | The stock can be any mix of sizes. Each has a `quantity` (1 by default), which can be huge if the supply is unlimited, and a `trim` (none by default). Every sheet has its grain the same way, relative to its width. |
+| `blade_width` | Each cut removes this much. It's 0 for a knife or a glass cutter. |
+| `max_direction_changes` | The direction may change this often in each sheet's sequence. 0 only cuts strips, 1 also cuts those to length, and 2 also trims the results. By default there's no limit. |
+| `useful_size` | A leftover is worth keeping if its clean area is at least this large, either way around. By default, any clean area is enough. |
+| `first_cut` | Each sheet's first cut runs this way, which is `:horizontal` or `:vertical`. The default is `none`, which allows either. |
 
 ## The plan
 `plan(job)` returns one layout for each sheet to be cut, fullest first by the share of it that
-becomes parts, and the pieces that are `unplaced`, each with its quantity and a reason: `too_large`,
-`needs_direction_change` or `out_of_stock`. Pieces and sheets are named by their indexes in the job,
-and positions are measured from the sheet's top left corner.
+becomes parts. A *part* is one copy of a piece, in its place on a sheet. Pieces and sheets are named
+by their indexes in the job, and positions are measured from the sheet's top left corner.
 
-| A layout's | Holds |
+| A layout's | Meaning |
 |-|-|
-| `sheet` | Which stock it's cut from. |
-| `parts` | Each part's piece and rectangle, and whether it's turned. |
-| `cuts` | The sequence. Each names the `panel` to cut, the `direction`, and the `offset` from that panel's top or left edge to the near side of the blade. It also has the rectangles that result: the blade's `loss`, and the `near` and `far` sides, each of which is none if the blade leaves nothing there. |
-| `tree` | The same cuts, as `strips` within strips, down to each `part`. A `trim` is the cut for a top or left band, and holds the tree for what's beyond it. |
-| `remnants` | Every leftover, largest first, with its own `trim` and whether it `is_useful`. |
-| `part_area()`, `remnant_area()`, `blade_loss()` | Three areas that add up to the sheet's. |
+| `sheet` | It's cut from this entry in the stock. |
+| `parts` | Each part has its piece and its rectangle, and says whether it's turned. |
+| `cuts` | This is the sequence. It makes all of the sheet's first cuts, then all of those in the resulting strips, and so on. Each names the `panel` to cut, the `direction`, and the `offset` from that panel's top or left edge to the near side of the blade. It also has the rectangles that result: the blade's `loss`, and the `near` and `far` sides, each of which is none if the blade leaves nothing there. |
+| `tree` | It shows the same cuts as `strips` within strips, down to each `part`. A `trim` is the cut for a top or left band, and holds the tree for what's beyond it. |
+| `remnants` | Every leftover is listed, largest first, with its own `trim`. One that isn't marked `is_useful` is scrap. |
+| `part_area()`, `remnant_area()`, `blade_loss()` | These three areas add up to the sheet's. |
 
-It aims to place the most area, then to keep to any chosen first cut, then to start the least area of
-stock, and then to leave large useful remnants. It searches, so a better plan may exist, and a piece
-that's `out_of_stock` might fit in one. For the same reason, listing more stock can make a plan cost
-more. A second size once cost a long run 8%, and some offcuts cost a job of four parts 38%.
+The plan also lists the pieces that are `unplaced`, each with its quantity and a reason. A piece is
+`too_large` if it fits no sheet, and `needs_direction_change` if it only fits with a change that the
+job doesn't allow. It's `out_of_stock` if no room was found for it.
 
-On short stock, a large piece is left out if the search finds that smaller ones place more. A plan
-never places less than plain rows and columns of any one piece would, within that piece's quantity and
-the limit on changes. A job that leaves a piece `out_of_stock` is searched twice, so it takes two or
-three times as long as the figures below.
+A plan aims first to place the most area, then to begin the fewest sheets against a chosen first cut,
+then to start the least area of stock, and then to leave large useful remnants. So on short stock, a
+large piece is left out if the search finds that smaller ones place more. A plan never places less
+than plain rows and columns of any one piece would, within that piece's quantity and the limit on
+changes.
 
-The same job always gets the same plan. `plan(job, effort: 100)` searches ten times as long as the
-default, and an effort of 0 only makes a few greedy passes.
-
-A job of over 200 parts is first planned with a tenth of each quantity, and the search starts from ten
-copies of that plan. So a long run of a few kinds needn't be split by hand. test/long_runs.stet
-measures the stock that 18 drawn long runs take for what they place, against the better of a tenth and
-a hundredth of each. It's under 0.3% more on average, with ample stock, short stock or two sizes of
-sheet. The target is at most 2% more, and it isn't promised for every job. Of 2,200 other drawn jobs,
-4 missed it, and the worst took 3.1% more.
-
-A piece or a sheet with a quantity under 10 is left out of that tenth, so list equal ones once, with a
-quantity. Raise the effort for a job of many thousands of different pieces, since the search gets no
-more time than for 200, and the greedy passes may use it all. And avoid an effort of 0 if only one
-change of direction is allowed, since that can take two or three times the stock.
-
-In bench/main.stet, a job of 100 pieces takes about 0.3 s, one of 10,000 under a second, and a million
-equal cards 2 s. Time grows in step with the quantities, but with the square of the number of entries
-in `pieces` and `sheets`. 100,000 entries in `pieces` took up to 30 s, and about two minutes with as
-many offcuts in `sheets`. A plan takes about 600 bytes for each part while it's being made.
+The same job always gets the same plan, but it comes from a search, so a better one may exist.
+`plan(job, effort: 100)` searches ten times as long as the default, and an effort of 0 only makes a
+few greedy passes. Before you plan a huge job, read "Limits of the search" and "Time and memory" below.
 
 ## Trimming rough edges
 A sheet's `trim` gives the width of the rough band along each edge, as in `Trim { top: 12, left: 5 }`
@@ -179,8 +180,8 @@ sheet above. Such a sheet is *swung*: it begins the other way, which its `cuts[0
   any effort.
 
 ## How sure it is
-**Proved** for every job and every effort. The claims are on `plan`, and src/rules.stet has their
-exact words.
+**These rules are proved** for every job and every effort. The claims are on `plan`, and
+src/rules.stet has their exact words.
 - `plan` comes to an end and doesn't panic, within the limits below.
 - Each cut runs from edge to edge of the sheet, or of a panel that earlier cuts have freed. It removes
   the blade's width, or less if the blade hangs over an edge.
@@ -211,7 +212,7 @@ exact words.
 - The layouts come fullest first, and the remnants largest first. A remnant `is_useful` just when it
   has a clean area that meets `useful_size`.
 
-**Where the proofs stop:**
+**The proofs have these limits.**
 - They say nothing of time or memory. Ten million parts take about 6 GB, and no job is refused for
   its size, so check the quantities if they come from a user.
 - One panic isn't ruled out. The search's count of its work would overflow after centuries.
@@ -222,25 +223,62 @@ exact words.
   would avoid it, so look at each layout's first cut. Nor do they say how much that cut takes off.
 - They take Stet's standard library and `random` as given.
 
-Sizes, grain, changes of direction and counts are still checked on every call too. Those checks are
+Sizes, grain, changes of direction and counts are also checked on every call. Those checks are
 proved never to fail, and only matter in a build of changed code that hasn't been proved.
 
-**Only tested:**
-- How much is placed, how little stock is started and how large the remnants are, on small puzzles
-  and on kitchens of 80 panels.
-- That short stock gives at least as much as a plain grid of any one piece.
-- That a long run of a few kinds is planned about as well as a short one.
-- That no unplaced piece could be cut from a remnant, within the limit on changes of direction.
-- That none of a limited number of direction changes is used up where no cut is made.
-- That the sequence takes the tree one level at a time.
-- That a top or left band comes off just before the strips beside it, at the offset given above, and
-  that no cut is made in a panel that holds no part.
-- That with a change of direction allowed, trimmed sheets go about as far as ones of their clean size.
-- That sheets are well filled for a chosen first cut, that as few are swung as will place the most, and
-  that none is if an ample size gives every piece the chosen way.
-- That moving parts to a smaller sheet takes none of them off, and never swings a sheet.
-- That the same job gets the same plan.
-- That time grows in step with the quantities, even with a rack of offcuts in stock.
-- That a million parts, 10,000 different pieces and a tree 100,000 levels deep can be planned.
+**The rest is only tested.**
+- Small puzzles and kitchens of 80 panels test how much is placed, how little stock is started and how
+  large the remnants are.
+- Short stock gives at least as much as a plain grid of any one piece.
+- A long run of a few kinds is planned about as well as a short one.
+- No unplaced piece could be cut from a remnant, within the limit on changes of direction.
+- None of a limited number of direction changes is used up where no cut is made.
+- The sequence takes the tree one level at a time.
+- A top or left band comes off just before the strips beside it, at the offset given above, and no cut
+  is made in a panel that holds no part.
+- With a change of direction allowed, trimmed sheets go about as far as ones of their clean size.
+- Sheets are well filled for a chosen first cut. As few are swung as will place the most, and none is
+  if an ample size gives every piece the chosen way.
+- Moving parts to a smaller sheet takes none of them off, and never swings a sheet.
+- The same job gets the same plan.
+- Time grows in step with the quantities, even with a rack of offcuts in stock.
+- A million parts, 10,000 different pieces and a tree 100,000 levels deep can be planned.
 
 The tests also carry out generated jobs' plans on a grid, which would show a rule that's misworded.
+
+To check all of this, run `stet prove --thorough` and then `stet test --thorough --scripts`.
+
+## Limits of the search
+- A piece that's `out_of_stock` might fit in a better plan than the search found.
+- Listing more stock can make a plan cost more. A second size once cost a long run 8%, and some offcuts
+  cost a job of four parts 38%.
+- Avoid an effort of 0 if only one change of direction is allowed, since that can take two or three
+  times the stock.
+- Raise the effort for a job of many thousands of different pieces, since the search gets no more time
+  than for 200, and the greedy passes may use it all.
+
+A long run of a few kinds needn't be split by hand. A job of over 200 parts is first planned with a
+tenth of each quantity, and the search starts from ten copies of that plan. A piece or a sheet with a
+quantity under 10 is left out of that tenth, so list equal ones once, with a quantity.
+
+At the default effort, the target for a long run is at most 2% more stock than repeating the plan for
+a tenth or a hundredth of it would take. Where stock is short, the saving goes to placing more.
+test/long_runs.stet measures 18 drawn long runs, with ample stock, short stock or two sizes of sheet,
+and on average they take under 0.3% more for what they place. The target isn't promised for every job.
+Of 2,200 other drawn jobs, 4 missed it, and the worst took 3.1% more.
+
+## Time and memory
+In bench/main.stet, a job of 100 pieces takes about 0.3 s, one of 10,000 under a second, and a million
+equal cards 2 s. Time grows in step with the quantities, but with the square of the number of entries
+in `pieces` and `sheets`. 100,000 entries in `pieces` took up to 30 s, and about two minutes with as
+many offcuts in `sheets`.
+
+A job that leaves a piece `out_of_stock` is searched twice, so short stock takes two or three times as
+long as those figures. It may take about four times as long if sheets may also be swung.
+
+A plan takes about 600 bytes for each part while it's being made.
+
+## Reading the code
+Start with src/search.stet, which has the outline of the search. The search improves a *packing*
+(src/packing.stet), which has a *draft* of the cuts for each sheet (src/draft.stet). Then src/plan.stet
+turns those drafts into layouts. NOTES.md lists the rules that any change has to keep.
