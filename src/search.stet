@@ -34,9 +34,9 @@ type Budget = i128 where 0 <= it <= 1 << 100
 // What a search takes the stock to be. A tenth of a job may be short just by rounding, so pieces
 // that it leaves out only show that the stock is short if the whole job has left some out too.
 type Supply =
-  | enough    // This is the first search.
-  | doubtful  // The first search left pieces out.
-  | short     // So has this one, at this scale. The pieces to leave out may be the largest.
+  | enough       // This is the first search.
+  | maybe_short  // The first search left pieces out.
+  | short        // So has this one, at this scale. The pieces to leave out may be the largest.
 
 type Search {
   job: read Job,
@@ -57,7 +57,7 @@ pub fn best_packing(job: Job, effort: Size) -> Packing {
   // Leaving out large pieces would only get in the way if there's the stock for them all.
   first = search_scaling_up(job, effort, :enough)
   if first.waiting.is_empty() { return first }
-  second = search_scaling_up(job, effort, :doubtful)
+  second = search_scaling_up(job, effort, :maybe_short)
   if second.rank(job) > first.rank(job) { second } else { first }
 }
 
