@@ -14,6 +14,15 @@ fn Search.try_swinging(edit self, empty: Packing, shorter_run: [Draft]) {
 
   if @best.waiting.is_empty() or not could_swing(@job) { return }
   @needs_swinging = true
+  @swing_for_what_is_left()
+  @try_plain_styles(empty, may_swing: true)
+  if not shorter_run.is_empty() { @try_repeating(shorter_run, most_copies: scale_step) }
+}
+
+fn Search.swing_for_what_is_left(edit self) {
+  claim never panics except [add_work]
+  claim terminates
+
   var packing = copy @best
   packing.fill_up(@job)
   swung = packing.drafts.filter(draft => draft.is_swung(@job))
@@ -23,9 +32,6 @@ fn Search.try_swinging(edit self, empty: Packing, shorter_run: [Draft]) {
   if not swung.is_empty() {
     @try_plain_styles(Packing.by_repeating(@job, swung, most_copies: 1))
   }
-
-  @try_plain_styles(empty, may_swing: true)
-  if not shorter_run.is_empty() { @try_repeating(shorter_run, most_copies: scale_step) }
 }
 
 fn Search.swing_the_fewest(edit self) {
