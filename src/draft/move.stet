@@ -186,6 +186,8 @@ fn Draft.recut_on(self, sheet: Size, job: Job) -> Draft? {
   if not job.may_change_direction() { return none }
   recut = try Draft.for_parts(layout_of(self, job).parts, job, sheet, try job.first_cut)
   (before, after) = (@pieces().sorted(), recut.pieces().sorted())
+
+  // Each list has a piece once for each of its draft's parts.
   prove every piece: Size { before.count(each => each == piece) == @parts_for(piece) }
 
   // So equal lists mean that both drafts have as many parts for each piece.
